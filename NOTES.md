@@ -1,0 +1,56 @@
+# Notes
+
+## Open questions
+The brief leaves these open. Each says what the app does today.
+
+1. **Should a dropped version ever come back?** It doesn't. The brief's count can drop a version
+   that's nearly everyone's second choice before those backers reach it, and so end with nothing
+   made where one version could have been. The app follows the brief, and warns creators.
+2. **Is "furthest short" in units, or a share of the minimum?** In units: 90 of 100 is further short
+   than 2 of 10.
+3. **Which goes when two are equally short?** The one with fewer backers, and then the one that the
+   creator listed later.
+4. **May anyone see totals?** Not before closing, when a changing total would give away each new
+   ranking. Afterward the factory order is public. So are the totals of each round, but only with 10
+   backers or more. Totals name nobody, though someone who knows all the other rankings, or a creator
+   whose version went to just one or two people, can work something out from them.
+5. **May a creator close early?** Yes, and backers are told so where they rank.
+
+## Rules that must always hold
+The count
+- Every version ordered meets its minimum.
+- Nobody gets a version that they didn't list.
+- Nobody gets a lower choice, or nothing, when one that they ranked higher is being made.
+- The factory order has exactly one unit for each backer who gets a version.
+- A version that's the first choice of enough backers is always made.
+
+Rankings
+- Nobody sees a ranking but the backer who made it: not the creator, and not staff.
+- Only a backer can make, change or withdraw their own ranking, and they have one for each campaign.
+- A ranking lists at least one of the campaign's versions, and none twice.
+- Rankings lock at the closing time, even if the count runs late.
+- A creator can't back their own campaign.
+
+Campaigns
+- Only its creator can see, edit, launch or delete a draft.
+- What's offered never changes after launch: the words, the versions, the prices and the minimums.
+- Only its creator can postpone a campaign or close it early. Only they or staff can call it off.
+- Once its closing time has come, a campaign can only be counted.
+- A campaign that has been counted or called off never changes again.
+
+## Who may do what
+| Who | May |
+|-|-|
+| A visitor | See launched campaigns, how many backers each has, and their results |
+| Anyone signed in | Also back other people's campaigns, and create their own |
+| A backer | See their own ranking and their own result |
+| A creator | After closing, see the name, email address and version of each backer who gets one |
+| Staff and admins | Call off an open campaign, and manage accounts |
+
+## Other rules that a user would notice
+- Each backer stands for one unit. Prices are shown, but the app takes no payments.
+- A campaign has 2 to 24 versions, with different names, and closes within a year.
+- A closing time can be moved later, but not earlier.
+- A campaign that's called off makes nothing and leaves the public lists. Its address still works.
+- Backers and the creator are emailed when a campaign is counted or called off.
+- The ranking of someone whose account is disabled still counts.
