@@ -1,3 +1,4 @@
+import test_tabs { BrowserTab }
 import server/scenarios { anonymous, kill, start }
 import ./account { joined }
 import ./main { play }
@@ -13,7 +14,7 @@ test "a draft is created once, even if it's sent again after the server is kille
     kill()
     start([])
     expect same_call.send(Server.drafts.create(stove())) == id
-    expect ann.send(Server.drafts.titles()) == ["Trail stove"]
+    expect ann.send(Server.drafts.mine()).size == 1
     expect anonymous().send(Server.drafts.create(stove())) fails e and e.kind is :signed_out
   })
 }
@@ -24,5 +25,67 @@ test "two versions can't have names that look alike" {
     twins.versions[2].name = each("Ember", " EMBER ")
     expect joined("ann").send(Server.drafts.create(twins)) fails e
       and e.message == "Another version has this name."
+  })
+}
+
+test "nobody else can read or edit a draft" {
+  play(() => {
+    (id, bo) = (joined("ann").send(Server.drafts.create(stove())), joined("bo"))
+    expect bo.send(Server.drafts.get(id)) fails e and e.kind is :not_found
+    expect bo.send(Server.drafts.update(id, Edit.of(stove(), stove()))) fails e
+      and e.kind is :not_found
+  })
+}
+
+// ## Through the page
+
+fn fill_version(tab: BrowserTab, number: Int, name: Str, price: Str, minimum: Str) {
+  tab.type("Name {number}", name)
+  tab.type("Price {number}", price)
+  tab.type("Minimum {number}", minimum)
+}
+
+test "a creator writes a draft, and is told of each mistake" with test_tabs {
+  play(() => {
+    ann = joined("ann")
+    tab = ann.open_tab("/new")
+    tab.type("Product", "Lantern")
+    tab.type("Currency", "EUR")
+    fill_version(tab, 1, "Brass", "40", "25")
+    fill_version(tab, 2, "Steel", "32.50", "0")
+    tab.click("Save draft")
+    expect tab.is_visible("Enter 1 to 1,000,000.")
+
+    tab.type("Minimum 2", "60")
+    tab.click("Add a version")
+    tab.type("Name 3", "brass")
+    tab.click("Save draft")
+    expect tab.is_visible("Another version has this name.")
+
+    tab.type("Name 3", "Copper")
+    tab.click("Save draft")
+    offer = copy ann.send(Server.drafts.mine())[0].offer
+    expect offer.title == "Lantern" and offer.currency is :eur
+    expect offer.versions.map(it => "{it.name} {it.price} {it.minimum}")
+      == ["Brass 40.00 25", "Steel 32.50 60", "Copper 32.50 60"]
+  })
+}
+
+test "edits to a draft from two devices are both kept" with test_tabs {
+  play(() => {
+    ann = joined("ann")
+    id = ann.send(Server.drafts.create(stove()))
+    editor = "/campaigns/{id}/edit"
+    (laptop, phone) = (ann.open_tab(editor), ann.open_tab(editor, browser: "phone"))
+    phone.type("Minimum 3", "7")
+    laptop.click("Remove version 1")
+    expect laptop.is_disabled("Remove version 1")
+    laptop.click("Save draft")
+
+    // The first press only points out the other change.
+    phone.click("Save draft")
+    phone.click("Save draft")
+    expect ann.send(Server.drafts.get(id)).versions.map(it => "{it.name} {it.minimum}")
+      == ["Moss 2", "Slate 7"]
   })
 }

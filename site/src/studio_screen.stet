@@ -3,11 +3,18 @@ import ../../src/drafts
 import ./layout { Layout }
 
 view StudioScreen() at "/" in Layout {
-  live titles = await Server.drafts.titles()
+  live mine = await Server.drafts.mine()
 
-  <h1>"Your campaigns"</h1>
-  <ul class="list">
-    for i, title in @titles key i { <li>{title}</li> }
-  </ul>
-  <button on.click={Server.sign_out("/")}>"Sign out"</button>
+  <title>"Your campaigns"</title>
+  <main class="flow">
+    <header>
+      <h1>"Your campaigns"</h1>
+      <a class="button primary" href="/new">"Start a campaign"</a>
+    </header>
+    <ul class="list">
+      for draft in @mine {
+        <li><a href="/campaigns/{draft.id}/edit">{draft.offer.title}</a></li>
+      }
+    </ul>
+  </main>
 }
