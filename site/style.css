@@ -8,6 +8,15 @@
   --font-size: 15px;
 }
 
+/* A campaign's versions, with a panel that stays in view beside them. */
+.with-panel { display: grid; grid-template-columns: minmax(0, 1fr) 24rem; gap: 1.5rem 3rem; align-items: start }
+.with-panel > aside { position: sticky; top: 4.5rem; display: grid; gap: 1rem }
+
+@media (max-width: 56rem) {
+  .with-panel { grid-template-columns: minmax(0, 1fr) }
+  .with-panel > aside { position: static }
+}
+
 /* Signing in */
 
 .sign-in { width: 100%; max-width: 24rem; margin-inline: auto }

@@ -4,13 +4,39 @@ import calls
 import server/backend { User }
 import ./state { Campaign, State }
 
+// What someone is to a campaign.
+pub type Part = visitor | member | creator
+
+pub fn part_in(campaign: Campaign, user_id: Text?) -> Part {
+  id = user_id else return :visitor
+  if id == campaign.creator_id { :creator } else { :member }
+}
+
+// Someone else's draft gets the same answer as a campaign that doesn't exist.
+pub fn visible_campaign(db: State, user_id: Text?, id: Str) -> Campaign {
+  claim succeeds
+    == (db.campaigns.row(id) is some(saved)
+      and (saved.stage is not :draft or user_id == saved.creator_id))
+
+  if db.campaigns.get(id) is some(campaign) {
+    if campaign.stage is not :draft or user_id == campaign.creator_id { return campaign }
+  }
+
+  fail calls.not_found("There's no campaign at this address.")
+}
+
+pub fn own_campaign(db: State, user_id: Str, id: Str) -> Campaign {
+  claim if succeeds { result.creator_id == user_id }
+
+  campaign = visible_campaign(db, user_id, id)
+  if campaign.creator_id != user_id {
+    fail calls.forbidden("Only this campaign's creator can do that.")
+  }
+
+  campaign
+}
+
 // The campaigns that the user has created, by id, newest first.
 pub fn created_by(db: State, user: User) -> List<(Text, Campaign)> {
   db.campaigns.all_with_key(it => it.creator, user.id).reversed().to_list()
-}
-
-// A stranger gets the same answer as for a draft that doesn't exist.
-pub fn own_draft(db: State, user: User, id: Str) -> Campaign {
-  if db.campaigns.get(id) is some(campaign) and campaign.creator_id == user.id { return campaign }
-  fail calls.not_found("There's no campaign at this address.")
 }

@@ -1,12 +1,12 @@
 import server/access_test { Customer }
-import server/scenarios { anonymous }
+import server/scenarios { TestClient, anonymous }
 import server/two_worlds
 import ./account { joined, signed_in }
 import ./main { play }
 import ./people { invited }
-import ./samples { stove }
+import ./samples { launched, stove }
 import ../share/offer { Offer }
-import ./drafts
+import ./drafts { DraftSeen }
 
 // This fails if a user can see or change what's another's, or use what's only for staff. It finds
 // each export by itself, so the list has only what the app is meant to share.
@@ -15,6 +15,7 @@ test "each route keeps users apart" with scenarios {
   access_test.run(play, set_up_users, [
     :shared("/_calls/account/join"),
     :shared("/_calls/reset/*"),
+    :grants_access("/_calls/drafts/launch"),
   ])
 }
 
@@ -47,7 +48,7 @@ fn set_up_users(name: Str) -> Customer {
   expect signed_out.post("/_calls/sign_out", "").status() == 204
   ((clerk, _), (leaver, leaver_id)) =
     (invited("clerk-{name}", :staff), invited("left-{name}", :staff))
-  _ = user.send(Server.drafts.create(Offer { ..stove(), title: "{name}'s stove" }))
+  try_each_export(user, name)
   Customer {
     people: [user],
     staff: [copy admin, copy clerk],  // They may see every user's data.
@@ -55,4 +56,13 @@ fn set_up_users(name: Str) -> Customer {
     refused: [(signed_out, "/_calls/account/my_name"), (clerk, only_for_admins)],
     leavers: [(leaver, admin.new_call(Server.people.set_disabled(leaver_id, true)))],
   }
+}
+
+// The test can't make up an offer, so this gives it a working call of each export to copy.
+fn try_each_export(creator: TestClient, name: Str) {
+  offer = Offer { ..stove(), title: "{name}'s stove" }
+  _ = creator.send(Server.drafts.create(offer))
+  spare = DraftSeen { id: creator.send(Server.drafts.create(offer)), offer }
+  creator.send(Server.drafts.delete(calls.Seen.of(spare)))
+  _ = launched(creator)
 }

@@ -1,33 +1,54 @@
 // A campaign before its launch, when only its creator can see it.
-import calls { Edit }
+import calls { Edit, Seen }
 import unicode
 import server/backend { Tx, User }
 import ../share/offer { Offer }
 import ./access
+import ./schedule
 import ./state { Campaign, State }
 
-pub data OwnDraft { key id: Text, offer: Offer }
+// A draft as its creator saw it when they chose to launch or delete it.
+pub data DraftSeen { key id: Text, offer: Offer }
 
-export query mine(user: User, db: State) -> List<OwnDraft> {
-  access.created_by(db, user).map(((id, campaign)) => OwnDraft { id, offer: campaign.offer })
-}
-
-export query get(user: User, db: State, id: Text) -> Offer { access.own_draft(db, user, id).offer }
+export query get(user: User, db: State, id: Text) -> Offer { own_draft(db, user.id, id).offer }
 
 // Returns the new draft's id.
-export mutation create(user: User, edit db: State, edit tx: Tx, offer: Offer) -> Text {
+export mutation create(edit db: State, edit tx: Tx, offer: Offer) -> Text {
   check_names_differ(offer)
   id = tx.new_id()
-  db.campaigns.insert(id, Campaign { creator_id: user.id, offer })
+  db.campaigns.insert(id, Campaign { creator_id: tx.user_id, offer })
   id
 }
 
-export mutation update(user: User, edit db: State, id: Text, change: Edit<Offer>) -> Offer {
-  saved = access.own_draft(db, user, id)
+export mutation update(edit db: State, edit tx: Tx, id: Text, change: Edit<Offer>) -> Offer {
+  saved = own_draft(db, tx.user_id, id)
   offer = change.over(saved.offer)
   check_names_differ(offer)
   db.campaigns.put(id, Campaign { ..saved, offer })
   offer
+}
+
+export mutation launch(edit db: State, edit tx: Tx, seen: Seen<DraftSeen>, closes_at: Moment) {
+  id = seen.value.id
+  saved = own_draft(db, tx.user_id, id)
+  seen.check_unchanged(DraftSeen { id, offer: saved.offer })
+  schedule.check_closing_time(closes_at, tx.now)
+  db.campaigns.put(id, Campaign { ..saved, stage: :open(closes_at) })
+}
+
+export mutation delete(edit db: State, edit tx: Tx, seen: Seen<DraftSeen>) {
+  id = seen.value.id
+  seen.check_unchanged(DraftSeen { id, offer: own_draft(db, tx.user_id, id).offer })
+  db.campaigns.remove(id)
+}
+
+fn own_draft(db: State, user_id: Str, id: Str) -> Campaign {
+  campaign = access.own_campaign(db, user_id, id)
+  if campaign.stage is not :draft {
+    fail calls.forbidden("This campaign has been launched, so what it offers is final.")
+  }
+
+  campaign
 }
 
 // Backers and the factory know a version by its name, so two mustn't look alike.

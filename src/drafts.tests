@@ -1,8 +1,9 @@
-import test_tabs { BrowserTab }
+import test_tabs { BrowserTab, css }
 import server/scenarios { anonymous, kill, start }
-import ./account { joined }
+import ./account { joined, signed_in }
 import ./main { play }
-import ./samples { stove }
+import ./samples { launched, stove }
+import ./campaigns
 
 with scenarios
 
@@ -14,7 +15,7 @@ test "a draft is created once, even if it's sent again after the server is kille
     kill()
     start([])
     expect same_call.send(Server.drafts.create(stove())) == id
-    expect ann.send(Server.drafts.mine()).size == 1
+    expect ann.send(Server.campaigns.created()).size == 1
     expect anonymous().send(Server.drafts.create(stove())) fails e and e.kind is :signed_out
   })
 }
@@ -28,12 +29,45 @@ test "two versions can't have names that look alike" {
   })
 }
 
-test "nobody else can read or edit a draft" {
+test "nobody else can see or change a draft, and that goes for an admin too" {
   play(() => {
-    (id, bo) = (joined("ann").send(Server.drafts.create(stove())), joined("bo"))
-    expect bo.send(Server.drafts.get(id)) fails e and e.kind is :not_found
-    expect bo.send(Server.drafts.update(id, Edit.of(stove(), stove()))) fails e
-      and e.kind is :not_found
+    id = joined("ann").send(Server.drafts.create(stove()))
+    seen = Seen.of(DraftSeen { id, offer: stove() })
+    expect anonymous().send(Server.campaigns.get(id)) fails e and e.kind is :not_found
+    for other in [joined("bo"), signed_in("admin")] {
+      expect other.send(Server.campaigns.get(id)) fails e and e.kind is :not_found
+      expect other.send(Server.drafts.get(id)) fails e and e.kind is :not_found
+      expect other.send(Server.drafts.update(id, Edit.of(stove(), stove()))) fails e
+        and e.kind is :not_found
+      expect other.send(Server.drafts.launch(seen, Clock.now() + 1h)) fails e
+        and e.kind is :not_found
+      expect other.send(Server.drafts.delete(seen)) fails e and e.kind is :not_found
+    }
+  })
+}
+
+test "a launched campaign is public, and can't be edited, deleted or launched again" {
+  play(() => {
+    ann = joined("ann")
+    id = launched(ann)
+    seen = Seen.of(DraftSeen { id, offer: stove() })
+    expect anonymous().send(Server.campaigns.get(id)).listing.offer == stove()
+    refusal = "This campaign has been launched, so what it offers is final."
+    expect ann.send(Server.drafts.update(id, Edit.of(stove(), stove()))) fails e
+      and e.message == refusal
+    expect ann.send(Server.drafts.delete(seen)) fails e and e.message == refusal
+    expect ann.send(Server.drafts.launch(seen, Clock.now() + 1h)) fails e and e.message == refusal
+  })
+}
+
+test "a draft that has changed since it was shown isn't launched or deleted" {
+  play(() => {
+    ann = joined("ann")
+    id = ann.send(Server.drafts.create(stove()))
+    seen = Seen.of(DraftSeen { id, offer: Offer { ..stove(), title: "Old stove" } })
+    expect ann.send(Server.drafts.launch(seen, Clock.now() + 1h)) fails e
+      and e.code == "changed_elsewhere"
+    expect ann.send(Server.drafts.delete(seen)) fails e and e.code == "changed_elsewhere"
   })
 }
 
@@ -64,7 +98,7 @@ test "a creator writes a draft, and is told of each mistake" with test_tabs {
 
     tab.type("Name 3", "Copper")
     tab.click("Save draft")
-    offer = copy ann.send(Server.drafts.mine())[0].offer
+    offer = copy ann.send(Server.campaigns.created())[0].offer
     expect offer.title == "Lantern" and offer.currency is :eur
     expect offer.versions.map(it => "{it.name} {it.price} {it.minimum}")
       == ["Brass 40.00 25", "Steel 32.50 60", "Copper 32.50 60"]
@@ -87,5 +121,34 @@ test "edits to a draft from two devices are both kept" with test_tabs {
     phone.click("Save draft")
     expect ann.send(Server.drafts.get(id)).versions.map(it => "{it.name} {it.minimum}")
       == ["Moss 2", "Slate 7"]
+  })
+}
+
+test "a creator previews a draft, and launches it with a closing time" with test_tabs {
+  play(() => {
+    ann = joined("ann")
+    tab = ann.open_tab("/campaigns/{ann.send(Server.drafts.create(stove()))}")
+    expect tab.texts(css(".versions strong")) == ["Ember", "Moss", "Slate"]
+    expect tab.texts(css(".terms span")) == ["$89.00", "$94.50", "$120.00"]
+    expect tab.texts(css(".terms small")) == ["Minimum 3", "Minimum 2", "Minimum 4"]
+    tab.type("Closing time", "2027-02-28T12:00")
+    tab.click("Launch")
+    expect tab.is_visible("Choose a time in the future.")
+    tab.type("Closing time", "9999-12-31T12:00")
+    tab.click("Launch")
+    expect tab.is_visible("Choose a time within a year.")
+    tab.type("Closing time", "2027-03-04T12:00")
+    tab.click("Launch")
+    expect tab.is_visible("in 3 days") and not tab.is_visible("Edit")
+  })
+}
+
+test "a creator deletes a draft" with test_tabs {
+  play(() => {
+    ann = joined("ann")
+    tab = ann.open_tab("/campaigns/{ann.send(Server.drafts.create(stove()))}")
+    tab.click("Delete draft")
+    tab.click("Delete")
+    expect tab.is_visible("Your campaigns") and ann.send(Server.campaigns.created()).is_empty()
   })
 }

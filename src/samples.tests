@@ -1,4 +1,7 @@
 // The campaign that the scenes share.
+import calls { Seen }
+import server/scenarios { TestClient }
+import ./drafts { DraftSeen }
 import ../share/offer { Offer, Version }
 
 pub fn stove() -> Offer {
@@ -11,4 +14,11 @@ pub fn stove() -> Offer {
       Version { id: 3, name: "Slate", color: "#475569", price: 120.00, minimum: 4 },
     ],
   }
+}
+
+// Returns the new campaign's id.
+pub fn launched(creator: TestClient, offer: Offer = stove(), open_for: Duration = 2h) -> Text {
+  id = creator.send(Server.drafts.create(offer))
+  creator.send(Server.drafts.launch(Seen.of(DraftSeen { id, offer }), Clock.now() + open_for))
+  id
 }

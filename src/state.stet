@@ -5,12 +5,15 @@ import server/saved_state
 import server/store
 import ../share/offer { Offer }
 import ./roles { Role }
+import ./row_rules
 
 // A form shows the message that follows each `where`.
 pub type UserName = Text
   where not it.is_blank() and it.char_count() <= 100, "Enter a name of up to 100 characters."
 
-pub data Campaign { creator_id: Text, offer: Offer }
+pub type Stage = draft | open(closes_at: Moment)
+
+pub data Campaign { creator_id: Text, offer: Offer, stage: Stage = :draft }
 
 pub data CampaignIndexes { creator: store.Index<Text> }
 
@@ -56,12 +59,25 @@ pub State is saved_state.Stored {
       only_own_name or tx.role >= Role.staff.rank(),
     )
 
-    is_creator = campaigns.all_new_values(
-      before.campaigns,
-      campaign => campaign.creator_id,
-      id => id == tx.user_id,
-    )
-    kept_creators = tx.keeps_rule("nobody starts a campaign in someone else's name", is_creator)
-    proved require kept_creators
+    by_right = campaigns.all_changes(before.campaigns, (_, was, is_now) => {
+      row_rules.is_changed_by_right(was, is_now, tx.user_id)
+    })
+
+    kept_rights = tx.keeps_rule("only its creator can change a campaign", by_right)
+    proved require kept_rights
+
+    same_offers = campaigns.all_changes(before.campaigns, (_, was, is_now) => {
+      row_rules.keeps_its_offer(was, is_now)
+    })
+
+    kept_offers = tx.keeps_rule("what's offered never changes after launch", same_offers)
+    proved require kept_offers
+
+    in_order = campaigns.all_changes(before.campaigns, (_, was, is_now) => {
+      row_rules.is_next_stage(was?.stage, is_now?.stage, tx.now)
+    })
+
+    kept_stages = tx.keeps_rule("a campaign goes through its stages in order", in_order)
+    proved require kept_stages
   }
 }

@@ -2,23 +2,60 @@
 // would notice if a rule were weakened or removed.
 import ./samples { stove }
 
-// Returns whether the rules let `user_id` make this edit.
-fn is_allowed(user_id: Str, role: Int = 0, make_edit: fn(edit State)) -> Bool {
-  before = State {}
-  var after = copy before, tx = saved_state.fake_tx(user_id, Moment.epoch(), role)
+const closing_time = Moment.epoch() + 2h
+const in_time = closing_time - 1ms
+
+// Ann has a draft and an open campaign, whose ids are those words.
+fn sample_state() -> State {
+  var sample = State {}
+  sample.campaigns.insert("draft", anns(:draft))
+  sample.campaigns.insert("open", anns(:open(closing_time)))
+  sample
+}
+
+fn anns(stage: Stage) -> Campaign { Campaign { creator_id: "ann", offer: stove(), stage } }
+
+// Returns whether the rules let `user_id` make this edit to the sample.
+fn is_allowed(
+  user_id: Str,
+  role: Role = :member,
+  now: Moment = in_time,
+  make_edit: fn(edit State),
+) -> Bool {
+  before = sample_state()
+  var after = copy before, tx = saved_state.fake_tx(user_id, now, role.rank())
   make_edit(edit after)
   saved_state.run_rules(before, after, edit tx)
-  tx.broken_rule is none  // It's an Error, whose text() is the rule's message, or else its name.
+  tx.broken_rule is none
 }
 
 test "only staff can set someone else's name" {
-  expect is_allowed("ann", current => current.names.put("ann", "Ann"))
-  expect not is_allowed("bo", current => current.names.put("ann", "Ann"))
-  expect is_allowed("bo", Role.staff.rank(), current => current.names.put("ann", "Ann"))
+  expect is_allowed("ann", db => db.names.put("ann", "Ann"))
+  expect not is_allowed("bo", db => db.names.put("ann", "Ann"))
+  expect is_allowed("bo", role: :staff, db => db.names.put("ann", "Ann"))
 }
 
-test "nobody starts a campaign in someone else's name" {
-  anns = Campaign { creator_id: "ann", offer: stove() }
-  expect is_allowed("ann", current => current.campaigns.put("new", anns))
-  expect not is_allowed("bo", current => current.campaigns.put("new", anns))
+test "only its creator can change a campaign" {
+  user = each("ann", "bo", "")
+  expect is_allowed(user, db => db.campaigns.put("new", anns(:draft))) == (user == "ann")
+  expect is_allowed(user, db => db.campaigns.remove("draft")) == (user == "ann")
+  expect is_allowed(user, db => db.campaigns.put("draft", anns(:open(closing_time))))
+    == (user == "ann")
+  bos = Campaign { ..anns(:draft), creator_id: "bo" }
+  expect not is_allowed(user, db => db.campaigns.put("draft", bos))
+}
+
+test "what's offered never changes after launch" {
+  id = each("draft", "open")
+  lowered = is_allowed("ann", db => {
+    _ = db.campaigns.update(id, campaign => { campaign.offer.versions[0].minimum = 1 })
+  })
+
+  expect lowered == (id == "draft")
+  expect not is_allowed("ann", db => db.campaigns.remove("open"))
+}
+
+test "a campaign goes through its stages in order" {
+  expect not is_allowed("ann", db => db.campaigns.put("draft", anns(:open(in_time))))
+  expect not is_allowed("ann", db => db.campaigns.put("open", anns(:draft)))
 }

@@ -25,9 +25,9 @@ view NewCampaignScreen() at "/new" in Layout {
       edits={edit @draft}
       key={1}
       on.submit={
-        _ = await Server.drafts.create(form)
+        id = await Server.drafts.create(form)
         form.reset()
-        router.push("/")
+        router.push("/campaigns/{id}")
       }
     >
       <OfferFields offer={edit @draft}/>
@@ -60,7 +60,7 @@ view EditCampaignScreen(id: Text) at "/campaigns/{id}/edit" in Layout {
       key={id}
       on.submit={
         await Server.drafts.update(id, form)
-        router.push("/")
+        router.push("/campaigns/{id}")
       }
     >
       <OfferFields offer={edit @draft}/>
@@ -71,7 +71,7 @@ view EditCampaignScreen(id: Text) at "/campaigns/{id}/edit" in Layout {
           type="button"
           on.click={
             form.reset()
-            router.push("/")
+            router.push("/campaigns/{id}")
           }
         >
           "Cancel"

@@ -1,9 +1,9 @@
 // The campaigns that the user has created.
-import ../../src/drafts
+import ../../src/campaigns
 import ./layout { Layout }
 
 view StudioScreen() at "/" in Layout {
-  live mine = await Server.drafts.mine()
+  live mine = await Server.campaigns.created()
 
   <title>"Your campaigns"</title>
   <main class="flow">
@@ -13,7 +13,7 @@ view StudioScreen() at "/" in Layout {
     </header>
     <ul class="list">
       for draft in @mine {
-        <li><a href="/campaigns/{draft.id}/edit">{draft.offer.title}</a></li>
+        <li><a href="/campaigns/{draft.id}">{draft.offer.title}</a></li>
       }
     </ul>
   </main>

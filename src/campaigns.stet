@@ -1,0 +1,34 @@
+// What a campaign looks like to whoever may see it.
+import server/backend { Now, User }
+import ../share/offer { Offer }
+import ./access { Part }
+import ./account
+import ./state { Campaign, State }
+
+// A campaign is `counting` from its closing time until the count has been saved.
+pub type Phase = draft | open(closes_at: Moment) | counting
+
+pub data Listing { key id: Text, creator: Text, offer: Offer, phase: Phase }
+
+pub data CampaignPage { listing: Listing, part: Part }
+
+pub fn listing(db: State, id: Str, campaign: Campaign, now: Moment) -> Listing {
+  Listing {
+    id,
+    creator: account.name_of(db, campaign.creator_id),
+    offer: campaign.offer,
+    phase: match campaign.stage {
+      :draft => :draft
+      :open(closes_at) => if now < closes_at { :open(closes_at) } else { :counting }
+    },
+  }
+}
+
+export query get(user: User?, db: State, now: Now, id: Text) -> CampaignPage by anyone {
+  campaign = access.visible_campaign(db, user?.id, id)
+  CampaignPage { listing: listing(db, id, campaign, now), part: access.part_in(campaign, user?.id) }
+}
+
+export query created(user: User, db: State, now: Now) -> List<Listing> {
+  access.created_by(db, user).map(((id, campaign)) => listing(db, id, campaign, now))
+}
