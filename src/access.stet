@@ -2,6 +2,7 @@
 // test the user themselves.
 import calls
 import server/backend { User }
+import server/private_rows
 import ./state { Campaign, State }
 
 // What someone is to a campaign.
@@ -39,4 +40,18 @@ pub fn own_campaign(db: State, user_id: Str, id: Str) -> Campaign {
 // The campaigns that the user has created, by id, newest first.
 pub fn created_by(db: State, user: User) -> List<(Text, Campaign)> {
   db.campaigns.all_with_key(it => it.creator, user.id).reversed().to_list()
+}
+
+pub fn campaign_to_back(db: State, user_id: Str, id: Str) -> Campaign {
+  campaign = visible_campaign(db, user_id, id)
+  if campaign.creator_id == user_id { fail calls.forbidden("You can't back your own campaign.") }
+  campaign
+}
+
+// It's empty if the user isn't backing this campaign.
+pub fn own_ranking(db: State, user_id: Str, id: Str) -> List<Size> {
+  claim if not result.is_empty() { db.rankings.row((id, user_id))?.owner == user_id }
+
+  stored = db.rankings.get((id, user_id)) else return []
+  stored.read(private_rows.read_as(user_id)) else []
 }

@@ -1,12 +1,14 @@
+import calls { Seen }
 import server/access_test { Customer }
 import server/scenarios { TestClient, anonymous }
 import server/two_worlds
 import ./account { joined, signed_in }
 import ./main { play }
 import ./people { invited }
-import ./samples { launched, stove }
+import ./samples { launched, rank, stove }
 import ../share/offer { Offer }
 import ./drafts { DraftSeen }
+import ./rankings
 
 // This fails if a user can see or change what's another's, or use what's only for staff. It finds
 // each export by itself, so the list has only what the app is meant to share.
@@ -15,13 +17,29 @@ test "each route keeps users apart" with scenarios {
   access_test.run(play, set_up_users, [
     :shared("/_calls/account/join"),
     :shared("/_calls/reset/*"),
+    // Anyone may look at a launched campaign, and back it.
     :grants_access("/_calls/drafts/launch"),
+    :shared_input("/_calls/rankings/*", "id"),
   ])
 }
 
-// The test above lets a `:shared` route send anything. This one plays a scene twice, changing only
-// a secret, and fails if any route then sends an outsider something different. Copy it for each
-// thing that your app hides, such as a private title or a bid.
+// The tests below play a scene twice, changing only a secret, and fail if any route then sends an
+// outsider something different.
+test "nobody can tell how someone else has ranked an open campaign" with scenarios {
+  set_time_limit(5m)
+  two_worlds.run(play, worlds => {
+    (ann, bo, cy) = (joined("ann"), joined("bo"), joined("cy"))
+    id = launched(ann)
+    rank(cy, id, [1])
+    _ = worlds.secretly_either(
+      owner: bo,
+      outsiders: [ann, cy, signed_in("admin"), anonymous()],
+      () => bo.post_call(Server.rankings.save(id, Seen.of([]), [0])),
+      () => bo.post_call(Server.rankings.save(id, Seen.of([]), [2, 1, 0])),
+    )
+  })
+}
+
 test "only staff can tell what a member's email address is" with scenarios {
   set_time_limit(5m)
   two_worlds.run(play, worlds => {
@@ -59,10 +77,15 @@ fn set_up_users(name: Str) -> Customer {
 }
 
 // The test can't make up an offer, so this gives it a working call of each export to copy.
-fn try_each_export(creator: TestClient, name: Str) {
+fn try_each_export(user: TestClient, name: Str) {
   offer = Offer { ..stove(), title: "{name}'s stove" }
-  _ = creator.send(Server.drafts.create(offer))
-  spare = DraftSeen { id: creator.send(Server.drafts.create(offer)), offer }
-  creator.send(Server.drafts.delete(calls.Seen.of(spare)))
-  _ = launched(creator)
+  _ = user.send(Server.drafts.create(offer))
+  spare = DraftSeen { id: user.send(Server.drafts.create(offer)), offer }
+  user.send(Server.drafts.delete(Seen.of(spare)))
+  _ = launched(user)
+
+  backed = launched(signed_in("admin"))
+  rank(user, backed, [0])
+  user.send(Server.rankings.withdraw(backed, Seen.of([0])))
+  rank(user, backed, [2, 1])
 }

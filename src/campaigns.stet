@@ -8,7 +8,7 @@ import ./state { Campaign, State }
 // A campaign is `counting` from its closing time until the count has been saved.
 pub type Phase = draft | open(closes_at: Moment) | counting
 
-pub data Listing { key id: Text, creator: Text, offer: Offer, phase: Phase }
+pub data Listing { key id: Text, creator: Text, offer: Offer, phase: Phase, backer_count: Int }
 
 pub data CampaignPage { listing: Listing, part: Part }
 
@@ -17,6 +17,7 @@ pub fn listing(db: State, id: Str, campaign: Campaign, now: Moment) -> Listing {
     id,
     creator: account.name_of(db, campaign.creator_id),
     offer: campaign.offer,
+    backer_count: db.rankings.count_under(id),
     phase: match campaign.stage {
       :draft => :draft
       :open(closes_at) => if now < closes_at { :open(closes_at) } else { :counting }

@@ -19,3 +19,9 @@ pub fn is_next_stage(before: Stage?, after: Stage?, now: Moment) -> Bool {
     else => before == after
   }
 }
+
+pub fn takes_rankings(campaign: Campaign?, backer_id: Str, now: Moment) -> Bool {
+  campaign?.stage is some(:open(closes_at))
+    and now < closes_at
+    and campaign?.creator_id != backer_id
+}

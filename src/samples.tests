@@ -1,6 +1,8 @@
 // The campaign that the scenes share.
 import calls { Seen }
 import server/scenarios { TestClient }
+import ../share/ranking { Ranking }
+import ./rankings
 import ./drafts { DraftSeen }
 import ../share/offer { Offer, Version }
 
@@ -21,4 +23,9 @@ pub fn launched(creator: TestClient, offer: Offer = stove(), open_for: Duration 
   id = creator.send(Server.drafts.create(offer))
   creator.send(Server.drafts.launch(Seen.of(DraftSeen { id, offer }), Clock.now() + open_for))
   id
+}
+
+pub fn rank(backer: TestClient, id: Str, ranking: Ranking) {
+  seen = Seen.of(backer.send(Server.rankings.mine(id)))
+  backer.send(Server.rankings.save(id, seen, ranking))
 }

@@ -1,9 +1,11 @@
 // What the server saves, and the rules that it follows. Rows are held in memory, and each change is
 // synced to a log on disk before the reply is sent.
 import server/members
+import server/private_rows { Private }
 import server/saved_state
 import server/store
 import ../share/offer { Offer }
+import ../share/ranking { Ranking }
 import ./roles { Role }
 import ./row_rules
 
@@ -21,10 +23,21 @@ pub CampaignIndexes is store.Indexes<Text, Campaign> {
   fn add_keys(edit self, _id: Text, campaign: Campaign) { @creator.add(campaign.creator_id) }
 }
 
+// A campaign's id, and then its backer's.
+pub type RankingKey = (Text, Text)
+
+pub data RankingIndexes { backer: store.Index<Text> }
+
+pub RankingIndexes is store.Indexes<RankingKey, Private<Ranking>> {
+  fn add_keys(edit self, key: RankingKey, _ranking: Private<Ranking>) { @backer.add(key.1) }
+}
+
 pub type State {
   // By user id. Show these to others, and not email addresses.
   pub names: store.Table<Text, UserName> = store.Table(),
   pub campaigns: store.Table<Text, Campaign, store.InMemory, CampaignIndexes> = store.Table(),
+  pub rankings: store.Table<RankingKey, Private<Ranking>, store.InMemory, RankingIndexes> =
+    store.Table(),
 }
 
 pub State is store.Tables
@@ -51,7 +64,7 @@ pub State is saved_state.Stored {
   // nothing is saved.
   fn rules(before: State, after: State, edit tx: saved_state.Tx) {
     // A new table won't compile until it's listed here. Give it a rule, or write `name: _`.
-    State { names, campaigns } = after
+    State { names, campaigns, rankings } = after
 
     only_own_name = names.all_changes(before.names, (member_id, _, _) => member_id == tx.user_id)
     tx.guard_rule(
@@ -79,5 +92,19 @@ pub State is saved_state.Stored {
 
     kept_stages = tx.keeps_rule("a campaign goes through its stages in order", in_order)
     proved require kept_stages
+
+    only_own = rankings.all_changes(before.rankings, (key, _, saved) => {
+      key.1 == tx.user_id and (saved is none or saved?.owner == tx.user_id)
+    })
+
+    kept_owners = tx.keeps_rule("only its backer can change a ranking", only_own)
+    proved require kept_owners
+
+    in_time = rankings.all_changes(before.rankings, (key, _, _) => {
+      row_rules.takes_rankings(campaigns.get(key.0), tx.user_id, tx.now)
+    })
+
+    kept_locks = tx.keeps_rule("rankings lock at closing, and a creator has none", in_time)
+    proved require kept_locks
   }
 }

@@ -5,12 +5,17 @@ import ./samples { stove }
 const closing_time = Moment.epoch() + 2h
 const in_time = closing_time - 1ms
 
-// Ann has a draft and an open campaign, whose ids are those words.
+// Ann has a draft and an open campaign, whose ids are those words. Bo backs the open one.
 fn sample_state() -> State {
   var sample = State {}
   sample.campaigns.insert("draft", anns(:draft))
   sample.campaigns.insert("open", anns(:open(closing_time)))
+  put_ranking(edit sample, "open", "bo", [1, 0])
   sample
+}
+
+fn put_ranking(edit db: State, id: Str, backer: Str, ranking: Ranking) {
+  db.rankings.put((id, backer), Private(backer, ranking))
 }
 
 fn anns(stage: Stage) -> Campaign { Campaign { creator_id: "ann", offer: stove(), stage } }
@@ -58,4 +63,20 @@ test "what's offered never changes after launch" {
 test "a campaign goes through its stages in order" {
   expect not is_allowed("ann", db => db.campaigns.put("draft", anns(:open(in_time))))
   expect not is_allowed("ann", db => db.campaigns.put("open", anns(:draft)))
+}
+
+test "only its backer can change a ranking" {
+  (user, role) = (each("ann", "bo", "cy", ""), each(Role.member, Role.admin))
+  expect is_allowed(user, role: role, db => put_ranking(edit db, "open", "bo", [2]))
+    == (user == "bo")
+  expect is_allowed(user, role: role, db => db.rankings.remove(("open", "bo"))) == (user == "bo")
+  expect not is_allowed(user, db => db.rankings.put(("open", "bo"), Private<Ranking>("cy", [2])))
+}
+
+test "rankings lock at closing, and a creator has none" {
+  expect not is_allowed("bo", now: closing_time, db => put_ranking(edit db, "open", "bo", [2]))
+  expect not is_allowed("bo", now: closing_time, db => db.rankings.remove(("open", "bo")))
+  expect not is_allowed("cy", now: closing_time, db => put_ranking(edit db, "open", "cy", [2]))
+  expect not is_allowed("bo", db => put_ranking(edit db, each("draft", "missing"), "bo", [2]))
+  expect not is_allowed("ann", db => put_ranking(edit db, "open", "ann", [2]))
 }

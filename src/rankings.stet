@@ -1,0 +1,49 @@
+// A backer's own ranking. Each call names the ranking that the backer was looking at, which is
+// empty if they had none, so that one device can't undo another unawares.
+import calls { Seen }
+import server/backend { Tx, User }
+import server/private_rows { Private }
+import ../share/ranking { Ranking }
+import ./access
+import ./schedule
+import ./state { Campaign, State }
+
+const changed_elsewhere = "You've changed your ranking somewhere else. Check it, and try again."
+
+// It's empty for a visitor, and for someone who isn't backing this campaign.
+export query mine(user: User?, db: State, id: Text) -> List<Size> by anyone {
+  backer = user else return []
+  access.own_ranking(db, backer.id, id)
+}
+
+export mutation save(
+  edit db: State,
+  edit tx: Tx,
+  id: Text,
+  seen: Seen<List<Size>>,
+  ranking: Ranking,
+) {
+  campaign = access.campaign_to_back(db, tx.user_id, id)
+  check_can_rank(campaign, ranking, tx.now)
+  seen.check_unchanged(access.own_ranking(db, tx.user_id, id), changed_elsewhere)
+  db.rankings.put((id, tx.user_id), Private(tx.user_id, ranking))
+}
+
+export mutation withdraw(edit db: State, edit tx: Tx, id: Text, seen: Seen<List<Size>>) {
+  _ = schedule.check_open(access.campaign_to_back(db, tx.user_id, id), tx.now)
+  seen.check_unchanged(access.own_ranking(db, tx.user_id, id), changed_elsewhere)
+  db.rankings.remove((id, tx.user_id))
+}
+
+// The rules would all hold if every ranking were refused, so this claims exactly when one passes.
+fn check_can_rank(campaign: Campaign, ranking: Ranking, now: Moment) {
+  claim succeeds
+    == (campaign.stage is :open(closes_at)
+      and now < closes_at
+      and (every version in ranking { version < campaign.offer.versions.size }))
+
+  _ = schedule.check_open(campaign, now)
+  if ranking.any(version => version >= campaign.offer.versions.size) {
+    fail calls.invalid("That isn't one of this campaign's versions.")
+  }
+}
