@@ -1,29 +1,53 @@
 // One campaign: what's offered, beside a panel for whatever this person can do about it.
 import locale
 import widgets/relative_time { RelativeTime }
-import ../../src/campaigns { Listing }
+import ../../src/campaigns { CampaignPage, Listing }
+import ../../src/rankings
+import ./ballot { Ballot }
 import ./draft_panel { DraftPanel }
 import ./layout { Layout }
+import ./sign_in { SignInButton }
 import ./swatches { Cover }
 import ./version_list { VersionList }
 
 view CampaignScreen(id: Text) at "/campaigns/{id}" in Layout {
   live page = await Server.campaigns.get(id)
+  live ranking = await Server.rankings.mine(id)
   live listing = @page.listing
 
   <title>{@listing.offer.title}</title>
   <main class="flow">
     <Heading listing={@listing}/>
-    <div class="with-panel">
-      <section>
-        <h2>"Versions"</h2>
-        <VersionList offer={@listing.offer}/>
-      </section>
-      <aside>
-        if @listing.phase is :draft { <DraftPanel listing={@listing}/> }
-      </aside>
-    </div>
+    if @listing.phase is :open(_) and @page.part is :member {
+      <Ballot listing={@listing} saved={@ranking}/>
+    } else {
+      <div class="with-panel">
+        <section>
+          <h2>"Versions"</h2>
+          <VersionList offer={@listing.offer}/>
+        </section>
+        <aside><Panel page={@page}/></aside>
+      </div>
+    }
   </main>
+}
+
+view Panel(page: CampaignPage) {
+  match page.listing.phase {
+    :draft => <DraftPanel listing={page.listing}/>
+    :open(_) => if page.part is :visitor { <VisitorPanel/> }
+    :counting => <p class="alert">"Rankings are locked. The result will be here in a moment."</p>
+  }
+}
+
+view VisitorPanel() {
+  <div class="card stack">
+    <h2>"Want one?"</h2>
+    <p class="muted">
+      "Rank the versions that you'd accept, in private. You'll get the highest one that reaches its factory minimum."
+    </p>
+    <SignInButton class="primary">"Sign in to rank them"</SignInButton>
+  </div>
 }
 
 view Heading(listing: Listing) {
@@ -35,6 +59,9 @@ view Heading(listing: Listing) {
     <div class="stack">
       <Cover versions={listing.offer.versions}/>
       <dl class="stats">
+        if listing.phase is not :draft {
+          <div><dt>"Backers"</dt><dd class="backer-count">{listing.backer_count.with_commas()}</dd></div>
+        }
         match listing.phase {
           :draft => {}
           :open(closes_at) => <div>
