@@ -2,7 +2,6 @@
 import test_tabs { BrowserTab, css, open_tab }
 import server/scenarios { becomes_true, wait }
 import ./account { join_by_form, joined }
-import ./campaigns
 import ./main { play }
 import ./rankings
 import ./samples { launched, rank }

@@ -3,10 +3,10 @@ import server/backend { Now, User }
 import ../share/offer { Offer }
 import ./access { Part }
 import ./account
-import ./state { Campaign, State }
+import ./state { Campaign, Decision, State }
 
 // A campaign is `counting` from its closing time until the count has been saved.
-pub type Phase = draft | open(closes_at: Moment) | counting
+pub type Phase = draft | open(closes_at: Moment) | counting | decided(Decision)
 
 pub data Listing { key id: Text, creator: Text, offer: Offer, phase: Phase, backer_count: Int }
 
@@ -21,6 +21,7 @@ pub fn listing(db: State, id: Str, campaign: Campaign, now: Moment) -> Listing {
     phase: match campaign.stage {
       :draft => :draft
       :open(closes_at) => if now < closes_at { :open(closes_at) } else { :counting }
+      :decided(decision) => :decided(decision)
     },
   }
 }

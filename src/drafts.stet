@@ -32,8 +32,7 @@ export mutation launch(edit db: State, edit tx: Tx, seen: Seen<DraftSeen>, close
   id = seen.value.id
   saved = own_draft(db, tx.user_id, id)
   seen.check_unchanged(DraftSeen { id, offer: saved.offer })
-  schedule.check_closing_time(closes_at, tx.now)
-  db.campaigns.put(id, Campaign { ..saved, stage: :open(closes_at) })
+  db.campaigns.put(id, Campaign { ..saved, stage: :open(schedule.closing_time(closes_at, tx.now)) })
 }
 
 export mutation delete(edit db: State, edit tx: Tx, seen: Seen<DraftSeen>) {

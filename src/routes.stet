@@ -4,6 +4,7 @@ import server/http
 import ./account
 import ./account_mail
 import ./campaigns
+import ./closing
 import ./drafts
 import ./people
 import ./rankings
@@ -26,6 +27,7 @@ pub fn add(edit router: backend.Router) {
   rankings.add_routes(edit router)
   reset.add_routes(edit router)
   backend.add_sign_out(edit router, database)
+  router.background(() => closing.count_when_due())
   router.background(() => account_mail.send_codes(database))
   router.background(() => account_mail.send_links(database))
 }

@@ -1,21 +1,28 @@
 // What each rule in `State.rules` asks of one row. A row is none before it's added, and after it's
 // removed. Only the rules may call these, so that a slip in a mutation can't be shared by its rule.
+import ../share/count { Tally }
 import ./state { Campaign, Stage }
 
-pub fn is_changed_by_right(before: Campaign?, after: Campaign?, user_id: Str) -> Bool {
+pub fn is_creators_change(before: Campaign?, after: Campaign?, user_id: Str) -> Bool {
   (before is none or before?.creator_id == user_id)
     and (after is none or after?.creator_id == user_id)
 }
 
+// The count at the closing time is the one change that has no caller.
+pub fn is_due_count(before: Campaign?, after: Campaign?, now: Moment) -> Bool {
+  before?.stage is some(:open(closes_at)) and closes_at <= now and after?.stage is some(:decided(_))
+}
+
 pub fn keeps_its_offer(before: Campaign?, after: Campaign?) -> Bool {
   was = before else return true
-  was.stage is :draft or after?.offer == was.offer
+  was.stage is :draft or (after?.offer == was.offer and after?.creator_id == was.creator_id)
 }
 
 pub fn is_next_stage(before: Stage?, after: Stage?, now: Moment) -> Bool {
   match (before else :draft, after else :draft) {
     (:draft, :draft) => true
     (:draft, :open(closes_at)) => now < closes_at
+    (:open(_), :decided(_)) => true
     else => before == after
   }
 }
@@ -24,4 +31,23 @@ pub fn takes_rankings(campaign: Campaign?, backer_id: Str, now: Moment) -> Bool 
   campaign?.stage is some(:open(closes_at))
     and now < closes_at
     and campaign?.creator_id != backer_id
+}
+
+pub fn meets_minimums(saved: Campaign?) -> Bool {
+  some(Campaign { offer, stage: :decided(decision), .. }) = saved else return true
+  order = decision.outcome.order
+  order.backers.size == offer.versions.size and order.standing.all(version => {
+    version < offer.versions.size and order.backers[version] >= offer.versions[version].minimum
+  })
+}
+
+pub fn has_a_unit_for_each(order: Tally, rankings: [List<Size>]) -> Bool {
+  var units = order.backers.map(_ => Size(0))
+  for ranking in rankings {
+    if ranking.first_where(choice => order.standing.has(choice)) is some(version) {
+      units[version] += 1
+    }
+  }
+
+  units == order.backers
 }

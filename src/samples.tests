@@ -1,8 +1,11 @@
 // The campaign that the scenes share.
 import calls { Seen }
-import server/scenarios { TestClient }
+import server/scenarios { TestClient, anonymous }
 import ../share/ranking { Ranking }
 import ./rankings
+import ../share/count { Outcome }
+import ./account { joined }
+import ./campaigns
 import ./drafts { DraftSeen }
 import ../share/offer { Offer, Version }
 
@@ -28,4 +31,21 @@ pub fn launched(creator: TestClient, offer: Offer = stove(), open_for: Duration 
 pub fn rank(backer: TestClient, id: Str, ranking: Ranking) {
   seen = Seen.of(backer.send(Server.rankings.mine(id)))
   backer.send(Server.rankings.save(id, seen, ranking))
+}
+
+// Has a new person save each ranking. Their names are backer0, backer1 and so on.
+pub fn backed_by(id: Str, lists: [List<Size>]) -> List<TestClient> {
+  var backers = List<TestClient>()
+  for number, list in lists {
+    backers.push(joined("backer{number}"))
+    rank(backers[number], id, list)
+  }
+
+  backers
+}
+
+pub fn outcome_of(id: Str) -> Outcome {
+  :decided(decision) =
+    anonymous().send(Server.campaigns.get(id)).listing.phase else panic("it hasn't been counted")
+  decision.outcome
 }

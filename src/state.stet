@@ -4,6 +4,7 @@ import server/members
 import server/private_rows { Private }
 import server/saved_state
 import server/store
+import ../share/count { Outcome }
 import ../share/offer { Offer }
 import ../share/ranking { Ranking }
 import ./roles { Role }
@@ -13,14 +14,19 @@ import ./row_rules
 pub type UserName = Text
   where not it.is_blank() and it.char_count() <= 100, "Enter a name of up to 100 characters."
 
-pub type Stage = draft | open(closes_at: Moment)
+pub data Decision { closed_at: Moment, outcome: Outcome }
+
+pub type Stage = draft | open(closes_at: Moment) | decided(Decision)
 
 pub data Campaign { creator_id: Text, offer: Offer, stage: Stage = :draft }
 
-pub data CampaignIndexes { creator: store.Index<Text> }
+pub data CampaignIndexes { creator: store.Index<Text>, closes: store.Due }
 
 pub CampaignIndexes is store.Indexes<Text, Campaign> {
-  fn add_keys(edit self, _id: Text, campaign: Campaign) { @creator.add(campaign.creator_id) }
+  fn add_keys(edit self, _id: Text, campaign: Campaign) {
+    @creator.add(campaign.creator_id)
+    if campaign.stage is :open(closes_at) { @closes.add(closes_at) }
+  }
 }
 
 // A campaign's id, and then its backer's.
@@ -73,7 +79,8 @@ pub State is saved_state.Stored {
     )
 
     by_right = campaigns.all_changes(before.campaigns, (_, was, is_now) => {
-      row_rules.is_changed_by_right(was, is_now, tx.user_id)
+      row_rules.is_creators_change(was, is_now, tx.user_id)
+        or row_rules.is_due_count(was, is_now, tx.now)
     })
 
     kept_rights = tx.keeps_rule("only its creator can change a campaign", by_right)
@@ -106,5 +113,25 @@ pub State is saved_state.Stored {
 
     kept_locks = tx.keeps_rule("rankings lock at closing, and a creator has none", in_time)
     proved require kept_locks
+
+    big_enough = campaigns.all_changes(before.campaigns, (_, _, campaign) => {
+      row_rules.meets_minimums(campaign)
+    })
+
+    kept_minimums = tx.keeps_rule("every version ordered meets its minimum", big_enough)
+    proved require kept_minimums
+
+    // The count is proved to get this right. This checks that it was given the right rankings.
+    adds_up = campaigns.all_changes(before.campaigns, (id, _, campaign) => {
+      some(:decided(decision)) = campaign?.stage else return true
+      var saved = List<List<Size>>()
+      for stored in rankings.all().under(id).values() {
+        saved.push(stored.read(private_rows.read_as(stored.owner)) else never)
+      }
+
+      row_rules.has_a_unit_for_each(decision.outcome.order, saved)
+    })
+
+    tx.guard_rule("the order has one unit for each backer who gets a version", adds_up)
   }
 }

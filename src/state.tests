@@ -1,16 +1,19 @@
 // These tests break each rule in `State.rules` on purpose. The mutations never do, so nothing else
 // would notice if a rule were weakened or removed.
+import ../share/count { Tally }
 import ./samples { stove }
 
 const closing_time = Moment.epoch() + 2h
 const in_time = closing_time - 1ms
 
-// Ann has a draft and an open campaign, whose ids are those words. Bo backs the open one.
+// Ann has a campaign at each stage, whose id is the stage's name. Bo and Di back the open one.
 fn sample_state() -> State {
   var sample = State {}
   sample.campaigns.insert("draft", anns(:draft))
   sample.campaigns.insert("open", anns(:open(closing_time)))
+  sample.campaigns.insert("decided", decided([], [0, 0, 0]))
   put_ranking(edit sample, "open", "bo", [1, 0])
+  put_ranking(edit sample, "open", "di", [2, 1])
   sample
 }
 
@@ -19,6 +22,11 @@ fn put_ranking(edit db: State, id: Str, backer: Str, ranking: Ranking) {
 }
 
 fn anns(stage: Stage) -> Campaign { Campaign { creator_id: "ann", offer: stove(), stage } }
+
+fn decided(made: List<Size>, units: List<Size>) -> Campaign {
+  outcome = Outcome { rounds: [], order: Tally { standing: made, backers: units } }
+  anns(:decided(Decision { closed_at: closing_time, outcome }))
+}
 
 // Returns whether the rules let `user_id` make this edit to the sample.
 fn is_allowed(
@@ -63,6 +71,8 @@ test "what's offered never changes after launch" {
 test "a campaign goes through its stages in order" {
   expect not is_allowed("ann", db => db.campaigns.put("draft", anns(:open(in_time))))
   expect not is_allowed("ann", db => db.campaigns.put("open", anns(:draft)))
+  expect not is_allowed("ann", db => db.campaigns.put("draft", decided([], [0, 0, 0])))
+  expect not is_allowed("ann", db => db.campaigns.put("decided", anns(:open(closing_time))))
 }
 
 test "only its backer can change a ranking" {
@@ -77,6 +87,30 @@ test "rankings lock at closing, and a creator has none" {
   expect not is_allowed("bo", now: closing_time, db => put_ranking(edit db, "open", "bo", [2]))
   expect not is_allowed("bo", now: closing_time, db => db.rankings.remove(("open", "bo")))
   expect not is_allowed("cy", now: closing_time, db => put_ranking(edit db, "open", "cy", [2]))
-  expect not is_allowed("bo", db => put_ranking(edit db, each("draft", "missing"), "bo", [2]))
+  expect not is_allowed(
+    "bo",
+    db => put_ranking(edit db, each("draft", "decided", "missing"), "bo", [2]),
+  )
   expect not is_allowed("ann", db => put_ranking(edit db, "open", "ann", [2]))
+}
+
+fn may_count(user_id: Str, now: Moment, counted: Campaign) -> Bool {
+  is_allowed(user_id, now: now, db => db.campaigns.put("open", counted))
+}
+
+test "only its creator can have a campaign counted before its closing time" {
+  (user, counted) = (each("ann", "bo", ""), decided([1], [0, 2, 0]))
+  expect may_count(user, in_time, counted) == (user == "ann")
+  expect may_count("", closing_time, counted)
+  expect not may_count("", closing_time, Campaign { ..counted, creator_id: "bo" })
+}
+
+test "every version ordered meets its minimum" {
+  expect not may_count("", closing_time, decided([0], [1, 0, 0]))
+}
+
+test "the order has one unit for each backer who gets a version" {
+  expect not may_count("", closing_time, decided([1], [0, 3, 0]))
+  expect not may_count("", closing_time, decided([1], [1, 2, 0]))
+  expect not may_count("", closing_time, decided([0], [3, 0, 0]))
 }

@@ -36,7 +36,12 @@ pub view Ballot(listing: Listing, saved: List<Size>) {
 
   fn withdraw() {
     detail = "Your ranking will be deleted. You can back it again until it closes."
-    if await dialog.confirm("Stop backing this?", detail: detail, accept: "Stop backing", is_destructive: true) {
+    if await dialog.confirm(
+      "Stop backing this?",
+      detail: detail,
+      accept: "Stop backing",
+      is_destructive: true,
+    ) {
       await Server.rankings.withdraw(listing.id, @decision.seen)
       @edited = none
       toasts.show("You're no longer backing {listing.offer.title}.")
@@ -56,7 +61,9 @@ pub view Ballot(listing: Listing, saved: List<Size>) {
           />
         }
       </VersionList>
-      if @is_unsaved { <a class="button primary unsaved" href="#ranking">"Review and save"</a> }
+      if @is_unsaved {
+        <a class="button primary unsaved" href="#ranking">"Review and save"</a>
+      }
     </section>
     <aside id="ranking">
       <div class="card stack">
@@ -78,7 +85,9 @@ pub view Ballot(listing: Listing, saved: List<Size>) {
         }
         if not saved.is_empty() {
           <div class="row">
-            if @is_unsaved { <button class="ghost" on.click={@edited = none}>"Undo changes"</button> }
+            if @is_unsaved {
+              <button class="ghost" on.click={@edited = none}>"Undo changes"</button>
+            }
             <button class="ghost end" on.click={await withdraw()}>"Withdraw"</button>
           </div>
         }
@@ -139,7 +148,9 @@ view Choices(offer: Offer, choices: List<Size>, on.change: List<Size>) {
       </div>
     }
   </Sortable>
-  <p class="muted">"You'll get one unit: the highest of these that's made, or nothing if none is."</p>
+  <p class="muted">
+    "You'll get one unit: the highest of these that's made, or nothing if none is."
+  </p>
 }
 
 view Terms(creator: Str) {

@@ -36,6 +36,7 @@ view Panel(page: CampaignPage) {
   match page.listing.phase {
     :draft => <DraftPanel listing={page.listing}/>
     :open(_) => if page.part is :visitor { <VisitorPanel/> }
+    :decided(_) => {}
     :counting => <p class="alert">"Rankings are locked. The result will be here in a moment."</p>
   }
 }
@@ -60,7 +61,9 @@ view Heading(listing: Listing) {
       <Cover versions={listing.offer.versions}/>
       <dl class="stats">
         if listing.phase is not :draft {
-          <div><dt>"Backers"</dt><dd class="backer-count">{listing.backer_count.with_commas()}</dd></div>
+          <div>
+            <dt>"Backers"</dt><dd class="backer-count">{listing.backer_count.with_commas()}</dd>
+          </div>
         }
         match listing.phase {
           :draft => {}
@@ -70,6 +73,11 @@ view Heading(listing: Listing) {
             <dd>{locale.date_time(closes_at)}</dd>
           </div>
           :counting => <div><dt>"Closed"</dt><dd>"Counting…"</dd></div>
+          :decided(decision) => <div>
+            <dt>"Versions made"</dt>
+            <dd>"{decision.outcome.order.standing.size} of {listing.offer.versions.size}"</dd>
+            <dd>"Closed {locale.moment_date(decision.closed_at)}"</dd>
+          </div>
         }
       </dl>
     </div>

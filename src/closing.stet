@@ -1,0 +1,33 @@
+// Counts a campaign, when its closing time comes or its creator closes it early.
+import server/backend { Tx }
+import server/jobs
+import server/private_rows
+import ../share/count
+import ./state { Campaign, Decision, State, database }
+
+// With fewer backers than this, the rounds would come close to spelling out each ranking. So they
+// aren't even saved.
+pub const backers_to_show_rounds = 10
+
+// Runs until the server stops.
+pub fn count_when_due() {
+  jobs.when_due(database, db => db.campaigns.times(it => it.closes), count_due)
+}
+
+fn count_due(edit db: State, edit tx: Tx, id: Str) {
+  campaign = db.campaigns.get(id) else return
+  if campaign.stage is :open(closes_at) and closes_at <= tx.now {
+    close(edit db, id, campaign, closes_at)
+  }
+}
+
+pub fn close(edit db: State, id: Str, campaign: Campaign, closed_at: Moment) {
+  var rankings = List<List<Size>>()
+  for stored in db.rankings.all().under(id).values() {
+    rankings.push(stored.read(private_rows.read_as(stored.owner)) else never)
+  }
+
+  var outcome = count.decide(campaign.offer.versions.map(version => version.minimum), rankings)
+  if rankings.size < backers_to_show_rounds { outcome.rounds.clear() }
+  db.campaigns.put(id, Campaign { ..campaign, stage: :decided(Decision { closed_at, outcome }) })
+}
