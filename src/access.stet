@@ -3,6 +3,7 @@
 import calls
 import server/backend { User }
 import server/private_rows
+import ./roles { Role }
 import ./state { Campaign, State }
 
 // What someone is to a campaign.
@@ -32,6 +33,20 @@ pub fn own_campaign(db: State, user_id: Str, id: Str) -> Campaign {
   campaign = visible_campaign(db, user_id, id)
   if campaign.creator_id != user_id {
     fail calls.forbidden("Only this campaign's creator can do that.")
+  }
+
+  campaign
+}
+
+// Anyone can publish a campaign, so staff need a way to stop one.
+pub fn may_call_off(campaign: Campaign, user_id: Str, rank: Int) -> Bool {
+  user_id == campaign.creator_id or rank >= Role.staff.rank()
+}
+
+pub fn campaign_to_call_off(db: State, user_id: Str, rank: Int, id: Str) -> Campaign {
+  campaign = visible_campaign(db, user_id, id)
+  if not may_call_off(campaign, user_id, rank) {
+    fail calls.forbidden("Only its creator or staff can call off a campaign.")
   }
 
   campaign

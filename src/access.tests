@@ -5,6 +5,7 @@ import server/two_worlds
 import ./account { joined, signed_in }
 import ./main { play }
 import ./people { invited }
+import ./running { deadline_of }
 import ./samples { launched, rank, stove }
 import ../share/offer { Offer }
 import ./drafts { DraftSeen }
@@ -82,7 +83,9 @@ fn try_each_export(user: TestClient, name: Str) {
   _ = user.send(Server.drafts.create(offer))
   spare = DraftSeen { id: user.send(Server.drafts.create(offer)), offer }
   user.send(Server.drafts.delete(Seen.of(spare)))
-  _ = launched(user)
+  user.send(Server.running.postpone(deadline_of(launched(user)), Clock.now() + 9h))
+  user.send(Server.running.close_now(deadline_of(launched(user))))
+  user.send(Server.running.call_off(launched(user), "The factory shut."))
 
   backed = launched(signed_in("admin"))
   rank(user, backed, [0])

@@ -3,14 +3,19 @@ import server/backend { Now, User }
 import ../share/offer { Offer }
 import ./access { Part }
 import ./account
-import ./state { Campaign, Decision, State }
+import ./state { CallOff, Campaign, Decision, State }
 
 // A campaign is `counting` from its closing time until the count has been saved.
-pub type Phase = draft | open(closes_at: Moment) | counting | decided(Decision)
+pub type Phase =
+  | draft
+  | open(closes_at: Moment)
+  | counting
+  | decided(Decision)
+  | called_off(CallOff)
 
 pub data Listing { key id: Text, creator: Text, offer: Offer, phase: Phase, backer_count: Int }
 
-pub data CampaignPage { listing: Listing, part: Part }
+pub data CampaignPage { listing: Listing, part: Part, may_call_off: Bool }
 
 pub fn listing(db: State, id: Str, campaign: Campaign, now: Moment) -> Listing {
   Listing {
@@ -22,13 +27,18 @@ pub fn listing(db: State, id: Str, campaign: Campaign, now: Moment) -> Listing {
       :draft => :draft
       :open(closes_at) => if now < closes_at { :open(closes_at) } else { :counting }
       :decided(decision) => :decided(decision)
+      :called_off(ending) => :called_off(ending)
     },
   }
 }
 
 export query get(user: User?, db: State, now: Now, id: Text) -> CampaignPage by anyone {
   campaign = access.visible_campaign(db, user?.id, id)
-  CampaignPage { listing: listing(db, id, campaign, now), part: access.part_in(campaign, user?.id) }
+  CampaignPage {
+    listing: listing(db, id, campaign, now),
+    part: access.part_in(campaign, user?.id),
+    may_call_off: user is some(asker) and access.may_call_off(campaign, asker.id, asker.role),
+  }
 }
 
 export query created(user: User, db: State, now: Now) -> List<Listing> {

@@ -9,6 +9,7 @@ import ./drafts
 import ./people
 import ./rankings
 import ./reset
+import ./running
 import ./state { database }
 
 // To keep one user from filling the server, add `calls_per_tenant` (`stet doc OVERLOAD`).
@@ -26,6 +27,7 @@ pub fn add(edit router: backend.Router) {
   people.add_routes(edit router)
   rankings.add_routes(edit router)
   reset.add_routes(edit router)
+  running.add_routes(edit router)
   backend.add_sign_out(edit router, database)
   router.background(() => closing.count_when_due())
   router.background(() => account_mail.send_codes(database))

@@ -22,6 +22,8 @@ pub fn is_next_stage(before: Stage?, after: Stage?, now: Moment) -> Bool {
   match (before else :draft, after else :draft) {
     (:draft, :draft) => true
     (:draft, :open(closes_at)) => now < closes_at
+    (:open(closes_at), :open(later)) => now < closes_at <= later
+    (:open(closes_at), :called_off(_)) => now < closes_at
     (:open(_), :decided(_)) => true
     else => before == after
   }

@@ -20,6 +20,7 @@ pub fn closing_time(asked: Moment, now: Moment) -> Moment {
 pub fn check_open(campaign: Campaign, now: Moment) -> Moment {
   match campaign.stage {
     :open(closes_at) if now < closes_at => closes_at
+    :called_off(_) => fail calls.forbidden("This campaign has been called off.")
     :draft => fail calls.forbidden("This campaign hasn't been launched.")
     :open(_) | :decided(_) =>
       fail calls.forbidden("This campaign has closed, and its rankings are locked.")

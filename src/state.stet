@@ -14,9 +14,13 @@ import ./row_rules
 pub type UserName = Text
   where not it.is_blank() and it.char_count() <= 100, "Enter a name of up to 100 characters."
 
-pub data Decision { closed_at: Moment, outcome: Outcome }
+pub type Reason = Text
+  where not it.is_blank() and it.char_count() <= 500, "Give a reason, in up to 500 characters."
 
-pub type Stage = draft | open(closes_at: Moment) | decided(Decision)
+pub data Decision { closed_at: Moment, outcome: Outcome }
+pub data CallOff { at: Moment, reason: Reason, is_by_staff: Bool }
+
+pub type Stage = draft | open(closes_at: Moment) | decided(Decision) | called_off(CallOff)
 
 pub data Campaign { creator_id: Text, offer: Offer, stage: Stage = :draft }
 
@@ -81,9 +85,13 @@ pub State is saved_state.Stored {
     by_right = campaigns.all_changes(before.campaigns, (_, was, is_now) => {
       row_rules.is_creators_change(was, is_now, tx.user_id)
         or row_rules.is_due_count(was, is_now, tx.now)
+        or (tx.role >= Role.staff.rank() and is_now?.stage is some(:called_off(_)))
     })
 
-    kept_rights = tx.keeps_rule("only its creator can change a campaign", by_right)
+    kept_rights = tx.keeps_rule(
+      "only its creator can change a campaign, though staff can call it off",
+      by_right,
+    )
     proved require kept_rights
 
     same_offers = campaigns.all_changes(before.campaigns, (_, was, is_now) => {

@@ -5,6 +5,7 @@ import ./samples { stove }
 
 const closing_time = Moment.epoch() + 2h
 const in_time = closing_time - 1ms
+const called_off = Stage.called_off(CallOff { at: in_time, reason: "Spam", is_by_staff: true })
 
 // Ann has a campaign at each stage, whose id is the stage's name. Bo and Di back the open one.
 fn sample_state() -> State {
@@ -113,4 +114,22 @@ test "the order has one unit for each backer who gets a version" {
   expect not may_count("", closing_time, decided([1], [0, 3, 0]))
   expect not may_count("", closing_time, decided([1], [1, 2, 0]))
   expect not may_count("", closing_time, decided([0], [3, 0, 0]))
+}
+
+test "a campaign can be postponed or called off until its closing time, and never hurried" {
+  now = each(in_time, closing_time)
+  stage = each(Stage.open(closing_time + 1h), called_off)
+  expect is_allowed("ann", now: now, db => db.campaigns.put("open", anns(stage)))
+    == (now == in_time)
+  early = anns(:open(closing_time - 1m))
+  expect not is_allowed("ann", now: Moment.epoch(), db => db.campaigns.put("open", early))
+}
+
+test "staff can call off an open campaign, and do nothing else to one" {
+  expect is_allowed("bo", role: :staff, db => db.campaigns.put("open", anns(called_off)))
+  expect not is_allowed("bo", db => db.campaigns.put("open", anns(called_off)))
+  id = each("draft", "decided", "new")
+  expect not is_allowed("bo", role: :staff, db => db.campaigns.put(id, anns(called_off)))
+  later = anns(:open(closing_time + 1h))
+  expect not is_allowed("bo", role: :staff, db => db.campaigns.put("open", later))
 }

@@ -6,6 +6,7 @@ import ../../src/rankings
 import ./ballot { Ballot }
 import ./draft_panel { DraftPanel }
 import ./layout { Layout }
+import ./running_panel { CallOffButton, RunningPanel }
 import ./sign_in { SignInButton }
 import ./swatches { Cover }
 import ./version_list { VersionList }
@@ -29,13 +30,23 @@ view CampaignScreen(id: Text) at "/campaigns/{id}" in Layout {
         <aside><Panel page={@page}/></aside>
       </div>
     }
+    if @listing.phase is :open(_) and @page.may_call_off { <p><CallOffButton id={id}/></p> }
   </main>
 }
 
 view Panel(page: CampaignPage) {
   match page.listing.phase {
     :draft => <DraftPanel listing={page.listing}/>
-    :open(_) => if page.part is :visitor { <VisitorPanel/> }
+    :open(closes_at) if page.part is :creator => <RunningPanel
+      listing={page.listing}
+      closes_at={closes_at}
+    />
+    :open(_) => <VisitorPanel/>
+    :called_off(ending) => <div class="card stack">
+      <h2>"Called off by {if ending.is_by_staff { "staff" } else { page.listing.creator }}"</h2>
+      <p class="pitch">{ending.reason}</p>
+      <p class="muted">"No version is being made."</p>
+    </div>
     :decided(_) => {}
     :counting => <p class="alert">"Rankings are locked. The result will be here in a moment."</p>
   }
@@ -73,6 +84,9 @@ view Heading(listing: Listing) {
             <dd>{locale.date_time(closes_at)}</dd>
           </div>
           :counting => <div><dt>"Closed"</dt><dd>"Counting…"</dd></div>
+          :called_off(ending) => <div>
+            <dt>"Called off"</dt><dd>{locale.moment_date(ending.at, :month_and_day)}</dd>
+          </div>
           :decided(decision) => <div>
             <dt>"Versions made"</dt>
             <dd>"{decision.outcome.order.standing.size} of {listing.offer.versions.size}"</dd>

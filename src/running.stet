@@ -1,0 +1,40 @@
+// What can be done to a campaign while it's open.
+import calls { Seen }
+import server/backend { Tx }
+import ./access
+import ./closing
+import ./schedule
+import ./state { CallOff, Campaign, State }
+
+pub type Reason = state.Reason
+
+// An open campaign, as someone saw it when they chose to postpone or close it.
+pub data Deadline { key id: Text, closes_at: Moment }
+
+export mutation postpone(edit db: State, edit tx: Tx, seen: Seen<Deadline>, closes_at: Moment) {
+  campaign = own_open_campaign(db, tx, seen)
+  later = schedule.closing_time(closes_at, tx.now)
+  if later <= seen.value.closes_at {
+    fail calls.invalid("Choose a time after the current closing time.", field: "closes_at")
+  }
+
+  db.campaigns.put(seen.value.id, Campaign { ..campaign, stage: :open(later) })
+}
+
+export mutation close_now(edit db: State, edit tx: Tx, seen: Seen<Deadline>) {
+  closing.close(edit db, seen.value.id, own_open_campaign(db, tx, seen), tx.now)
+}
+
+export mutation call_off(edit db: State, edit tx: Tx, id: Text, reason: Reason) {
+  campaign = access.campaign_to_call_off(db, tx.user_id, tx.role, id)
+  _ = schedule.check_open(campaign, tx.now)
+  ending = CallOff { at: tx.now, reason, is_by_staff: tx.user_id != campaign.creator_id }
+  db.campaigns.put(id, Campaign { ..campaign, stage: :called_off(ending) })
+}
+
+fn own_open_campaign(db: State, tx: Tx, seen: Seen<Deadline>) -> Campaign {
+  id = seen.value.id
+  campaign = access.own_campaign(db, tx.user_id, id)
+  seen.check_unchanged(Deadline { id, closes_at: schedule.check_open(campaign, tx.now) })
+  campaign
+}
