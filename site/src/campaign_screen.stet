@@ -6,6 +6,7 @@ import ../../src/rankings
 import ./ballot { Ballot }
 import ./draft_panel { DraftPanel }
 import ./layout { Layout }
+import ./result_panel { MadeBadge, ResultPanel }
 import ./running_panel { CallOffButton, RunningPanel }
 import ./sign_in { SignInButton }
 import ./swatches { Cover }
@@ -25,16 +26,20 @@ view CampaignScreen(id: Text) at "/campaigns/{id}" in Layout {
       <div class="with-panel">
         <section>
           <h2>"Versions"</h2>
-          <VersionList offer={@listing.offer}/>
+          <VersionList offer={@listing.offer}>
+            view aside(version) {
+              if @listing.phase is :decided(decision) { <MadeBadge order={decision.outcome.order} version={version}/> }
+            }
+          </VersionList>
         </section>
-        <aside><Panel page={@page}/></aside>
+        <aside><Panel page={@page} ranking={@ranking}/></aside>
       </div>
     }
     if @listing.phase is :open(_) and @page.may_call_off { <p><CallOffButton id={id}/></p> }
   </main>
 }
 
-view Panel(page: CampaignPage) {
+view Panel(page: CampaignPage, ranking: [Size]) {
   match page.listing.phase {
     :draft => <DraftPanel listing={page.listing}/>
     :open(closes_at) if page.part is :creator => <RunningPanel
@@ -47,7 +52,8 @@ view Panel(page: CampaignPage) {
       <p class="pitch">{ending.reason}</p>
       <p class="muted">"No version is being made."</p>
     </div>
-    :decided(_) => {}
+    :decided(decision) if not ranking.is_empty() => <ResultPanel offer={page.listing.offer} creator={page.listing.creator} order={decision.outcome.order} ranking={ranking}/>
+    :decided(_) => <ClosedPanel is_visitor={page.part is :visitor}/>
     :counting => <p class="alert">"Rankings are locked. The result will be here in a moment."</p>
   }
 }
@@ -62,6 +68,14 @@ view VisitorPanel() {
   </div>
 }
 
+view ClosedPanel(is_visitor: Bool) {
+  <div class="card stack">
+    <h2>"This campaign has closed"</h2>
+    <p class="muted">"Each backer gets the highest version on their list that's being made."</p>
+    if is_visitor { <SignInButton>"Sign in to see your version"</SignInButton> }
+  </div>
+}
+
 view Heading(listing: Listing) {
   <div class="heading">
     <div class="stack">
@@ -69,7 +83,7 @@ view Heading(listing: Listing) {
       if not listing.offer.pitch.is_blank() { <p class="pitch">{listing.offer.pitch}</p> }
     </div>
     <div class="stack">
-      <Cover versions={listing.offer.versions}/>
+      <Cover listing={listing}/>
       <dl class="stats">
         if listing.phase is not :draft {
           <div>

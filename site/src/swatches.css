@@ -11,3 +11,4 @@ span { box-shadow: inset 0 0 0 1px light-dark(#0002, #fff3); print-color-adjust:
 
 .cover { display: flex; gap: 3px; align-items: end; height: var(--cover-height, 6rem) }
 .cover > span { flex: 1; height: 100%; border-radius: 0.4rem }
+.cover > .dropped { height: 22%; opacity: 0.45 }

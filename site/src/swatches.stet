@@ -1,5 +1,6 @@
 // The versions' colors, which stand in for pictures of the product.
-import ../../share/offer { Color, Version, red_green_blue }
+import ../../share/offer { Color, red_green_blue }
+import ../../src/campaigns { Listing, Phase }
 
 // A patch of one color. Its caller gives it a shape.
 pub view Paint(color: Color, ...span) {
@@ -9,9 +10,20 @@ pub view Paint(color: Color, ...span) {
 
 pub view Swatch(color: Color) { <Paint color={color} class="swatch"/> }
 
-// A stripe for each version, like a fan of paint samples.
-pub view Cover(versions: [Version]) {
+// A stripe for each version, like a fan of paint samples. After the count, just those that are made
+// stand tall.
+pub view Cover(listing: Listing) {
   <div class="cover" aria-hidden="true">
-    for position, version in versions key position { <Paint color={version.color}/> }
+    for position, version in listing.offer.versions key position {
+      <Paint color={version.color} class.dropped={is_out(listing.phase, position)}/>
+    }
   </div>
+}
+
+fn is_out(phase: Phase, version: Size) -> Bool {
+  match phase {
+    :draft | :open(_) | :counting => false
+    :decided(decision) => not decision.outcome.order.standing.has(version)
+    :called_off(_) => true
+  }
 }
