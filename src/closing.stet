@@ -2,12 +2,8 @@
 import server/backend { Tx }
 import server/jobs
 import server/private_rows
-import ../share/count
+import ../share/count { backers_to_show_rounds }
 import ./state { Campaign, Decision, State, database }
-
-// With fewer backers than this, the rounds would come close to spelling out each ranking. So they
-// aren't even saved.
-pub const backers_to_show_rounds = 10
 
 // Runs until the server stops.
 pub fn count_when_due() {

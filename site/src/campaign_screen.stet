@@ -1,12 +1,14 @@
 // One campaign: what's offered, beside a panel for whatever this person can do about it.
 import locale
 import widgets/relative_time { RelativeTime }
+import ../../share/count { Outcome, backers_to_show_rounds }
 import ../../src/campaigns { CampaignPage, Listing }
 import ../../src/rankings
 import ./ballot { Ballot }
 import ./draft_panel { DraftPanel }
 import ./layout { Layout }
 import ./result_panel { MadeBadge, ResultPanel }
+import ./rounds { Rounds }
 import ./running_panel { CallOffButton, RunningPanel }
 import ./sign_in { SignInButton }
 import ./swatches { Cover }
@@ -31,6 +33,7 @@ view CampaignScreen(id: Text) at "/campaigns/{id}" in Layout {
               if @listing.phase is :decided(decision) { <MadeBadge order={decision.outcome.order} version={version}/> }
             }
           </VersionList>
+          if @listing.phase is :decided(decision) { <HowItWasDecided listing={@listing} outcome={decision.outcome}/> }
         </section>
         <aside><Panel page={@page} ranking={@ranking}/></aside>
       </div>
@@ -55,6 +58,17 @@ view Panel(page: CampaignPage, ranking: [Size]) {
     :decided(decision) if not ranking.is_empty() => <ResultPanel offer={page.listing.offer} creator={page.listing.creator} order={decision.outcome.order} ranking={ranking}/>
     :decided(_) => <ClosedPanel is_visitor={page.part is :visitor}/>
     :counting => <p class="alert">"Rankings are locked. The result will be here in a moment."</p>
+  }
+}
+
+view HowItWasDecided(listing: Listing, outcome: Outcome) {
+  <h2 class="later">"How it was decided"</h2>
+  if listing.backer_count >= backers_to_show_rounds {
+    <Rounds versions={listing.offer.versions} outcome={outcome}/>
+  } else {
+    <p class="muted">
+      "With fewer than {backers_to_show_rounds} backers, the rounds would give away people's rankings, so they aren't shown."
+    </p>
   }
 }
 
