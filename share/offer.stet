@@ -1,6 +1,7 @@
 // What a creator offers: a product, and the versions that it could be made in. A form shows the
 // message that follows each `where`.
 import codec
+import fields
 
 pub const max_versions = 24
 
@@ -38,6 +39,8 @@ pub data Version {
   price: Price,
   minimum: Minimum,
 }
+
+pub Version is fields.Fields
 
 pub type Versions = List<Version> where 2 <= it.size <= max_versions, "Offer 2 to 24 versions."
 

@@ -3,6 +3,7 @@
 import calls
 import server/backend { User }
 import server/private_rows
+import ../share/count
 import ./roles { Role }
 import ./state { Campaign, State }
 
@@ -68,5 +69,21 @@ pub fn own_ranking(db: State, user_id: Str, id: Str) -> List<Size> {
   claim if not result.is_empty() { db.rankings.row((id, user_id))?.owner == user_id }
 
   stored = db.rankings.get((id, user_id)) else return []
-  stored.read(private_rows.read_as(user_id)) else []
+  stored.read(private_rows.read_as(user_id))?.ranking else []
+}
+
+pub data Award { version: Size, email: Text }
+
+// What a backer gets, if anything. That's all that anyone else may learn from their ballot.
+pub fn award_of(db: State, id: Str, backer_id: Str) -> Award? {
+  claim if result is some(award) {
+    db.campaigns.row(id)?.stage is some(:decided(counted))
+      and counted.outcome.order.standing.has(award.version)
+  }
+
+  :decided(decision) = (try db.campaigns.get(id)).stage else return none
+  stored = try db.rankings.get((id, backer_id))
+  ballot = try stored.read(private_rows.read_as(backer_id))
+  version = try count.best_choice(ballot.ranking, decision.outcome.order.standing)
+  Award { version, email: ballot.email }
 }

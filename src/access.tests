@@ -10,6 +10,7 @@ import ./samples { launched, rank, stove }
 import ../share/offer { Offer }
 import ./drafts { DraftSeen }
 import ./rankings
+import ./orders
 
 // This fails if a user can see or change what's another's, or use what's only for staff. It finds
 // each export by itself, so the list has only what the app is meant to share.
@@ -20,6 +21,7 @@ test "each route keeps users apart" with scenarios {
     :shared("/_calls/reset/*"),
     // Anyone may look at a launched campaign, and back it.
     :grants_access("/_calls/drafts/launch"),
+    :shared_reply("/_calls/campaigns/get"),
     :shared_input("/_calls/rankings/*", "id"),
   ])
 }
@@ -41,7 +43,39 @@ test "nobody can tell how someone else has ranked an open campaign" with scenari
   })
 }
 
-test "only staff can tell what a member's email address is" with scenarios {
+test "nobody can tell that someone has a draft" with scenarios {
+  set_time_limit(5m)
+  two_worlds.run(play, worlds => {
+    (ann, outsiders) = (joined("ann"), [joined("bo"), signed_in("admin"), anonymous()])
+    _ = worlds.secretly(
+      owner: ann,
+      outsiders: outsiders,
+      () => ann.post_call(Server.drafts.create(stove())),
+    )
+  })
+}
+
+// Bo gets Moss either way, but by a different route.
+test "after the count, nobody learns more of a ranking than the version that it got"
+    with scenarios {
+  set_time_limit(5m)
+  two_worlds.run(play, worlds => {
+    (ann, bo, cy) = (joined("ann"), joined("bo"), joined("cy"))
+    id = launched(ann)
+    rank(cy, id, [1])
+    _ = worlds.secretly_either(
+      owner: bo,
+      outsiders: [copy ann, cy, signed_in("admin"), anonymous()],
+      () => bo.post_call(Server.rankings.save(id, Seen.of([]), [1])),
+      () => bo.post_call(Server.rankings.save(id, Seen.of([]), [2, 1, 0])),
+    )
+
+    ann.send(Server.running.close_now(deadline_of(id)))
+    expect ann.send(Server.orders.get(id)).recipients.size == 2
+  })
+}
+
+test "only staff can tell the email address of a member who backs nothing" with scenarios {
   set_time_limit(5m)
   two_worlds.run(play, worlds => {
     (admin, (bo, _)) = (signed_in("admin"), invited("bo"))

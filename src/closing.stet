@@ -20,7 +20,7 @@ fn count_due(edit db: State, edit tx: Tx, id: Str) {
 pub fn close(edit db: State, id: Str, campaign: Campaign, closed_at: Moment) {
   var rankings = List<List<Size>>()
   for stored in db.rankings.all().under(id).values() {
-    rankings.push(stored.read(private_rows.read_as(stored.owner)) else never)
+    rankings.push(stored.read(private_rows.read_as(stored.owner))?.ranking else never)
   }
 
   var outcome = count.decide(campaign.offer.versions.map(version => version.minimum), rankings)

@@ -5,7 +5,7 @@ import ./account { joined }
 import ./campaigns
 import ./main { play }
 import ./rankings
-import ./samples { backed_by, launched, outcome_of, rank }
+import ./samples { backed_by, launched, outcome_of, rank, wait_for_the_count }
 
 with scenarios
 
@@ -41,7 +41,7 @@ test "the rounds are only kept with ten backers or more" {
   play(() => {
     (id, backer_count) = (launched(joined("ann")), each(9, 10))
     _ = backed_by(id, List.filled<List<Size>>(backer_count, [0]))
-    wait(2h)
+    wait_for_the_count()
     expect outcome_of(id).rounds.size == if backer_count == 10 { 2 } else { 0 }
   })
 }

@@ -18,8 +18,13 @@ import ./people
 import ./routes
 import ./state { database }
 
-// Only its backer, the count and the rules can look inside a saved ranking.
-claim never uses private_rows.read_as except [access.own_ranking, closing.close, state.State.rules]
+// Only these can look inside a saved ranking.
+claim never uses private_rows.read_as except [
+  access.own_ranking,
+  access.award_of,
+  closing.close,
+  state.State.rules,
+]
 
 fn main() {
   system.private_file_modes()  // so that this machine's other users can't read what it saves

@@ -6,7 +6,7 @@ import server/private_rows { Private }
 import ../share/ranking { Ranking }
 import ./access
 import ./schedule
-import ./state { Campaign, State }
+import ./state { Ballot, Campaign, State }
 
 const changed_elsewhere = "You've changed your ranking somewhere else. Check it, and try again."
 
@@ -26,7 +26,8 @@ export mutation save(
   campaign = access.campaign_to_back(db, tx.user_id, id)
   check_can_rank(campaign, ranking, tx.now)
   seen.check_unchanged(access.own_ranking(db, tx.user_id, id), changed_elsewhere)
-  db.rankings.put((id, tx.user_id), Private(tx.user_id, ranking))
+  email = tx.members.get(tx.user_id)?.name else fail calls.refusal(:signed_out)
+  db.rankings.put((id, tx.user_id), Private(tx.user_id, Ballot { ranking, email }))
 }
 
 export mutation withdraw(edit db: State, edit tx: Tx, id: Text, seen: Seen<List<Size>>) {

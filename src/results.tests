@@ -3,7 +3,7 @@ import test_tabs { BrowserTab, css, open_tab }
 import server/scenarios { becomes_true, wait }
 import ./account { joined }
 import ./main { play }
-import ./samples { backed_by, launched, stove }
+import ./samples { backed_by, launched, stove, wait_for_the_count }
 
 with scenarios, test_tabs
 
@@ -35,7 +35,7 @@ test "a visitor sees how many of each version are made" {
   play(() => {
     id = launched(joined("ann"))
     _ = backed_by(id, five_and_one)
-    wait(2h)
+    wait_for_the_count()
     tab = open_tab("/campaigns/{id}")
     expect tab.texts(css(".made")) == ["3 made", "2 made", "Not made"]
     expect tab.texts(css(".stats dd")) == ["6", "2 of 3", "Closed Mar 1, 2027"]
@@ -50,7 +50,7 @@ test "with ten backers, anyone can replay the rounds" {
     for position, minimum in [5, 4, 8] { offer.versions[position].minimum = minimum }
     id = launched(joined("ann"), offer: offer)
     _ = backed_by(id, [[0], [0], [0], [0], [1], [1, 0], [2, 0], [2, 1], [2], [2]])
-    wait(2h)
+    wait_for_the_count()
     tab = open_tab("/campaigns/{id}")
     expect tab.texts(css(".figures")) == ["4 of 5", "2 of 4", "4 of 8"]
     expect tab.texts(css(".verdict")) == ["1 short", "2 short", "4 short"]

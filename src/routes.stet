@@ -5,7 +5,9 @@ import ./account
 import ./account_mail
 import ./campaigns
 import ./closing
+import ./downloads
 import ./drafts
+import ./orders
 import ./people
 import ./rankings
 import ./reset
@@ -23,7 +25,9 @@ pub fn config() -> http.Config {
 pub fn add(edit router: backend.Router) {
   account.add_routes(edit router)
   campaigns.add_routes(edit router)
+  downloads.add_routes(edit router)
   drafts.add_routes(edit router)
+  orders.add_routes(edit router)
   people.add_routes(edit router)
   rankings.add_routes(edit router)
   reset.add_routes(edit router)

@@ -1,6 +1,6 @@
 // The campaign that the scenes share.
 import calls { Seen }
-import server/scenarios { TestClient, anonymous }
+import server/scenarios { TestClient, anonymous, wait }
 import ../share/ranking { Ranking }
 import ./rankings
 import ../share/count { Outcome }
@@ -49,3 +49,6 @@ pub fn outcome_of(id: Str) -> Outcome {
     anonymous().send(Server.campaigns.get(id)).listing.phase else panic("it hasn't been counted")
   decision.outcome
 }
+
+// The count begins at the closing time, and takes a moment to save.
+pub fn wait_for_the_count() { wait(2h + 1s) }

@@ -33,20 +33,23 @@ pub CampaignIndexes is store.Indexes<Text, Campaign> {
   }
 }
 
+// `email` is for the creator, who is only given it if this backer gets a version.
+pub data Ballot { ranking: Ranking, email: Text }
+
 // A campaign's id, and then its backer's.
 pub type RankingKey = (Text, Text)
 
 pub data RankingIndexes { backer: store.Index<Text> }
 
-pub RankingIndexes is store.Indexes<RankingKey, Private<Ranking>> {
-  fn add_keys(edit self, key: RankingKey, _ranking: Private<Ranking>) { @backer.add(key.1) }
+pub RankingIndexes is store.Indexes<RankingKey, Private<Ballot>> {
+  fn add_keys(edit self, key: RankingKey, _ballot: Private<Ballot>) { @backer.add(key.1) }
 }
 
 pub type State {
   // By user id. Show these to others, and not email addresses.
   pub names: store.Table<Text, UserName> = store.Table(),
   pub campaigns: store.Table<Text, Campaign, store.InMemory, CampaignIndexes> = store.Table(),
-  pub rankings: store.Table<RankingKey, Private<Ranking>, store.InMemory, RankingIndexes> =
+  pub rankings: store.Table<RankingKey, Private<Ballot>, store.InMemory, RankingIndexes> =
     store.Table(),
 }
 
@@ -134,7 +137,7 @@ pub State is saved_state.Stored {
       some(:decided(decision)) = campaign?.stage else return true
       var saved = List<List<Size>>()
       for stored in rankings.all().under(id).values() {
-        saved.push(stored.read(private_rows.read_as(stored.owner)) else never)
+        saved.push(stored.read(private_rows.read_as(stored.owner))?.ranking else never)
       }
 
       row_rules.has_a_unit_for_each(decision.outcome.order, saved)

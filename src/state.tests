@@ -19,7 +19,7 @@ fn sample_state() -> State {
 }
 
 fn put_ranking(edit db: State, id: Str, backer: Str, ranking: Ranking) {
-  db.rankings.put((id, backer), Private(backer, ranking))
+  db.rankings.put((id, backer), Private(backer, Ballot { ranking, email: "" }))
 }
 
 fn anns(stage: Stage) -> Campaign { Campaign { creator_id: "ann", offer: stove(), stage } }
@@ -81,7 +81,8 @@ test "only its backer can change a ranking" {
   expect is_allowed(user, role: role, db => put_ranking(edit db, "open", "bo", [2]))
     == (user == "bo")
   expect is_allowed(user, role: role, db => db.rankings.remove(("open", "bo"))) == (user == "bo")
-  expect not is_allowed(user, db => db.rankings.put(("open", "bo"), Private<Ranking>("cy", [2])))
+  cys = Private("cy", Ballot { ranking: [2], email: "" })
+  expect not is_allowed(user, db => db.rankings.put(("open", "bo"), cys))
 }
 
 test "rankings lock at closing, and a creator has none" {

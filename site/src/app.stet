@@ -6,6 +6,7 @@ import ./layout { Layout }
 import ./account_screen
 import ./campaign_screen
 import ./editor_screens
+import ./order_screen
 import ./people_screen
 import ./reset_screens
 import ./studio_screen

@@ -7,7 +7,7 @@ import ../../src/rankings
 import ./ballot { Ballot }
 import ./draft_panel { DraftPanel }
 import ./layout { Layout }
-import ./result_panel { MadeBadge, ResultPanel }
+import ./result_panel { MadeBadge, OrderPanel, ResultPanel }
 import ./rounds { Rounds }
 import ./running_panel { CallOffButton, RunningPanel }
 import ./sign_in { SignInButton }
@@ -30,10 +30,14 @@ view CampaignScreen(id: Text) at "/campaigns/{id}" in Layout {
           <h2>"Versions"</h2>
           <VersionList offer={@listing.offer}>
             view aside(version) {
-              if @listing.phase is :decided(decision) { <MadeBadge order={decision.outcome.order} version={version}/> }
+              if @listing.phase is :decided(decision) {
+                <MadeBadge order={decision.outcome.order} version={version}/>
+              }
             }
           </VersionList>
-          if @listing.phase is :decided(decision) { <HowItWasDecided listing={@listing} outcome={decision.outcome}/> }
+          if @listing.phase is :decided(decision) {
+            <HowItWasDecided listing={@listing} outcome={decision.outcome}/>
+          }
         </section>
         <aside><Panel page={@page} ranking={@ranking}/></aside>
       </div>
@@ -55,7 +59,16 @@ view Panel(page: CampaignPage, ranking: [Size]) {
       <p class="pitch">{ending.reason}</p>
       <p class="muted">"No version is being made."</p>
     </div>
-    :decided(decision) if not ranking.is_empty() => <ResultPanel offer={page.listing.offer} creator={page.listing.creator} order={decision.outcome.order} ranking={ranking}/>
+    :decided(decision) if page.part is :creator => <OrderPanel
+      id={page.listing.id}
+      order={decision.outcome.order}
+    />
+    :decided(decision) if not ranking.is_empty() => <ResultPanel
+      offer={page.listing.offer}
+      creator={page.listing.creator}
+      order={decision.outcome.order}
+      ranking={ranking}
+    />
     :decided(_) => <ClosedPanel is_visitor={page.part is :visitor}/>
     :counting => <p class="alert">"Rankings are locked. The result will be here in a moment."</p>
   }

@@ -1,4 +1,4 @@
-// What the count means for one backer.
+// What the count means for a backer, and for the creator.
 import ../../share/count { Tally, best_choice }
 import ../../share/offer { Offer }
 import ./swatches { Paint, Swatch }
@@ -14,7 +14,9 @@ pub view ResultPanel(offer: Offer, creator: Str, order: Tally, ranking: [Size]) 
       <Paint color={version.color} class="banner"/>
       <hgroup>
         <h2>"You're getting {version.name}"</h2>
-        <p>"It's {price_of(version, offer)}. {creator} has your email address, to arrange the rest."</p>
+        <p>
+          "It's {price_of(version, offer)}. {creator} has your email address, to arrange the rest."
+        </p>
       </hgroup>
     } else {
       <hgroup>
@@ -38,6 +40,20 @@ pub view ResultPanel(offer: Offer, creator: Str, order: Tally, ranking: [Size]) 
         </li>
       }
     </ol>
+  </div>
+}
+
+pub view OrderPanel(id: Text, order: Tally) {
+  <div class="card stack result">
+    if order.standing.is_empty() {
+      <h2>"Nothing reached its minimum"</h2>
+      <p class="muted">"Another try with fewer versions would spread your backers less thinly."</p>
+    } else {
+      units = order.backers.sum().with_noun("unit", "units")
+      <h2>"Order {units} in {order.standing.size.with_noun("version", "versions")}"</h2>
+      <p class="muted">"Every version in your order meets its minimum."</p>
+      <a class="button primary" href="/campaigns/{id}/order">"Open the factory order"</a>
+    }
   </div>
 }
 

@@ -16,10 +16,8 @@ pub view Rounds(versions: [Version], outcome: Outcome) {
   live previous = outcome.rounds.get(@step - 1)
 
   // Every step has the same scale, so that a bar only grows when it gains backers.
-  live scale = max(
-    versions.map(version => version.minimum).max() else 1,
-    outcome.order.backers.max() else 1,
-  )
+  live scale =
+    max(versions.map(version => version.minimum).max() else 1, outcome.order.backers.max() else 1)
 
   <tabs.Tabs
     id="rounds"
@@ -53,7 +51,14 @@ pub view Rounds(versions: [Version], outcome: Outcome) {
   </tabs.Panel>
 }
 
-view Bar(version: Version, count: Int, gained: Int, scale: Int, is_standing: Bool, is_dropping: Bool) {
+view Bar(
+  version: Version,
+  count: Int,
+  gained: Int,
+  scale: Int,
+  is_standing: Bool,
+  is_dropping: Bool,
+) {
   <li class.out={not is_standing}>
     <span class="name">{version.name}</span>
     <span class="track" aria-hidden="true">
@@ -88,7 +93,10 @@ fn what_moved(versions: [Version], round: Round, next: Tally) -> Text {
   if had == 0 { return "{name} had no backers to move." }
   left = round.tally.backers.sum() - next.backers.sum()
   start = "{name} had {words.backers(had)}"
-  if left == 0 { return "{start}, who moved down {if had == 1 { "their list" } else { "their lists" }}." }
+  if left == 0 {
+    return "{start}, who moved down {if had == 1 { "their list" } else { "their lists" }}."
+  }
+
   if left == had { return "{start}, with no choice left." }
   "{start}: {(had - left).with_commas()} moved to another version, and {left.with_commas()} had no choice left."
 }
@@ -96,8 +104,15 @@ fn what_moved(versions: [Version], round: Round, next: Tally) -> Text {
 fn what_happens(versions: [Version], tally: Tally, dropping: Size?) -> Text {
   if dropping is some(version) {
     gap_of_dropped = versions[version].minimum - tally.backers[version]
-    tied = tally.standing.count(other => versions[other].minimum - tally.backers[other] == gap_of_dropped)
-    why = if tied > 1 { "is tied for furthest short, and loses the tie-break" } else { "is furthest short" }
+    tied = tally.standing.count(
+      other => versions[other].minimum - tally.backers[other] == gap_of_dropped
+    )
+    why = if tied > 1 {
+      "is tied for furthest short, and loses the tie-break"
+    } else {
+      "is furthest short"
+    }
+
     return "{versions[version].name} {why}, so it's dropped."
   }
 

@@ -1,0 +1,5 @@
+.lines .row { flex-wrap: nowrap }
+
+@media print {
+  .screen-only { display: none }
+}

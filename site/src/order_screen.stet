@@ -1,0 +1,100 @@
+// A creator's factory order, and who gets which version. Only the order is printed.
+import icons { Icon }
+import locale
+import extra/data_table { DataTable }
+import ../../src/orders { Line, Order, Recipient }
+import ./layout { Layout }
+import ./swatches { Swatch }
+
+view OrderScreen(id: Text) at "/campaigns/{id}/order" in Layout {
+  live order = await Server.orders.get(id)
+
+  <title>"Factory order for {@order.title}"</title>
+  <main class="flow">
+    <header>
+      <hgroup>
+        <h1>"Factory order"</h1>
+        <p>
+          <a href="/campaigns/{id}">{@order.title}</a>
+          ", closed {locale.date_time(@order.closed_at)}"
+        </p>
+      </hgroup>
+      if not @order.lines.is_empty() {
+        <div class="row screen-only">
+          <button on.click={Window.print()}><Icon name={icons.printer}/>"Print"</button>
+          <a class="button primary" href="/downloads/{id}/order.csv" download="">
+            <Icon name={icons.download}/>
+            "Download order"
+          </a>
+        </div>
+      }
+    </header>
+    if @order.lines.is_empty() {
+      <p class="empty">"No version reached its minimum, so there's nothing to order."</p>
+    } else {
+      <Totals order={@order}/>
+      <Lines lines={@order.lines}/>
+      <Recipients id={id} recipients={@order.recipients}/>
+    }
+  </main>
+}
+
+view Totals(order: Order) {
+  <dl class="stats">
+    <div>
+      <dt>"Units to make"</dt><dd>{order.lines.sum(line => line.quantity).with_commas()}</dd>
+    </div>
+    <div><dt>"Versions"</dt><dd>"{order.lines.size}"</dd></div>
+    <div class="screen-only">
+      <dt>"Sales at your prices"</dt>
+      <dd>{locale.money(order.sales, order.currency.code)}</dd>
+    </div>
+    <div class="screen-only">
+      <dt>"Backers who get none"</dt><dd>{order.left_out.with_commas()}</dd>
+    </div>
+  </dl>
+}
+
+view Lines(lines: List<Line>) {
+  live columns = [
+    data_table.column("version.name", "Version"),
+    data_table.column("version.detail", "Details", cell_class: "wrap"),
+    data_table.column("version.minimum", "Minimum"),
+    data_table.column("quantity", "Quantity"),
+  ]
+  live table = data_table.table(lines, line => line.version.name, @columns)
+
+  <div class="lines">
+    <data_table.Table table={@table} label="Factory order">
+      view cell(line, field) {
+        match field {
+          "version.name" => <span class="row">
+            <Swatch color={line.version.color}/>{line.version.name}
+          </span>
+          "quantity" => <strong>{line.quantity.with_commas()}</strong>
+          else => "{@table.cell_text(line, field)}"
+        }
+      }
+    </data_table.Table>
+  </div>
+}
+
+view Recipients(id: Text, recipients: List<Recipient>) {
+  live columns = [
+    data_table.column("name", "Name"),
+    data_table.column("email", "Email"),
+    data_table.column("version", "Version", filter: true),
+  ]
+  live table = data_table.table(recipients, backer => backer.id, @columns, default_sort: "name")
+
+  <section class="recipients screen-only">
+    <header>
+      <h2>"Who gets which"</h2>
+      <a class="button" href="/downloads/{id}/backers.csv" download="">
+        <Icon name={icons.download}/>
+        "Download backers"
+      </a>
+    </header>
+    <DataTable table={@table} label="Backers"/>
+  </section>
+}

@@ -1,0 +1,78 @@
+import test_tabs { css }
+import server/scenarios { anonymous, wait }
+import ./account { joined, signed_in }
+import ./main { play }
+import ./samples { backed_by, launched, rank, wait_for_the_count }
+
+with scenarios
+
+// Slate is dropped, so backer1 gets Ember and backer2 gets nothing.
+const lists: List<List<Size>> = [[1, 0], [2, 0, 1], [2], [0], [0, 1], [1]]
+
+test "a creator gets the factory order, and learns who gets which" with test_tabs {
+  play(() => {
+    ann = joined("ann")
+    id = launched(ann)
+    rank(backed_by(id, lists)[2], launched(ann), [0])
+    wait_for_the_count()
+    tab = ann.open_tab("/campaigns/{id}")
+    expect tab.is_visible("Order 5 units in 2 versions")
+    tab.click("Open the factory order")
+    expect tab.texts(css(".stats dd")) == ["5", "2", "$456.00", "1"]
+    expect tab.texts(css(".lines tbody td")).filter(cell => not cell.is_empty())
+      == ["Ember", "3", "3", "Moss", "2", "2"]
+    expect tab.texts(css(".recipients tbody td")).chunks(3).map(cells => cells.join(" ")) == [
+      "backer0 backer0@example.com Moss",
+      "backer1 backer1@example.com Ember",
+      "backer3 backer3@example.com Ember",
+      "backer4 backer4@example.com Ember",
+      "backer5 backer5@example.com Moss",
+    ]
+  })
+}
+
+test "the spreadsheets have the same order and the same backers" {
+  play(() => {
+    ann = joined("ann")
+    id = launched(ann)
+    _ = backed_by(id, [[2, 1], [1], [1, 0], [0]])
+    wait_for_the_count()
+    order =
+      ann.get("/downloads/{id}/order.csv").body.replace("\"", "").lines().map(line => Text(line))
+    expect order[1..] == ["Trail stove,Moss,,2,3"]
+    backers = ann.get("/downloads/{id}/backers.csv").body.replace("\"", "")
+    expect backers.lines().size == 4 and backers.contains("backer0,backer0@example.com,Moss")
+    expect not backers.contains("backer3")
+  })
+}
+
+test "only its creator gets the order, and only after the count" {
+  play(() => {
+    ann = joined("ann")
+    id = launched(ann)
+    backers = backed_by(id, [[1], [1]])
+    sheets = ["/downloads/{id}/order.csv", "/downloads/{id}/backers.csv"]
+    expect ann.send(Server.orders.get(id)) fails e and e.message.contains("has been counted")
+    for sheet in sheets { expect ann.get(sheet).status() == 403 }
+
+    wait_for_the_count()
+    for other in [copy backers[0], signed_in("admin")] {
+      expect other.send(Server.orders.get(id)) fails e and e.kind is :forbidden
+      for sheet in sheets { expect other.get(sheet).status() == 403 }
+    }
+
+    for sheet in sheets { expect anonymous().get(sheet).status() == 401 }
+  })
+}
+
+test "a campaign that nobody backed has nothing to order" with test_tabs {
+  play(() => {
+    ann = joined("ann")
+    id = launched(ann)
+    wait_for_the_count()
+    tab = ann.open_tab("/campaigns/{id}")
+    expect tab.is_visible("Nothing reached its minimum")
+    tab.visit("/campaigns/{id}/order")
+    expect tab.is_visible("No version reached its minimum, so there's nothing to order.")
+  })
+}
