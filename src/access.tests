@@ -21,6 +21,7 @@ test "each route keeps users apart" with scenarios {
     :shared("/_calls/reset/*"),
     // Anyone may look at a launched campaign, and back it.
     :grants_access("/_calls/drafts/launch"),
+    :shared_reply("/_calls/campaigns/browse"),
     :shared_reply("/_calls/campaigns/get"),
     :shared_input("/_calls/rankings/*", "id"),
   ])
@@ -43,16 +44,22 @@ test "nobody can tell how someone else has ranked an open campaign" with scenari
   })
 }
 
+// A draft's id uses up some of the simulation's random numbers, so a later sign-in gets a different
+// token. That's the only reason for the exception.
 test "nobody can tell that someone has a draft" with scenarios {
   set_time_limit(5m)
-  two_worlds.run(play, worlds => {
-    (ann, outsiders) = (joined("ann"), [joined("bo"), signed_in("admin"), anonymous()])
-    _ = worlds.secretly(
-      owner: ann,
-      outsiders: outsiders,
-      () => ann.post_call(Server.drafts.create(stove())),
-    )
-  })
+  two_worlds.run(
+    play,
+    worlds => {
+      (ann, outsiders) = (joined("ann"), [joined("bo"), signed_in("admin"), anonymous()])
+      _ = worlds.secretly(
+        owner: ann,
+        outsiders: outsiders,
+        () => ann.post_call(Server.drafts.create(stove())),
+      )
+    },
+    except: ["POST /_calls/account/sign_in"],
+  )
 }
 
 // Bo gets Moss either way, but by a different route.

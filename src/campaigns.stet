@@ -17,6 +17,13 @@ pub data Listing { key id: Text, creator: Text, offer: Offer, phase: Phase, back
 
 pub data CampaignPage { listing: Listing, part: Part, may_call_off: Bool }
 
+pub type Shelf = open | decided
+
+// `next` is what to pass as `after` for the following page, if there is one.
+pub data ShelfPage { listings: List<Listing>, next: Text? }
+
+const page_size = 24
+
 pub fn listing(db: State, id: Str, campaign: Campaign, now: Moment) -> Listing {
   Listing {
     id,
@@ -43,4 +50,21 @@ export query get(user: User?, db: State, now: Now, id: Text) -> CampaignPage by 
 
 export query created(user: User, db: State, now: Now) -> List<Listing> {
   access.created_by(db, user).map(((id, campaign)) => listing(db, id, campaign, now))
+}
+
+// Open campaigns come soonest first, and decided ones latest first. Neither index has drafts.
+export query browse(
+  _user: User?,
+  db: State,
+  now: Now,
+  shelf: Shelf,
+  after: Text,
+) -> ShelfPage by anyone {
+  walk = match shelf {
+    :open => db.campaigns.all_by(it => it.open_until)
+    :decided => db.campaigns.all_by(it => it.decided_at).reversed()
+  }
+
+  page = walk.page(after, page_size, (id, campaign) => listing(db, id, campaign, now))
+  ShelfPage { listings: page.items, next: page.next }
 }

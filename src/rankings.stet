@@ -1,10 +1,11 @@
 // A backer's own ranking. Each call names the ranking that the backer was looking at, which is
 // empty if they had none, so that one device can't undo another unawares.
 import calls { Seen }
-import server/backend { Tx, User }
+import server/backend { Now, Tx, User }
 import server/private_rows { Private }
 import ../share/ranking { Ranking }
 import ./access
+import ./campaigns { Listing }
 import ./schedule
 import ./state { Ballot, Campaign, State }
 
@@ -14,6 +15,16 @@ const changed_elsewhere = "You've changed your ranking somewhere else. Check it,
 export query mine(user: User?, db: State, id: Text) -> List<Size> by anyone {
   backer = user else return []
   access.own_ranking(db, backer.id, id)
+}
+
+pub data Backed { listing: Listing, ranking: List<Size> }
+
+// The campaigns that the user is backing, newest first.
+export query backed(user: User, db: State, now: Now) -> List<Backed> {
+  db.rankings.all_with_key(it => it.backer, user.id).reversed().keys().map(((id, _)) => Backed {
+    listing: campaigns.listing(db, id, access.visible_campaign(db, user.id, id), now),
+    ranking: access.own_ranking(db, user.id, id),
+  })
 }
 
 export mutation save(

@@ -6,6 +6,7 @@ import ./main { play }
 test "a mailed link replaces a forgotten password, and works once" with scenarios, test_tabs {
   play(() => {
     (old_session, tab, since) = (joined("ann"), open_tab("/"), checkpoint())
+    tab.click("Sign in or join")
     tab.click("Forgot your password?")
     tab.type("Email", "ann@example.com")
     tab.click("Send a link")

@@ -24,12 +24,21 @@ pub type Stage = draft | open(closes_at: Moment) | decided(Decision) | called_of
 
 pub data Campaign { creator_id: Text, offer: Offer, stage: Stage = :draft }
 
-pub data CampaignIndexes { creator: store.Index<Text>, closes: store.Due }
+pub data CampaignIndexes {
+  creator: store.Index<Text>,
+  closes: store.Due,
+  open_until: store.Index<Moment>,
+  decided_at: store.Index<Moment>,
+}
 
 pub CampaignIndexes is store.Indexes<Text, Campaign> {
   fn add_keys(edit self, _id: Text, campaign: Campaign) {
     @creator.add(campaign.creator_id)
-    if campaign.stage is :open(closes_at) { @closes.add(closes_at) }
+    if campaign.stage is :decided(decision) { @decided_at.add(decision.closed_at) }
+    if campaign.stage is :open(closes_at) {
+      @closes.add(closes_at)
+      @open_until.add(closes_at)
+    }
   }
 }
 

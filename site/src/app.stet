@@ -6,10 +6,11 @@ import ./layout { Layout }
 import ./account_screen
 import ./campaign_screen
 import ./editor_screens
+import ./front_screen
 import ./order_screen
+import ./own_screens
 import ./people_screen
 import ./reset_screens
-import ./studio_screen
 import ./sign_in { SignInForm }
 
 const config = site.Config {}

@@ -12,7 +12,7 @@ pub view DraftPanel(listing: Listing) {
   fn delete() {
     if await dialog.confirm("Delete this draft?", accept: "Delete", is_destructive: true) {
       await Server.drafts.delete(@decision.seen)
-      router.replace("/")
+      router.replace("/creating")
     }
   }
 

@@ -38,7 +38,7 @@ view NewCampaignScreen() at "/new" in Layout {
           type="button"
           on.click={
             form.reset()
-            router.push("/")
+            router.push("/creating")
           }
         >
           "Cancel"

@@ -22,8 +22,10 @@ pub view Layout(children: view()) {
     <header>
       <a class="brand" href="/"><Icon name={icons.swatch_book}/>"Editions"</a>
       <nav>
+        <NavLink to="/"><Icon name={icons.compass}/>"Campaigns"</NavLink>
         if @me is not none {
-          <NavLink to="/"><Icon name={icons.pencil_ruler}/>"Creating"</NavLink>
+          <NavLink to="/backing"><Icon name={icons.list_ordered}/>"Backing"</NavLink>
+          <NavLink to="/creating"><Icon name={icons.pencil_ruler}/>"Creating"</NavLink>
         }
       </nav>
       <div class="row">
