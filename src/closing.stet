@@ -3,6 +3,7 @@ import server/backend { Tx }
 import server/jobs
 import server/private_rows
 import ../share/count { backers_to_show_rounds }
+import ./announcements
 import ./state { Campaign, Decision, State, database }
 
 // Runs until the server stops.
@@ -13,11 +14,11 @@ pub fn count_when_due() {
 fn count_due(edit db: State, edit tx: Tx, id: Str) {
   campaign = db.campaigns.get(id) else return
   if campaign.stage is :open(closes_at) and closes_at <= tx.now {
-    close(edit db, id, campaign, closes_at)
+    close(edit db, edit tx, id, campaign, closes_at)
   }
 }
 
-pub fn close(edit db: State, id: Str, campaign: Campaign, closed_at: Moment) {
+pub fn close(edit db: State, edit tx: Tx, id: Str, campaign: Campaign, closed_at: Moment) {
   var rankings = List<List<Size>>()
   for stored in db.rankings.all().under(id).values() {
     rankings.push(stored.read(private_rows.read_as(stored.owner))?.ranking else never)
@@ -26,4 +27,5 @@ pub fn close(edit db: State, id: Str, campaign: Campaign, closed_at: Moment) {
   var outcome = count.decide(campaign.offer.versions.map(version => version.minimum), rankings)
   if rankings.size < backers_to_show_rounds { outcome.rounds.clear() }
   db.campaigns.put(id, Campaign { ..campaign, stage: :decided(Decision { closed_at, outcome }) })
+  announcements.add(db, edit tx, id, campaign)
 }

@@ -2,6 +2,7 @@
 import calls { Seen }
 import server/backend { Tx }
 import ./access
+import ./announcements
 import ./closing
 import ./schedule
 import ./state { CallOff, Campaign, State }
@@ -22,7 +23,8 @@ export mutation postpone(edit db: State, edit tx: Tx, seen: Seen<Deadline>, clos
 }
 
 export mutation close_now(edit db: State, edit tx: Tx, seen: Seen<Deadline>) {
-  closing.close(edit db, seen.value.id, own_open_campaign(db, tx, seen), tx.now)
+  campaign = own_open_campaign(db, tx, seen)
+  closing.close(edit db, edit tx, seen.value.id, campaign, tx.now)
 }
 
 export mutation call_off(edit db: State, edit tx: Tx, id: Text, reason: Reason) {
@@ -30,6 +32,7 @@ export mutation call_off(edit db: State, edit tx: Tx, id: Text, reason: Reason) 
   _ = schedule.check_open(campaign, tx.now)
   ending = CallOff { at: tx.now, reason, is_by_staff: tx.user_id != campaign.creator_id }
   db.campaigns.put(id, Campaign { ..campaign, stage: :called_off(ending) })
+  announcements.add(db, edit tx, id, campaign)
 }
 
 fn own_open_campaign(db: State, tx: Tx, seen: Seen<Deadline>) -> Campaign {
