@@ -7,6 +7,7 @@ import ./account_screen
 import ./campaign_screen
 import ./editor_screens
 import ./front_screen
+import ./guide_screen
 import ./order_screen
 import ./own_screens
 import ./people_screen

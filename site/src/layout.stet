@@ -27,6 +27,7 @@ pub view Layout(children: view()) {
           <NavLink to="/backing"><Icon name={icons.list_ordered}/>"Backing"</NavLink>
           <NavLink to="/creating"><Icon name={icons.pencil_ruler}/>"Creating"</NavLink>
         }
+        <NavLink to="/how-it-works"><Icon name={icons.lightbulb}/>"How it works"</NavLink>
       </nav>
       <div class="row">
         if @me is some(me) {

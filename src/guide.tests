@@ -1,0 +1,24 @@
+import test_tabs { css, open_tab }
+import server/scenarios
+import ./main { play }
+
+test "the guide's example is counted again when a minimum changes" with scenarios, test_tabs {
+  play(() => {
+    tab = open_tab("/")
+    tab.click("How it works")
+    expect tab.texts(css(".figures"))
+      == ["32 of 40", "14 of 30", "27 of 40", "21 of 30", "21 of 50"]
+
+    // Titanium goes, and then Ember Duo. Ember Solo is left 8 short, and goes too.
+    expect tab.texts(css(".gets"))
+      == ["Moss Solo", "Moss Duo", "Moss Solo", "Moss Duo", "Moss Solo", "Nothing"]
+    tab.click("Result")
+    expect tab.texts(css(".verdict")) == ["Dropped", "Dropped", "Met", "Met", "Dropped"]
+
+    tab.type("Minimum for Titanium", "20")
+    tab.type("Minimum for Ember Solo", "30")
+    expect tab.texts(css(".gets"))
+      == ["Ember Solo", "Moss Duo", "Ember Solo", "Moss Duo", "Titanium", "Titanium"]
+    expect tab.texts(css(".figures"))[0] == "59 of 30 +27"
+  })
+}
