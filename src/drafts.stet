@@ -20,6 +20,14 @@ export mutation create(edit db: State, edit tx: Tx, offer: Offer) -> Text {
   id
 }
 
+// Starts a draft from one of the user's campaigns, for a second run. Returns its id.
+export mutation run_again(edit db: State, edit tx: Tx, id: Text) -> Text {
+  offer = access.own_campaign(db, tx.user_id, id).offer
+  draft_id = tx.new_id()
+  db.campaigns.insert(draft_id, Campaign { creator_id: tx.user_id, offer })
+  draft_id
+}
+
 export mutation update(edit db: State, edit tx: Tx, id: Text, change: Edit<Offer>) -> Offer {
   saved = own_draft(db, tx.user_id, id)
   offer = change.over(saved.offer)

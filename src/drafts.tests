@@ -2,7 +2,7 @@ import test_tabs { BrowserTab, css }
 import server/scenarios { anonymous, kill, start }
 import ./account { joined, signed_in }
 import ./main { play }
-import ./samples { launched, stove }
+import ./samples { launched, stove, wait_for_the_count }
 import ./campaigns
 
 with scenarios
@@ -150,5 +150,20 @@ test "a creator deletes a draft" with test_tabs {
     tab.click("Delete draft")
     tab.click("Delete")
     expect tab.is_visible("Your campaigns") and ann.send(Server.campaigns.created()).is_empty()
+  })
+}
+
+test "a creator copies a finished campaign to a draft, and nobody else can" with test_tabs {
+  play(() => {
+    ann = joined("ann")
+    id = launched(ann)
+    wait_for_the_count()
+    expect joined("bo").send(Server.drafts.run_again(id)) fails e and e.kind is :forbidden
+    tab = ann.open_tab("/campaigns/{id}")
+    tab.click("Copy to a new draft")
+    tab.click("Remove version 3")
+    tab.click("Save draft")
+    expect tab.is_visible("Launch") and tab.texts(css(".versions strong")) == ["Ember", "Moss"]
+    expect ann.send(Server.campaigns.get(id)).listing.offer == stove()
   })
 }

@@ -5,7 +5,7 @@ import ../../share/count { Outcome, backers_to_show_rounds }
 import ../../src/campaigns { CampaignPage, Listing }
 import ../../src/rankings
 import ./ballot { Ballot }
-import ./draft_panel { DraftPanel }
+import ./draft_panel { DraftPanel, RunAgainButton }
 import ./layout { Layout }
 import ./result_panel { MadeBadge, OrderPanel, ResultPanel }
 import ./rounds { Rounds }
@@ -39,7 +39,10 @@ view CampaignScreen(id: Text) at "/campaigns/{id}" in Layout {
             <HowItWasDecided listing={@listing} outcome={decision.outcome}/>
           }
         </section>
-        <aside><Panel page={@page} ranking={@ranking}/></aside>
+        <aside>
+          <Panel page={@page} ranking={@ranking}/>
+          if @page.part is :creator and @listing.phase is :decided(_) | :called_off(_) { <RunAgainButton id={id}/> }
+        </aside>
       </div>
     }
     if @listing.phase is :open(_) and @page.may_call_off { <p><CallOffButton id={id}/></p> }

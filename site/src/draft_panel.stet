@@ -31,3 +31,12 @@ pub view DraftPanel(listing: Listing) {
     </div>
   </div>
 }
+
+pub view RunAgainButton(id: Text) {
+  fn run_again() {
+    draft_id = await Server.drafts.run_again(id)
+    router.push("/campaigns/{draft_id}/edit")
+  }
+
+  <button on.click={await run_again()}>"Copy to a new draft"</button>
+}
