@@ -20,6 +20,7 @@
 /* Signing in */
 
 .sign-in { width: 100%; max-width: 24rem; margin-inline: auto }
+.sign-in button { width: 100% }
 .sign-in-dialog { width: 24rem; padding: 0; border: 0; background: none }
 .signed-out { visibility: hidden }
 .sign-in-again { width: 26rem; border: 0; background: none; box-shadow: none }

@@ -15,9 +15,7 @@ fn launched_as(creator: TestClient, title: Str, open_for: Duration) -> Text {
 
 fn titles(tab: BrowserTab) -> List<Text> { tab.texts(css(".cards h3")) }
 
-fn badges(tab: BrowserTab) -> List<Text> {
-  tab.texts(css(".cards .badge")).map(badge => badge.replace("\u{a0}", " "))
-}
+fn badges(tab: BrowserTab) -> List<Text> { tab.texts(css(".cards .badge")) }
 
 test "each list has the right campaigns, in the right order" {
   play(() => {

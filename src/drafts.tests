@@ -131,6 +131,7 @@ test "a creator previews a draft, and launches it with a closing time" with test
     expect tab.texts(css(".versions strong")) == ["Ember", "Moss", "Slate"]
     expect tab.texts(css(".terms span")) == ["$89.00", "$94.50", "$120.00"]
     expect tab.texts(css(".terms small")) == ["Minimum 3", "Minimum 2", "Minimum 4"]
+    expect tab.value("Closing time") == "2027-03-15T09:00"
     tab.type("Closing time", "2027-02-28T12:00")
     tab.click("Launch")
     expect tab.is_visible("Choose a time in the future.")

@@ -161,7 +161,7 @@ view Terms(creator: Str) {
     </li>
     <li>
       <Icon name={icons.lock}/>
-      "You can change it until closing, which {creator} may bring forward."
+      "You can change it until closing. {creator} may close early."
     </li>
   </ul>
 }

@@ -1,8 +1,7 @@
-.heading { display: grid; grid-template-columns: minmax(0, 1fr) 24rem; gap: 1.5rem 3rem; align-items: start }
-h1 { font-size: clamp(2rem, 5vw, 2.75rem); overflow-wrap: anywhere }
 h2.later { margin-top: 2.5rem }
-.pitch { max-width: 40rem; font-size: 1.05rem; white-space: pre-line; overflow-wrap: anywhere }
+.reason { white-space: pre-line; overflow-wrap: anywhere }
 
+/* A backer's result, or a creator's next step, matters more than the list of versions. */
 @media (max-width: 56rem) {
-  .heading { grid-template-columns: minmax(0, 1fr); --cover-height: 3rem }
+  aside { order: -1 }
 }

@@ -1,17 +1,15 @@
 // One campaign: what's offered, beside a panel for whatever this person can do about it.
-import locale
-import widgets/relative_time { RelativeTime }
 import ../../share/count { Outcome, backers_to_show_rounds }
 import ../../src/campaigns { CampaignPage, Listing }
 import ../../src/rankings
 import ./ballot { Ballot }
+import ./campaign_heading { Heading }
 import ./draft_panel { DraftPanel, RunAgainButton }
 import ./layout { Layout }
 import ./result_panel { MadeBadge, OrderPanel, ResultPanel }
 import ./rounds { Rounds }
 import ./running_panel { CallOffButton, RunningPanel }
 import ./sign_in { SignInButton }
-import ./swatches { Cover }
 import ./version_list { VersionList }
 
 view CampaignScreen(id: Text) at "/campaigns/{id}" in Layout {
@@ -41,7 +39,9 @@ view CampaignScreen(id: Text) at "/campaigns/{id}" in Layout {
         </section>
         <aside>
           <Panel page={@page} ranking={@ranking}/>
-          if @page.part is :creator and @listing.phase is :decided(_) | :called_off(_) { <RunAgainButton id={id}/> }
+          if @page.part is :creator and @listing.phase is :decided(_) | :called_off(_) {
+            <RunAgainButton id={id}/>
+          }
         </aside>
       </div>
     }
@@ -59,7 +59,7 @@ view Panel(page: CampaignPage, ranking: [Size]) {
     :open(_) => <VisitorPanel/>
     :called_off(ending) => <div class="card stack">
       <h2>"Called off by {if ending.is_by_staff { "staff" } else { page.listing.creator }}"</h2>
-      <p class="pitch">{ending.reason}</p>
+      <p class="reason">{ending.reason}</p>
       <p class="muted">"No version is being made."</p>
     </div>
     :decided(decision) if page.part is :creator => <OrderPanel
@@ -103,41 +103,5 @@ view ClosedPanel(is_visitor: Bool) {
     <h2>"This campaign has closed"</h2>
     <p class="muted">"Each backer gets the highest version on their list that's being made."</p>
     if is_visitor { <SignInButton>"Sign in to see your version"</SignInButton> }
-  </div>
-}
-
-view Heading(listing: Listing) {
-  <div class="heading">
-    <div class="stack">
-      <hgroup><h1>{listing.offer.title}</h1><p>"by {listing.creator}"</p></hgroup>
-      if not listing.offer.pitch.is_blank() { <p class="pitch">{listing.offer.pitch}</p> }
-    </div>
-    <div class="stack">
-      <Cover listing={listing}/>
-      <dl class="stats">
-        if listing.phase is not :draft {
-          <div>
-            <dt>"Backers"</dt><dd class="backer-count">{listing.backer_count.with_commas()}</dd>
-          </div>
-        }
-        match listing.phase {
-          :draft => {}
-          :open(closes_at) => <div>
-            <dt>"Closes"</dt>
-            <dd><RelativeTime at={closes_at}/></dd>
-            <dd>{locale.date_time(closes_at)}</dd>
-          </div>
-          :counting => <div><dt>"Closed"</dt><dd>"Counting…"</dd></div>
-          :called_off(ending) => <div>
-            <dt>"Called off"</dt><dd>{locale.moment_date(ending.at, :month_and_day)}</dd>
-          </div>
-          :decided(decision) => <div>
-            <dt>"Versions made"</dt>
-            <dd>"{decision.outcome.order.standing.size} of {listing.offer.versions.size}"</dd>
-            <dd>"Closed {locale.moment_date(decision.closed_at)}"</dd>
-          </div>
-        }
-      </dl>
-    </div>
   </div>
 }

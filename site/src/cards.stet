@@ -29,7 +29,7 @@ view Status(listing: Listing) {
   match listing.phase {
     :draft => <span class="badge">"Draft"</span>
     :open(closes_at) => <span class="badge primary">
-      "Closes\u{a0}"<RelativeTime at={closes_at}/>
+      <span>"Closes "<RelativeTime at={closes_at}/></span>
     </span>
     :counting => <span class="badge warning">"Counting"</span>
     :called_off(ending) => <span class="badge">"Called off {locale.moment_date(ending.at)}"</span>

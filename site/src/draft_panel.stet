@@ -8,6 +8,7 @@ import ./layout { Field }
 
 pub view DraftPanel(listing: Listing) {
   live decision = calls.deciding_on(DraftSeen { id: listing.id, offer: listing.offer })
+  var in_two_weeks = Clock.now() + 14 * 24h
 
   fn delete() {
     if await dialog.confirm("Delete this draft?", accept: "Delete", is_destructive: true) {
@@ -22,7 +23,13 @@ pub view DraftPanel(listing: Listing) {
       "Only you can see this draft. Once it's launched, anyone can back it, and its words, versions, prices and minimums can't be changed."
     </p>
     <form on.submit={await Server.drafts.launch(@decision.seen, form)}>
-      <Field label="Closing time" name="closes_at" type="datetime-local" required/>
+      <Field
+        label="Closing time"
+        name="closes_at"
+        type="datetime-local"
+        value={@in_two_weeks}
+        required
+      />
       <button class="primary">"Launch"</button>
     </form>
     <div class="row">

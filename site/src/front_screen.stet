@@ -14,6 +14,7 @@ view FrontScreen(shelf: Shelf = :open, after: Text = "") at "/" in Layout {
       <p>
         "A factory only makes a version in a minimum run. Rank the ones that you'd accept, and if your favorite falls short, you move on to your next."
       </p>
+      <a class="button primary" href="/new">"Start a campaign"</a>
     </div>
     <tabs.Tabs
       id="shelves"
@@ -28,16 +29,13 @@ view FrontScreen(shelf: Shelf = :open, after: Text = "") at "/" in Layout {
     </tabs.Tabs>
     <tabs.Panel id="shelves" class="stack">
       if @page.listings.is_empty() {
-        <div class="empty">
-          <p>
-            if shelf is :open {
-              "No campaign is open right now."
-            } else {
-              "No campaign has been decided yet."
-            }
-          </p>
-          <a class="button primary" href="/new">"Start a campaign"</a>
-        </div>
+        <p class="empty">
+          if shelf is :open {
+            "No campaign is open right now."
+          } else {
+            "No campaign has been decided yet."
+          }
+        </p>
       }
       <CardGrid>
         for listing in @page.listings { <Card listing={listing}/> }

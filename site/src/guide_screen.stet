@@ -39,7 +39,9 @@ view GuideScreen() at "/how-it-works" in Layout {
     <section>
       <hgroup>
         <h2>"Try it on a camping stove"</h2>
-        <p>"It has {rankings.size} imaginary backers. Step through the rounds, or change a minimum."</p>
+        <p>
+          "It has {rankings.size} imaginary backers. Step through the rounds, or change a minimum."
+        </p>
       </hgroup>
       <div class="with-panel">
         <div class="stack"><Rounds versions={@versions} outcome={@outcome}/></div>
