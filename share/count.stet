@@ -90,6 +90,13 @@ pub fn decide(minimums: [Size], rankings: [List<Size>]) -> Outcome {
       and is_furthest_short(round.dropped, minimums, round.tally)
   }
 
+  // A version is in every round until one drops it.
+  claim every number, round in result.rounds {
+    every version in 0..minimums.size {
+      round.tally.standing.has(version) != result.rounds[..number].any(it => it.dropped == version)
+    }
+  }
+
   // Nothing is left out unless a round dropped it.
   claim every version in 0..minimums.size {
     result.order.standing.has(version) != result.rounds.any(round => round.dropped == version)
@@ -102,9 +109,14 @@ pub fn decide(minimums: [Size], rankings: [List<Size>]) -> Outcome {
     }
   }
 
+  claim terminates
+  claim never panics
+
   var rounds = List<Round>()
   var tally = tally_up(minimums.size, rankings, List<Size>.filled_by(minimums.size, i => i))
   while furthest_short(minimums, tally) is some(dropped) {
+    decreases tally.standing.size
+
     standing = tally.standing.filter(version => version != dropped)
     rounds.push(Round { tally, dropped })
     tally = tally_up(minimums.size, rankings, standing)

@@ -76,10 +76,12 @@ pub data Award { version: Size, email: Text }
 
 // What a backer gets, if anything. That's all that anyone else may learn from their ballot.
 pub fn award_of(db: State, id: Str, backer_id: Str) -> Award? {
-  claim if result is some(award) {
-    db.campaigns.row(id)?.stage is some(:decided(counted))
-      and counted.outcome.order.standing.has(award.version)
-  }
+  claim result?.version
+    == if db.campaigns.row(id)?.stage is some(:decided(counted)) {
+      count.best_choice(own_ranking(db, backer_id, id), counted.outcome.order.standing)
+    } else {
+      none
+    }
 
   :decided(decision) = (try db.campaigns.get(id)).stage else return none
   stored = try db.rankings.get((id, backer_id))
