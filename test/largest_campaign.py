@@ -1,0 +1,121 @@
+#!/usr/bin/env python3
+"""Runs the largest offer through the built server, with backers who all save at once.
+
+The server is killed before closing, and the order is compared with a count that's made here.
+"""
+import json
+import os
+import random
+import re
+import subprocess
+import time
+import urllib.request
+import uuid
+from concurrent.futures import ThreadPoolExecutor
+from datetime import datetime, timedelta, timezone
+from pathlib import Path
+
+URL, LOG = os.environ["URL"], Path("server.log")
+VERSION_COUNT, BACKER_COUNT = 24, 200
+
+
+def wait_for(find):
+    for _ in range(600):
+        if found := find():
+            return found
+        time.sleep(0.1)
+    raise SystemExit("Waited a minute in vain. The log ends:\n" + LOG.read_text()[-2000:])
+
+
+def start_server():
+    settings = {**os.environ, "SMTP": "log", "DATA": "data"}
+    with LOG.open("w") as log:
+        return subprocess.Popen([os.environ["PROGRAM"]], env=settings, stdout=log, stderr=log)
+
+
+def wait_until_ready():
+    wait_for(lambda: "listening on" in LOG.read_text())
+
+
+class Person:
+    def __init__(self, name):
+        self.email = f"{name}@example.com"
+        self.browser = urllib.request.build_opener(urllib.request.HTTPCookieProcessor())
+        self.details = dict(name=name, email=self.email, password="a long enough password")
+        self.call("account/join", **self.details, code=None)
+
+    def confirm(self):
+        mail = re.escape(self.email) + r".*\n.*mail: +(\S+)\n"
+        code = wait_for(lambda: re.search(mail, LOG.read_text()))[1]
+        self.call("account/join", **self.details, code=code)
+        return self
+
+    def call(self, export, **arguments):
+        headers = {"content-type": "application/json", "idempotency-key": str(uuid.uuid4())}
+        request = urllib.request.Request(f"{URL}/_calls/{export}", json.dumps(arguments).encode(), headers)
+        with self.browser.open(request, timeout=60) as reply:
+            return json.load(reply)
+
+
+def largest_offer(minimums):
+    versions = [
+        dict(id=n, name=f"{n:02}" + "é" * 38, detail="界" * 120, color="#c2410c", price=1_000_000, minimum=minimum)
+        for n, minimum in enumerate(minimums)
+    ]
+    return dict(title="🔥" * 80, pitch="🔥" * 2000, currency="usd", versions=versions)
+
+
+def count(minimums, rankings):
+    """Returns the version that each backer gets, or None."""
+    standing = set(range(len(minimums)))
+    while True:
+        given = [next((choice for choice in ranking if choice in standing), None) for ranking in rankings]
+        gaps = [(minimums[version] - given.count(version), -given.count(version), version) for version in standing]
+        if not gaps or max(gaps)[0] <= 0:
+            return given
+        standing.remove(max(gaps)[2])
+
+
+def launch(creator, offer):
+    id = creator.call("drafts/create", offer=offer)
+    closes_at = (datetime.now(timezone.utc) + timedelta(days=1)).strftime("%Y-%m-%dT%H:%M:%SZ")
+    creator.call("drafts/launch", seen=dict(id=id, offer=offer), closes_at=closes_at)
+    return dict(id=id, closes_at=closes_at)
+
+
+def main():
+    dice = random.Random(1)
+    minimums = [dice.randint(8, 30) for _ in range(VERSION_COUNT)]
+    rankings = [dice.sample(range(VERSION_COUNT), dice.randint(1, VERSION_COUNT)) for _ in range(BACKER_COUNT)]
+    server = start_server()
+    try:
+        wait_until_ready()
+        people = [Person(f"person{number}") for number in range(BACKER_COUNT + 1)]
+        creator, *backers = [person.confirm() for person in people]
+        deadline = launch(creator, largest_offer(minimums))
+
+        def save(backer, ranking):
+            backer.call("rankings/save", id=deadline["id"], seen=[], ranking=ranking)
+
+        with ThreadPoolExecutor(16) as pool:
+            list(pool.map(save, backers, rankings))
+
+        server.kill()
+        server.wait()
+        server = start_server()
+        wait_until_ready()
+        creator.call("running/close_now", seen=deadline)
+        order = creator.call("orders/get", id=deadline["id"])
+    finally:
+        server.kill()
+        server.wait()
+
+    given = count(minimums, rankings)
+    expected = {backer.email: version for backer, version in zip(backers, given) if version is not None}
+    assert {it["email"]: int(it["version"][:2]) for it in order["recipients"]} == expected
+    quantities = {line["version"]["id"]: line["quantity"] for line in order["lines"]}
+    assert quantities == {version: given.count(version) for version in expected.values()}
+    assert 1 < len(quantities) < VERSION_COUNT
+
+
+main()
