@@ -41,6 +41,10 @@ test "nobody can tell how someone else has ranked an open campaign" with scenari
       () => bo.post_call(Server.rankings.save(id, Seen.of([]), [0])),
       () => bo.post_call(Server.rankings.save(id, Seen.of([]), [2, 1, 0])),
     )
+
+    // Passing a guess as the ranking that was seen mustn't confirm it.
+    _ = cy.post_call(Server.rankings.save(id, Seen.of([0]), [0]))
+    _ = ann.post_call(Server.rankings.withdraw(id, Seen.of([0])))
   })
 }
 
