@@ -52,5 +52,6 @@ Campaigns
 - A campaign has 2 to 24 versions, with different names, and closes within a year.
 - A closing time can be moved later, but not earlier.
 - A campaign that's called off makes nothing and leaves the public lists. Its address still works.
+- A creator can copy a finished campaign to a new draft. Its backers aren't copied.
 - Backers and the creator are emailed when a campaign is counted or called off.
 - The ranking of someone whose account is disabled still counts.
