@@ -70,9 +70,9 @@ fn furthest_short(minimums: [Size], tally: Tally) -> Size? {
 }
 
 spec fn is_furthest_short(dropped: Int, minimums: [Size], tally: Tally) -> Bool {
+  if not (tally.standing.has(dropped) and dropped < minimums.size) { return false }
   short_by = minimums[dropped] - tally.backers[dropped]
-  tally.standing.has(dropped)
-    and short_by > 0
+  short_by > 0
     and (every other in tally.standing { minimums[other] - tally.backers[other] <= short_by })
 }
 
