@@ -68,3 +68,10 @@ test "the front page says when it's empty, and goes on to a second page when it'
     expect titles(full) == ["Stove 25", "Stove 26"]
   })
 }
+
+test "a campaign is shown as counting from its closing time until the count is saved" {
+  closes_at = Moment.epoch() + 2h
+  campaign = Campaign { creator_id: "ann", offer: stove(), stage: :open(closes_at) }
+  expect listing(State {}, "1", campaign, closes_at - 1ms).phase is :open(_)
+  expect listing(State {}, "1", campaign, closes_at).phase is :counting
+}

@@ -20,5 +20,13 @@ test "the guide's example is counted again when a minimum changes" with scenario
     expect tab.texts(css(".gets"))
       == ["Ember Solo", "Moss Duo", "Ember Solo", "Moss Duo", "Titanium", "Titanium"]
     expect tab.texts(css(".figures"))[0] == "59 of 30 +27"
+
+    // Moss Duo and Titanium are now both 21 of 30, and the rest are closer.
+    tab.type("Minimum for Ember Duo", "20")
+    tab.type("Minimum for Moss Solo", "30")
+    tab.type("Minimum for Titanium", "30")
+    tab.click("Round 1")
+    expect tab.texts(css(".story"))
+      == ["Titanium is tied for furthest short, and loses the tie-break, so it's dropped."]
   })
 }

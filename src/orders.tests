@@ -6,8 +6,8 @@ import ./samples { backed_by, launched, rank, wait_for_the_count }
 
 with scenarios
 
-// Slate is dropped, so backer1 gets Ember and backer2 gets nothing.
-const lists: List<List<Size>> = [[1, 0], [2, 0, 1], [2], [0], [0, 1], [1]]
+// Slate is dropped, so backer1 gets Ember and backer2 gets nothing. Moss ends over its minimum.
+const lists: List<List<Size>> = [[1, 0], [2, 0, 1], [2], [0], [0, 1], [1], [1]]
 
 test "a creator gets the factory order, and learns who gets which" with test_tabs {
   play(() => {
@@ -16,17 +16,18 @@ test "a creator gets the factory order, and learns who gets which" with test_tab
     rank(backed_by(id, lists)[2], launched(ann), [0])
     wait_for_the_count()
     tab = ann.open_tab("/campaigns/{id}")
-    expect tab.is_visible("Order 5 units in 2 versions")
+    expect tab.is_visible("Order 6 units in 2 versions")
     tab.click("Open the factory order")
-    expect tab.texts(css(".stats dd")) == ["5", "2", "$456.00", "1"]
+    expect tab.texts(css(".stats dd")) == ["6", "2", "$550.50", "1"]
     expect tab.texts(css(".lines tbody td")).filter(cell => not cell.is_empty())
-      == ["Ember", "3", "3", "Moss", "2", "2"]
+      == ["Ember", "3", "3", "Moss", "2", "3"]
     expect tab.texts(css(".recipients tbody td")).chunks(3).map(cells => cells.join(" ")) == [
       "backer0 backer0@example.com Moss",
       "backer1 backer1@example.com Ember",
       "backer3 backer3@example.com Ember",
       "backer4 backer4@example.com Ember",
       "backer5 backer5@example.com Moss",
+      "backer6 backer6@example.com Moss",
     ]
   })
 }
