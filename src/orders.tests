@@ -29,6 +29,10 @@ test "a creator gets the factory order, and learns who gets which" with test_tab
       "backer5 backer5@example.com Moss",
       "backer6 backer6@example.com Moss",
     ]
+
+    // A test's tab doesn't follow a link to a file.
+    expect ann.get(tab.attribute("Download order", "href") else never).contains("Quantity")
+    expect ann.get(tab.attribute("Download backers", "href") else never).contains("backer6@")
   })
 }
 
