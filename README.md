@@ -13,6 +13,8 @@ Of the count (share/count.stet), for any minimums and any rankings:
 - Every version ordered meets its minimum, and the order has one unit for each backer who gets a version.
 - Nobody gets a version that they didn't list, or a lower choice or nothing when a higher one is being made.
 - A version is only left out by a round in which it's short, and no other that's left is further short. One that's the first choice of enough backers is always made.
+- Of two that are equally short, the one with fewer backers goes, and then the one that's listed later.
+- No version is in the order twice.
 - The count always ends, and never panics.
 
 Of every mutation and job (`State.rules` in src/state.stet):
@@ -26,7 +28,6 @@ The compiler also checks that just four functions can look inside a saved rankin
 ## What's only checked or tested
 - That the saved order matches the campaign's saved rankings is checked each time that one is saved.
 - That no reply gives away a ranking or a draft is tested, by playing a scene with two different secrets and comparing what everyone else is sent. After the count, that test has under 10 backers. With more, each round's totals are public.
-- How ties are broken is tested, against a count by hand.
 - That a ranking is saved as it was sent, and that the count runs on time, are tested. So are the screens, the spreadsheets and the mail.
 
 Nothing stops one person from backing with several email addresses, and whoever runs the server can read its files.

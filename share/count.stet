@@ -36,13 +36,22 @@ spec fn backers_of(version: Int, rankings: [List<Size>], standing: [Size]) -> In
 spec fn is_right(tally: Tally, version_count: Int, rankings: [List<Size>]) -> Bool {
   tally.backers.size == version_count
     and (every version in tally.standing { version < version_count })
+    and is_in_listed_order(tally.standing)
     and (every version in 0..version_count {
       tally.backers[version] == backers_of(version, rankings, tally.standing)
     })
 }
 
+// So no version is there twice, which would put it on two lines of the factory order.
+spec fn is_in_listed_order(versions: [Size]) -> Bool {
+  every later in 0..versions.size {
+    every earlier in 0..later { versions[earlier] < versions[later] }
+  }
+}
+
 fn tally_up(version_count: Size, rankings: [List<Size>], standing: [Size]) -> Tally {
   proved require every version in standing { version < version_count }
+  proved require is_in_listed_order(standing)
   claim result.standing == standing and is_right(result, version_count, rankings)
 
   var backers = List<Size>.filled(version_count, 0)
@@ -74,6 +83,15 @@ spec fn is_furthest_short(dropped: Int, minimums: [Size], tally: Tally) -> Bool 
   short_by = minimums[dropped] - tally.backers[dropped]
   short_by > 0
     and (every other in tally.standing { minimums[other] - tally.backers[other] <= short_by })
+    and (every other in tally.standing {
+      if minimums[other] - tally.backers[other] == short_by { loses_tie(dropped, other, tally) }
+    })
+}
+
+// The one with fewer backers goes, and then the one that the creator listed later.
+spec fn loses_tie(dropped: Int, other: Int, tally: Tally) -> Bool {
+  tally.backers[dropped] < tally.backers[other]
+    or (tally.backers[dropped] == tally.backers[other] and dropped >= other)
 }
 
 // Drops the version that's furthest short, moves its backers down their lists, and repeats.
@@ -84,7 +102,7 @@ pub fn decide(minimums: [Size], rankings: [List<Size>]) -> Outcome {
     result.order.backers[version] >= minimums[version]
   }
 
-  // Each round counts the backers correctly, and drops a version that's furthest short.
+  // Each round counts the backers correctly, and drops the version that's furthest short.
   claim every round in result.rounds {
     is_right(round.tally, minimums.size, rankings)
       and is_furthest_short(round.dropped, minimums, round.tally)
