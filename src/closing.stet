@@ -4,6 +4,8 @@ import server/jobs
 import server/private_rows
 import ../share/count { backers_to_show_rounds }
 import ./announcements
+import ./facts
+import ./row_rules
 import ./state { Campaign, Decision, State, database }
 
 // Runs until the server stops.
@@ -12,6 +14,11 @@ pub fn count_when_due() {
 }
 
 fn count_due(edit db: State, edit tx: Tx, id: Str) {
+  // The rules would all hold if nothing were ever counted.
+  claim if (old db).campaigns.row(id)?.stage is some(:open(closes_at)) and closes_at <= old tx.now {
+    db.campaigns.row(id)?.stage is some(:decided(decision)) and decision.closed_at == closes_at
+  }
+
   campaign = db.campaigns.get(id) else return
   if campaign.stage is :open(closes_at) and closes_at <= tx.now {
     close(edit db, edit tx, id, campaign, closes_at)
@@ -19,12 +26,16 @@ fn count_due(edit db: State, edit tx: Tx, id: Str) {
 }
 
 pub fn close(edit db: State, edit tx: Tx, id: Str, campaign: Campaign, closed_at: Moment) {
-  var rankings = List<List<Size>>()
-  for stored in db.rankings.all().under(id).values() {
-    rankings.push(stored.read(private_rows.read_as(stored.owner))?.ranking else never)
-  }
+  claim db.campaigns.row(id)?.stage is some(:decided(decision)) and decision.closed_at == closed_at
+
+  rankings = db.rankings.all().under(id).keys().map(key => {
+    stored = db.rankings.get(key) else never
+    stored.read(private_rows.read_as(stored.owner))?.ranking else never
+  })
 
   var outcome = count.decide(campaign.offer.versions.map(version => version.minimum), rankings)
+  prove rankings == facts.rankings_of(db, id)
+  prove row_rules.makes_first_choices(campaign.offer, outcome.order, rankings)
   if rankings.size < backers_to_show_rounds { outcome.rounds.clear() }
   db.campaigns.put(id, Campaign { ..campaign, stage: :decided(Decision { closed_at, outcome }) })
   announcements.add(db, edit tx, id, campaign)

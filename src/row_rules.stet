@@ -1,6 +1,7 @@
 // What each rule in `State.rules` asks of one row. A row is none before it's added, and after it's
 // removed. Only the rules may call these, so that a slip in a mutation can't be shared by its rule.
 import ../share/count { Tally }
+import ../share/offer { Offer }
 import ./state { Campaign, Stage }
 
 pub fn is_creators_change(before: Campaign?, after: Campaign?, user_id: Str) -> Bool {
@@ -52,4 +53,24 @@ pub fn has_a_unit_for_each(order: Tally, rankings: [List<Size>]) -> Bool {
   }
 
   units == order.backers
+}
+
+pub fn makes_first_choices(offer: Offer, order: Tally, rankings: [List<Size>]) -> Bool {
+  claim result == (every position, version in offer.versions {
+    order.standing.has(position)
+      or rankings.count(ranking => ranking.first() == position) < version.minimum
+  })
+
+  for position, version in offer.versions {
+    if order.standing.has(position) { continue }
+    if rankings.count(ranking => ranking.first() == position) >= version.minimum { return false }
+  }
+
+  true
+}
+
+// The ten is from NOTES.md, and isn't the constant that the count goes by.
+pub fn keeps_rounds_private(saved: Campaign?, backer_count: Int) -> Bool {
+  some(:decided(decision)) = saved?.stage else return true
+  backer_count >= 10 or decision.outcome.rounds.is_empty()
 }

@@ -7,6 +7,7 @@ import server/store
 import ../share/count { Outcome }
 import ../share/offer { Offer }
 import ../share/ranking { Ranking }
+import ./facts
 import ./roles { Role }
 import ./row_rules
 
@@ -143,14 +144,38 @@ pub State is saved_state.Stored {
     // The count is proved to get this right. This checks that it was given the right rankings.
     adds_up = campaigns.all_changes(before.campaigns, (id, _, campaign) => {
       some(:decided(decision)) = campaign?.stage else return true
-      var saved = List<List<Size>>()
-      for stored in rankings.all().under(id).values() {
-        saved.push(stored.read(private_rows.read_as(stored.owner))?.ranking else never)
-      }
-
-      row_rules.has_a_unit_for_each(decision.outcome.order, saved)
+      row_rules.has_a_unit_for_each(decision.outcome.order, saved_rankings(after, id))
     })
 
     tx.guard_rule("the order has one unit for each backer who gets a version", adds_up)
+
+    most_wanted = campaigns.all_changes(before.campaigns, (id, _, campaign) => {
+      some(Campaign { offer, stage: :decided(decision), .. }) = campaign else return true
+      row_rules.makes_first_choices(offer, decision.outcome.order, saved_rankings(after, id))
+    })
+
+    kept_wishes = tx.keeps_rule("the first choice of enough backers is made", most_wanted)
+    proved require kept_wishes
+
+    no_small_rounds = campaigns.all_changes(before.campaigns, (id, _, campaign) => {
+      row_rules.keeps_rounds_private(campaign, rankings.count_under(id))
+    })
+
+    kept_rounds = tx.keeps_rule("no rounds are saved with under ten backers", no_small_rounds)
+    proved require kept_rounds
+
+    // This one is only proved, since testing it would mean counting everything twice.
+    if not tx.skips_proof {
+      proved require every id: Text { facts.saves_the_count(before, after, id) }
+    }
   }
+}
+
+fn saved_rankings(db: State, id: Str) -> List<List<Size>> {
+  claim result == facts.rankings_of(db, id)
+
+  db.rankings.all().under(id).keys().map(key => {
+    stored = db.rankings.get(key) else never
+    stored.read(private_rows.read_as(stored.owner))?.ranking else never
+  })
 }
