@@ -26,14 +26,20 @@ pub fn best_choice(ranking: [Size], made: [Size]) -> Size? {
     }
   }
 
+  claim result == first_standing(ranking, made)
+
   ranking.first_where(version => made.has(version))
 }
 
-spec fn backers_of(version: Int, rankings: [List<Size>], standing: [Size]) -> Int {
-  rankings.count(ranking => best_choice(ranking, standing) == version)
+pub spec fn backers_of(version: Int, rankings: [List<Size>], standing: [Size]) -> Int {
+  rankings.count(ranking => first_standing(ranking, standing) == version)
 }
 
-spec fn is_right(tally: Tally, version_count: Int, rankings: [List<Size>]) -> Bool {
+pub spec fn first_standing(ranking: [Size], standing: [Size]) -> Size? {
+  ranking.first_where(version => standing.has(version))
+}
+
+pub spec fn is_right(tally: Tally, version_count: Int, rankings: [List<Size>]) -> Bool {
   tally.backers.size == version_count
     and (every version in tally.standing { version < version_count })
     and is_in_listed_order(tally.standing)
@@ -43,7 +49,7 @@ spec fn is_right(tally: Tally, version_count: Int, rankings: [List<Size>]) -> Bo
 }
 
 // So no version is there twice, which would put it on two lines of the factory order.
-spec fn is_in_listed_order(versions: [Size]) -> Bool {
+pub spec fn is_in_listed_order(versions: [Size]) -> Bool {
   every later in 0..versions.size {
     every earlier in 0..later { versions[earlier] < versions[later] }
   }

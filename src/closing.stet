@@ -34,7 +34,8 @@ pub fn close(edit db: State, edit tx: Tx, id: Str, campaign: Campaign, closed_at
   })
 
   var outcome = count.decide(campaign.offer.versions.map(version => version.minimum), rankings)
-  prove rankings == facts.rankings_of(db, id)
+  proof facts.walk_finds_each_ballot(db, id)
+  prove identical(rankings, facts.rankings_in(db, id))
   prove row_rules.makes_first_choices(campaign.offer, outcome.order, rankings)
   if rankings.size < backers_to_show_rounds { outcome.rounds.clear() }
   db.campaigns.put(id, Campaign { ..campaign, stage: :decided(Decision { closed_at, outcome }) })

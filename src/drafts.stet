@@ -60,6 +60,8 @@ fn own_draft(db: State, user_id: Str, id: Str) -> Campaign {
 
 // Backers and the factory know a version by its name, so two mustn't look alike.
 fn check_names_differ(offer: Offer) {
+  claim if succeeds { offer.versions.all_distinct(version => version.name) }
+
   names = offer.versions.map(version => unicode.name_key(version.name))
   for position, name in names {
     if names[..position].has(name) {

@@ -1,28 +1,56 @@
-// What claims can say about the saved rankings. None of this is built into the server.
-import server/private_rows
+// What rules and claims can say about the saved rankings. A route that looked inside one through
+// these would break the claim in main.stet.
+import server/private_rows { Private }
 import ../share/count
-import ./state { Campaign, RankingKey, State }
+import ./state { Ballot, Campaign, RankingKey, State }
 
-// The key of each of a campaign's rankings, once.
-pub spec fn ranking_keys(db: State, id: Str) -> List<RankingKey> {
-  claim every key: RankingKey {
-    result.has(key) == (key.0 == id and db.rankings.row(key) is not none)
-  }
-
-  claim result.strictly_sorted((a, b) => a < b)
-  claim result.size == db.rankings.count_under(id)
-
-  db.rankings.all().under(id).keys()
+// One campaign's rows of the rankings table, in the order of their keys.
+pub spec fn ballots_in(db: State, id: Str) -> [(RankingKey, Private<Ballot>)] {
+  db.rankings.entries().filter(row => row.0.0 == id)
 }
 
-// It's empty if there's no such row.
-pub spec fn ranking_at(db: State, key: RankingKey) -> List<Size> {
-  stored = db.rankings.row(key) else return []
+pub spec fn ranking_in(stored: Private<Ballot>) -> List<Size> {
   stored.read(private_rows.read_as(stored.owner))?.ranking else []
 }
 
-pub spec fn rankings_of(db: State, id: Str) -> [List<Size>] {
-  ranking_keys(db, id).map(key => ranking_at(db, key))
+pub spec fn rankings_in(db: State, id: Str) -> [List<Size>] {
+  opaque
+  ballots_in(db, id).map(row => ranking_in(row.1))
+}
+
+// Code finds a campaign's rankings by a walk, and claims find them by `ballots_in`.
+pub proof fn walk_finds_each_ballot(db: State, id: Str) {
+  claim db.rankings.all().under(id).keys() == ballots_in(db, id).map(row => row.0)
+
+  (walked, ballots) = (db.rankings.all().under(id).keys(), ballots_in(db, id))
+  keys = ballots.map(row => row.0)
+  prove every key: RankingKey {
+    walked.has(key) == (key.0 == id and db.rankings.row(key) is not none)
+  }
+
+  prove every j in 0..walked.size {
+    every i in 0..j { walked[i].1 < walked[j].1 }
+  }
+
+  prove every j in 0..ballots.size {
+    every i in 0..j { ballots[i].0.1 < ballots[j].0.1 }
+  }
+
+  prove every j in 0..keys.size {
+    every i in 0..j { keys[i].1 < keys[j].1 }
+  }
+
+  same_members_sorted(walked, keys, (a, b) => a.1 < b.1)
+}
+
+pub fn rankings_of(db: State, id: Str) -> List<List<Size>> {
+  claim identical(result, rankings_in(db, id))
+
+  proof walk_finds_each_ballot(db, id)
+  db.rankings.all().under(id).keys().map(key => {
+    stored = db.rankings.get(key) else never
+    stored.read(private_rows.read_as(stored.owner))?.ranking else never
+  })
 }
 
 // Whether a campaign that was counted between these two states has what `count.decide` gives for
@@ -30,7 +58,12 @@ pub spec fn rankings_of(db: State, id: Str) -> [List<Size>] {
 pub spec fn saves_the_count(before: State, after: State, id: Str) -> Bool {
   if before.campaigns.row(id)?.stage is some(:decided(_)) { return true }
   some(Campaign { offer, stage: :decided(decision), .. }) = after.campaigns.row(id) else return true
-  rankings = rankings_of(after, id)
+  rankings = rankings_in(after, id)
+
+  // A proof's lists have no limit, so it has to know that `decide` could be given these.
+  if rankings.size > Size.max_items() { return false }
+  if any ranking in rankings { ranking.size > Size.max_items() } { return false }
+
   counted = count.decide(offer.versions.map(version => version.minimum), rankings)
   decision.outcome.order == counted.order
     and (rankings.size < count.backers_to_show_rounds or decision.outcome.rounds == counted.rounds)

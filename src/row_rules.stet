@@ -44,15 +44,45 @@ pub fn meets_minimums(saved: Campaign?) -> Bool {
   })
 }
 
-pub fn has_a_unit_for_each(order: Tally, rankings: [List<Size>]) -> Bool {
-  var units = order.backers.map(_ => Size(0))
-  for ranking in rankings {
+pub fn has_a_unit_for_each(order: Tally, version_count: Size, rankings: [List<Size>]) -> Bool {
+  claim result == count.is_right(order, version_count, rankings)
+
+  if not lists_each_once(order.standing, version_count) { return false }
+  var units = List<Size>.filled(version_count, 0)
+  for done, ranking in rankings {
+    invariant units.size == version_count
+    invariant every version in 0..version_count {
+      units[version] == count.backers_of(version, rankings[..done], order.standing)
+    }
+
     if ranking.first_where(choice => order.standing.has(choice)) is some(version) {
       units[version] += 1
     }
   }
 
   units == order.backers
+}
+
+fn lists_each_once(versions: [Size], version_count: Size) -> Bool {
+  claim result
+    == (count.is_in_listed_order(versions)
+      and (every version in versions { version < version_count }))
+
+  for place, version in versions {
+    if version >= version_count or (place > 0 and versions[place - 1] >= version) { return false }
+  }
+
+  true
+}
+
+pub fn names_differ(offer: Offer) -> Bool {
+  claim result == offer.versions.all_distinct(version => version.name)
+
+  for position, version in offer.versions {
+    if offer.versions[..position].any(earlier => earlier.name == version.name) { return false }
+  }
+
+  true
 }
 
 pub fn makes_first_choices(offer: Offer, order: Tally, rankings: [List<Size>]) -> Bool {

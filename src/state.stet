@@ -10,6 +10,7 @@ import ../share/ranking { Ranking }
 import ./facts
 import ./roles { Role }
 import ./row_rules
+import ./validity
 
 // A form shows the message that follows each `where`.
 pub type UserName = Text
@@ -141,17 +142,18 @@ pub State is saved_state.Stored {
     kept_minimums = tx.keeps_rule("every version ordered meets its minimum", big_enough)
     proved require kept_minimums
 
-    // The count is proved to get this right. This checks that it was given the right rankings.
     adds_up = campaigns.all_changes(before.campaigns, (id, _, campaign) => {
-      some(:decided(decision)) = campaign?.stage else return true
-      row_rules.has_a_unit_for_each(decision.outcome.order, saved_rankings(after, id))
+      some(Campaign { offer, stage: :decided(decision), .. }) = campaign else return true
+      saved = facts.rankings_of(after, id)
+      row_rules.has_a_unit_for_each(decision.outcome.order, offer.versions.size, saved)
     })
 
-    tx.guard_rule("the order has one unit for each backer who gets a version", adds_up)
+    kept_units = tx.keeps_rule("the order has one unit for each backer who gets a version", adds_up)
+    proved require kept_units
 
     most_wanted = campaigns.all_changes(before.campaigns, (id, _, campaign) => {
       some(Campaign { offer, stage: :decided(decision), .. }) = campaign else return true
-      row_rules.makes_first_choices(offer, decision.outcome.order, saved_rankings(after, id))
+      row_rules.makes_first_choices(offer, decision.outcome.order, facts.rankings_of(after, id))
     })
 
     kept_wishes = tx.keeps_rule("the first choice of enough backers is made", most_wanted)
@@ -169,13 +171,18 @@ pub State is saved_state.Stored {
       proved require every id: Text { facts.saves_the_count(before, after, id) }
     }
   }
-}
 
-fn saved_rankings(db: State, id: Str) -> List<List<Size>> {
-  claim result == facts.rankings_of(db, id)
+  // A new release tests all the rows as it starts, when `before` is empty. After that, each change
+  // is proved to keep them valid.
+  fn invariants(before: State, after: State, edit checks: saved_state.Checks) {
+    if before.campaigns.size() == 0 {
+      checks.guard_rule("each order matches its campaign's rankings", validity.all_rows_pass(after))
+    } else {
+      proof validity.stays_valid(before, after)
+    }
 
-  db.rankings.all().under(id).keys().map(key => {
-    stored = db.rankings.get(key) else never
-    stored.read(private_rows.read_as(stored.owner))?.ranking else never
-  })
+    proved require if validity.is_valid(before) and checks.have_passed() {
+      validity.is_valid(after)
+    }
+  }
 }

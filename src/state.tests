@@ -124,6 +124,10 @@ test "the order has one unit for each backer who gets a version" {
   expect not may_count("", closing_time, decided([0], [3, 0, 0]))
 }
 
+test "no version is in an order twice" {
+  expect not may_count("", closing_time, decided([1, 1], [0, 2, 0]))
+}
+
 test "the first choice of enough backers is made" {
   expect may_count("", closing_time, decided([1], [0, 2, 0]), id: "2 for Moss")
   expect not may_count("", closing_time, decided([], [0, 0, 0]), id: "2 for Moss")
@@ -155,4 +159,24 @@ test "staff can call off an open campaign, and do nothing else to one" {
   expect not is_allowed("bo", role: :staff, db => db.campaigns.put(id, anns(called_off)))
   later = anns(:open(closing_time + 1h))
   expect not is_allowed("bo", role: :staff, db => db.campaigns.put("open", later))
+}
+
+// Returns whether a release would start on the sample, after this edit.
+fn would_start(make_edit: fn(edit State)) -> Bool {
+  var db = sample_state()
+  make_edit(edit db)
+  validity.all_rows_pass(db)
+}
+
+test "a release doesn't start on rows that disagree with each other" {
+  expect would_start(db => db.campaigns.put("open", decided([1], [0, 2, 0])))
+  expect not would_start(db => db.campaigns.put("open", decided([1], [0, 3, 0])))
+  expect not would_start(db => db.campaigns.put("open", decided([0], [1, 0, 0])))
+  expect not would_start(db => db.campaigns.put("open", decided([1, 1], [0, 2, 0])))
+  expect not would_start(db => db.campaigns.put("open", decided([1, 3], [0, 2, 0])))
+  cys = Private("cy", Ballot { ranking: [2], email: "" })
+  expect not would_start(db => db.rankings.put(("open", "bo"), cys))
+  expect not would_start(db => {
+    _ = db.campaigns.update("open", campaign => { campaign.offer.versions[2].name = "Ember" })
+  })
 }
