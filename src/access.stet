@@ -4,6 +4,7 @@ import calls
 import server/backend { User }
 import server/private_rows
 import ../share/count
+import ./facts
 import ./roles { Role }
 import ./state { Campaign, State }
 
@@ -29,7 +30,10 @@ pub fn visible_campaign(db: State, user_id: Text?, id: Str) -> Campaign {
 }
 
 pub fn own_campaign(db: State, user_id: Str, id: Str) -> Campaign {
-  claim if succeeds { result.creator_id == user_id }
+  claim succeeds == (db.campaigns.row(id)?.creator_id == user_id)
+  claim if succeeds {
+    result.creator_id == user_id and result == db.campaigns.row(id)
+  }
 
   campaign = visible_campaign(db, user_id, id)
   if campaign.creator_id != user_id {
@@ -76,12 +80,14 @@ pub data Award { version: Size, email: Text }
 
 // What a backer gets, if anything. That's all that anyone else may learn from their ballot.
 pub fn award_of(db: State, id: Str, backer_id: Str) -> Award? {
-  claim result?.version
-    == if db.campaigns.row(id)?.stage is some(:decided(counted)) {
-      count.best_choice(own_ranking(db, backer_id, id), counted.outcome.order.standing)
-    } else {
-      none
-    }
+  claim if db.campaigns.row(id)?.stage is some(:decided(counted))
+      and db.rankings.row((id, backer_id)) is some(saved)
+      and saved.owner == backer_id {
+    result?.version == count.first_standing(facts.ranking_in(saved), counted.outcome.order.standing)
+      and (result is none or result?.email == facts.email_in(saved))
+  } else {
+    result is none
+  }
 
   :decided(decision) = (try db.campaigns.get(id)).stage else return none
   stored = try db.rankings.get((id, backer_id))

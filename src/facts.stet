@@ -13,9 +13,22 @@ pub spec fn ranking_in(stored: Private<Ballot>) -> List<Size> {
   stored.read(private_rows.read_as(stored.owner))?.ranking else []
 }
 
+pub spec fn email_in(stored: Private<Ballot>) -> Text? {
+  stored.read(private_rows.read_as(stored.owner))?.email
+}
+
 pub spec fn rankings_in(db: State, id: Str) -> [List<Size>] {
   opaque
   ballots_in(db, id).map(row => ranking_in(row.1))
+}
+
+// The versions that are being made, which are none until the campaign has been counted.
+pub spec fn made_in(db: State, id: Str) -> [Size] {
+  if db.campaigns.row(id)?.stage is some(:decided(decision)) {
+    decision.outcome.order.standing
+  } else {
+    []
+  }
 }
 
 // Code finds a campaign's rankings by a walk, and claims find them by `ballots_in`.

@@ -6,7 +6,10 @@ import ../share/count { Tally }
 import ../share/offer { Amount, Currency, Offer, Version }
 import ./access
 import ./account
+import ./facts
+import ./right_order
 import ./state { State }
+import ./validity
 
 pub data Line { version: Version, quantity: Int }
 pub data Recipient { key id: Text, name: Text, email: Text, version: Text }
@@ -29,12 +32,19 @@ pub data Order {
 export query get(user: User, db: State, id: Text) -> Order { order_for(db, user.id, id) }
 
 pub fn order_for(db: State, user_id: Str, id: Str) -> Order {
+  claim succeeds
+    == (db.campaigns.row(id) is some(saved)
+      and saved.creator_id == user_id
+      and saved.stage is :decided(_))
+  claim if succeeds and validity.is_valid(db) { right_order.is_right(result, db, id) }
+
   campaign = access.own_campaign(db, user_id, id)
   :decided(decision) = campaign.stage
     else fail calls.forbidden("There's only a factory order once a campaign has been counted.")
 
   lines = lines_of(campaign.offer, decision.outcome.order)
   recipients = recipients_of(db, id, campaign.offer)
+  proof right_order.quantities_agree(recipients, db, id)
   Order {
     title: campaign.offer.title,
     closed_at: decision.closed_at,
@@ -51,13 +61,29 @@ fn lines_of(offer: Offer, order: Tally) -> List<Line> {
 }
 
 fn recipients_of(db: State, id: Str, offer: Offer) -> List<Recipient> {
-  db.rankings.all().under(id).keys().filter_map(((_, backer_id)) => {
-    award = try access.award_of(db, id, backer_id)
-    Recipient {
+  spec made = facts.made_in(db, id)
+  spec ballots = facts.ballots_in(db, id)
+  claim if validity.is_valid(db) {
+    right_order.names_who_gets_which(result, ballots, offer, made)
+  }
+
+  proof facts.walk_finds_each_ballot(db, id)
+  var recipients = List<Recipient>()
+  for done, (_, backer_id) in db.rankings.all().under(id).keys() {
+    invariant if validity.is_valid(db) {
+      right_order.names_who_gets_which(recipients, ballots[..done], offer, made)
+    }
+
+    prove ballots[done].0 == (id, backer_id) and db.rankings.row((id, backer_id)) == ballots[done].1
+    prove if validity.is_valid(db) { ballots[done].1.owner == backer_id }
+    award = access.award_of(db, id, backer_id) else continue
+    recipients.push(Recipient {
       id: backer_id,
       name: account.name_of(db, backer_id),
       email: award.email,
       version: offer.versions[award.version].name,
-    }
-  })
+    })
+  }
+
+  recipients
 }
