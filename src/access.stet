@@ -68,12 +68,18 @@ pub fn campaign_to_back(db: State, user_id: Str, id: Str) -> Campaign {
   campaign
 }
 
-// It's empty if the user isn't backing this campaign.
-pub fn own_ranking(db: State, user_id: Str, id: Str) -> List<Size> {
-  claim if not result.is_empty() { db.rankings.row((id, user_id))?.owner == user_id }
+// It's empty if the user isn't backing this campaign. This takes a User and not an id, since only
+// signing in can make one, so no caller can pass someone else.
+pub fn own_ranking(db: State, user: User, id: Str) -> List<Size> {
+  claim result
+    == if db.rankings.row((id, user.id)) is some(saved) and saved.owner == user.id {
+      facts.ranking_in(saved)
+    } else {
+      []
+    }
 
-  stored = db.rankings.get((id, user_id)) else return []
-  stored.read(private_rows.read_as(user_id))?.ranking else []
+  stored = db.rankings.get((id, user.id)) else return []
+  stored.read(private_rows.read_as(user.id))?.ranking else []
 }
 
 pub data Award { version: Size, email: Text }

@@ -65,6 +65,10 @@ export query browse(
     :decided => db.campaigns.all_by(it => it.decided_at).reversed()
   }
 
-  page = walk.page(after, page_size, (id, campaign) => listing(db, id, campaign, now))
-  ShelfPage { listings: page.items, next: page.next }
+  // The listings are made afterward, since privacy.stet's proof can't see into a page's closure.
+  page = walk.page(after, page_size, (id, campaign) => (copy id, copy campaign))
+  ShelfPage {
+    listings: page.items.map(((id, campaign)) => listing(db, id, campaign, now)),
+    next: page.next,
+  }
 }

@@ -13,8 +13,12 @@ import server/http
 import server/private_rows
 import server/saved_state
 import ./access
+import ./announcements
 import ./closing
+import ./downloads
+import ./orders
 import ./people
+import ./privacy
 import ./routes
 import ./state { database }
 
@@ -26,6 +30,11 @@ claim never uses private_rows.read_as except [
   state.State.rules,
   state.State.invariants,
 ]
+
+// These two are passed a user's id, so they would answer for anyone. Their callers pass the right
+// one: each backer for the creator's order, a mail's addressee, and whoever is signed in.
+claim never uses access.award_of except [orders.order_for, announcements.send_all]
+claim never uses orders.order_for except [orders.get, downloads.read_order]
 
 fn main() {
   system.private_file_modes()  // so that this machine's other users can't read what it saves

@@ -60,30 +60,32 @@ fn lines_of(offer: Offer, order: Tally) -> List<Line> {
   order.standing.map(made => Line { version: offer.versions[made], quantity: order.backers[made] })
 }
 
-fn recipients_of(db: State, id: Str, offer: Offer) -> List<Recipient> {
-  spec made = facts.made_in(db, id)
+pub fn recipients_of(db: State, id: Str, offer: Offer) -> List<Recipient> {
   spec ballots = facts.ballots_in(db, id)
+  spec made = facts.made_in(db, id)
   claim if validity.is_valid(db) {
     right_order.names_who_gets_which(result, ballots, offer, made)
   }
 
+  found =
+    db.rankings.all().under(id).keys().map(((_, backer_id)) => recipient(db, id, backer_id, offer))
   proof facts.walk_finds_each_ballot(db, id)
-  var recipients = List<Recipient>()
-  for done, (_, backer_id) in db.rankings.all().under(id).keys() {
-    invariant if validity.is_valid(db) {
-      right_order.names_who_gets_which(recipients, ballots[..done], offer, made)
+  prove every place, (key, stored) in ballots {
+    if validity.is_valid(db) {
+      right_order.says_what_they_get(found[place], key, stored, offer, made)
     }
-
-    prove ballots[done].0 == (id, backer_id) and db.rankings.row((id, backer_id)) == ballots[done].1
-    prove if validity.is_valid(db) { ballots[done].1.owner == backer_id }
-    award = access.award_of(db, id, backer_id) else continue
-    recipients.push(Recipient {
-      id: backer_id,
-      name: account.name_of(db, backer_id),
-      email: award.email,
-      version: offer.versions[award.version].name,
-    })
   }
 
-  recipients
+  proof right_order.leaving_out_the_rest(found, ballots, offer, made)
+  found.filter_map(it => it)
+}
+
+fn recipient(db: State, id: Str, backer_id: Str, offer: Offer) -> Recipient? {
+  award = try access.award_of(db, id, backer_id)
+  Recipient {
+    id: backer_id,
+    name: account.name_of(db, backer_id),
+    email: award.email,
+    version: offer.versions[award.version].name,
+  }
 }

@@ -14,20 +14,23 @@ const changed_elsewhere = "You've changed your ranking somewhere else. Check it,
 // It's empty for a visitor, and for someone who isn't backing this campaign.
 export query mine(user: User?, db: State, id: Text) -> List<Size> by anyone {
   backer = user else return []
-  access.own_ranking(db, backer.id, id)
+  access.own_ranking(db, backer, id)
 }
 
 pub data Backed { listing: Listing, ranking: List<Size> }
 
 // The campaigns that the user is backing, newest first.
 export query backed(user: User, db: State, now: Now) -> List<Backed> {
-  db.rankings.all_with_key(it => it.backer, user.id).reversed().keys().map(((id, _)) => Backed {
-    listing: campaigns.listing(db, id, access.visible_campaign(db, user.id, id), now),
-    ranking: access.own_ranking(db, user.id, id),
+  keys = db.rankings.all_with_key(it => it.backer, user.id).reversed().keys()
+  found = keys.map(((id, _)) => (copy id, access.visible_campaign(db, user.id, id)))
+  found.map(((id, campaign)) => Backed {
+    listing: campaigns.listing(db, id, campaign, now),
+    ranking: access.own_ranking(db, user, id),
   })
 }
 
 export mutation save(
+  user: User,
   edit db: State,
   edit tx: Tx,
   id: Text,
@@ -36,14 +39,20 @@ export mutation save(
 ) {
   campaign = access.campaign_to_back(db, tx.user_id, id)
   check_can_rank(campaign, ranking, tx.now)
-  seen.check_unchanged(access.own_ranking(db, tx.user_id, id), changed_elsewhere)
+  seen.check_unchanged(access.own_ranking(db, user, id), changed_elsewhere)
   email = tx.members.get(tx.user_id)?.name else fail calls.refusal(:signed_out)
   db.rankings.put((id, tx.user_id), Private(tx.user_id, Ballot { ranking, email }))
 }
 
-export mutation withdraw(edit db: State, edit tx: Tx, id: Text, seen: Seen<List<Size>>) {
+export mutation withdraw(
+  user: User,
+  edit db: State,
+  edit tx: Tx,
+  id: Text,
+  seen: Seen<List<Size>>,
+) {
   _ = schedule.check_open(access.campaign_to_back(db, tx.user_id, id), tx.now)
-  seen.check_unchanged(access.own_ranking(db, tx.user_id, id), changed_elsewhere)
+  seen.check_unchanged(access.own_ranking(db, user, id), changed_elsewhere)
   db.rankings.remove((id, tx.user_id))
 }
 

@@ -97,3 +97,36 @@ proof fn counts_agree(
       == lucky[..n].count(row => count.first_standing(facts.ranking_in(row.1), made) == version)
   }
 }
+
+pub spec fn says_what_they_get(
+  found: Recipient?,
+  key: RankingKey,
+  stored: Private<Ballot>,
+  offer: Offer,
+  made: [Size],
+) -> Bool {
+  version = count.first_standing(facts.ranking_in(stored), made) else return found is none
+  found is some(recipient)
+    and recipient.id == key.1
+    and recipient.email == facts.email_in(stored)
+    and version < offer.versions.size
+    and recipient.version == offer.versions[version].name
+}
+
+pub proof fn leaving_out_the_rest(
+  found: [Recipient?],
+  ballots: [(RankingKey, Private<Ballot>)],
+  offer: Offer,
+  made: [Size],
+) {
+  claim if found.size == ballots.size
+      and (every place, (key, stored) in ballots {
+        says_what_they_get(found[place], key, stored, offer, made)
+      }) {
+    names_who_gets_which(found.filter_map(it => it), ballots, offer, made)
+  }
+
+  if found.size == ballots.size and found.size > 0 {
+    leaving_out_the_rest(found[..found.size - 1], ballots[..found.size - 1], offer, made)
+  }
+}

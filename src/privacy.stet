@@ -1,0 +1,241 @@
+// Proves that replies don't depend on what their caller may not see. Each proof makes a call on the
+// saved rows, changes the secret, and makes the same call again. Nothing runs this code.
+import calls { Seen }
+import server/backend { Now, Tx, User }
+import server/private_rows { Private }
+import ../share/count
+import ../share/offer { Offer }
+import ../share/ranking { Ranking }
+import ./access
+import ./campaigns { Shelf }
+import ./drafts
+import ./facts
+import ./orders
+import ./rankings
+import ./state { Ballot, RankingKey, State }
+
+// A refusal can give a secret away too.
+type Reply<T, E> = given(T) | refused(E)
+
+fn reply<T, E>(call: fn() -> T fails E) -> Reply<T, E> {
+  :given(call() catch refusal { return :refused(refusal) })
+}
+
+// That someone backs a campaign is counted in public, so this only replaces a ballot that's there.
+fn with_ballot(db: State, key: RankingKey, ballot: Ballot) -> State {
+  var changed = copy db
+  if db.rankings.get(key) is some(stored) {
+    changed.rankings.put(key, Private(stored.owner, ballot))
+  }
+
+  changed
+}
+
+// Whether a call gives the very same reply or refusal on both states.
+fn agree<T, E>(db: State, changed: State, call: fn(State) -> T fails E) -> ProofOnly<Bool> {
+  (first, second) = (reply(() => call(db)), reply(() => call(changed)))
+  proof_only(identical(first, second))
+}
+
+// Makes a change to a copy of the rows, to see what its caller would be told.
+fn attempt<T, E>(db: State, tx: Tx, change: fn(edit State, edit Tx) -> T fails E) -> T fails E {
+  var trial_db = copy db, trial_tx = copy tx
+
+  // allow(lost-edit): only the reply matters here.
+  change(edit trial_db, edit trial_tx)
+}
+
+// Between them, these have every export that can reach the rankings. Add a case for each new one.
+pub type PublicCall = own_ranking(id: Text) | campaign(id: Text) | shelf(Shelf, after: Text)
+
+pub type MemberCall =
+  | created
+  | draft(id: Text)
+  | save(id: Text, Seen<List<Size>>, Ranking)
+  | withdraw(id: Text, Seen<List<Size>>)
+
+pub fn public_calls_hide_rankings(
+  db: State,
+  key: RankingKey,
+  other: Ballot,
+  user: User?,
+  now: Now,
+  call: PublicCall,
+) -> ProofOnly<Bool> fails nothing {
+  claim result
+
+  if user?.id == key.1 { return proof_only(true) }
+  changed = with_ballot(db, key, other)
+  match call {
+    :own_ranking(id) => agree(db, changed, it => rankings.mine(user, it, id))
+    :campaign(id) => agree(db, changed, it => campaigns.get(user, it, now, id))
+    :shelf(shelf, after) => agree(db, changed, it => campaigns.browse(user, it, now, shelf, after))
+  }
+}
+
+pub fn member_calls_hide_rankings(
+  db: State,
+  key: RankingKey,
+  other: Ballot,
+  user: User,
+  tx: Tx,
+  call: MemberCall,
+) -> ProofOnly<Bool> fails nothing {
+  claim result
+
+  if user.id == key.1 { return proof_only(true) }
+  changed = with_ballot(db, key, other)
+  match call {
+    :created => agree(db, changed, it => campaigns.created(user, it, tx.now))
+    :draft(id) => agree(db, changed, it => drafts.get(user, it, id))
+    :save(id, seen, ranking) => agree(
+      db,
+      changed,
+      it => attempt(
+        it,
+        tx,
+        (edit rows, edit change) => rankings.save(user, edit rows, edit change, id, seen, ranking),
+      ),
+    )
+    :withdraw(id, seen) => agree(
+      db,
+      changed,
+      it => attempt(
+        it,
+        tx,
+        (edit rows, edit change) => rankings.withdraw(user, edit rows, edit change, id, seen),
+      ),
+    )
+  }
+}
+
+pub fn backed_list_hides_rankings(
+  db: State,
+  key: RankingKey,
+  other: Ballot,
+  user: User,
+  now: Now,
+) -> ProofOnly<Bool> fails nothing {
+  claim result
+
+  if user.id == key.1 { return proof_only(true) }
+  changed = with_ballot(db, key, other)
+
+  // Both walks find the same keys.
+  first = db.rankings.all_with_key(it => it.backer, user.id).reversed().keys()
+  second = changed.rankings.all_with_key(it => it.backer, user.id).reversed().keys()
+  prove every found: RankingKey {
+    first.has(found) == (found.1 == user.id and db.rankings.row(found) is not none)
+  }
+
+  prove every found: RankingKey {
+    second.has(found) == (found.1 == user.id and db.rankings.row(found) is not none)
+  }
+
+  prove every j in 0..first.size {
+    every i in 0..j { first[i].0 > first[j].0 }
+  }
+
+  prove every j in 0..second.size {
+    every i in 0..j { second[i].0 > second[j].0 }
+  }
+
+  proof same_members_sorted(first, second, (a, b) => a.0 > b.0)
+
+  agree(db, changed, it => rankings.backed(user, it, now))
+}
+
+// The spreadsheets are made from this same order.
+pub fn order_hides_rankings(
+  db: State,
+  key: RankingKey,
+  other: Ballot,
+  user: User,
+  id: Text,
+) -> ProofOnly<Bool> fails nothing {
+  claim result
+
+  changed = with_ballot(db, key, other)
+  proof { unfold orders.order_for }
+  if db.campaigns.get(id) is some(campaign)
+      and campaign.creator_id == user.id
+      and campaign.stage is :decided(_) {
+    compare_recipients(db, key, other, id, campaign.offer)
+  }
+
+  first = reply(() => orders.get(user, db, id))
+  second = reply(() => orders.get(user, changed, id))
+  is_its_creator = db.campaigns.get(key.0)?.creator_id == user.id
+  proof_only(identical(first, second) or (is_its_creator and changes_award(db, key, other)))
+}
+
+// All that a creator may learn from a ballot is the version that it gets, if any, and then its
+// backer's address. Before the count it gets none.
+spec fn changes_award(db: State, key: RankingKey, other: Ballot) -> Bool {
+  stored = db.rankings.row(key) else return false
+  made = facts.made_in(db, key.0)
+  theirs = count.first_standing(facts.ranking_in(stored), made)
+  theirs != count.first_standing(other.ranking, made)
+    or (theirs is not none and facts.email_in(stored) != other.email)
+}
+
+// This is a lemma. It's ordinary code, so that its proof can take it that the walks return.
+fn compare_recipients(db: State, key: RankingKey, other: Ballot, id: Text, offer: Offer) {
+  spec is_hidden = key.0 != id or not changes_award(db, key, other)
+  claim if is_hidden {
+    identical(
+      orders.recipients_of(db, id, offer),
+      orders.recipients_of(with_ballot(db, key, other), id, offer),
+    )
+  }
+
+  proof { unfold orders.recipients_of }
+  changed = with_ballot(db, key, other)
+  (keys, new_keys) = (db.rankings.all().under(id).keys(), changed.rankings.all().under(id).keys())
+  prove every found: RankingKey { keys.has(found) == new_keys.has(found) }
+  prove every j in 0..keys.size {
+    every i in 0..j { keys[i].1 < keys[j].1 }
+  }
+
+  prove every j in 0..new_keys.size {
+    every i in 0..j { new_keys[i].1 < new_keys[j].1 }
+  }
+
+  proof same_members_sorted(keys, new_keys, (a, b) => a.1 < b.1)
+  prove identical(changed.campaigns, db.campaigns) and identical(changed.names, db.names)
+  prove every found: RankingKey {
+    found == key or identical(changed.rankings.row(found), db.rankings.row(found))
+  }
+
+  prove if db.rankings.row(key) is some(was) {
+    changed.rankings.row(key) is some(now)
+      and now.owner == was.owner
+      and facts.ranking_in(now) == other.ranking
+      and facts.email_in(now) == other.email
+  }
+
+  prove if is_hidden
+      and access.award_of(db, id, key.1) returns was
+      and access.award_of(changed, id, key.1) returns now {
+    identical(was, now)
+  }
+
+  prove every found in keys {
+    if found != key
+        and access.award_of(db, id, found.1) returns was
+        and access.award_of(changed, id, found.1) returns now {
+      identical(was, now)
+    }
+  }
+
+  prove every found in keys {
+    if is_hidden
+        and access.award_of(db, id, found.1) returns was
+        and access.award_of(changed, id, found.1) returns now {
+      identical(was, now)
+    }
+  }
+
+  (first, second) = (orders.recipients_of(db, id, offer), orders.recipients_of(changed, id, offer))
+  prove if is_hidden { identical(first, second) }
+}
