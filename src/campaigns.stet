@@ -49,6 +49,10 @@ export query get(user: User?, db: State, now: Now, id: Text) -> CampaignPage by 
 }
 
 export query created(user: User, db: State, now: Now) -> List<Listing> {
+  claim if succeeds {
+    every shown in result { db.campaigns.row(shown.id)?.creator_id == user.id }
+  }
+
   access.created_by(db, user).map(((id, campaign)) => listing(db, id, campaign, now))
 }
 

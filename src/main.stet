@@ -16,6 +16,7 @@ import ./access
 import ./announcements
 import ./closing
 import ./downloads
+import ./draft_privacy
 import ./orders
 import ./people
 import ./privacy

@@ -15,9 +15,9 @@ import ./rankings
 import ./state { Ballot, RankingKey, State }
 
 // A refusal can give a secret away too.
-type Reply<T, E> = given(T) | refused(E)
+pub type Reply<T, E> = given(T) | refused(E)
 
-fn reply<T, E>(call: fn() -> T fails E) -> Reply<T, E> {
+pub fn reply<T, E>(call: fn() -> T fails E) -> Reply<T, E> {
   :given(call() catch refusal { return :refused(refusal) })
 }
 
@@ -32,7 +32,7 @@ fn with_ballot(db: State, key: RankingKey, ballot: Ballot) -> State {
 }
 
 // Whether a call gives the very same reply or refusal on both states.
-fn agree<T, E>(db: State, changed: State, call: fn(State) -> T fails E) -> ProofOnly<Bool> {
+pub fn agree<T, E>(db: State, changed: State, call: fn(State) -> T fails E) -> ProofOnly<Bool> {
   (first, second) = (reply(() => call(db)), reply(() => call(changed)))
   proof_only(identical(first, second))
 }
