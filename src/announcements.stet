@@ -21,7 +21,7 @@ Announcements is jobs.Queue {
   Value = Addressee
 }
 
-data Letter { subject: Text, news: Text }
+pub data Letter { subject: Text, news: Text }
 
 // Call this in the change that ends the campaign, so that a crash can't lose the mail.
 pub fn add(db: State, edit tx: Tx, id: Str, campaign: Campaign) {
@@ -67,7 +67,7 @@ fn on_one_line(text: Str) -> Text {
   line
 }
 
-fn letter_for(db: State, id: Str, user_id: Str) -> Letter? {
+pub fn letter_for(db: State, id: Str, user_id: Str) -> Letter? {
   campaign = try db.campaigns.get(id)
   title = campaign.offer.title
   match campaign.stage {

@@ -7,6 +7,7 @@ import ../share/count
 import ../share/offer { Offer }
 import ../share/ranking { Ranking }
 import ./access
+import ./announcements
 import ./campaigns { Shelf }
 import ./drafts
 import ./facts
@@ -143,6 +144,21 @@ pub fn backed_list_hides_rankings(
   proof same_members_sorted(first, second, (a, b) => a.0 > b.0)
 
   agree(db, changed, it => rankings.backed(user, it, now))
+}
+
+pub fn mail_hides_rankings(
+  db: State,
+  key: RankingKey,
+  other: Ballot,
+  id: Text,
+  addressee_id: Text,
+) -> ProofOnly<Bool> fails nothing {
+  claim result
+
+  if addressee_id == key.1 { return proof_only(true) }
+  first = announcements.letter_for(db, id, addressee_id)
+  second = announcements.letter_for(with_ballot(db, key, other), id, addressee_id)
+  proof_only(identical(first, second))
 }
 
 // The spreadsheets are made from this same order.

@@ -6,6 +6,7 @@ import server/private_rows { Private }
 import ../share/ranking { Ranking }
 import ./access
 import ./campaigns { Listing }
+import ./facts
 import ./schedule
 import ./state { Ballot, Campaign, State }
 
@@ -37,6 +38,15 @@ export mutation save(
   seen: Seen<List<Size>>,
   ranking: Ranking,
 ) {
+  // The count only honors a backer's choices if they're saved as they were sent.
+  claim if succeeds {
+    db.rankings.row((id, old tx.user_id)) is some(saved) and facts.ranking_in(saved) == ranking
+  }
+
+  claim if succeeds {
+    db.rankings.differs_only_at(old db.rankings, (id, old tx.user_id))
+  }
+
   campaign = access.campaign_to_back(db, tx.user_id, id)
   check_can_rank(campaign, ranking, tx.now)
   seen.check_unchanged(access.own_ranking(db, user, id), changed_elsewhere)
@@ -51,6 +61,11 @@ export mutation withdraw(
   id: Text,
   seen: Seen<List<Size>>,
 ) {
+  claim if succeeds { db.rankings.row((id, old tx.user_id)) is none }
+  claim if succeeds {
+    db.rankings.differs_only_at(old db.rankings, (id, old tx.user_id))
+  }
+
   _ = schedule.check_open(access.campaign_to_back(db, tx.user_id, id), tx.now)
   seen.check_unchanged(access.own_ranking(db, user, id), changed_elsewhere)
   db.rankings.remove((id, tx.user_id))

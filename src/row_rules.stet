@@ -36,6 +36,10 @@ pub fn takes_rankings(campaign: Campaign?, backer_id: Str, now: Moment) -> Bool 
     and campaign?.creator_id != backer_id
 }
 
+pub fn lists_only_its_versions(saved: Campaign?, ranking: [Size]) -> Bool {
+  saved is some(campaign) and ranking.all(version => version < campaign.offer.versions.size)
+}
+
 pub fn meets_minimums(saved: Campaign?) -> Bool {
   some(Campaign { offer, stage: :decided(decision), .. }) = saved else return true
   order = decision.outcome.order

@@ -23,6 +23,8 @@ export mutation postpone(edit db: State, edit tx: Tx, seen: Seen<Deadline>, clos
 }
 
 export mutation close_now(edit db: State, edit tx: Tx, seen: Seen<Deadline>) {
+  claim if succeeds { db.campaigns.row(seen.value.id)?.stage is some(:decided(_)) }
+
   campaign = own_open_campaign(db, tx, seen)
   closing.close(edit db, edit tx, seen.value.id, campaign, tx.now)
 }

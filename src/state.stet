@@ -135,6 +135,15 @@ pub State is saved_state.Stored {
     kept_locks = tx.keeps_rule("rankings lock at closing, and a creator has none", in_time)
     proved require kept_locks
 
+    on_offer = rankings.all_changes(before.rankings, (key, _, saved) => {
+      stored = saved else return true
+      ballot = stored.read(private_rows.read_as(stored.owner)) else return false
+      row_rules.lists_only_its_versions(campaigns.get(key.0), ballot.ranking)
+    })
+
+    kept_choices = tx.keeps_rule("a ranking only lists its campaign's versions", on_offer)
+    proved require kept_choices
+
     big_enough = campaigns.all_changes(before.campaigns, (_, _, campaign) => {
       row_rules.meets_minimums(campaign)
     })

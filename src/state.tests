@@ -103,6 +103,10 @@ test "rankings lock at closing, and a creator has none" {
   expect not is_allowed("ann", db => put_ranking(edit db, "open", "ann", [2]))
 }
 
+test "a ranking only lists its campaign's versions" {
+  expect not is_allowed("bo", db => put_ranking(edit db, "open", "bo", [2, 3]))
+}
+
 fn may_count(user_id: Str, now: Moment, counted: Campaign, id: Str = "open") -> Bool {
   is_allowed(user_id, now: now, db => db.campaigns.put(id, counted))
 }
