@@ -1,4 +1,5 @@
-import calls { Seen }
+import calls { Edit, Seen }
+import json
 import server/access_test { Customer }
 import server/scenarios { TestClient, anonymous }
 import server/two_worlds
@@ -6,9 +7,10 @@ import ./account { joined, signed_in }
 import ./main { play }
 import ./people { invited }
 import ./running { deadline_of }
-import ./samples { launched, rank, stove }
+import ./samples { backed_by, launched, outcome_of, rank, stove }
 import ../share/offer { Offer }
 import ./drafts { DraftSeen }
+import ./campaigns
 import ./rankings
 import ./orders
 
@@ -56,14 +58,26 @@ test "nobody can tell that someone has a draft" with scenarios {
     play,
     worlds => {
       (ann, outsiders) = (joined("ann"), [joined("bo"), signed_in("admin"), anonymous()])
-      _ = worlds.secretly(
+      created = worlds.secretly(
         owner: ann,
         outsiders: outsiders,
         () => ann.post_call(Server.drafts.create(stove())),
       )
+
+      id = json.decode<Text>(created.body)
+      for outsider in outsiders { try_each_change(outsider, id) }
     },
     except: ["POST /_calls/account/sign_in"],
   )
+}
+
+// The test can't make up these calls' arguments.
+fn try_each_change(outsider: TestClient, id: Str) {
+  seen = Seen.of(DraftSeen { id, offer: stove() })
+  _ = outsider.post_call(Server.drafts.update(id, Edit.of(stove(), stove())))
+  _ = outsider.post_call(Server.drafts.launch(seen, Clock.now() + 1h))
+  _ = outsider.post_call(Server.drafts.delete(seen))
+  _ = outsider.post_call(Server.rankings.save(id, Seen.of([]), [0]))
 }
 
 // Bo gets Moss either way, but by a different route.
@@ -83,6 +97,54 @@ test "after the count, nobody learns more of a ranking than the version that it 
 
     ann.send(Server.running.close_now(deadline_of(id)))
     expect ann.send(Server.orders.get(id)).recipients.size == 2
+  })
+}
+
+// Bo and Cy both get Moss. The rounds show that one of them came to it from Slate, but mustn't show
+// which, or what either would have taken next.
+test "public rounds don't say who made a ranking, or give a choice that the count never reached"
+    with scenarios {
+  set_time_limit(5m)
+  two_worlds.run(play, worlds => {
+    (ann, bo, cy) = (joined("ann"), joined("bo"), joined("cy"))
+    id = launched(ann)
+    others = backed_by(id, List.filled<List<Size>>(8, [0]))
+    _ = worlds.secretly_either(
+      owner: bo,
+      outsiders: [copy ann, copy others[0], anonymous()],
+      () => {
+        rank(cy, id, [2, 1])
+        bo.post_call(Server.rankings.save(id, Seen.of([]), [1, 0]))
+      },
+      () => {
+        rank(cy, id, [1, 2, 0])
+        bo.post_call(Server.rankings.save(id, Seen.of([]), [2, 1, 0]))
+      },
+    )
+
+    ann.send(Server.running.close_now(deadline_of(id)))
+    expect outcome_of(id).rounds.map(round => round.dropped) == [2]
+    expect outcome_of(id).order.backers == [8, 2, 0]
+  })
+}
+
+// It has ten backers, so that it would have had public rounds. Bo's ranking would have decided
+// whether Moss was made.
+test "a campaign that's called off gives nothing of its rankings away" with scenarios {
+  set_time_limit(5m)
+  two_worlds.run(play, worlds => {
+    (ann, bo, admin) = (joined("ann"), joined("bo"), signed_in("admin"))
+    id = launched(ann)
+    others = backed_by(id, List.filled<List<Size>>(8, [0]) + [[1]])
+    _ = worlds.secretly_either(
+      owner: bo,
+      outsiders: [copy ann, copy admin, copy others[8], anonymous()],
+      () => bo.post_call(Server.rankings.save(id, Seen.of([]), [1])),
+      () => bo.post_call(Server.rankings.save(id, Seen.of([]), [2, 0])),
+    )
+
+    admin.send(Server.running.call_off(id, "Spam"))
+    expect anonymous().send(Server.campaigns.get(id)).listing.phase is :called_off(_)
   })
 }
 
