@@ -34,7 +34,7 @@ test "a dropped version stays dropped, even if everyone would have taken it" {
 
 // The count as people would do it on a table, by moving paper ballots between piles. Returns each
 // version's pile at the end, which is empty if it was dropped.
-fn count_by_hand(minimums: [Size], rankings: [List<Size>]) -> List<List<List<Size>>> {
+pub fn count_by_hand(minimums: [Size], rankings: [List<Size>]) -> List<List<List<Size>>> {
   var piles = minimums.map(_ => List<List<Size>>()), is_dropped = minimums.map(_ => false)
   var in_hand = List<List<Size>>()
   in_hand.extend(rankings)

@@ -1,9 +1,10 @@
 import calls { Seen }
 import tasks
 import server/scenarios { anonymous, kill, start, wait }
-import ./account { joined }
+import ./account { joined, signed_in }
 import ./campaigns
 import ./main { play }
+import ./people { invited }
 import ./rankings
 import ./samples { backed_by, launched, outcome_of, rank, wait_for_the_count }
 
@@ -33,6 +34,17 @@ test "a campaign whose time came while the server was down is counted when it st
     start([])
     expect rank(backers[0], id, [0]) fails e and e.message.contains("has closed")
     wait(5s)
+    expect outcome_of(id).order.backers == [0, 2, 0]
+  })
+}
+
+test "the ranking of someone whose account is disabled still counts" {
+  play(() => {
+    (id, (bo, bo_id)) = (launched(joined("ann")), invited("bo"))
+    rank(bo, id, [1])
+    _ = backed_by(id, [[1]])
+    signed_in("admin").send(Server.people.set_disabled(bo_id, true))
+    wait_for_the_count()
     expect outcome_of(id).order.backers == [0, 2, 0]
   })
 }

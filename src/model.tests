@@ -1,0 +1,138 @@
+// Plays generated steps against both the server and a plain model of NOTES.md. The proved rules
+// would all hold of a server that refused everything, so this also expects each fair step to work.
+import calls { Seen }
+import server/scenarios { TestClient, anonymous, kill, start, wait }
+import ../share/count { count_by_hand }
+import ../share/ranking { Ranking }
+import ./account { joined }
+import ./campaigns
+import ./main { play }
+import ./orders
+import ./rankings
+import ./running { Deadline, deadline_of }
+import ./samples { launched, stove }
+
+type Person = ann | bo | cy | di
+type Choice = Int where 0 <= it <= 2
+
+type Step =
+  | rank(Person, first: Choice, then: [Choice; 2])
+  | withdraw(Person)
+  | postpone(Person)
+  | close_now(Person)
+  | call_off(Person)
+  | wait_an_hour
+  | crash
+
+type Steps = List<Step> where it.size <= 10
+type Fate = open | counted | called_off
+
+const minimums: List<Size> = [2, 1, 2]
+
+// Ann is the creator. `rankings` is by person, and is empty for someone who isn't a backer.
+data Model { rankings: List<List<Size>>, closes_at: Moment, fate: Fate = :open }
+
+fn ranking_of(first: Choice, then: [Choice]) -> Ranking {
+  var ranking: List<Size> = [first]
+  for choice in then {
+    if not ranking.has(choice) { ranking.push(choice) }
+  }
+
+  ranking
+}
+
+// Takes the step on both, and expects them to agree on whether it's allowed.
+fn take_step(edit model: Model, step: Step, people: [TestClient], id: Str) {
+  is_open = model.fate is :open
+  deadline = Seen.of(Deadline { id, closes_at: model.closes_at })
+  match step {
+    :rank(who, first, then) => {
+      (seen, ranking) = (Seen.of(model.rankings[Int(who)]), ranking_of(first, then))
+      reply = people[Int(who)].post_call(Server.rankings.save(id, seen, ranking))
+      if is_accepted(reply, is_open and who is not :ann) { model.rankings[Int(who)] = ranking }
+    }
+    :withdraw(who) => {
+      reply =
+        people[Int(who)].post_call(Server.rankings.withdraw(id, Seen.of(model.rankings[Int(who)])))
+      if is_accepted(reply, is_open and who is not :ann) { model.rankings[Int(who)].clear() }
+    }
+    :postpone(who) => {
+      reply = people[Int(who)].post_call(Server.running.postpone(deadline, model.closes_at + 1h))
+      if is_accepted(reply, is_open and who is :ann) { model.closes_at += 1h }
+    }
+    :close_now(who) => {
+      reply = people[Int(who)].post_call(Server.running.close_now(deadline))
+      if is_accepted(reply, is_open and who is :ann) { model.fate = :counted }
+    }
+    :call_off(who) => {
+      reply = people[Int(who)].post_call(Server.running.call_off(id, "The factory shut."))
+      if is_accepted(reply, is_open and who is :ann) { model.fate = :called_off }
+    }
+    :wait_an_hour => {
+      wait(1h)
+      if is_open and model.closes_at <= Clock.now() { model.fate = :counted }
+    }
+    :crash => {
+      kill()
+      start([])
+    }
+  }
+}
+
+fn is_accepted(reply: scenarios.Reply, is_fair: Bool) -> Bool {
+  expect reply.status() == if is_fair { 200 } else { 403 }
+  is_fair
+}
+
+fn expect_the_order(model: Model, creator: TestClient, id: Str) {
+  piles = count_by_hand(minimums, model.rankings)
+  var lines = List<(Text, Int)>(), recipients = List<(Text, Text)>()
+  for position, version in stove().versions {
+    if not piles[position].is_empty() { lines.push((version.name, piles[position].size)) }
+    for who in Person.all {
+      if piles[position].has(model.rankings[Int(who)]) { recipients.push((who.name, version.name)) }
+    }
+  }
+
+  order = creator.send(Server.orders.get(id))
+  expect order.lines.map(line => (Text(line.version.name), line.quantity)) == lines
+  expect order.recipients.map(it => (copy it.name, copy it.version)).sorted() == recipients.sorted()
+}
+
+test "the server agrees with a plain model" (opening: [[Choice; 3]; 3], steps: Steps)
+    with scenarios {
+  set_time_limit(5m)
+  play(() => {
+    people = Person.all.map(who => joined(who.name))
+    var offer = stove()
+    for position, minimum in minimums { offer.versions[position].minimum = minimum }
+    id = launched(people[0], offer: offer, open_for: 90m)
+    var model = Model {
+      rankings: people.map(_ => List<Size>()),
+      closes_at: deadline_of(id).value.closes_at,
+    }
+
+    // Few generated runs would have enough backers without these.
+    for number, choices in opening {
+      take_step(
+        edit model,
+        :rank(Person.all[number + 1], choices[0], [choices[1], choices[2]]),
+        people,
+        id,
+      )
+    }
+
+    for step in steps {
+      take_step(edit model, step, people, id)
+      for number, person in people {
+        expect person.send(Server.rankings.mine(id)) == model.rankings[number]
+      }
+    }
+
+    while model.fate is :open { take_step(edit model, :wait_an_hour, people, id) }
+    listing = anonymous().send(Server.campaigns.get(id)).listing
+    expect listing.backer_count == model.rankings.count(ranking => not ranking.is_empty())
+    expect (listing.phase is :called_off(_)) == (model.fate is :called_off)
+    if model.fate is :counted { expect_the_order(model, people[0], id) }
+  })
+}
