@@ -45,10 +45,6 @@ pub proof fn walk_finds_each_ballot(db: State, id: Str) {
     every i in 0..j { walked[i].1 < walked[j].1 }
   }
 
-  prove every j in 0..ballots.size {
-    every i in 0..j { ballots[i].0.1 < ballots[j].0.1 }
-  }
-
   prove every j in 0..keys.size {
     every i in 0..j { keys[i].1 < keys[j].1 }
   }

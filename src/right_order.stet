@@ -70,7 +70,6 @@ pub proof fn quantities_agree(recipients: [Recipient], db: State, id: Text) {
     return
   }
 
-  prove validity.is_sound(campaign, facts.rankings_in(db, id))
   prove every version in made {
     recipients.count(backer => backer.version == campaign.offer.versions[version].name)
       == count.backers_of(version, facts.rankings_in(db, id), made)
@@ -90,12 +89,6 @@ proof fn counts_agree(
   require offer.versions.all_distinct(it => it.name) and version < offer.versions.size
   claim recipients.count(backer => backer.version == offer.versions[version].name)
     == count.backers_of(version, ballots.map(row => facts.ranking_in(row.1)), made)
-
-  lucky = ballots.filter(row => count.first_standing(facts.ranking_in(row.1), made) is not none)
-  prove every n in 0..=lucky.size {
-    recipients[..n].count(backer => backer.version == offer.versions[version].name)
-      == lucky[..n].count(row => count.first_standing(facts.ranking_in(row.1), made) == version)
-  }
 }
 
 pub spec fn says_what_they_get(

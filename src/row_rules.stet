@@ -54,7 +54,6 @@ pub fn has_a_unit_for_each(order: Tally, version_count: Size, rankings: [List<Si
   if not lists_each_once(order.standing, version_count) { return false }
   var units = List<Size>.filled(version_count, 0)
   for done, ranking in rankings {
-    invariant units.size == version_count
     invariant every version in 0..version_count {
       units[version] == count.backers_of(version, rankings[..done], order.standing)
     }

@@ -69,7 +69,6 @@ pub fn all_rows_pass(db: State) -> Bool {
     if not passes_every_test(db.campaigns.get(id) else never, rankings_of(db, id)) { return false }
   }
 
-  prove every id: Text { db.campaigns.row(id) is none or ids.has(id) }
   true
 }
 
