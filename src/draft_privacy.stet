@@ -1,31 +1,33 @@
 // Proves that nobody can tell anything about someone else's draft by asking for it, not even that
 // it's there. privacy.stet explains the method.
 import calls { Edit, Seen }
-import server/backend { Tx, User }
+import server/backend { Now, Tx, User }
 import ../share/offer { Offer }
 import ../share/ranking { Ranking }
 import ./campaigns
 import ./drafts { DraftSeen }
 import ./orders
-import ./privacy { agree, reply }
+import ./privacy { agree, changes_agree }
 import ./rankings
 import ./running { Deadline, Reason }
 import ./state { State }
 
-// Every export that's given a campaign's id. Add a case for each new one.
-pub type Call =
-  | get_draft
-  | get_order
-  | get_ranking
+// With `campaigns.get`, these are the exports that are given a campaign's id. Add a case for a new
+// one. They're in groups, since one proof of them all is slow.
+pub type Query = draft | order | ranking
+
+pub type DraftChange =
   | run_again
   | update(Edit<Offer>)
   | launch(Seen<DraftSeen>, Moment)
   | delete(Seen<DraftSeen>)
+
+pub type RunningChange =
   | postpone(Seen<Deadline>, Moment)
   | close_now(Seen<Deadline>)
   | call_off(Reason)
-  | save(Seen<List<Size>>, Ranking)
-  | withdraw(Seen<List<Size>>)
+
+pub type RankingChange = save(Seen<List<Size>>, Ranking) | withdraw(Seen<List<Size>>)
 
 // Returns none unless `id` is a draft, and someone else's.
 fn without_draft(db: State, id: Str, user_id: Text?) -> State? {
@@ -36,51 +38,65 @@ fn without_draft(db: State, id: Str, user_id: Text?) -> State? {
   changed
 }
 
-pub fn page_hides_drafts(db: State, id: Text, user: User?, tx: Tx) -> ProofOnly<Bool>
+pub fn page_hides_drafts(db: State, id: Text, user: User?, now: Now) -> ProofOnly<Bool>
     fails nothing {
   claim result
 
   changed = without_draft(db, id, user?.id) else return proof_only(true)
-  agree(db, changed, it => campaigns.get(user, it, tx.now, id))
+  agree(db, changed, it => campaigns.get(user, it, now, id))
 }
 
-pub fn calls_hide_drafts(db: State, id: Text, user: User, tx: Tx, call: Call) -> ProofOnly<Bool>
+pub fn queries_hide_drafts(db: State, id: Text, user: User, query: Query) -> ProofOnly<Bool>
     fails nothing {
   claim result
 
-  if tx.user_id != user.id { return proof_only(true) }
   changed = without_draft(db, id, user.id) else return proof_only(true)
-  match call {
-    :get_draft => agree(db, changed, it => drafts.get(user, it, id))
-    :get_order => agree(db, changed, it => orders.get(user, it, id))
-    :get_ranking => agree(db, changed, it => rankings.mine(user, it, id))
-    else => {
-      first = reply(() => attempt(db, tx, user, id, call))
-      second = reply(() => attempt(changed, tx, user, id, call))
-      prove identical(first, second) by { cases call }
-      proof_only(identical(first, second))
+  match query {
+    :draft => agree(db, changed, it => drafts.get(user, it, id))
+    :order => agree(db, changed, it => orders.get(user, it, id))
+    :ranking => agree(db, changed, it => rankings.mine(user, it, id))
+  }
+}
+
+pub fn drafting_hides_drafts(db: State, id: Text, tx: Tx, call: DraftChange) -> ProofOnly<Bool>
+    fails nothing {
+  claim result
+
+  changed = without_draft(db, id, tx.user_id) else return proof_only(true)
+  changes_agree(db, changed, tx, (rows, trial) => match call {
+    :run_again => _ = drafts.run_again(edit rows, edit trial, id)
+    :update(change) => _ = drafts.update(edit rows, edit trial, id, change)
+    :launch(seen, at) => if seen.value.id == id { drafts.launch(edit rows, edit trial, seen, at) }
+    :delete(seen) => if seen.value.id == id { drafts.delete(edit rows, edit trial, seen) }
+  })
+}
+
+pub fn running_hides_drafts(db: State, id: Text, tx: Tx, call: RunningChange) -> ProofOnly<Bool>
+    fails nothing {
+  claim result
+
+  changed = without_draft(db, id, tx.user_id) else return proof_only(true)
+  changes_agree(db, changed, tx, (rows, trial) => match call {
+    :postpone(seen, at) => if seen.value.id == id {
+      running.postpone(edit rows, edit trial, seen, at)
     }
-  }
+    :close_now(seen) => if seen.value.id == id { running.close_now(edit rows, edit trial, seen) }
+    :call_off(reason) => running.call_off(edit rows, edit trial, id, reason)
+  })
 }
 
-fn attempt(db: State, tx: Tx, user: User, id: Text, call: Call) {
-  var trial_db = copy db, trial_tx = copy tx
+pub fn backing_hides_drafts(
+  db: State,
+  id: Text,
+  user: User,
+  tx: Tx,
+  call: RankingChange,
+) -> ProofOnly<Bool> fails nothing {
+  claim result
 
-  // allow(lost-edit): only the reply matters here.
-  mutate(edit trial_db, edit trial_tx, user, id, call)
-}
-
-fn mutate(edit db: State, edit tx: Tx, user: User, id: Text, call: Call) {
-  match call {
-    :run_again => _ = drafts.run_again(edit db, edit tx, id)
-    :update(change) => _ = drafts.update(edit db, edit tx, id, change)
-    :launch(seen, at) if seen.value.id == id => drafts.launch(edit db, edit tx, seen, at)
-    :delete(seen) if seen.value.id == id => drafts.delete(edit db, edit tx, seen)
-    :postpone(seen, at) if seen.value.id == id => running.postpone(edit db, edit tx, seen, at)
-    :close_now(seen) if seen.value.id == id => running.close_now(edit db, edit tx, seen)
-    :call_off(reason) => running.call_off(edit db, edit tx, id, reason)
-    :save(seen, ranking) => rankings.save(user, edit db, edit tx, id, seen, ranking)
-    :withdraw(seen) => rankings.withdraw(user, edit db, edit tx, id, seen)
-    else => {}
-  }
+  changed = without_draft(db, id, tx.user_id) else return proof_only(true)
+  changes_agree(db, changed, tx, (rows, trial) => match call {
+    :save(seen, ranking) => rankings.save(user, edit rows, edit trial, id, seen, ranking)
+    :withdraw(seen) => rankings.withdraw(user, edit rows, edit trial, id, seen)
+  })
 }

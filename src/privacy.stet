@@ -16,9 +16,9 @@ import ./rankings
 import ./state { Ballot, RankingKey, State }
 
 // A refusal can give a secret away too.
-pub type Reply<T, E> = given(T) | refused(E)
+type Reply<T, E> = given(T) | refused(E)
 
-pub fn reply<T, E>(call: fn() -> T fails E) -> Reply<T, E> {
+fn reply<T, E>(call: fn() -> T fails E) -> Reply<T, E> {
   :given(call() catch refusal { return :refused(refusal) })
 }
 
@@ -38,15 +38,23 @@ pub fn agree<T, E>(db: State, changed: State, call: fn(State) -> T fails E) -> P
   proof_only(identical(first, second))
 }
 
-// Makes a change to a copy of the rows, to see what its caller would be told.
-fn attempt<T, E>(db: State, tx: Tx, change: fn(edit State, edit Tx) -> T fails E) -> T fails E {
-  var trial_db = copy db, trial_tx = copy tx
+// The same for a mutation, which is made on copies.
+pub fn changes_agree<T, E>(
+  db: State,
+  changed: State,
+  tx: Tx,
+  change: fn(edit State, edit Tx) -> T fails E,
+) -> ProofOnly<Bool> {
+  agree(db, changed, it => {
+    var trial_db = copy it, trial_tx = copy tx
 
-  // allow(lost-edit): only the reply matters here.
-  change(edit trial_db, edit trial_tx)
+    // allow(lost-edit): only the reply matters here.
+    change(edit trial_db, edit trial_tx)
+  })
 }
 
-// Between them, these have every export that can reach the rankings. Add a case for each new one.
+// With the proofs below, these cover each query about campaigns, and each change to a ranking. Add
+// a case for a new one.
 pub type PublicCall = own_ranking(id: Text) | campaign(id: Text) | shelf(Shelf, after: Text)
 
 pub type MemberCall =
@@ -89,23 +97,17 @@ pub fn member_calls_hide_rankings(
   match call {
     :created => agree(db, changed, it => campaigns.created(user, it, tx.now))
     :draft(id) => agree(db, changed, it => drafts.get(user, it, id))
-    :save(id, seen, ranking) => agree(
+    :save(id, seen, ranking) => changes_agree(
       db,
       changed,
-      it => attempt(
-        it,
-        tx,
-        (edit rows, edit change) => rankings.save(user, edit rows, edit change, id, seen, ranking),
-      ),
+      tx,
+      (rows, trial) => rankings.save(user, edit rows, edit trial, id, seen, ranking),
     )
-    :withdraw(id, seen) => agree(
+    :withdraw(id, seen) => changes_agree(
       db,
       changed,
-      it => attempt(
-        it,
-        tx,
-        (edit rows, edit change) => rankings.withdraw(user, edit rows, edit change, id, seen),
-      ),
+      tx,
+      (rows, trial) => rankings.withdraw(user, edit rows, edit trial, id, seen),
     )
   }
 }
