@@ -21,6 +21,7 @@ import ./orders
 import ./people
 import ./privacy
 import ./routes
+import ./running
 import ./state { database }
 
 // Only these can look inside a saved ranking.
@@ -36,6 +37,9 @@ claim never uses private_rows.read_as except [
 // one: each backer for the creator's order, a mail's addressee, and whoever is signed in.
 claim never uses access.award_of except [orders.order_for, announcements.send_all]
 claim never uses orders.order_for except [orders.get, downloads.read_order]
+
+// A count that was made on a copy of the rows would give away the totals of an open campaign.
+claim never uses closing.close except [closing.count_when_due, running.close_now]
 
 fn main() {
   system.private_file_modes()  // so that this machine's other users can't read what it saves
