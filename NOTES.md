@@ -21,11 +21,12 @@ The count
 - Every version ordered meets its minimum.
 - Nobody gets a version that they didn't list.
 - Nobody gets a lower choice, or nothing, when one that they ranked higher is being made.
-- The factory order has exactly one unit for each backer who gets a version.
+- The factory order has exactly one unit for each backer who gets a version, and no version twice.
 - A version that's the first choice of enough backers is always made.
 
 Rankings
 - Nobody sees a ranking but the backer who made it: not the creator, and not staff.
+- The rounds of a count with under 10 backers aren't saved.
 - Only a backer can make, change or withdraw their own ranking, and they have one for each campaign.
 - A ranking lists at least one of the campaign's versions, and none twice.
 - Rankings lock at the closing time, even if the count runs late.
@@ -54,4 +55,5 @@ Campaigns
 - A campaign that's called off makes nothing and leaves the public lists. Its address still works.
 - A creator can copy a finished campaign to a new draft. Its backers aren't copied.
 - Backers and the creator are emailed when a campaign is counted or called off.
+- A new release doesn't start if a saved order disagrees with its campaign's rankings.
 - The ranking of someone whose account is disabled still counts.

@@ -60,6 +60,7 @@ fn lines_of(offer: Offer, order: Tally) -> List<Line> {
   order.standing.map(made => Line { version: offer.versions[made], quantity: order.backers[made] })
 }
 
+// This is only public for privacy.stet's proof. The claims in main.stet keep other routes from it.
 pub fn recipients_of(db: State, id: Str, offer: Offer) -> List<Recipient> {
   spec ballots = facts.ballots_in(db, id)
   spec made = facts.made_in(db, id)

@@ -51,6 +51,24 @@ pub spec fn names_who_gets_which(
     })
 }
 
+// The same, for one ballot.
+pub spec fn says_what_they_get(
+  found: Recipient?,
+  key: RankingKey,
+  stored: Private<Ballot>,
+  offer: Offer,
+  made: [Size],
+) -> Bool {
+  version = count.first_standing(facts.ranking_in(stored), made) else return found is none
+  found is some(recipient)
+    and recipient.id == key.1
+    and recipient.email == facts.email_in(stored)
+    and version < offer.versions.size
+    and recipient.version == offer.versions[version].name
+}
+
+// ## Lemmas
+
 // The quantities were saved at closing, and the recipients are worked out for each reply.
 pub proof fn quantities_agree(recipients: [Recipient], db: State, id: Text) {
   spec made = facts.made_in(db, id)
@@ -89,21 +107,6 @@ proof fn counts_agree(
   require offer.versions.all_distinct(it => it.name) and version < offer.versions.size
   claim recipients.count(backer => backer.version == offer.versions[version].name)
     == count.backers_of(version, ballots.map(row => facts.ranking_in(row.1)), made)
-}
-
-pub spec fn says_what_they_get(
-  found: Recipient?,
-  key: RankingKey,
-  stored: Private<Ballot>,
-  offer: Offer,
-  made: [Size],
-) -> Bool {
-  version = count.first_standing(facts.ranking_in(stored), made) else return found is none
-  found is some(recipient)
-    and recipient.id == key.1
-    and recipient.email == facts.email_in(stored)
-    and version < offer.versions.size
-    and recipient.version == offer.versions[version].name
 }
 
 pub proof fn leaving_out_the_rest(

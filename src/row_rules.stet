@@ -1,5 +1,5 @@
 // What each rule in `State.rules` asks of one row. A row is none before it's added, and after it's
-// removed. Only the rules may call these, so that a slip in a mutation can't be shared by its rule.
+// removed. A mutation's code mustn't call these, so that a slip in it can't be shared by its rule.
 import ../share/count { Tally }
 import ../share/offer { Offer }
 import ./state { Campaign, Stage }
