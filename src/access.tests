@@ -128,6 +128,28 @@ test "public rounds don't say who made a ranking, or give a choice that the coun
   })
 }
 
+// Bo alone gets Moss, and the creator is told so. Anything that showed how Moss came by its one
+// backer would spell out Bo's ranking.
+test "a creator can't tell how the only backer of a version came to it" with scenarios {
+  set_time_limit(5m)
+  two_worlds.run(play, worlds => {
+    (ann, bo) = (joined("ann"), joined("bo"))
+    var offer = stove()
+    offer.versions[1].minimum = 1
+    id = launched(ann, offer: offer)
+    _ = backed_by(id, List.filled<List<Size>>(9, [0]))
+    _ = worlds.secretly_either(
+      owner: bo,
+      outsiders: [copy ann, anonymous()],
+      () => bo.post_call(Server.rankings.save(id, Seen.of([]), [1])),
+      () => bo.post_call(Server.rankings.save(id, Seen.of([]), [2, 1])),
+    )
+
+    ann.send(Server.running.close_now(deadline_of(id)))
+    expect ann.send(Server.orders.get(id)).lines.map(line => line.quantity) == [9, 1]
+  })
+}
+
 // It has ten backers, so that it would have had public rounds. Bo's ranking would have decided
 // whether Moss was made.
 test "a campaign that's called off gives nothing of its rankings away" with scenarios {
