@@ -3,17 +3,18 @@
 import calls { Seen }
 import server/backend { Now, Tx, User }
 import server/private_rows { Private }
-import ../share/count
+import ../share/count { Tally }
 import ../share/offer { Offer }
 import ../share/ranking { Ranking }
 import ./access
 import ./announcements
 import ./campaigns { Shelf }
+import ./closing
 import ./drafts
 import ./facts
 import ./orders
 import ./rankings
-import ./state { Ballot, RankingKey, State }
+import ./state { Ballot, Campaign, RankingKey, State }
 
 // A refusal can give a secret away too.
 type Reply<T, E> = given(T) | refused(E)
@@ -195,6 +196,44 @@ spec fn changes_award(db: State, key: RankingKey, other: Ballot) -> Bool {
   theirs = count.first_standing(facts.ranking_in(stored), made)
   theirs != count.first_standing(other.ranking, made)
     or (theirs is not none and facts.email_in(stored) != other.email)
+}
+
+// The proofs above replace a ballot once the count has been saved, so they'd miss what the count
+// had copied out of it. This counts a campaign on two different sets of ballots. If both come to
+// the same order, they leave the same rows for everyone to read.
+pub fn count_hides_rankings(
+  db: State,
+  other: State,
+  tx: Tx,
+  id: Text,
+  campaign: Campaign,
+  closed_at: Moment,
+) -> ProofOnly<Bool> fails nothing {
+  claim result
+
+  proof { unfold closing.close }
+  first = counted(copy db, copy tx, id, campaign, closed_at)
+  second = counted(with_ballots_of(copy db, other), copy tx, id, campaign, closed_at)
+  second_but_for_ballots = with_ballots_of(copy second, first)
+  proof_only(
+    order_in(first, id) != order_in(second, id) or identical(first, second_but_for_ballots)
+  )
+}
+
+fn counted(take db: State, take tx: Tx, id: Str, campaign: Campaign, closed_at: Moment) -> State {
+  // allow(lost-edit): only the rows matter here.
+  closing.close(edit db, edit tx, id, campaign, closed_at)
+  db
+}
+
+fn with_ballots_of(take db: State, other: State) -> State {
+  db.rankings = copy other.rankings
+  db
+}
+
+spec fn order_in(db: State, id: Str) -> Tally? {
+  :decided(decision) = (try db.campaigns.row(id)).stage else return none
+  decision.outcome.order
 }
 
 // This is a lemma. It's ordinary code, so that its proof can take it that the walks return.
