@@ -11,9 +11,10 @@ The brief leaves these open. Each says what the app does today.
 3. **Which goes when two are equally short?** The one with fewer backers, and then the one that the
    creator listed later.
 4. **May anyone see totals?** Not before closing, when a changing total would give away each new
-   ranking. Afterward the factory order is public. So are the totals of each round, but only with 10
-   backers or more. Totals name nobody, though someone who knows all the other rankings, or a creator
-   whose version went to just one or two people, can work something out from them.
+   ranking. Afterward the factory order is public, but not the rounds that led to it. A creator knows
+   who got which version, so the rounds could spell out a named backer's ranking however many
+   backers there are. The order can still imply a little: if only one version is made, say, each
+   backer who gets nothing didn't list it.
 5. **May a creator close early?** Yes, and backers are told so where they rank.
 
 ## Rules that must always hold
@@ -26,7 +27,7 @@ The count
 
 Rankings
 - Nobody sees a ranking but the backer who made it: not the creator, and not staff.
-- The rounds of a count with under 10 backers aren't saved.
+- A count saves and shows only the order, and never its rounds.
 - Only a backer can make, change or withdraw their own ranking, and they have one for each campaign.
 - A ranking lists at least one of the campaign's versions, and none twice.
 - Rankings lock at the closing time, even if the count runs late.

@@ -19,7 +19,6 @@ Of the count (share/count.stet), for any minimums and any rankings:
 
 Of every mutation and job (`State.rules` and `State.invariants` in src/state.stet):
 - The order that's saved at closing is what that count gives for the campaign's own minimums and all of its rankings. It goes on matching them afterward.
-- With under 10 backers, no rounds are saved.
 - Only its backer can change a ranking, and only before closing. It lists only that campaign's versions. A creator can't back their own campaign.
 - What's offered never changes after launch, and a campaign never changes once it's counted or called off. No two of its versions have the very same name.
 - Only its creator can change a campaign, apart from staff calling it off and the count at its closing time.
@@ -33,20 +32,21 @@ Of the order that a creator is given (src/right_order.stet):
 
 Of what people are sent (src/privacy.stet and src/draft_privacy.stet):
 - Replacing someone else's saved ranking makes no difference to any query about campaigns, to the reply when you save or withdraw your own, or to the words of your result mail. That includes refusals. The one exception is that after the count, a creator learns the version that a backer gets, and their address.
+- A count saves nothing of the rankings but the order. Any two sets of rankings that come to the same order leave the same rows for others to read.
 - A call that names someone else's draft gets the same answer as if it weren't there. Your list of the campaigns that you've created has nobody else's.
 
 The compiler also checks which functions can look inside a saved ranking, and who may call those that take a user's id. src/main.stet has the lists. The function that gives a whole ranking takes the signed-in user, which no query can make up.
 
 ### Where the proofs stop
 - They take the word of Stet's store and sign-in. Apart from the count's, they say nothing of a call that panics, or of how long one takes.
-- The privacy proofs cover the calls that those two files list, so a new export has to be added there. They're about reading what's saved. They don't cover what a change might copy out of a ranking, or what can be worked out from the totals that the count makes public (NOTES.md, question 4).
+- The privacy proofs cover the calls that those two files list, so a new export has to be added there. Apart from the count, they don't cover what a change might copy out of a ranking. Nor do they cover what can be worked out from the order itself (NOTES.md, question 4).
 - They end at the server's reply. The screens and the spreadsheets that are made from it are only tested.
 
 ## What's only checked or tested
 - **Checked at each change:** only staff can set someone else's name.
 - **Checked as a new release starts:** the orders that an earlier release saved meet their minimums and match their rankings. The proofs about a creator's order rest on that.
 - **Checked as a request is read:** a ranking lists at least one version and none twice, and an offer keeps to its limits.
-- **Tested in two worlds,** by playing a scene with two different secrets and comparing what everyone else is sent: that nothing which a change saves gives away a ranking, and that no list gives away a draft. The scenes have a campaign that's open, one that's called off, and ones that are counted with under 10 backers and with 10, when each round's totals are public.
+- **Tested in two worlds,** by playing a scene with two different secrets and comparing what everyone else is sent: that nothing which a change saves gives away a ranking, and that no list gives away a draft. The scenes have a campaign that's open, one that's called off, and ones that are counted, including one where a version has a single backer.
 - **Tested against a plain model,** with generated steps and crashes: that fair requests are accepted, and end in the order that a count by hand gives.
 - **Tested by examples:** that the count runs on time, that names which only look alike are refused, an order's sales and its backers' names, the screens, the spreadsheets, and what each mail says and where it goes.
 

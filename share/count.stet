@@ -1,17 +1,14 @@
 // The count that decides which versions are made, and who gets which. A version goes by its
 // position in the campaign's list, and a ranking is a list of those, best first.
 
-// With fewer backers than this, the rounds would come close to spelling out each ranking. So they
-// aren't shown, or even saved.
-pub const backers_to_show_rounds = 10
-
 // `standing` has the versions that haven't been dropped, and `backers[version]` is how many backers
 // like that one best of them.
 pub data Tally { standing: List<Size>, backers: List<Size> }
 
 pub data Round { tally: Tally, dropped: Size }
 
-// `order` is the tally after the last round. What's still standing there is made.
+// `order` is the tally after the last round. What's still standing there is made. The rounds can
+// spell out a backer's ranking, so they're only shown for the made-up campaign in "How it works".
 pub data Outcome { rounds: List<Round>, order: Tally }
 
 // The version that a backer gets if just these are made.

@@ -89,7 +89,7 @@ pub fn award_of(db: State, id: Str, backer_id: Str) -> Award? {
   claim if db.campaigns.row(id)?.stage is some(:decided(counted))
       and db.rankings.row((id, backer_id)) is some(saved)
       and saved.owner == backer_id {
-    result?.version == count.first_standing(facts.ranking_in(saved), counted.outcome.order.standing)
+    result?.version == count.first_standing(facts.ranking_in(saved), counted.order.standing)
       and (result is none or result?.email == facts.email_in(saved))
   } else {
     result is none
@@ -98,6 +98,6 @@ pub fn award_of(db: State, id: Str, backer_id: Str) -> Award? {
   :decided(decision) = (try db.campaigns.get(id)).stage else return none
   stored = try db.rankings.get((id, backer_id))
   ballot = try stored.read(private_rows.read_as(backer_id))
-  version = try count.best_choice(ballot.ranking, decision.outcome.order.standing)
+  version = try count.best_choice(ballot.ranking, decision.order.standing)
   Award { version, email: ballot.email }
 }

@@ -7,7 +7,7 @@ import ./account { joined, signed_in }
 import ./main { play }
 import ./people { invited }
 import ./running { deadline_of }
-import ./samples { backed_by, launched, outcome_of, rank, stove }
+import ./samples { backed_by, launched, order_of, rank, stove }
 import ../share/offer { Offer }
 import ./drafts { DraftSeen }
 import ./campaigns
@@ -100,9 +100,9 @@ test "after the count, nobody learns more of a ranking than the version that it 
   })
 }
 
-// Bo and Cy both get Moss. The rounds show that one of them came to it from Slate, but mustn't show
-// which, or what either would have taken next.
-test "public rounds don't say who made a ranking, or give a choice that the count never reached"
+// Bo and Cy both get Moss. Nothing may show which of them came to it from Slate, or what either
+// would have taken next.
+test "a result doesn't say who made a ranking, or give a choice that the count never reached"
     with scenarios {
   set_time_limit(5m)
   two_worlds.run(play, worlds => {
@@ -123,8 +123,7 @@ test "public rounds don't say who made a ranking, or give a choice that the coun
     )
 
     ann.send(Server.running.close_now(deadline_of(id)))
-    expect outcome_of(id).rounds.map(round => round.dropped) == [2]
-    expect outcome_of(id).order.backers == [8, 2, 0]
+    expect order_of(id).backers == [8, 2, 0]
   })
 }
 
@@ -150,8 +149,7 @@ test "a creator can't tell how the only backer of a version came to it" with sce
   })
 }
 
-// It has ten backers, so that it would have had public rounds. Bo's ranking would have decided
-// whether Moss was made.
+// Bo's ranking would have decided whether Moss was made.
 test "a campaign that's called off gives nothing of its rankings away" with scenarios {
   set_time_limit(5m)
   two_worlds.run(play, worlds => {

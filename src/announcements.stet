@@ -79,7 +79,7 @@ pub fn letter_for(db: State, id: Str, user_id: Str) -> Letter? {
     :decided(decision) => Letter {
       subject: "{title} has closed",
       news: if user_id == campaign.creator_id {
-        news_for_creator(decision.outcome.order.backers.sum())
+        news_for_creator(decision.order.backers.sum())
       } else {
         news_for_backer(db, id, campaign, user_id)
       },

@@ -2,7 +2,7 @@
 import server/backend { Tx }
 import server/jobs
 import server/private_rows
-import ../share/count { backers_to_show_rounds }
+import ../share/count
 import ./announcements
 import ./facts
 import ./row_rules
@@ -33,11 +33,10 @@ pub fn close(edit db: State, edit tx: Tx, id: Str, campaign: Campaign, closed_at
     stored.read(private_rows.read_as(stored.owner))?.ranking else never
   })
 
-  var outcome = count.decide(campaign.offer.versions.map(version => version.minimum), rankings)
+  order = count.decide(campaign.offer.versions.map(version => version.minimum), rankings).order
   proof facts.walk_finds_each_ballot(db, id)
   prove identical(rankings, facts.rankings_in(db, id))
-  prove row_rules.makes_first_choices(campaign.offer, outcome.order, rankings)
-  if rankings.size < backers_to_show_rounds { outcome.rounds.clear() }
-  db.campaigns.put(id, Campaign { ..campaign, stage: :decided(Decision { closed_at, outcome }) })
+  prove row_rules.makes_first_choices(campaign.offer, order, rankings)
+  db.campaigns.put(id, Campaign { ..campaign, stage: :decided(Decision { closed_at, order }) })
   announcements.add(db, edit tx, id, campaign)
 }

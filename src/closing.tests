@@ -6,7 +6,7 @@ import ./campaigns
 import ./main { play }
 import ./people { invited }
 import ./rankings
-import ./samples { backed_by, launched, outcome_of, rank, wait_for_the_count }
+import ./samples { backed_by, launched, order_of, rank, wait_for_the_count }
 
 with scenarios
 
@@ -20,7 +20,7 @@ test "a campaign is counted at its closing time, from its own rankings as they w
     wait(119m)
     expect ann.send(Server.campaigns.get(id)).listing.phase is :open(_)
     wait(1m)
-    expect outcome_of(id).order == count.Tally { standing: [0], backers: [3, 0, 0] }
+    expect order_of(id) == count.Tally { standing: [0], backers: [3, 0, 0] }
     expect ann.send(Server.campaigns.get(other)).listing.phase is :open(_)
   })
 }
@@ -34,7 +34,7 @@ test "a campaign whose time came while the server was down is counted when it st
     start([])
     expect rank(backers[0], id, [0]) fails e and e.message.contains("has closed")
     wait(5s)
-    expect outcome_of(id).order.backers == [0, 2, 0]
+    expect order_of(id).backers == [0, 2, 0]
   })
 }
 
@@ -45,16 +45,7 @@ test "the ranking of someone whose account is disabled still counts" {
     _ = backed_by(id, [[1]])
     signed_in("admin").send(Server.people.set_disabled(bo_id, true))
     wait_for_the_count()
-    expect outcome_of(id).order.backers == [0, 2, 0]
-  })
-}
-
-test "the rounds are only kept with ten backers or more" {
-  play(() => {
-    (id, backer_count) = (launched(joined("ann")), each(9, 10))
-    _ = backed_by(id, List.filled<List<Size>>(backer_count, [0]))
-    wait_for_the_count()
-    expect outcome_of(id).rounds.size == if backer_count == 10 { 2 } else { 0 }
+    expect order_of(id).backers == [0, 2, 0]
   })
 }
 
@@ -71,7 +62,7 @@ test "of backers who save as it closes, just those who were told yes are counted
 
       wait(5s)
       accepted = replies.count(reply => reply.status() == 200)
-      expect 2 <= accepted <= 3 and outcome_of(id).order.backers == [0, accepted, 0]
+      expect 2 <= accepted <= 3 and order_of(id).backers == [0, accepted, 0]
     })
   })
 }

@@ -24,11 +24,7 @@ pub spec fn rankings_in(db: State, id: Str) -> [List<Size>] {
 
 // The versions that are being made, which are none until the campaign has been counted.
 pub spec fn made_in(db: State, id: Str) -> [Size] {
-  if db.campaigns.row(id)?.stage is some(:decided(decision)) {
-    decision.outcome.order.standing
-  } else {
-    []
-  }
+  if db.campaigns.row(id)?.stage is some(:decided(decision)) { decision.order.standing } else { [] }
 }
 
 // Code finds a campaign's rankings by a walk, and claims find them by `ballots_in`.
@@ -73,7 +69,5 @@ pub spec fn saves_the_count(before: State, after: State, id: Str) -> Bool {
   if rankings.size > Size.max_items() { return false }
   if any ranking in rankings { ranking.size > Size.max_items() } { return false }
 
-  counted = count.decide(offer.versions.map(version => version.minimum), rankings)
-  decision.outcome.order == counted.order
-    and (rankings.size < count.backers_to_show_rounds or decision.outcome.rounds == counted.rounds)
+  decision.order == count.decide(offer.versions.map(version => version.minimum), rankings).order
 }

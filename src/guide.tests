@@ -30,3 +30,26 @@ test "the guide's example is counted again when a minimum changes" with scenario
       == ["Titanium is tied for furthest short, and loses the tie-break, so it's dropped."]
   })
 }
+
+test "the guide replays its example a round at a time" with scenarios, test_tabs {
+  play(() => {
+    tab = open_tab("/how-it-works")
+    expect tab.texts(css(".verdict")) == ["8 short", "16 short", "13 short", "9 short", "29 short"]
+    expect tab.texts(css(".story")) == ["Titanium is furthest short, so it's dropped."]
+
+    // Moss Solo ends with 74, which sets the scale. Ember Solo has 32 of 40.
+    expect tab.attribute(css(".bars li:first-child .fill"), "style")?.contains("43.2%") == true
+    expect tab.attribute(css(".bars li:first-child .mark"), "style")?.contains("54.1%") == true
+
+    tab.click("Round 2")
+    expect tab.texts(css(".figures small")) == ["+15"]
+    expect tab.texts(css(".verdict")) == ["8 short", "16 short", "Met", "9 short", "Dropped"]
+    expect tab.texts(css(".story")) == [
+      "Titanium had 21 backers: 15 moved to another version, and 6 had no choice left. Ember Duo is furthest short, so it's dropped.",
+    ]
+
+    tab.click("Result")
+    expect tab.texts(css(".figures"))[2] == "74 of 40 +32"
+    expect tab.has_text(css(".story"), "Ember Solo had 32 backers, who moved down their lists.")
+  })
+}

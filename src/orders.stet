@@ -42,7 +42,7 @@ pub fn order_for(db: State, user_id: Str, id: Str) -> Order {
   :decided(decision) = campaign.stage
     else fail calls.forbidden("There's only a factory order once a campaign has been counted.")
 
-  lines = lines_of(campaign.offer, decision.outcome.order)
+  lines = lines_of(campaign.offer, decision.order)
   recipients = recipients_of(db, id, campaign.offer)
   proof right_order.quantities_agree(recipients, db, id)
   Order {

@@ -233,7 +233,7 @@ fn with_ballots_of(take db: State, other: State) -> State {
 
 spec fn order_in(db: State, id: Str) -> Tally? {
   :decided(decision) = (try db.campaigns.row(id)).stage else return none
-  decision.outcome.order
+  decision.order
 }
 
 // This is a lemma. It's ordinary code, so that its proof can take it that the walks return.

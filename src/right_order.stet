@@ -9,7 +9,7 @@ import ./validity
 
 pub spec fn is_right(order: Order, db: State, id: Str) -> Bool {
   some(Campaign { offer, stage: :decided(decision), .. }) = db.campaigns.row(id) else return false
-  made = decision.outcome.order.standing
+  made = decision.order.standing
   has_a_line_for_each(order, offer, made)
     and adds_up(order, db.rankings.count_under(id))
     and names_who_gets_which(order.recipients, facts.ballots_in(db, id), offer, made)
@@ -76,7 +76,7 @@ pub proof fn quantities_agree(recipients: [Recipient], db: State, id: Text) {
       and db.campaigns.row(id) is some(Campaign { offer, stage: :decided(decision), .. })
       and names_who_gets_which(recipients, facts.ballots_in(db, id), offer, made) {
     every version in made {
-      decision.outcome.order.backers[version]
+      decision.order.backers[version]
         == recipients.count(backer => backer.version == offer.versions[version].name)
     }
   }

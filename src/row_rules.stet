@@ -42,7 +42,7 @@ pub fn lists_only_its_versions(saved: Campaign?, ranking: [Size]) -> Bool {
 
 pub fn meets_minimums(saved: Campaign?) -> Bool {
   some(Campaign { offer, stage: :decided(decision), .. }) = saved else return true
-  order = decision.outcome.order
+  order = decision.order
   order.backers.size == offer.versions.size and order.standing.all(version => {
     version < offer.versions.size and order.backers[version] >= offer.versions[version].minimum
   })
@@ -100,10 +100,4 @@ pub fn makes_first_choices(offer: Offer, order: Tally, rankings: [List<Size>]) -
   }
 
   true
-}
-
-// The ten is from NOTES.md, and isn't the constant that the count goes by.
-pub fn keeps_rounds_private(saved: Campaign?, backer_count: Int) -> Bool {
-  some(:decided(decision)) = saved?.stage else return true
-  backer_count >= 10 or decision.outcome.rounds.is_empty()
 }

@@ -4,7 +4,7 @@ import ./account { joined, signed_in }
 import ./campaigns
 import ./main { play }
 import ./people { invited }
-import ./samples { backed_by, launched, outcome_of, rank }
+import ./samples { backed_by, launched, order_of, rank }
 
 with scenarios
 
@@ -69,7 +69,7 @@ test "a campaign is closed once, even if the server crashes or its disk fails" {
       (ann.with_header("idempotency-key", "close"), Server.running.close_now(deadline_of(id)))
     _ = simulate(() => same_call.post_call(closing_now))
     same_call.send(closing_now)
-    expect outcome_of(id).order.backers == [0, 2, 0]
+    expect order_of(id).backers == [0, 2, 0]
   })
 }
 

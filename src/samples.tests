@@ -3,7 +3,7 @@ import calls { Seen }
 import server/scenarios { TestClient, anonymous, wait }
 import ../share/ranking { Ranking }
 import ./rankings
-import ../share/count { Outcome }
+import ../share/count { Tally }
 import ./account { joined }
 import ./campaigns
 import ./drafts { DraftSeen }
@@ -44,10 +44,10 @@ pub fn backed_by(id: Str, lists: [List<Size>]) -> List<TestClient> {
   backers
 }
 
-pub fn outcome_of(id: Str) -> Outcome {
+pub fn order_of(id: Str) -> Tally {
   :decided(decision) =
     anonymous().send(Server.campaigns.get(id)).listing.phase else panic("it hasn't been counted")
-  decision.outcome
+  decision.order
 }
 
 // The count begins at the closing time, and takes a moment to save.

@@ -4,7 +4,7 @@ import server/members
 import server/private_rows { Private }
 import server/saved_state
 import server/store
-import ../share/count { Outcome }
+import ../share/count { Outcome, Tally }
 import ../share/offer { Offer }
 import ../share/ranking { Ranking }
 import ./facts
@@ -19,7 +19,20 @@ pub type UserName = Text
 pub type Reason = Text
   where not it.is_blank() and it.char_count() <= 500, "Give a reason, in up to 500 characters."
 
-pub data Decision { closed_at: Moment, outcome: Outcome }
+// Anyone can read this. So it has the order, and nothing of how the count came to it.
+pub data Decision { closed_at: Moment, order: Tally }
+
+pub Decision is store.Row {
+  version = 2
+  fn upgrade(take old: DecisionV1) -> Decision {
+    Decision { closed_at: old.closed_at, order: old.outcome.order }
+  }
+}
+
+data DecisionV1 { closed_at: Moment, outcome: Outcome }
+
+pub DecisionV1 is store.Row
+
 pub data CallOff { at: Moment, reason: Reason, is_by_staff: Bool }
 
 pub type Stage = draft | open(closes_at: Moment) | decided(Decision) | called_off(CallOff)
@@ -154,7 +167,7 @@ pub State is saved_state.Stored {
     adds_up = campaigns.all_changes(before.campaigns, (id, _, campaign) => {
       some(Campaign { offer, stage: :decided(decision), .. }) = campaign else return true
       saved = facts.rankings_of(after, id)
-      row_rules.has_a_unit_for_each(decision.outcome.order, offer.versions.size, saved)
+      row_rules.has_a_unit_for_each(decision.order, offer.versions.size, saved)
     })
 
     kept_units = tx.keeps_rule("the order has one unit for each backer who gets a version", adds_up)
@@ -162,18 +175,11 @@ pub State is saved_state.Stored {
 
     most_wanted = campaigns.all_changes(before.campaigns, (id, _, campaign) => {
       some(Campaign { offer, stage: :decided(decision), .. }) = campaign else return true
-      row_rules.makes_first_choices(offer, decision.outcome.order, facts.rankings_of(after, id))
+      row_rules.makes_first_choices(offer, decision.order, facts.rankings_of(after, id))
     })
 
     kept_wishes = tx.keeps_rule("the first choice of enough backers is made", most_wanted)
     proved require kept_wishes
-
-    no_small_rounds = campaigns.all_changes(before.campaigns, (id, _, campaign) => {
-      row_rules.keeps_rounds_private(campaign, rankings.count_under(id))
-    })
-
-    kept_rounds = tx.keeps_rule("no rounds are saved with under ten backers", no_small_rounds)
-    proved require kept_rounds
 
     // This one is only proved, since testing it would mean counting everything twice.
     if not tx.skips_proof {

@@ -1,6 +1,6 @@
 // These tests break each rule in `State.rules` on purpose. The mutations never do, so nothing else
 // would notice if a rule were weakened or removed.
-import ../share/count { Round, Tally }
+import ../share/count { Tally }
 import ./samples { stove }
 
 const closing_time = Moment.epoch() + 2h
@@ -8,7 +8,7 @@ const in_time = closing_time - 1ms
 const called_off = Stage.called_off(CallOff { at: in_time, reason: "Spam", is_by_staff: true })
 
 // Ann has a campaign at each stage, whose id is the stage's name. Bo and Di back the open one.
-// She has three more that are open, whose ids say how many backers want only Moss.
+// She has another that's open, where they both want only Moss.
 fn sample_state() -> State {
   var sample = State {}
   sample.campaigns.insert("draft", anns(:draft))
@@ -16,11 +16,8 @@ fn sample_state() -> State {
   sample.campaigns.insert("decided", decided([], [0, 0, 0]))
   put_ranking(edit sample, "open", "bo", [1, 0])
   put_ranking(edit sample, "open", "di", [2, 1])
-  for backer_count in [2, 9, 10] {
-    id = "{backer_count} for Moss"
-    sample.campaigns.insert(id, anns(:open(closing_time)))
-    for number in 0..backer_count { put_ranking(edit sample, id, "backer{number}", [1]) }
-  }
+  sample.campaigns.insert("2 for Moss", anns(:open(closing_time)))
+  for backer in ["bo", "di"] { put_ranking(edit sample, "2 for Moss", backer, [1]) }
 
   sample
 }
@@ -31,9 +28,9 @@ fn put_ranking(edit db: State, id: Str, backer: Str, ranking: Ranking) {
 
 fn anns(stage: Stage) -> Campaign { Campaign { creator_id: "ann", offer: stove(), stage } }
 
-fn decided(made: List<Size>, units: List<Size>, rounds: List<Round> = []) -> Campaign {
-  outcome = Outcome { rounds, order: Tally { standing: made, backers: units } }
-  anns(:decided(Decision { closed_at: closing_time, outcome }))
+fn decided(made: List<Size>, units: List<Size>) -> Campaign {
+  order = Tally { standing: made, backers: units }
+  anns(:decided(Decision { closed_at: closing_time, order }))
 }
 
 // Returns whether the rules let `user_id` make this edit to the sample.
@@ -135,16 +132,6 @@ test "no version is in an order twice" {
 test "the first choice of enough backers is made" {
   expect may_count("", closing_time, decided([1], [0, 2, 0]), id: "2 for Moss")
   expect not may_count("", closing_time, decided([], [0, 0, 0]), id: "2 for Moss")
-}
-
-test "no rounds are saved with under ten backers" {
-  backer_count = Size(each(9, 10))
-  id = "{backer_count} for Moss"
-  units: List<Size> = [0, backer_count, 0]
-  rounds: List<Round> = [Round { tally: Tally { standing: [0, 1, 2], backers: units }, dropped: 2 }]
-  expect may_count("", closing_time, decided([1], units), id: id)
-  expect may_count("", closing_time, decided([1], units, rounds: rounds), id: id)
-    == (backer_count == 10)
 }
 
 test "a campaign can be postponed or called off until its closing time, and never hurried" {

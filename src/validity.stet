@@ -20,7 +20,7 @@ pub spec fn is_sound(campaign: Campaign, rankings: [List<Size>]) -> Bool {
   versions = campaign.offer.versions
   if not versions.all_distinct(version => version.name) { return false }
   :decided(decision) = campaign.stage else return true
-  order = decision.outcome.order
+  order = decision.order
   count.is_right(order, versions.size, rankings)
     and (every made in order.standing { order.backers[made] >= versions[made].minimum })
 }
@@ -80,5 +80,5 @@ fn passes_every_test(campaign: Campaign, rankings: [List<Size>]) -> Bool {
   }
 
   :decided(decision) = campaign.stage else return true
-  row_rules.has_a_unit_for_each(decision.outcome.order, campaign.offer.versions.size, rankings)
+  row_rules.has_a_unit_for_each(decision.order, campaign.offer.versions.size, rankings)
 }

@@ -37,7 +37,7 @@ view Standing(listing: Listing) {
       </div>
       :decided(decision) => <div>
         <dt>"Versions made"</dt>
-        <dd>"{decision.outcome.order.standing.size} of {listing.offer.versions.size}"</dd>
+        <dd>"{decision.order.standing.size} of {listing.offer.versions.size}"</dd>
         <dd>"Closed {locale.moment_date(decision.closed_at)}"</dd>
       </div>
     }

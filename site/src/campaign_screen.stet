@@ -1,5 +1,4 @@
 // One campaign: what's offered, beside a panel for whatever this person can do about it.
-import ../../share/count { Outcome, backers_to_show_rounds }
 import ../../src/campaigns { CampaignPage, Listing }
 import ../../src/rankings
 import ./ballot { Ballot }
@@ -7,7 +6,6 @@ import ./campaign_heading { Heading }
 import ./draft_panel { DraftPanel, RunAgainButton }
 import ./layout { Layout }
 import ./result_panel { MadeBadge, OrderPanel, ResultPanel }
-import ./rounds { Rounds }
 import ./running_panel { CallOffButton, RunningPanel }
 import ./sign_in { SignInButton }
 import ./version_list { VersionList }
@@ -29,13 +27,11 @@ view CampaignScreen(id: Text) at "/campaigns/{id}" in Layout {
           <VersionList offer={@listing.offer}>
             view aside(version) {
               if @listing.phase is :decided(decision) {
-                <MadeBadge order={decision.outcome.order} version={version}/>
+                <MadeBadge order={decision.order} version={version}/>
               }
             }
           </VersionList>
-          if @listing.phase is :decided(decision) {
-            <HowItWasDecided listing={@listing} outcome={decision.outcome}/>
-          }
+          if @listing.phase is :decided(_) { <HowItWasDecided/> }
         </section>
         <aside>
           <Panel page={@page} ranking={@ranking}/>
@@ -64,12 +60,12 @@ view Panel(page: CampaignPage, ranking: [Size]) {
     </div>
     :decided(decision) if page.part is :creator => <OrderPanel
       id={page.listing.id}
-      order={decision.outcome.order}
+      order={decision.order}
     />
     :decided(decision) if not ranking.is_empty() => <ResultPanel
       offer={page.listing.offer}
       creator={page.listing.creator}
-      order={decision.outcome.order}
+      order={decision.order}
       ranking={ranking}
     />
     :decided(_) => <ClosedPanel is_visitor={page.part is :visitor}/>
@@ -77,15 +73,12 @@ view Panel(page: CampaignPage, ranking: [Size]) {
   }
 }
 
-view HowItWasDecided(listing: Listing, outcome: Outcome) {
+view HowItWasDecided() {
   <h2 class="later">"How it was decided"</h2>
-  if listing.backer_count >= backers_to_show_rounds {
-    <Rounds versions={listing.offer.versions} outcome={outcome}/>
-  } else {
-    <p class="muted">
-      "With fewer than {backers_to_show_rounds} backers, the rounds would give away people's rankings, so they aren't shown."
-    </p>
-  }
+  <p class="muted">
+    "The version that was furthest short was dropped, until all that were left met their minimums. The rounds could give away people's rankings, so they aren't shown. "
+    <a href="/how-it-works">"See an example"</a>
+  </p>
 }
 
 view VisitorPanel() {

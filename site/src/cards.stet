@@ -34,7 +34,7 @@ view Status(listing: Listing) {
     :counting => <span class="badge warning">"Counting"</span>
     :called_off(ending) => <span class="badge">"Called off {locale.moment_date(ending.at)}"</span>
     :decided(decision) => {
-      made = decision.outcome.order.standing.size
+      made = decision.order.standing.size
       <span class="badge" class.success={made > 0}>
         "{made} of {listing.offer.versions.size} made"
       </span>

@@ -30,8 +30,7 @@ view Stake(backed: Backed) {
   versions = backed.listing.offer.versions
 
   match backed.listing.phase {
-    :decided(decision) => if best_choice(backed.ranking, decision.outcome.order.standing)
-        is some(given) {
+    :decided(decision) => if best_choice(backed.ranking, decision.order.standing) is some(given) {
       <Swatch color={versions[given].color}/>
       <strong>"You're getting {versions[given].name}"</strong>
     } else {

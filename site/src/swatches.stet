@@ -23,7 +23,7 @@ pub view Cover(listing: Listing) {
 fn is_out(phase: Phase, version: Size) -> Bool {
   match phase {
     :draft | :open(_) | :counting => false
-    :decided(decision) => not decision.outcome.order.standing.has(version)
+    :decided(decision) => not decision.order.standing.has(version)
     :called_off(_) => true
   }
 }
