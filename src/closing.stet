@@ -28,6 +28,9 @@ fn count_due(edit db: State, edit tx: Tx, id: Str) {
 pub fn close(edit db: State, edit tx: Tx, id: Str, campaign: Campaign, closed_at: Moment) {
   claim db.campaigns.row(id)?.stage is some(:decided(decision)) and decision.closed_at == closed_at
 
+  // The store limits a change, so a campaign could never end if this grew with its backers.
+  claim jobs.Queue.add.calls.size <= 2
+
   rankings = db.rankings.all().under(id).keys().map(key => {
     stored = db.rankings.get(key) else never
     stored.read(private_rows.read_as(stored.owner))?.ranking else never

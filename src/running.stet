@@ -1,6 +1,7 @@
 // What can be done to a campaign while it's open.
 import calls { Seen }
 import server/backend { Tx }
+import server/jobs
 import ./access
 import ./announcements
 import ./closing
@@ -30,6 +31,8 @@ export mutation close_now(edit db: State, edit tx: Tx, seen: Seen<Deadline>) {
 }
 
 export mutation call_off(edit db: State, edit tx: Tx, id: Text, reason: Reason) {
+  claim jobs.Queue.add.calls.size <= 2  // as for a count, however many backers there are
+
   campaign = access.campaign_to_call_off(db, tx.user_id, tx.role, id)
   _ = schedule.check_open(campaign, tx.now)
   ending = CallOff { at: tx.now, reason, is_by_staff: tx.user_id != campaign.creator_id }
