@@ -16,6 +16,9 @@ The brief leaves these open. Each says what the app does today.
    backers there are. The order can still imply a little: if only one version is made, say, each
    backer who gets nothing didn't list it.
 5. **May a creator close early?** Yes, and backers are told so where they rank.
+6. **How many backers must a campaign hold?** There's no limit. The app has been tried with 500,000.
+   With 1,000,000 the count is made on time, but the order is too large to open or download, and
+   closing early is refused.
 
 ## Rules that must always hold
 The count

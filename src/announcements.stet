@@ -2,6 +2,7 @@
 import error
 import json { Json }
 import smtp
+import system
 import server/backend { Tx }
 import server/jobs
 import server/mail
@@ -19,15 +20,55 @@ data Announcements {}
 Announcements is jobs.Queue {
   name = "announcements"
   Value = Addressee
+
+  // Each backer gets one, and there's no limit on backers.
+  max_backlog_from_jobs = system.no_limit
 }
+
+// The backers of a campaign whose mail hasn't been queued, who are those with ids after this one.
+data Mailing { campaign_id: Text, after: Text }
+
+Mailing is Json { is_saved = true }
+
+data Mailings {}
+
+Mailings is jobs.Queue {
+  name = "mailings"
+  Value = Mailing
+}
+
+const batch_size = 100
 
 pub data Letter { subject: Text, news: Text }
 
-// Call this in the change that ends the campaign, so that a crash can't lose the mail.
-pub fn add(db: State, edit tx: Tx, id: Str, campaign: Campaign) {
+// Call this in the change that ends the campaign, so that a crash can't lose the mail. The backers'
+// is queued afterward, in batches, since there may be too many for one change.
+pub fn add(edit tx: Tx, id: Str, campaign: Campaign) {
   Announcements {}.add(edit tx, id, Addressee { campaign_id: id, user_id: campaign.creator_id })
-  for key in db.rankings.all().under(id).keys() {
-    Announcements {}.add(edit tx, id, Addressee { campaign_id: id, user_id: key.1 })
+  Mailings {}.add(edit tx, id, Mailing { campaign_id: id, after: "" })
+}
+
+// Runs until the server stops.
+pub fn queue_all() {
+  Mailings {}.run(
+    database,
+    :one_peer,
+    _ => (),
+    (db, tx, mailing, _) => queue_batch(db, edit tx, mailing),
+    options: jobs.Options { give_up: :not_ever },
+  )
+}
+
+// A campaign's rankings can't change once it has ended, so no backer is missed between batches.
+fn queue_batch(db: State, edit tx: Tx, mailing: Mailing) {
+  id = mailing.campaign_id
+  keys = db.rankings.all().under(id).after((id, mailing.after)).limit(batch_size).keys()
+  for (_, user_id) in keys {
+    Announcements {}.add(edit tx, id, Addressee { campaign_id: id, user_id })
+  }
+
+  if keys.last() is some((_, after)) {
+    Mailings {}.add(edit tx, id, Mailing { campaign_id: id, after })
   }
 }
 

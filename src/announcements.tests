@@ -56,3 +56,18 @@ test "the mail still goes if the server is killed just after the count" {
     expect last_as_reply(since.outgoing_calls("MAIL backer1@example.com")).body.contains("Moss")
   })
 }
+
+test "each backer gets one mail, however many batches that takes" {
+  set_time_limit(5m)
+  play(() => {
+    ann = joined("ann")
+    id = launched(ann)
+    backers = backed_by(id, List.filled<List<Size>>(2 * batch_size + 1, [1]))
+    since = checkpoint()
+    ann.send(Server.running.close_now(deadline_of(id)))
+    wait(5m)
+    for number in 0..backers.size {
+      expect only_mail_to("backer{number}", since).starts_with("You're getting Moss.")
+    }
+  })
+}

@@ -41,5 +41,5 @@ pub fn close(edit db: State, edit tx: Tx, id: Str, campaign: Campaign, closed_at
   prove identical(rankings, facts.rankings_in(db, id))
   prove row_rules.makes_first_choices(campaign.offer, order, rankings)
   db.campaigns.put(id, Campaign { ..campaign, stage: :decided(Decision { closed_at, order }) })
-  announcements.add(db, edit tx, id, campaign)
+  announcements.add(edit tx, id, campaign)
 }

@@ -34,6 +34,7 @@ pub fn add(edit router: backend.Router) {
   reset.add_routes(edit router)
   running.add_routes(edit router)
   backend.add_sign_out(edit router, database)
+  router.background(() => announcements.queue_all())
   router.background(() => announcements.send_all())
   router.background(() => closing.count_when_due())
   router.background(() => account_mail.send_codes(database))

@@ -37,7 +37,7 @@ export mutation call_off(edit db: State, edit tx: Tx, id: Text, reason: Reason) 
   _ = schedule.check_open(campaign, tx.now)
   ending = CallOff { at: tx.now, reason, is_by_staff: tx.user_id != campaign.creator_id }
   db.campaigns.put(id, Campaign { ..campaign, stage: :called_off(ending) })
-  announcements.add(db, edit tx, id, campaign)
+  announcements.add(edit tx, id, campaign)
 }
 
 fn own_open_campaign(db: State, tx: Tx, seen: Seen<Deadline>) -> Campaign {
