@@ -1,5 +1,5 @@
 import test_tabs { BrowserTab, css }
-import server/scenarios { anonymous, kill, start }
+import server/scenarios { anonymous, kill, start, wait }
 import ./account { joined, signed_in }
 import ./main { play }
 import ./samples { launched, stove, wait_for_the_count }
@@ -68,6 +68,39 @@ test "a draft that has changed since it was shown isn't launched or deleted" {
     expect ann.send(Server.drafts.launch(seen, Clock.now() + 1h)) fails e
       and e.code == "changed_elsewhere"
     expect ann.send(Server.drafts.delete(seen)) fails e and e.code == "changed_elsewhere"
+  })
+}
+
+test "a creator can have 500 campaigns, and then has to delete a draft to start another" {
+  set_time_limit(5m)
+  play(() => {
+    ann = joined("ann")
+    ids = List.filled_by(499, _ => launched(ann))
+    draft = DraftSeen { id: ann.send(Server.drafts.run_again(ids[0])), offer: stove() }
+    expect ann.send(Server.drafts.run_again(ids[0])) fails e and e.message.contains("500 campaigns")
+    expect ann.send(Server.drafts.create(stove())) fails e and e.message.contains("500 campaigns")
+    _ = launched(joined("bo"))
+
+    ann.send(Server.drafts.delete(Seen.of(draft)))
+    _ = launched(ann)
+    expect ann.send(Server.campaigns.created()).size == 500
+  })
+}
+
+// The reply to each change is kept for a day, in case it's sent again, and this one is a whole
+// offer.
+test "someone can make 2,000 changes in a day, and then has to wait" {
+  set_time_limit(5m)
+  play(() => {
+    ann = joined("ann")
+    id = ann.send(Server.drafts.create(stove()))
+    saving = Server.drafts.update(id, Edit.of(stove(), stove()))
+    for _ in 1..2_000 { _ = ann.send(saving) }
+    expect ann.post_call(saving).status() == 429
+    _ = launched(joined("bo"))
+
+    wait(25h)
+    expect ann.post_call(saving).status() == 200
   })
 }
 
