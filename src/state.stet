@@ -39,6 +39,9 @@ pub type Stage = draft | open(closes_at: Moment) | decided(Decision) | called_of
 
 pub data Campaign { creator_id: Text, offer: Offer, stage: Stage = :draft }
 
+// Rows are held in memory, and anyone can join. This many of the largest offers take about 12 MB.
+pub const max_campaigns_each = 500
+
 pub data CampaignIndexes {
   creator: store.Index<Text>,
   closes: store.Due,
@@ -119,6 +122,15 @@ pub State is saved_state.Stored {
       by_right,
     )
     proved require kept_rights
+
+    within_limit = campaigns.all_new_values(
+      before.campaigns,
+      campaign => campaign.creator_id,
+      creator_id => campaigns.count_by(it => it.creator, creator_id) <= max_campaigns_each,
+    )
+
+    kept_limit = tx.keeps_rule("nobody adds more than their share of campaigns", within_limit)
+    proved require kept_limit
 
     same_offers = campaigns.all_changes(before.campaigns, (_, was, is_now) => {
       row_rules.keeps_its_offer(was, is_now)

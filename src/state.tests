@@ -63,6 +63,16 @@ test "only its creator can change a campaign" {
   expect not is_allowed(user, db => db.campaigns.put("draft", bos))
 }
 
+test "nobody adds more than their share of campaigns" {
+  added = each(500, 501)
+  bos = Campaign { ..anns(:draft), creator_id: "bo" }
+  allowed = is_allowed("bo", db => {
+    for number in 0..added { db.campaigns.insert("{number}", bos) }
+  })
+
+  expect allowed == (added == 500)
+}
+
 test "what's offered never changes after launch" {
   id = each("draft", "open")
   lowered = is_allowed("ann", db => {
