@@ -19,6 +19,9 @@ The brief leaves these open. Each says what the app does today.
 6. **How many backers must a campaign hold?** There's no limit. The app has been tried with 500,000.
    With 1,000,000 the count is made on time, but the order is too large to open or download, and
    closing early is refused.
+7. **How much may one account save?** 500 campaigns, including drafts, and 2,000 changes in a day.
+   Launched campaigns can't be deleted, so they count for good. Someone with many accounts can still
+   fill the server.
 
 ## Rules that must always hold
 The count
@@ -38,6 +41,7 @@ Rankings
 
 Campaigns
 - Only its creator can see, edit, launch or delete a draft.
+- Nobody who has 500 campaigns can add another.
 - What's offered never changes after launch: the words, the versions, the prices and the minimums.
 - Only its creator can postpone a campaign or close it early. Only they or staff can call it off.
 - Once its closing time has come, a campaign can only be counted.

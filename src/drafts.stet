@@ -5,7 +5,7 @@ import server/backend { Tx, User }
 import ../share/offer { Offer }
 import ./access
 import ./schedule
-import ./state { Campaign, State }
+import ./state { Campaign, State, max_campaigns_each }
 
 // A draft as its creator saw it when they chose to launch or delete it.
 pub data DraftSeen { key id: Text, offer: Offer }
@@ -15,17 +15,13 @@ export query get(user: User, db: State, id: Text) -> Offer { own_draft(db, user.
 // Returns the new draft's id.
 export mutation create(edit db: State, edit tx: Tx, offer: Offer) -> Text {
   check_names_differ(offer)
-  id = tx.new_id()
-  db.campaigns.insert(id, Campaign { creator_id: tx.user_id, offer })
-  id
+  add_draft(edit db, edit tx, offer)
 }
 
 // Starts a draft from one of the user's campaigns, for a second run. Returns its id.
 export mutation run_again(edit db: State, edit tx: Tx, id: Text) -> Text {
   offer = access.own_campaign(db, tx.user_id, id).offer
-  draft_id = tx.new_id()
-  db.campaigns.insert(draft_id, Campaign { creator_id: tx.user_id, offer })
-  draft_id
+  add_draft(edit db, edit tx, offer)
 }
 
 export mutation update(edit db: State, edit tx: Tx, id: Text, change: Edit<Offer>) -> Offer {
@@ -47,6 +43,16 @@ export mutation delete(edit db: State, edit tx: Tx, seen: Seen<DraftSeen>) {
   id = seen.value.id
   seen.check_unchanged(DraftSeen { id, offer: own_draft(db, tx.user_id, id).offer })
   db.campaigns.remove(id)
+}
+
+fn add_draft(edit db: State, edit tx: Tx, offer: Offer) -> Text {
+  if db.campaigns.count_by(it => it.creator, tx.user_id) >= max_campaigns_each {
+    fail calls.forbidden("You can have up to {max_campaigns_each} campaigns, including drafts.")
+  }
+
+  id = tx.new_id()
+  db.campaigns.insert(id, Campaign { creator_id: tx.user_id, offer })
+  id
 }
 
 fn own_draft(db: State, user_id: Str, id: Str) -> Campaign {

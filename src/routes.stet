@@ -15,7 +15,7 @@ import ./reset
 import ./running
 import ./state { database }
 
-// To keep one user from filling the server, add `calls_per_tenant` (`stet doc OVERLOAD`).
+// What one user can save is limited in state.stet. To limit their calls too, add `calls_per_tenant`.
 pub fn config() -> http.Config {
   http.Config {
     logged_params: ["id"],  // The log shows each mutation's id, so it mustn't be a secret.

@@ -92,6 +92,8 @@ pub const store_options: saved_state.Options = saved_state.Options {
     // This lets one admin remove another who has left.
     top_role: Role.admin.rank(),
   },
+  // Each change's reply is held for a day, in case it's sent again, and can be a whole offer.
+  max_idempotency_keys_per_caller: 2_000,
 }
 
 pub State is saved_state.Stored {
