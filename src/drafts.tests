@@ -29,6 +29,16 @@ test "two versions can't have names that look alike" {
   })
 }
 
+test "a second space or an invisible character doesn't make a name different" {
+  play(() => {
+    var twins = stove()
+    twins.versions[0].name = "Ember Duo"
+    twins.versions[2].name = each("Ember  Duo", "Ember\u{a0}Duo", "Ember Duo\u{200b}")
+    expect joined("ann").send(Server.drafts.create(twins)) fails e
+      and e.message == "Another version has this name."
+  })
+}
+
 test "nobody else can see or change a draft, and that goes for an admin too" {
   play(() => {
     id = joined("ann").send(Server.drafts.create(stove()))
