@@ -1,4 +1,5 @@
 import test_tabs { BrowserTab, css }
+import server/saved_state
 import server/scenarios { anonymous, kill, start, wait }
 import ./account { joined, signed_in }
 import ./main { play }
@@ -37,6 +38,65 @@ test "a second space or an invisible character doesn't make a name different" {
     expect joined("ann").send(Server.drafts.create(twins)) fails e
       and e.message == "Another version has this name."
   })
+}
+
+table Word | plain: Str | typed: Str {
+  ember    | "Ember"    | "EMBER"
+  duo      | "Duo"      | "duo"
+  two      | "2"        | "2"
+  cafe     | "Café"     | "Cafe\u{301}"
+}
+
+table Space | text: Str {
+  one       | " "
+  two       | "  "
+  tab       | "\t"
+  new_line  | "\r\n"
+  no_break  | "\u{a0}"
+  thin      | "\u{2009}"
+}
+
+table Unseen  | text: Str {
+  nothing     | ""
+  zero_width  | "\u{200b}"
+  joiner      | "\u{2060}"
+  soft_hyphen | "\u{ad}"
+  direction   | "\u{200e}"
+  byte_order  | "\u{feff}"
+  control     | "\u{1}"
+}
+
+// A word as it might be typed or pasted, with an unseen character at some place in it.
+data Typed { word: Word, unseen: Unseen, place: u8, space: Space }
+
+fn as_typed(typed: Typed) -> Text {
+  letters = "{typed.word.typed}{typed.space.text}"
+  start = letters.first_bytes(Int(typed.place) % (letters.size + 1))
+  "{start}{typed.unseen.text}{letters[start.size..]}"
+}
+
+// This tries each way to save or launch an offer, since a draft may be older than the check.
+test "two names are refused just if they read the same" (typed: [Typed; 2], other: Word) {
+  var offer = stove()
+  offer.versions[0].name = typed.map(as_typed).join("")
+  (first, second) = (typed[0].word, each(typed[1].word, other))
+  offer.versions[2].name = "{first.plain} {second.plain}"
+
+  var db = State {}, tx = saved_state.fake_tx("ann", Moment.epoch())
+  db.campaigns.insert("1", Campaign { creator_id: "ann", offer })
+  refusal = {
+    match each("create", "update", "launch") {
+      "create" => _ = create(edit db, edit tx, offer)
+      "update" => _ = update(edit db, edit tx, "1", Edit.of(offer, offer))
+      else => launch(edit db, edit tx, Seen.of(DraftSeen { id: "1", offer }), tx.now + 1h)
+    }
+
+    ""
+  } catch calls.CallError(e) {
+    e.message
+  }
+
+  expect refusal == if second == typed[1].word { "Another version has this name." } else { "" }
 }
 
 test "nobody else can see or change a draft, and that goes for an admin too" {
