@@ -58,8 +58,10 @@ Campaigns
 
 ## Other rules that a user would notice
 - Each backer stands for one unit. Prices are shown, but the app takes no payments.
-- A campaign has 2 to 24 versions, with different names, and closes within a year.
-- A closing time can be moved later, but not earlier.
+- A campaign has 2 to 24 versions, with different names. Case, spacing and invisible characters don't
+  make a name different, but a letter from another alphabet does, even if it looks the same.
+- A closing time is at most a year from when it's set. It can be moved later, again and again, but
+  not earlier.
 - A campaign that's called off makes nothing and leaves the public lists. Its address still works.
 - A creator can copy a finished campaign to a new draft. Its backers aren't copied.
 - Backers and the creator are emailed when a campaign is counted or called off.

@@ -51,7 +51,7 @@ The compiler also checks which functions can look inside a saved ranking, and wh
 - **Checked as a request is read:** a ranking lists at least one version and none twice, and an offer keeps to its limits.
 - **Tested in two worlds,** by playing a scene with two different secrets and comparing what everyone else is sent: that nothing which a change saves gives away a ranking, and that no list gives away a draft. The scenes have a campaign that's open, one that's called off, and ones that are counted, including one where a version has a single backer.
 - **Tested against a plain model,** with generated steps and crashes: that fair requests are accepted, and end in the order that a count by hand gives.
-- **Tested by examples:** that the count runs on time, even with 100,000 backers, that each backer is mailed once, the limit on a day's changes, that names which only look alike are refused, an order's sales and its backers' names, the screens, the spreadsheets, and what each mail says and where it goes.
+- **Tested by examples:** that the count runs on time, even with 100,000 backers, that each backer is mailed once, the limit on a day's changes, that names which differ only in case, spacing or invisible characters are refused, an order's sales and its backers' names, the screens, the spreadsheets, and what each mail says and where it goes.
 
 Nothing stops one person from backing with several email addresses, and whoever runs the server can read its files.
 

@@ -36,6 +36,7 @@ export mutation launch(edit db: State, edit tx: Tx, seen: Seen<DraftSeen>, close
   id = seen.value.id
   saved = own_draft(db, tx.user_id, id)
   seen.check_unchanged(DraftSeen { id, offer: saved.offer })
+  check_names_differ(saved.offer)  // An earlier release may have let more through.
   db.campaigns.put(id, Campaign { ..saved, stage: :open(schedule.closing_time(closes_at, tx.now)) })
 }
 
@@ -68,10 +69,24 @@ fn own_draft(db: State, user_id: Str, id: Str) -> Campaign {
 fn check_names_differ(offer: Offer) {
   claim if succeeds { offer.versions.all_distinct(version => version.name) }
 
-  names = offer.versions.map(version => unicode.name_key(version.name))
+  names = offer.versions.map(version => unicode.name_key(as_it_reads(version.name)))
   for position, name in names {
     if names[..position].has(name) {
       fail calls.invalid("Another version has this name.", field: "versions[{position}].name")
     }
   }
+}
+
+// A page shows any run of spaces as one, and some characters not at all.
+fn as_it_reads(name: Str) -> Text {
+  var shown = ""
+  for letter in name.chars {
+    if letter.is_space() {
+      if not shown.ends_with(" ") { shown.push(' ') }
+    } else if not (letter.is_unsafe_to_print() or unicode.is_default_ignorable(letter)) {
+      shown.push_char(letter)
+    }
+  }
+
+  shown
 }
