@@ -1,8 +1,9 @@
-import test_tabs { css }
+import test_tabs { BrowserTab, css }
 import server/scenarios { anonymous, wait }
+import ../share/offer { Offer }
 import ./account { joined, signed_in }
 import ./main { play }
-import ./samples { backed_by, launched, rank, wait_for_the_count }
+import ./samples { backed_by, launched, rank, stove, wait_for_the_count }
 
 with scenarios
 
@@ -79,5 +80,30 @@ test "a campaign that nobody backed has nothing to order" with test_tabs {
     expect tab.is_visible("Nothing reached its minimum")
     tab.visit("/campaigns/{id}/order")
     expect tab.is_visible("No version reached its minimum, so there's nothing to order.")
+  })
+}
+
+// Opens the order of two backers for Moss, as it would be printed on paper 720 pixels wide.
+fn printed_order(offer: Offer) -> BrowserTab {
+  ann = joined("ann")
+  id = launched(ann, offer: offer)
+  _ = backed_by(id, [[1], [1]])
+  wait_for_the_count()
+  tab = ann.open_tab("/campaigns/{id}/order")
+  tab.resize(720, 1000)
+  tab.set_printing(true)
+  tab
+}
+
+fn fits_the_paper(tab: BrowserTab, target: Str) -> Bool {
+  boxes = tab.bounding_boxes(target)
+  not boxes.is_empty() and boxes.all(box => box.x + box.width <= 720.0)
+}
+
+test "a printed order has its quantities, even if a version's details are a link" with test_tabs {
+  play(() => {
+    var offer = stove()
+    offer.versions[1].detail = "https://example.com/{"1BxiMVs0XRA5nFMd".repeat(6)}"
+    expect fits_the_paper(printed_order(offer), css(".lines tbody td"))
   })
 }
