@@ -107,3 +107,17 @@ test "a printed order has its quantities, even if a version's details are a link
     expect fits_the_paper(printed_order(offer), css(".lines tbody td"))
   })
 }
+
+test "a printed order fits the paper, whatever its creator wrote" with test_tabs {
+  set_time_limit(5m)
+  play(() => {
+    // Each text is as long as it may be, in the widest letters, with or without a place to break.
+    word = each("WWWWWWWWWW", "WWWW WWWW ", "界界界界界界界界界界")
+    var offer = Offer { ..stove(), title: word.repeat(8) }
+    offer.versions[1].name = word.repeat(4)
+    offer.versions[1].detail = word.repeat(12)
+    tab = printed_order(offer)
+    expect fits_the_paper(tab, css(".lines tbody td")) and fits_the_paper(tab, css("hgroup a"))
+    expect not tab.overflows_horizontally(css(".lines table"))
+  })
+}
