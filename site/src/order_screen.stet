@@ -57,7 +57,7 @@ view Totals(order: Order) {
 
 view Lines(lines: List<Line>) {
   live columns = [
-    data_table.column("version.name", "Version"),
+    data_table.column("version.name", "Version", cell_class: "wrap"),
     data_table.column("version.detail", "Details", cell_class: "wrap"),
     data_table.column("version.minimum", "Minimum"),
     data_table.column("quantity", "Quantity"),
