@@ -26,7 +26,7 @@ Of every mutation and job (`State.rules` and `State.invariants` in src/state.ste
 
 Ending a campaign queues at most two jobs, however many backers it has, so its mail can't keep it from being counted or called off.
 
-A ranking that's accepted is saved just as it was sent, and one that's withdrawn is removed (src/rankings.stet).
+A ranking that's accepted is saved just as it was sent, with its backer's own address, and saving it changes no campaign and no name. One that's withdrawn is removed (src/rankings.stet).
 
 Of the order that a creator is given (src/right_order.stet):
 - It's given to the campaign's creator once the count is saved, and refused to anyone else.
@@ -42,7 +42,7 @@ The compiler also checks which functions can look inside a saved ranking, and wh
 
 ### Where the proofs stop
 - They take the word of Stet's store and sign-in. Apart from the count's, they say nothing of a call that panics, or of how long one takes.
-- The privacy proofs cover the calls that those two files list, so a new export has to be added there. Apart from the count, they don't cover what a change might copy out of a ranking. Nor do they cover what can be worked out from the order itself (NOTES.md, question 4).
+- The privacy proofs cover the calls that those two files list, so a new export has to be added there. They don't cover what a change might put in a queued job, or what one other than saving or counting might copy out of a ranking. Nor do they cover what can be worked out from the order itself (NOTES.md, question 4).
 - They end at the server's reply. The screens and the spreadsheets that are made from it are only tested.
 
 ## What's only checked or tested

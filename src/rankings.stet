@@ -47,6 +47,15 @@ export mutation save(
     db.rankings.differs_only_at(old db.rankings, (id, old tx.user_id))
   }
 
+  // A creator is given this address, so it has to be the backer's own.
+  claim if succeeds {
+    db.rankings.row((id, old tx.user_id)) is some(saved)
+      and facts.email_in(saved) == (old tx).members.get(old tx.user_id)?.name
+  }
+
+  // This is the one change that's handed a ranking, so it mustn't leave a copy in a public row.
+  claim identical(db.campaigns, old db.campaigns) and identical(db.names, old db.names)
+
   campaign = access.campaign_to_back(db, tx.user_id, id)
   check_can_rank(campaign, ranking, tx.now)
   seen.check_unchanged(access.own_ranking(db, user, id), changed_elsewhere)

@@ -15,7 +15,8 @@ import ./reset
 import ./running
 import ./state { database }
 
-// What one user can save is limited in state.stet. To limit their calls too, add `calls_per_tenant`.
+// What one user can save is limited in state.stet. To limit their calls too, add
+// `calls_per_tenant`.
 pub fn config() -> http.Config {
   http.Config {
     logged_params: ["id"],  // The log shows each mutation's id, so it mustn't be a secret.
