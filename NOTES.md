@@ -22,6 +22,13 @@ The brief leaves these open. Each says what the app does today.
 7. **How much may one account save?** 500 campaigns, including drafts, and 2,000 changes in a day.
    Launched campaigns can't be deleted, so they count for good. Someone with many accounts can still
    fill the server.
+8. **Should staff be able to take a campaign down?** They can only call off one that's open, and its
+   words stay at its address. A creator who launches and closes at once heads the "Decided" list, and
+   nobody can remove that.
+9. **Should disabling a creator call off their campaigns?** It doesn't. Each is still backed and
+   counted, and its backers are told what they're getting, though nobody can open the order.
+10. **Is one account one backer?** Yes. ann+1@example.com is another account than ann@example.com, so
+    one person can back many times, and a creator can lift their own version over its minimum.
 
 ## Rules that must always hold
 The count

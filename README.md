@@ -24,7 +24,7 @@ Of every mutation and job (`State.rules` and `State.invariants` in src/state.ste
 - Only its creator can change a campaign, apart from staff calling it off and the count at its closing time.
 - Nobody who has 500 campaigns can add another.
 
-Ending a campaign queues at most two jobs, however many backers it has, so its mail can't keep it from being counted or called off.
+Ending a campaign queues at most two jobs, however many backers it has. Their mail is queued afterward.
 
 A ranking that's accepted is saved just as it was sent, with its backer's own address, and saving it changes no campaign and no name. One that's withdrawn is removed (src/rankings.stet).
 
@@ -35,13 +35,13 @@ Of the order that a creator is given (src/right_order.stet):
 
 Of what people are sent (src/privacy.stet and src/draft_privacy.stet):
 - Replacing someone else's saved ranking makes no difference to any query about campaigns, to the reply when you save or withdraw your own, or to the words of your result mail. That includes refusals. The one exception is that after the count, a creator learns the version that a backer gets, and their address.
-- A count saves nothing of the rankings but the order. Any two sets of rankings that come to the same order leave the same rows for others to read.
+- A count adds nothing to the app's tables about the rankings but the order: any two sets of rankings that come to the same order leave the same campaigns and names.
 - A call that names someone else's draft gets the same answer as if it weren't there. Your list of the campaigns that you've created has nobody else's.
 
 The compiler also checks which functions can look inside a saved ranking, and who may call those that take a user's id. src/main.stet has the lists. The function that gives a whole ranking takes the signed-in user, which no query can make up.
 
 ### Where the proofs stop
-- They take the word of Stet's store and sign-in. Apart from the count's, they say nothing of a call that panics, or of how long one takes.
+- They take the word of Stet's store and sign-in. Apart from the count's, they say nothing of a call that panics or runs out of memory, or of how long one takes.
 - The privacy proofs cover the calls that those two files list, so a new export has to be added there. They don't cover what a change might put in a queued job, or what one other than saving or counting might copy out of a ranking. Nor do they cover what can be worked out from the order itself (NOTES.md, question 4).
 - They end at the server's reply. The screens and the spreadsheets that are made from it are only tested.
 
@@ -51,7 +51,7 @@ The compiler also checks which functions can look inside a saved ranking, and wh
 - **Checked as a request is read:** a ranking lists at least one version and none twice, and an offer keeps to its limits.
 - **Tested in two worlds,** by playing a scene with two different secrets and comparing what everyone else is sent: that nothing which a change saves gives away a ranking, and that no list gives away a draft. The scenes have a campaign that's open, one that's called off, and ones that are counted, including one where a version has a single backer.
 - **Tested against a plain model,** with generated steps and crashes: that fair requests are accepted, and end in the order that a count by hand gives.
-- **Tested by examples:** that the count runs on time, even with 100,000 backers, that each backer is mailed once, the limit on a day's changes, that names which differ only in case, spacing or invisible characters are refused, an order's sales and its backers' names, the screens, the spreadsheets, and what each mail says and where it goes.
+- **Tested by examples:** that the count runs on time, even with 100,000 backers, that each backer is mailed once, the limit on a day's changes, that names which differ only in case, spacing or invisible characters are refused, an order's sales and its backers' names, the screens, that a printed order fits the paper, the spreadsheets, and what each mail says and where it goes.
 
 Nothing stops one person from backing with several email addresses, and whoever runs the server can read its files.
 
