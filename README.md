@@ -41,7 +41,7 @@ Of what people are sent (src/privacy.stet and src/draft_privacy.stet):
 The compiler also checks which functions can look inside a saved ranking, and who may call those that take a user's id. src/main.stet has the lists. The function that gives a whole ranking takes the signed-in user, which no query can make up.
 
 ### Where the proofs stop
-- They take the word of Stet's store and sign-in. Apart from the count's, they say nothing of a call that panics or runs out of memory, or of how long one takes.
+- They take the word of Stet's store and sign-in. They say nothing of a call that runs out of memory, or of how long one takes, and only the count's rule out a panic.
 - The privacy proofs cover the calls that those two files list, so a new export has to be added there. They don't cover what a change might put in a queued job, or what one other than saving or counting might copy out of a ranking. Nor do they cover what can be worked out from the order itself (NOTES.md, question 4).
 - They end at the server's reply. The screens and the spreadsheets that are made from it are only tested.
 
