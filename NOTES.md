@@ -1,34 +1,7 @@
 # Notes
 
 ## Open questions
-The brief leaves these open. Each says what the app does today.
-
-1. **Should a dropped version ever come back?** It doesn't. The brief's count can drop a version
-   that's nearly everyone's second choice before those backers reach it, and so end with nothing
-   made where one version could have been. The app follows the brief, and warns creators.
-2. **Is "furthest short" in units, or a share of the minimum?** In units: 90 of 100 is further short
-   than 2 of 10.
-3. **Which goes when two are equally short?** The one with fewer backers, and then the one that the
-   creator listed later.
-4. **May anyone see totals?** Not before closing, when a changing total would give away each new
-   ranking. Afterward the factory order is public, but not the rounds that led to it. A creator knows
-   who got which version, so the rounds could spell out a named backer's ranking however many
-   backers there are. The order can still imply a little: if only one version is made, say, each
-   backer who gets nothing didn't list it.
-5. **May a creator close early?** Yes, and backers are told so where they rank.
-6. **How many backers must a campaign hold?** There's no limit. The app has been tried with 500,000.
-   With 1,000,000 the count is made on time, but the order is too large to open or download, and
-   closing early is refused.
-7. **How much may one account save?** 500 campaigns, including drafts, and 2,000 changes in a day.
-   Launched campaigns can't be deleted, so they count for good. Someone with many accounts can still
-   fill the server.
-8. **Should staff be able to take a campaign down?** They can only call off one that's open, and its
-   words stay at its address. A creator who launches and closes at once heads the "Decided" list, and
-   nobody can remove that.
-9. **Should disabling a creator call off their campaigns?** It doesn't. Each is still backed and
-   counted, and its backers are told what they're getting, though nobody can open the order.
-10. **Is one account one backer?** Yes. ann+1@example.com is another account than ann@example.com, so
-    one person can back many times, and a creator can lift their own version over its minimum.
+None.
 
 ## Rules that must always hold
 The count
@@ -65,6 +38,18 @@ Campaigns
 
 ## Other rules that a user would notice
 - Each backer stands for one unit. Prices are shown, but the app takes no payments.
+- One account is one backer. ann+1@example.com is another account than ann@example.com, so one person
+  can back many times, and a creator can lift their own version over its minimum.
+- "Furthest short" is in units: 90 of 100 is further short than 2 of 10. Of two that are equally
+  short, the one with fewer backers goes, and then the one that the creator listed later.
+- A dropped version never comes back, even if it's nearly everyone's second choice and nothing else
+  is made. Creators are warned of that.
+- Nobody sees a version's total before closing. Afterward the factory order is public. It can imply a
+  little about a ranking: if only one version is made, each backer who gets nothing didn't list it.
+- A creator may close early, and backers are told so where they rank.
+- There's no limit on a campaign's backers. README.md says how many it's meant for.
+- An account may make 2,000 changes in a day. Its 500 campaigns include drafts, and launched ones
+  can't be deleted, so they count for good. Someone with many accounts can still fill the server.
 - A campaign has 2 to 24 versions, with different names. Case, spacing and invisible characters don't
   make a name different, but a letter from another alphabet does, even if it looks the same.
 - A closing time is at most a year from when it's set. It can be moved later, again and again, but

@@ -6,7 +6,9 @@ A factory will only make each version of a product in a minimum run. A creator l
     stet test           # runs the tests. With --scripts, it also tries the built server
     stet prove          # proves the claims
 
-It needs Node 22.15 or later. To try it, join with the code that's printed, start a campaign, and back it from a second account. "How it works" has an example that needs no account. [NOTES.md](NOTES.md) has the rules, and the questions that the brief leaves open.
+It needs Node 22.15 or later. To try it, join with the code that's printed, start a campaign, and back it from a second account. "How it works" has an example that needs no account. [NOTES.md](NOTES.md) has the rules, and any open questions.
+
+A campaign is meant for up to 500,000 backers, though nothing stops more from backing it. With 1,000,000 the count is still made at the closing time, but the order is too large to open or download, and closing early fails.
 
 ## What's proved
 Of the count (share/count.stet), for any minimums and any rankings:
@@ -42,7 +44,7 @@ The compiler also checks which functions can look inside a saved ranking, and wh
 
 ### Where the proofs stop
 - They take the word of Stet's store and sign-in. They say nothing of a call that runs out of memory, or of how long one takes, and only the count's rule out a panic.
-- The privacy proofs cover the calls that those two files list, so a new export has to be added there. They don't cover what a change might put in a queued job, or what one other than saving or counting might copy out of a ranking. Nor do they cover what can be worked out from the order itself (NOTES.md, question 4).
+- The privacy proofs cover the calls that those two files list, so a new export has to be added there. They don't cover what a change might put in a queued job, or what one other than saving or counting might copy out of a ranking. Nor do they cover what can be worked out from the order itself (NOTES.md has an example).
 - They end at the server's reply. The screens and the spreadsheets that are made from it are only tested.
 
 ## What's only checked or tested
