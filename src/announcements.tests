@@ -7,7 +7,7 @@ import ./samples { backed_by, launched, stove, wait_for_the_count }
 
 with scenarios
 
-fn only_mail_to(name: Str, since: Checkpoint) -> Text {
+pub fn only_mail_to(name: Str, since: Checkpoint) -> Text {
   sent = since.outgoing_calls("MAIL {name}@example.com")
   expect sent.size == 1
   last_as_reply(sent).body

@@ -1,10 +1,16 @@
-import test_tabs { open_tab }
-import server/scenarios { TestClient, anonymous, checkpoint }
-import ./account { mailed_code, signed_in }
+import test_tabs { css, open_tab }
+import server/scenarios { TestClient, anonymous, checkpoint, wait }
+import ./account { joined, mailed_code, signed_in }
+import ./announcements { only_mail_to }
+import ./campaigns
+import ./drafts
 import ./main { play }
+import ./orders
 import ./people
 import ./reset
 import ./roles { Role }
+import ./running { deadline_of }
+import ./samples { backed_by, launched, order_of, rank, shelved, stove, wait_for_the_count }
 
 // Returns someone whom the admin has invited, and their account's id.
 pub fn invited(name: Str, role: Role = :member) -> (TestClient, Text) {
@@ -57,5 +63,64 @@ test "an admin can disable another, even the first, but not themselves" with sce
     ann.send(Server.people.set_disabled(id_of(ann, "admin"), true))
     expect first.send(Server.people.list()) fails e and e.kind is :signed_out
     expect ann.send(Server.people.set_disabled(ann_id, true)) fails e and e.kind is :forbidden
+  })
+}
+
+// ## A disabled creator's campaigns
+
+test "disabling a creator calls off their open campaigns, and enabling them reopens none"
+    with scenarios, test_tabs {
+  play(() => {
+    (eve, bo, admin) = (joined("eve"), joined("bo"), signed_in("admin"))
+    (open, counted) = ([launched(eve), launched(eve)], launched(eve))
+    (draft, bos) = (eve.send(Server.drafts.create(stove())), launched(bo))
+    _ = backed_by(counted, [[1], [1]])
+    eve.send(Server.running.close_now(deadline_of(counted)))
+    rank(bo, open[0], [1])
+
+    (office, since) = (admin.open_tab("/people"), checkpoint())
+    office.click("Disable eve@example.com")
+    expect office.has_text(css("dialog"), "2 open campaigns will be called off")
+    office.click("Cancel")
+    expect shelved(:open).size == 3 and eve.send(Server.account.my_name()) == "eve"
+    office.click("Disable eve@example.com")
+    office.click("Disable and call off")
+    expect shelved(:open) == [bos]
+    office.close()
+    for id in open {
+      expect rank(bo, id, [0]) fails e and e.message.contains("called off")
+    }
+
+    wait_for_the_count()
+    admin.open_tab("/people").click("Enable eve@example.com")
+    wait(1m)
+    reason = "Its creator's account was disabled."
+    expect only_mail_to("bo", since).contains(reason)
+    eve_again = signed_in("eve")
+    for id in open {
+      expect eve_again.send(Server.campaigns.get(id)).listing.phase is :called_off(ending)
+        and ending.is_by_staff
+        and ending.reason == reason
+    }
+
+    expect eve_again.send(Server.drafts.get(draft)) == stove()
+    expect eve_again.send(Server.orders.get(counted)).lines.map(line => line.quantity) == [2]
+  })
+}
+
+test "disabling a backer asks nothing and mails nobody, and their ranking counts"
+    with scenarios, test_tabs {
+  play(() => {
+    id = launched(joined("ann"))
+    rank(joined("cy"), id, [1])
+    _ = backed_by(id, [[1]])
+    (office, since) = (signed_in("admin").open_tab("/people"), checkpoint())
+    office.click("Disable cy@example.com")
+    expect office.count(css("dialog")) == 0 and office.is_visible("Enable cy@example.com")
+    office.close()
+    wait(1m)
+    expect since.outgoing_calls("MAIL").is_empty()
+    wait_for_the_count()
+    expect order_of(id).backers == [0, 2, 0]
   })
 }

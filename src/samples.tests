@@ -5,7 +5,7 @@ import ../share/ranking { Ranking }
 import ./rankings
 import ../share/count { Tally }
 import ./account { joined }
-import ./campaigns
+import ./campaigns { Shelf }
 import ./drafts { DraftSeen }
 import ../share/offer { Offer, Version }
 
@@ -48,6 +48,11 @@ pub fn order_of(id: Str) -> Tally {
   :decided(decision) =
     anonymous().send(Server.campaigns.get(id)).listing.phase else panic("it hasn't been counted")
   decision.order
+}
+
+// The ids on the first page of a public list.
+pub fn shelved(shelf: Shelf) -> List<Text> {
+  anonymous().send(Server.campaigns.browse(shelf, "")).listings.map(listing => copy listing.id)
 }
 
 // The count begins at the closing time, and takes a moment to save.
