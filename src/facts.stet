@@ -1,4 +1,4 @@
-// What rules and claims can say about the saved rankings. A route that looked inside one through
+// What rules and claims can say about the saved rows. A route that looked inside a ranking through
 // these would break the claim in main.stet.
 import server/private_rows { Private }
 import ../share/count
@@ -20,6 +20,10 @@ pub spec fn email_in(stored: Private<Ballot>) -> Text? {
 pub spec fn rankings_in(db: State, id: Str) -> [List<Size>] {
   opaque
   ballots_in(db, id).map(row => ranking_in(row.1))
+}
+
+pub spec fn takes_rankings(campaign: Campaign, now: Moment) -> Bool {
+  campaign.stage is :open(closes_at) and now < closes_at
 }
 
 // The versions that are being made, which are none until the campaign has been counted.

@@ -10,6 +10,7 @@ import server/compression
 import server/config
 import server/earlier_pages
 import server/http
+import server/members
 import server/private_rows
 import server/saved_state
 import ./access
@@ -40,6 +41,9 @@ claim never uses orders.order_for except [orders.get, downloads.read_order]
 
 // A count that was made on a copy of the rows would give away the totals of an open campaign.
 claim never uses closing.close except [closing.count_when_due, running.close_now]
+
+// Any other way to disable an account would leave its campaigns open.
+claim never uses members.disable except [people.set_disabled]
 
 fn main() {
   system.private_file_modes()  // so that this machine's other users can't read what it saves

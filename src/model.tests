@@ -4,10 +4,11 @@ import calls { Seen }
 import server/scenarios { TestClient, anonymous, kill, start, wait }
 import ../share/count { count_by_hand }
 import ../share/ranking { Ranking }
-import ./account { joined }
+import ./account { joined, signed_in }
 import ./campaigns
 import ./main { play }
 import ./orders
+import ./people { id_of }
 import ./rankings
 import ./running { Deadline, deadline_of }
 import ./samples { launched, stove }
@@ -21,6 +22,7 @@ type Step =
   | postpone(Person)
   | close_now(Person)
   | call_off(Person)
+  | disable_for_an_hour(Person)
   | wait_an_hour
   | crash
 
@@ -42,7 +44,7 @@ fn ranking_of(first: Choice, then: [Choice]) -> Ranking {
 }
 
 // Takes the step on both, and expects them to agree on whether it's allowed.
-fn take_step(edit model: Model, step: Step, people: [TestClient], id: Str) {
+fn take_step(edit model: Model, step: Step, edit people: List<TestClient>, id: Str) {
   is_open = model.fate is :open
   deadline = Seen.of(Deadline { id, closes_at: model.closes_at })
   match step {
@@ -67,6 +69,14 @@ fn take_step(edit model: Model, step: Step, people: [TestClient], id: Str) {
     :call_off(who) => {
       reply = people[Int(who)].post_call(Server.running.call_off(id, "The factory shut."))
       if is_accepted(reply, is_open and who is :ann) { model.fate = :called_off }
+    }
+    :disable_for_an_hour(who) => {
+      admin = signed_in("admin")
+      admin.send(Server.people.set_disabled(id_of(admin, who.name), true))
+      if is_open and who is :ann { model.fate = :called_off }
+      take_step(edit model, :wait_an_hour, edit people, id)
+      admin.send(Server.people.set_disabled(id_of(admin, who.name), false))
+      people[Int(who)] = signed_in(who.name)
     }
     :wait_an_hour => {
       wait(1h)
@@ -103,7 +113,7 @@ test "the server agrees with a plain model" (opening: [[Choice; 3]; 3], steps: S
     with scenarios {
   set_time_limit(5m)
   play(() => {
-    people = Person.all.map(who => joined(who.name))
+    var people = Person.all.map(who => joined(who.name))
     var offer = stove()
     for position, minimum in minimums { offer.versions[position].minimum = minimum }
     id = launched(people[0], offer: offer, open_for: 90m)
@@ -117,19 +127,19 @@ test "the server agrees with a plain model" (opening: [[Choice; 3]; 3], steps: S
       take_step(
         edit model,
         :rank(Person.all[number + 1], choices[0], [choices[1], choices[2]]),
-        people,
+        edit people,
         id,
       )
     }
 
     for step in steps {
-      take_step(edit model, step, people, id)
+      take_step(edit model, step, edit people, id)
       for number, person in people {
         expect person.send(Server.rankings.mine(id)) == model.rankings[number]
       }
     }
 
-    while model.fate is :open { take_step(edit model, :wait_an_hour, people, id) }
+    while model.fate is :open { take_step(edit model, :wait_an_hour, edit people, id) }
     listing = anonymous().send(Server.campaigns.get(id)).listing
     expect listing.backer_count == model.rankings.count(ranking => not ranking.is_empty())
     expect (listing.phase is :called_off(_)) == (model.fate is :called_off)

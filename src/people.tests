@@ -1,9 +1,11 @@
+import calls { Seen }
+import tasks
 import test_tabs { css, open_tab }
 import server/scenarios { TestClient, anonymous, checkpoint, wait }
 import ./account { joined, mailed_code, signed_in }
 import ./announcements { only_mail_to }
 import ./campaigns
-import ./drafts
+import ./drafts { DraftSeen }
 import ./main { play }
 import ./orders
 import ./people
@@ -20,7 +22,7 @@ pub fn invited(name: Str, role: Role = :member) -> (TestClient, Text) {
   (signed_in(name), id_of(admin, name))
 }
 
-fn id_of(staff: TestClient, name: Str) -> Text {
+pub fn id_of(staff: TestClient, name: Str) -> Text {
   everyone = staff.send(Server.people.list())
   copy (everyone.first_where(it => it.email == "{name}@example.com") else panic("not listed")).id
 }
@@ -122,5 +124,34 @@ test "disabling a backer asks nothing and mails nobody, and their ranking counts
     expect since.outgoing_calls("MAIL").is_empty()
     wait_for_the_count()
     expect order_of(id).backers == [0, 2, 0]
+  })
+}
+
+test "an account is never disabled without its campaigns, even if the server crashes"
+    with scenarios {
+  play(() => {
+    (eve, admin) = (joined("eve"), signed_in("admin"))
+    _ = (launched(eve), launched(eve))
+    disabling = Server.people.set_disabled(id_of(admin, "eve"), true)
+    _ = simulate(() => admin.post_call(disabling))
+    is_disabled = admin.send(Server.people.list()).any(person => person.is_disabled)
+    expect shelved(:open).size == if is_disabled { 0 } else { 2 }
+  })
+}
+
+test "a campaign that's launched as its creator is disabled isn't left open" with scenarios {
+  play(() => {
+    (eve, admin) = (joined("eve"), signed_in("admin"))
+    draft = DraftSeen { id: eve.send(Server.drafts.create(stove())), offer: stove() }
+
+    // A slow request is let in before she's disabled, and ends afterward.
+    sender = if each(false, true) { eve.with_slow_body(2s) } else { eve }
+    both = [
+      sender.new_call(Server.drafts.launch(Seen.of(draft), Clock.now() + 2h)),
+      admin.new_call(Server.people.set_disabled(id_of(admin, "eve"), true)),
+    ]
+
+    replies = simulate(only: [], () => tasks.map_index(2, i => both[i].send()))
+    expect replies[1].status() == 200 and shelved(:open) == []
   })
 }
