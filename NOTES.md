@@ -26,6 +26,7 @@ Campaigns
 - Only its creator can postpone a campaign or close it early. Only they or staff can call it off.
 - Once its closing time has come, a campaign can only be counted.
 - A campaign that has been counted or called off never changes again.
+- Disabling an account leaves none of its campaigns taking rankings, even after a crash.
 
 ## Who may do what
 | Who | May |
@@ -58,4 +59,9 @@ Campaigns
 - A creator can copy a finished campaign to a new draft. Its backers aren't copied.
 - Backers and the creator are emailed when a campaign is counted or called off.
 - A new release doesn't start if a saved order disagrees with its campaign's rankings.
-- The ranking of someone whose account is disabled still counts.
+- Disabling an account calls off its open campaigns, as by staff, with the reason "Its creator's
+  account was disabled." If there are any, the People screen first asks, and says how many. One that's
+  launched while it asks is called off too. Enabling the account reopens none.
+- A disabled account's drafts and ended campaigns stay, and its rankings still count. A campaign of
+  theirs whose closing time has come is counted.
+- If an earlier release disabled an account, its campaigns stay open until staff stop them.

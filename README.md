@@ -26,6 +26,8 @@ Of every mutation and job (`State.rules` and `State.invariants` in src/state.ste
 - Only its creator can change a campaign, apart from staff calling it off and the count at its closing time.
 - Nobody who has 500 campaigns can add another.
 
+The change that disables an account leaves none of its campaigns taking rankings. It calls off just those that were, as by staff, and changes no other campaign and no ranking. Enabling an account changes none (src/people.stet).
+
 Ending a campaign queues at most two jobs, however many backers it has. Their mail is queued afterward.
 
 A ranking that's accepted is saved just as it was sent, with its backer's own address, and saving it changes no campaign and no name. One that's withdrawn is removed (src/rankings.stet).

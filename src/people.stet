@@ -4,7 +4,7 @@
 //
 // Nothing here sets a password or an address, since whoever can do that can sign in as anyone, and
 // read what's private to them. People choose their own passwords, by a link that's mailed to them.
-import server/backend { After, Staff, Tx }
+import server/backend { After, Now, Staff, Tx }
 import server/members
 import server/password_reset
 import ./account
@@ -13,7 +13,9 @@ import ./account_mail
 import ./facts
 import ./roles
 import ./roles { Role }
-import ./state { database, State }
+import ./running
+import ./schedule
+import ./state { CallOff, Campaign, database, Reason, State }
 
 // If the role went to whoever joined first, a stranger could take over a new server. If no admin
 // can sign in, a new ADMIN_EMAIL adds another, who can then disable the old ones.
@@ -80,7 +82,14 @@ export mutation set_role(staff: Staff, edit _db: State, edit tx: Tx, id: Text, r
   members.set_role(edit tx, id, role.rank(), members.as_staff(staff), database)
 }
 
-// For someone who has left. They're signed out and can't sign in, and their rows stay.
+// How many campaigns would be called off if this account were disabled now.
+export query open_campaign_count(_: Staff, db: State, now: Now, id: Text) -> Int {
+  created = db.campaigns.all_with_key(it => it.creator, id).values()
+  created.count(campaign => schedule.is_open(campaign, now))
+}
+
+// They're signed out and can't sign in. Their open campaigns are called off in the same change, so
+// that a crash can't leave one open, and their other rows stay.
 export mutation set_disabled(
   staff: Staff,
   edit db: State,
@@ -97,25 +106,61 @@ export mutation set_disabled(
     }
   }
 
-  // Those that were open are called off, and no other campaign or ranking changes.
-  claim if succeeds {
-    every campaign_id: Text {
-      if (old db).campaigns.row(campaign_id) is some(was)
-          and is_disabled
-          and was.creator_id == id
-          and facts.takes_rankings(was, old tx.now) {
-        db.campaigns.row(campaign_id)?.stage is some(:called_off(ending)) and ending.is_by_staff
-      } else {
-        db.campaigns.row(campaign_id) == (old db).campaigns.row(campaign_id)
-      }
-    }
+  // Nothing else happens to a campaign or a ranking.
+  claim if succeeds and is_disabled {
+    calls_off_just_theirs(old db, db, id, old tx.now)
+  } else {
+    identical(db, old db)
   }
 
-  claim identical(db.rankings, old db.rankings)
-
   if is_disabled {
+    tx.allow_when_full()  // This may be the account that filled the server.
     members.disable(edit tx, id, members.as_staff(staff), database)
+    call_off_campaigns_of(edit db, edit tx, id)
   } else {
     members.enable(edit tx, id, members.as_staff(staff), database)
+  }
+}
+
+const disabled_reason: Reason = "Its creator's account was disabled."
+
+fn call_off_campaigns_of(edit db: State, edit tx: Tx, creator_id: Str) {
+  claim calls_off_just_theirs(old db, db, creator_id, old tx.now)
+
+  ending = CallOff { at: tx.now, reason: disabled_reason, is_by_staff: true }
+  ids = db.campaigns.all_with_key(it => it.creator, creator_id).keys()
+  for done, id in ids {
+    invariant every any_id: Text {
+      if ids[..done].has(any_id) {
+        is_called_off_if_open((old db).campaigns.row(any_id), db.campaigns.row(any_id), ending.at)
+      } else {
+        db.campaigns.row(any_id) == (old db).campaigns.row(any_id)
+      }
+    }
+
+    if db.campaigns.get(id) is some(campaign) and schedule.is_open(campaign, ending.at) {
+      running.save_call_off(edit db, edit tx, id, campaign, ending)
+    }
+  }
+}
+
+spec fn calls_off_just_theirs(before: State, after: State, creator_id: Str, now: Moment) -> Bool {
+  identical(after.rankings, before.rankings)
+    and (every id: Text {
+      if before.campaigns.row(id)?.creator_id == creator_id {
+        is_called_off_if_open(before.campaigns.row(id), after.campaigns.row(id), now)
+      } else {
+        after.campaigns.row(id) == before.campaigns.row(id)
+      }
+    })
+}
+
+spec fn is_called_off_if_open(before: Campaign?, after: Campaign?, now: Moment) -> Bool {
+  if before is some(was) and facts.takes_rankings(was, now) {
+    after?.stage is some(:called_off(ending))
+      and ending.is_by_staff
+      and ending.reason == disabled_reason
+  } else {
+    after == before
   }
 }

@@ -75,7 +75,7 @@ test "disabling a creator calls off their open campaigns, and enabling them reop
   play(() => {
     (eve, bo, admin) = (joined("eve"), joined("bo"), signed_in("admin"))
     (open, counted) = ([launched(eve), launched(eve)], launched(eve))
-    (draft, bos) = (eve.send(Server.drafts.create(stove())), launched(bo))
+    (draft, anns) = (eve.send(Server.drafts.create(stove())), launched(joined("ann")))
     _ = backed_by(counted, [[1], [1]])
     eve.send(Server.running.close_now(deadline_of(counted)))
     rank(bo, open[0], [1])
@@ -87,7 +87,7 @@ test "disabling a creator calls off their open campaigns, and enabling them reop
     expect shelved(:open).size == 3 and eve.send(Server.account.my_name()) == "eve"
     office.click("Disable eve@example.com")
     office.click("Disable and call off")
-    expect shelved(:open) == [bos]
+    expect shelved(:open) == [anns]
     office.close()
     for id in open {
       expect rank(bo, id, [0]) fails e and e.message.contains("called off")

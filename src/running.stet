@@ -36,6 +36,11 @@ export mutation call_off(edit db: State, edit tx: Tx, id: Text, reason: Reason) 
   campaign = access.campaign_to_call_off(db, tx.user_id, tx.role, id)
   _ = schedule.check_open(campaign, tx.now)
   ending = CallOff { at: tx.now, reason, is_by_staff: tx.user_id != campaign.creator_id }
+  save_call_off(edit db, edit tx, id, campaign, ending)
+}
+
+// Calls off a campaign that's open, and queues its mail.
+pub fn save_call_off(edit db: State, edit tx: Tx, id: Str, campaign: Campaign, ending: CallOff) {
   db.campaigns.put(id, Campaign { ..campaign, stage: :called_off(ending) })
   announcements.add(edit tx, id, campaign)
 }

@@ -26,3 +26,7 @@ pub fn check_open(campaign: Campaign, now: Moment) -> Moment {
       fail calls.forbidden("This campaign has closed, and its rankings are locked.")
   }
 }
+
+pub fn is_open(campaign: Campaign, now: Moment) -> Bool {
+  campaign.stage is :open(closes_at) and now < closes_at
+}

@@ -1,4 +1,5 @@
 // The staff's list of accounts. For anyone else the query is refused, and they get the error page.
+import widgets/dialog
 import ../../src/account
 import ../../src/people { Person }
 import ../../src/roles { Role }
@@ -39,6 +40,11 @@ view PeopleScreen() at "/people" in NarrowLayout {
 }
 
 view PersonRow(person: Person, is_admin: Bool) {
+  fn set_disabled(is_disabled: Bool) {
+    if is_disabled and not await agrees_to_disable(person) { return }
+    await Server.people.set_disabled(person.id, is_disabled)
+  }
+
   <li tabindex="-1">
     <div>
       "{person.name} ({person.email})"
@@ -59,7 +65,7 @@ view PersonRow(person: Person, is_admin: Bool) {
       verb = if person.is_disabled { "Enable" } else { "Disable" }
       <button
         aria-label="{verb} {person.email}"
-        on.click={await Server.people.set_disabled(person.id, not person.is_disabled)}
+        on.click={await set_disabled(not person.is_disabled)}
       >
         {verb}
       </button>
@@ -73,4 +79,17 @@ view PersonRow(person: Person, is_admin: Bool) {
       }
     }
   </li>
+}
+
+// This only asks if there are campaigns to call off.
+fn agrees_to_disable(person: Person) -> Bool {
+  count = await Server.people.open_campaign_count(person.id)
+  if count == 0 { return true }
+  campaigns = count.with_noun("open campaign", "open campaigns")
+  await dialog.confirm(
+    "Disable {person.email}?",
+    detail: "Their {campaigns} will be called off, and any backers will be emailed. Enabling the account won't undo that.",
+    accept: "Disable and call off",
+    is_destructive: true,
+  )
 }
