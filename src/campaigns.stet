@@ -64,6 +64,15 @@ export query browse(
   shelf: Shelf,
   after: Text,
 ) -> ShelfPage by anyone {
+  claim if succeeds {
+    every shown in result.listings {
+      db.campaigns.row(shown.id) is some(saved)
+        and shown.offer == saved.offer
+        and saved.stage is not :draft
+        and saved.takedown is none
+    }
+  }
+
   walk = match shelf {
     :open => db.campaigns.all_by(it => it.open_until)
     :decided => db.campaigns.all_by(it => it.decided_at).reversed()

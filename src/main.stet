@@ -15,9 +15,9 @@ import server/private_rows
 import server/saved_state
 import ./access
 import ./announcements
+import ./campaign_privacy
 import ./closing
 import ./downloads
-import ./draft_privacy
 import ./orders
 import ./people
 import ./privacy

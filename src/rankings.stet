@@ -22,6 +22,10 @@ pub data Backed { listing: Listing, ranking: List<Size> }
 
 // The campaigns that the user is backing, newest first.
 export query backed(user: User, db: State, now: Now) -> List<Backed> {
+  claim if succeeds {
+    every shown in result { db.rankings.row((shown.listing.id, user.id)) is not none }
+  }
+
   keys = db.rankings.all_with_key(it => it.backer, user.id).reversed().keys()
   found = keys.map(((id, _)) => (copy id, access.visible_campaign(db, user.id, id)))
   found.map(((id, campaign)) => Backed {

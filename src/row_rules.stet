@@ -14,6 +14,21 @@ pub fn is_due_count(before: Campaign?, after: Campaign?, now: Moment) -> Bool {
   before?.stage is some(:open(closes_at)) and closes_at <= now and after?.stage is some(:decided(_))
 }
 
+// A call-off, or a change to nothing but the takedown.
+pub fn is_staffs_change(before: Campaign?, after: Campaign?) -> Bool {
+  (some(was), some(is_now)) = (before, after) else return false
+  is_now.stage is :called_off(_) or is_now == Campaign { ..was, takedown: is_now.takedown }
+}
+
+// Whether it has been launched, and takes no more rankings.
+pub fn has_stopped(stage: Stage, now: Moment) -> Bool {
+  match stage {
+    :draft => false
+    :open(closes_at) => closes_at <= now
+    :decided(_) | :called_off(_) => true
+  }
+}
+
 pub fn keeps_its_offer(before: Campaign?, after: Campaign?) -> Bool {
   was = before else return true
   was.stage is :draft or (after?.offer == was.offer and after?.creator_id == was.creator_id)
@@ -23,7 +38,7 @@ pub fn is_next_stage(before: Stage?, after: Stage?, now: Moment) -> Bool {
   match (before else :draft, after else :draft) {
     (:draft, :draft) => true
     (:draft, :open(closes_at)) => now < closes_at
-    (:open(closes_at), :open(later)) => now < closes_at <= later
+    (:open(closes_at), :open(later)) => later == closes_at or now < closes_at < later
     (:open(closes_at), :called_off(_)) => now < closes_at
     (:open(_), :decided(_)) => true
     else => before == after

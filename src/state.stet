@@ -37,7 +37,15 @@ pub data CallOff { at: Moment, reason: Reason, is_by_staff: Bool }
 
 pub type Stage = draft | open(closes_at: Moment) | decided(Decision) | called_off(CallOff)
 
-pub data Campaign { creator_id: Text, offer: Offer, stage: Stage = :draft }
+pub data Takedown { reason: Reason }
+
+// While it has a takedown, only staff, its creator and its backers may see it.
+pub data Campaign {
+  creator_id: Text,
+  offer: Offer,
+  stage: Stage = :draft,
+  takedown: Takedown? = none,
+}
 
 // Rows are held in memory, and anyone can join. This many of the largest offers take about 12 MB.
 pub const max_campaigns_each = 500
@@ -116,14 +124,26 @@ pub State is saved_state.Stored {
     by_right = campaigns.all_changes(before.campaigns, (_, was, is_now) => {
       row_rules.is_creators_change(was, is_now, tx.user_id)
         or row_rules.is_due_count(was, is_now, tx.now)
-        or (tx.role >= Role.staff.rank() and is_now?.stage is some(:called_off(_)))
+        or (tx.role >= Role.staff.rank() and row_rules.is_staffs_change(was, is_now))
     })
 
     kept_rights = tx.keeps_rule(
-      "only its creator can change a campaign, though staff can call it off",
+      "only its creator can change a campaign, though staff can call it off or take it down",
       by_right,
     )
     proved require kept_rights
+
+    by_staff = campaigns.all_changes(before.campaigns, (_, was, is_now) => {
+      campaign = is_now else return true
+      campaign.takedown == was?.takedown
+        or (tx.role >= Role.staff.rank() and row_rules.has_stopped(campaign.stage, tx.now))
+    })
+
+    kept_takedowns = tx.keeps_rule(
+      "only staff can take a campaign down or put it back, and neither leaves it open",
+      by_staff,
+    )
+    proved require kept_takedowns
 
     within_limit = campaigns.all_new_values(
       before.campaigns,

@@ -8,12 +8,13 @@ const in_time = closing_time - 1ms
 const called_off = Stage.called_off(CallOff { at: in_time, reason: "Spam", is_by_staff: true })
 
 // Ann has a campaign at each stage, whose id is the stage's name. Bo and Di back the open one.
-// She has another that's open, where they both want only Moss.
+// She has another that's open, where they both want only Moss, and one that's taken down.
 fn sample_state() -> State {
   var sample = State {}
   sample.campaigns.insert("draft", anns(:draft))
   sample.campaigns.insert("open", anns(:open(closing_time)))
   sample.campaigns.insert("decided", decided([], [0, 0, 0]))
+  sample.campaigns.insert("taken down", taken_down(anns(called_off)))
   put_ranking(edit sample, "open", "bo", [1, 0])
   put_ranking(edit sample, "open", "di", [2, 1])
   sample.campaigns.insert("2 for Moss", anns(:open(closing_time)))
@@ -153,13 +154,53 @@ test "a campaign can be postponed or called off until its closing time, and neve
   expect not is_allowed("ann", now: Moment.epoch(), db => db.campaigns.put("open", early))
 }
 
-test "staff can call off an open campaign, and do nothing else to one" {
+test "staff can call off an open campaign, but not postpone it, or call off any other" {
   expect is_allowed("bo", role: :staff, db => db.campaigns.put("open", anns(called_off)))
   expect not is_allowed("bo", db => db.campaigns.put("open", anns(called_off)))
   id = each("draft", "decided", "new")
   expect not is_allowed("bo", role: :staff, db => db.campaigns.put(id, anns(called_off)))
   later = anns(:open(closing_time + 1h))
   expect not is_allowed("bo", role: :staff, db => db.campaigns.put("open", later))
+}
+
+fn taken_down(campaign: Campaign) -> Campaign {
+  Campaign { ..campaign, takedown: Takedown { reason: "Spam" } }
+}
+
+test "only staff can take a campaign down or put it back" {
+  (user, role) = (each("ann", "bo"), each(Role.member, Role.staff, Role.admin))
+  (id, changed) = each(
+    ("decided", taken_down(decided([], [0, 0, 0]))),
+    ("open", taken_down(anns(called_off))),
+    ("taken down", anns(called_off)),
+  )
+
+  expect is_allowed(user, role: role, db => db.campaigns.put(id, changed)) == (role is not :member)
+}
+
+test "a campaign that's taken down isn't a draft, and takes no rankings" {
+  now = each(in_time, closing_time)
+  still_open = taken_down(anns(:open(closing_time)))
+  expect is_allowed("bo", role: :staff, now: now, db => db.campaigns.put("open", still_open))
+    == (now == closing_time)
+  expect not is_allowed(
+    "bo",
+    role: :staff,
+    db => db.campaigns.put("draft", taken_down(anns(:draft))),
+  )
+}
+
+test "staff can't change an offer or an order with a takedown, or reopen what they put back" {
+  var renamed = taken_down(decided([], [0, 0, 0]))
+  renamed.offer.title = "Removed"
+  (id, changed) = each(
+    ("decided", renamed),
+    ("decided", taken_down(decided([1], [0, 2, 0]))),
+    ("decided", taken_down(anns(called_off))),
+    ("taken down", anns(:open(closing_time))),
+  )
+
+  expect not is_allowed("bo", role: :staff, db => db.campaigns.put(id, changed))
 }
 
 // Returns whether a release would start on the sample, after this edit.

@@ -1,5 +1,6 @@
-// Proves that nobody can tell anything about someone else's draft by asking for it, not even that
-// it's there. privacy.stet explains the method.
+// Proves that asking for a hidden campaign gives nothing away. Nobody can tell that someone else's
+// draft is there, and an outsider can only tell of a campaign that's taken down that it is.
+// privacy.stet explains the method.
 import calls { Edit, Seen }
 import server/backend { Now, Tx, User }
 import ../share/offer { Offer }
@@ -9,6 +10,7 @@ import ./drafts { DraftSeen }
 import ./orders
 import ./privacy { agree, changes_agree }
 import ./rankings
+import ./roles { Role }
 import ./running { Deadline, Reason }
 import ./state { State }
 
@@ -29,6 +31,24 @@ pub type RunningChange =
 
 pub type RankingChange = save(Seen<List<Size>>, Ranking) | withdraw(Seen<List<Size>>)
 
+// Returns rows that this user mustn't be able to tell from `db`, or none if they may see `id`. For a
+// campaign that's taken down, that's any rows at all in which it's kept from them too.
+fn look_alike(db: State, other: State, id: Str, user_id: Text?, rank: Int) -> State? {
+  if is_taken_from(db, id, user_id, rank) and is_taken_from(other, id, user_id, rank) {
+    return copy other
+  }
+
+  without_draft(db, id, user_id)
+}
+
+// Whether `id` is taken down, and the user isn't staff, its creator or one of its backers.
+fn is_taken_from(db: State, id: Str, user_id: Text?, rank: Int) -> Bool {
+  campaign = db.campaigns.get(id) else return false
+  if campaign.takedown is none or campaign.stage is :draft { return false }
+  asker_id = user_id else return true
+  rank < Role.staff.rank() and asker_id != campaign.creator_id and not db.rankings.has((id, asker_id))
+}
+
 // Returns none unless `id` is a draft, and someone else's.
 fn without_draft(db: State, id: Str, user_id: Text?) -> State? {
   draft = try db.campaigns.get(id)
@@ -38,19 +58,19 @@ fn without_draft(db: State, id: Str, user_id: Text?) -> State? {
   changed
 }
 
-pub fn page_hides_drafts(db: State, id: Text, user: User?, now: Now) -> ProofOnly<Bool>
+pub fn page_hides_campaigns(db: State, other: State, id: Text, user: User?, now: Now) -> ProofOnly<Bool>
     fails nothing {
   claim result
 
-  changed = without_draft(db, id, user?.id) else return proof_only(true)
+  changed = look_alike(db, other, id, user?.id, user?.role else 0) else return proof_only(true)
   agree(db, changed, it => campaigns.get(user, it, now, id))
 }
 
-pub fn queries_hide_drafts(db: State, id: Text, user: User, query: Query) -> ProofOnly<Bool>
+pub fn queries_hide_campaigns(db: State, other: State, id: Text, user: User, query: Query) -> ProofOnly<Bool>
     fails nothing {
   claim result
 
-  changed = without_draft(db, id, user.id) else return proof_only(true)
+  changed = look_alike(db, other, id, user.id, user.role) else return proof_only(true)
   match query {
     :draft => agree(db, changed, it => drafts.get(user, it, id))
     :order => agree(db, changed, it => orders.get(user, it, id))
@@ -58,11 +78,11 @@ pub fn queries_hide_drafts(db: State, id: Text, user: User, query: Query) -> Pro
   }
 }
 
-pub fn drafting_hides_drafts(db: State, id: Text, tx: Tx, call: DraftChange) -> ProofOnly<Bool>
+pub fn drafting_hides_campaigns(db: State, other: State, id: Text, tx: Tx, call: DraftChange) -> ProofOnly<Bool>
     fails nothing {
   claim result
 
-  changed = without_draft(db, id, tx.user_id) else return proof_only(true)
+  changed = look_alike(db, other, id, tx.user_id, tx.role) else return proof_only(true)
   changes_agree(db, changed, tx, (rows, trial) => match call {
     :run_again => _ = drafts.run_again(edit rows, edit trial, id)
     :update(change) => _ = drafts.update(edit rows, edit trial, id, change)
@@ -71,11 +91,11 @@ pub fn drafting_hides_drafts(db: State, id: Text, tx: Tx, call: DraftChange) -> 
   })
 }
 
-pub fn running_hides_drafts(db: State, id: Text, tx: Tx, call: RunningChange) -> ProofOnly<Bool>
+pub fn running_hides_campaigns(db: State, other: State, id: Text, tx: Tx, call: RunningChange) -> ProofOnly<Bool>
     fails nothing {
   claim result
 
-  changed = without_draft(db, id, tx.user_id) else return proof_only(true)
+  changed = look_alike(db, other, id, tx.user_id, tx.role) else return proof_only(true)
   changes_agree(db, changed, tx, (rows, trial) => match call {
     :postpone(seen, at) => if seen.value.id == id {
       running.postpone(edit rows, edit trial, seen, at)
@@ -85,8 +105,8 @@ pub fn running_hides_drafts(db: State, id: Text, tx: Tx, call: RunningChange) ->
   })
 }
 
-pub fn backing_hides_drafts(
-  db: State,
+pub fn backing_hides_campaigns(
+  db: State, other: State,
   id: Text,
   user: User,
   tx: Tx,
@@ -94,7 +114,7 @@ pub fn backing_hides_drafts(
 ) -> ProofOnly<Bool> fails nothing {
   claim result
 
-  changed = without_draft(db, id, tx.user_id) else return proof_only(true)
+  changed = look_alike(db, other, id, tx.user_id, tx.role) else return proof_only(true)
   changes_agree(db, changed, tx, (rows, trial) => match call {
     :save(seen, ranking) => rankings.save(user, edit rows, edit trial, id, seen, ranking)
     :withdraw(seen) => rankings.withdraw(user, edit rows, edit trial, id, seen)
