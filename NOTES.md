@@ -1,7 +1,11 @@
 # Notes
 
 ## Open questions
-None.
+1. **May a creator copy a campaign that's taken down?** They can, as with any that has ended, since
+   they could type its words again anyway. The copy is a new campaign, so once it's launched those
+   words are public until staff take it down too. Disabling the account stops that.
+2. **May staff put back their own campaign?** They can, even if an admin took it down. An admin would
+   have to demote them first.
 
 ## Rules that must always hold
 The count
@@ -24,18 +28,25 @@ Campaigns
 - Nobody who has 500 campaigns can add another.
 - What's offered never changes after launch: the words, the versions, the prices and the minimums.
 - Only its creator can postpone a campaign or close it early. Only they or staff can call it off.
-- Once its closing time has come, a campaign can only be counted.
-- A campaign that has been counted or called off never changes again.
+- Once its closing time has come, a campaign can only end by being counted, even if it's taken down.
+- A campaign that has been counted or called off never changes again, except that staff can take it
+  down and put it back.
 - Disabling an account leaves none of its campaigns taking rankings, even after a crash.
+
+Takedowns
+- While a campaign is taken down, nothing that its creator wrote in it reaches anyone but staff, its
+  creator and its backers.
+- Only staff can take a campaign down or put it back. Neither changes an offer, a ranking or a counted
+  order, or shows staff a ranking.
 
 ## Who may do what
 | Who | May |
 |-|-|
-| A visitor | See launched campaigns, how many backers each has, and their results |
+| A visitor | See launched campaigns that aren't taken down, how many backers each has, and their results |
 | Anyone signed in | Also back other people's campaigns, and create their own |
 | A backer | See their own ranking and their own result |
 | A creator | After closing, see the name, email address and version of each backer who gets one |
-| Staff and admins | Call off an open campaign, and manage accounts |
+| Staff and admins | Call off an open campaign, take down or put back any launched one, and manage accounts |
 
 ## Other rules that a user would notice
 - Each backer stands for one unit. Prices are shown, but the app takes no payments.
@@ -56,6 +67,14 @@ Campaigns
 - A closing time is at most a year from when it's set. It can be moved later, again and again, but
   not earlier.
 - A campaign that's called off makes nothing and leaves the public lists. Its address still works.
+- A takedown needs a reason, of up to 500 characters. An open campaign is also called off, with that
+  reason and the usual mail. Taking down any other sends no mail, and nor does putting one back.
+- A campaign that's taken down leaves the public lists. Staff, its creator and its backers see what
+  they did before, with a notice that gives the reason, and the order and its downloads still work.
+  Anyone else is told only that staff took it down. Someone who withdrew their ranking isn't a backer.
+- No list shows staff what's taken down, so they need a campaign's address to put it back. One that
+  was called off stays called off, and anyone can then read the reason that it was called off with.
+- To change a takedown's reason, staff put the campaign back and take it down again.
 - A creator can copy a finished campaign to a new draft. Its backers aren't copied.
 - Backers and the creator are emailed when a campaign is counted or called off.
 - A new release doesn't start if a saved order disagrees with its campaign's rankings.

@@ -16,8 +16,12 @@ pub fn part_in(campaign: Campaign, user_id: Text?) -> Part {
   if id == campaign.creator_id { :creator } else { :member }
 }
 
+pub fn is_public(campaign: Campaign) -> Bool {
+  campaign.stage is not :draft and campaign.takedown is none
+}
+
 // Someone else's draft gets the same answer as a campaign that doesn't exist.
-pub fn visible_campaign(db: State, user_id: Text?, id: Str) -> Campaign {
+fn known_campaign(db: State, user_id: Text?, id: Str) -> Campaign {
   claim succeeds
     == (db.campaigns.row(id) is some(saved)
       and (saved.stage is not :draft or user_id == saved.creator_id))
@@ -29,13 +33,32 @@ pub fn visible_campaign(db: State, user_id: Text?, id: Str) -> Campaign {
   fail calls.not_found("There's no campaign at this address.")
 }
 
+// One that's taken down is only for staff, its creator and its backers. A visitor's rank is none.
+pub fn visible_campaign(db: State, user_id: Text?, rank: Int?, id: Str) -> Campaign {
+  claim succeeds
+    == (db.campaigns.row(id) is some(saved)
+      and (user_id == saved.creator_id
+        or (saved.stage is not :draft
+          and (saved.takedown is none
+            or (rank is some(theirs) and theirs >= Role.staff.rank())
+            or (user_id is some(backer_id) and db.rankings.row((id, backer_id)) is not none)))))
+
+  campaign = known_campaign(db, user_id, id)
+  if campaign.takedown is none or user_id == campaign.creator_id { return campaign }
+  if rank is some(theirs) and may_take_down(theirs) { return campaign }
+  if user_id is some(backer_id) and db.rankings.has((id, backer_id)) { return campaign }
+  fail calls.forbidden("Staff took this campaign down.")
+}
+
+pub fn may_take_down(rank: Int) -> Bool { rank >= Role.staff.rank() }
+
 pub fn own_campaign(db: State, user_id: Str, id: Str) -> Campaign {
   claim succeeds == (db.campaigns.row(id)?.creator_id == user_id)
   claim if succeeds {
     result.creator_id == user_id and result == db.campaigns.row(id)
   }
 
-  campaign = visible_campaign(db, user_id, id)
+  campaign = known_campaign(db, user_id, id)
   if campaign.creator_id != user_id {
     fail calls.forbidden("Only this campaign's creator can do that.")
   }
@@ -49,7 +72,7 @@ pub fn may_call_off(campaign: Campaign, user_id: Str, rank: Int) -> Bool {
 }
 
 pub fn campaign_to_call_off(db: State, user_id: Str, rank: Int, id: Str) -> Campaign {
-  campaign = visible_campaign(db, user_id, id)
+  campaign = visible_campaign(db, user_id, rank, id)
   if not may_call_off(campaign, user_id, rank) {
     fail calls.forbidden("Only its creator or staff can call off a campaign.")
   }
@@ -62,8 +85,8 @@ pub fn created_by(db: State, user: User) -> List<(Text, Campaign)> {
   db.campaigns.all_with_key(it => it.creator, user.id).reversed().to_list()
 }
 
-pub fn campaign_to_back(db: State, user_id: Str, id: Str) -> Campaign {
-  campaign = visible_campaign(db, user_id, id)
+pub fn campaign_to_back(db: State, user_id: Str, rank: Int, id: Str) -> Campaign {
+  campaign = visible_campaign(db, user_id, rank, id)
   if campaign.creator_id == user_id { fail calls.forbidden("You can't back your own campaign.") }
   campaign
 }

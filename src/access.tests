@@ -6,13 +6,14 @@ import server/two_worlds
 import ./account { joined, signed_in }
 import ./main { play }
 import ./people { invited }
-import ./running { deadline_of }
+import ./running { Deadline, deadline_of }
 import ./samples { backed_by, launched, order_of, rank, stove }
 import ../share/offer { Offer }
 import ./drafts { DraftSeen }
 import ./campaigns
 import ./rankings
 import ./orders
+import ./takedowns { put_it_back }
 
 // This fails if a user can see or change what's another's, or use what's only for staff. It finds
 // each export by itself, so the list has only what the app is meant to share.
@@ -168,6 +169,56 @@ test "a campaign that's called off gives nothing of its rankings away" with scen
   })
 }
 
+// Its words, its versions, its backers, how it ended and the reason all differ.
+test "an outsider can tell nothing of a campaign that's taken down" with scenarios {
+  set_time_limit(5m)
+  two_worlds.run(play, worlds => {
+    (eve, bo, di, admin) = (joined("eve"), joined("bo"), joined("di"), signed_in("admin"))
+    id = eve.send(Server.drafts.create(stove()))
+    var pills = Offer { ..stove(), title: "CHEAP PILLS", pitch: "Call 555" }
+    pills.versions.truncate(2)
+    _ = worlds.secretly_either(
+      owner: eve,
+      outsiders: [copy di, anonymous()],
+      () => {
+        eve.send(Server.running.close_now(launch_as(eve, id, pills)))
+        admin.post_call(Server.takedowns.take_down(id, "Spam"))
+      },
+      () => {
+        _ = launch_as(eve, id, stove())
+        rank(bo, id, [2])
+        admin.post_call(Server.takedowns.take_down(id, "Counterfeit"))
+      },
+    )
+
+    try_each_change(di, id)
+  })
+}
+
+// Rewrites a draft, and launches it.
+fn launch_as(creator: TestClient, id: Str, offer: Offer) -> Seen<Deadline> {
+  _ = creator.send(Server.drafts.update(id, Edit.of(stove(), offer)))
+  creator.send(Server.drafts.launch(Seen.of(DraftSeen { id, offer }), Clock.now() + 1h))
+  deadline_of(id, asker: creator)
+}
+
+test "taking a campaign down and putting it back shows staff no ranking" with scenarios {
+  set_time_limit(5m)
+  two_worlds.run(play, worlds => {
+    (id, bo, admin) = (launched(joined("eve")), joined("bo"), signed_in("admin"))
+    _ = worlds.secretly_either(
+      owner: bo,
+      outsiders: [copy admin],
+      () => bo.post_call(Server.rankings.save(id, Seen.of([]), [1])),
+      () => bo.post_call(Server.rankings.save(id, Seen.of([]), [2, 0])),
+    )
+
+    admin.send(Server.takedowns.take_down(id, "Spam"))
+    put_it_back(admin, id, "Spam")
+    admin.send(Server.takedowns.take_down(id, "Spam"))
+  })
+}
+
 test "only staff can tell the email address of a member who backs nothing" with scenarios {
   set_time_limit(5m)
   two_worlds.run(play, worlds => {
@@ -198,7 +249,7 @@ fn set_up_users(name: Str) -> Customer {
   Customer {
     people: [user],
     staff: [copy admin, copy clerk],  // They may see every user's data.
-    staff_only: ["/_calls/people/*"],
+    staff_only: ["/_calls/people/*", "/_calls/takedowns/*"],
     refused: [(signed_out, "/_calls/account/my_name"), (clerk, only_for_admins)],
     leavers: [(leaver, admin.new_call(Server.people.set_disabled(leaver_id, true)))],
   }

@@ -2,7 +2,7 @@
 // draft is there, and an outsider can only tell of a campaign that's taken down that it is.
 // privacy.stet explains the method.
 import calls { Edit, Seen }
-import server/backend { Now, Tx, User }
+import server/backend { Now, Staff, Tx, User }
 import ../share/offer { Offer }
 import ../share/ranking { Ranking }
 import ./campaigns
@@ -12,7 +12,8 @@ import ./privacy { agree, changes_agree }
 import ./rankings
 import ./roles { Role }
 import ./running { Deadline, Reason }
-import ./state { State }
+import ./state { State, Takedown }
+import ./takedowns
 
 // With `campaigns.get`, these are the exports that are given a campaign's id. Add a case for a new
 // one. They're in groups, since one proof of them all is slow.
@@ -30,6 +31,8 @@ pub type RunningChange =
   | call_off(Reason)
 
 pub type RankingChange = save(Seen<List<Size>>, Ranking) | withdraw(Seen<List<Size>>)
+
+pub type StaffChange = take_down(Reason) | put_back(Seen<Takedown>)
 
 // Returns rows that this user mustn't be able to tell from `db`, or none if they may see `id`. For a
 // campaign that's taken down, that's any rows at all in which it's kept from them too.
@@ -118,5 +121,15 @@ pub fn backing_hides_campaigns(
   changes_agree(db, changed, tx, (rows, trial) => match call {
     :save(seen, ranking) => rankings.save(user, edit rows, edit trial, id, seen, ranking)
     :withdraw(seen) => rankings.withdraw(user, edit rows, edit trial, id, seen)
+  })
+}
+
+pub fn takedowns_hide_drafts(db: State, id: Text, staff: Staff, tx: Tx, call: StaffChange) -> ProofOnly<Bool> fails nothing {
+  claim result
+
+  changed = without_draft(db, id, tx.user_id) else return proof_only(true)
+  changes_agree(db, changed, tx, (rows, trial) => match call {
+    :take_down(reason) => takedowns.take_down(staff, edit rows, edit trial, id, reason)
+    :put_back(seen) => takedowns.put_back(staff, edit rows, edit trial, id, seen)
   })
 }

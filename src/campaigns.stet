@@ -3,7 +3,7 @@ import server/backend { Now, User }
 import ../share/offer { Offer }
 import ./access { Part }
 import ./account
-import ./state { CallOff, Campaign, Decision, State }
+import ./state { CallOff, Campaign, Decision, State, Takedown }
 
 // A campaign is `counting` from its closing time until the count has been saved.
 pub type Phase =
@@ -13,9 +13,16 @@ pub type Phase =
   | decided(Decision)
   | called_off(CallOff)
 
-pub data Listing { key id: Text, creator: Text, offer: Offer, phase: Phase, backer_count: Int }
+pub data Listing {
+  key id: Text,
+  creator: Text,
+  offer: Offer,
+  phase: Phase,
+  backer_count: Int,
+  takedown: Takedown?,
+}
 
-pub data CampaignPage { listing: Listing, part: Part, may_call_off: Bool }
+pub data CampaignPage { listing: Listing, part: Part, may_call_off: Bool, may_take_down: Bool }
 
 pub type Shelf = open | decided
 
@@ -30,6 +37,7 @@ pub fn listing(db: State, id: Str, campaign: Campaign, now: Moment) -> Listing {
     creator: account.name_of(db, campaign.creator_id),
     offer: campaign.offer,
     backer_count: db.rankings.count_under(id),
+    takedown: campaign.takedown,
     phase: match campaign.stage {
       :draft => :draft
       :open(closes_at) => if now < closes_at { :open(closes_at) } else { :counting }
@@ -40,11 +48,12 @@ pub fn listing(db: State, id: Str, campaign: Campaign, now: Moment) -> Listing {
 }
 
 export query get(user: User?, db: State, now: Now, id: Text) -> CampaignPage by anyone {
-  campaign = access.visible_campaign(db, user?.id, id)
+  campaign = access.visible_campaign(db, user?.id, user?.role, id)
   CampaignPage {
     listing: listing(db, id, campaign, now),
     part: access.part_in(campaign, user?.id),
     may_call_off: user is some(asker) and access.may_call_off(campaign, asker.id, asker.role),
+    may_take_down: user is some(asker) and access.may_take_down(asker.role),
   }
 }
 
@@ -56,7 +65,8 @@ export query created(user: User, db: State, now: Now) -> List<Listing> {
   access.created_by(db, user).map(((id, campaign)) => listing(db, id, campaign, now))
 }
 
-// Open campaigns come soonest first, and decided ones latest first. Neither index has drafts.
+// Open campaigns come soonest first, and decided ones latest first. Neither index has drafts, or
+// those that are taken down.
 export query browse(
   _user: User?,
   db: State,
@@ -78,8 +88,12 @@ export query browse(
     :decided => db.campaigns.all_by(it => it.decided_at).reversed()
   }
 
+  // A proof doesn't know which rows an index puts on a page, so each is tested as well.
+  page = walk.page(after, page_size, (id, campaign) => {
+    if access.is_public(campaign) { some((copy id, copy campaign)) } else { none }
+  })
+
   // The listings are made afterward, since privacy.stet's proof can't see into a page's closure.
-  page = walk.page(after, page_size, (id, campaign) => (copy id, copy campaign))
   ShelfPage {
     listings: page.items.map(((id, campaign)) => listing(db, id, campaign, now)),
     next: page.next,

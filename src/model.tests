@@ -11,7 +11,9 @@ import ./orders
 import ./people { id_of }
 import ./rankings
 import ./running { Deadline, deadline_of }
-import ./samples { launched, stove }
+import ./samples { launched, shelved, stove }
+import ./state { Takedown }
+import ./takedowns
 
 type Person = ann | bo | cy | di
 type Choice = Int where 0 <= it <= 2
@@ -23,6 +25,8 @@ type Step =
   | close_now(Person)
   | call_off(Person)
   | disable_for_an_hour(Person)
+  | take_down
+  | put_back
   | wait_an_hour
   | crash
 
@@ -32,7 +36,12 @@ type Fate = open | counted | called_off
 const minimums: List<Size> = [2, 1, 2]
 
 // Ann is the creator. `rankings` is by person, and is empty for someone who isn't a backer.
-data Model { rankings: List<List<Size>>, closes_at: Moment, fate: Fate = :open }
+data Model {
+  rankings: List<List<Size>>,
+  closes_at: Moment,
+  fate: Fate = :open,
+  is_taken_down: Bool = false,
+}
 
 fn ranking_of(first: Choice, then: [Choice]) -> Ranking {
   var ranking: List<Size> = [first]
@@ -78,6 +87,16 @@ fn take_step(edit model: Model, step: Step, edit people: List<TestClient>, id: S
       admin.send(Server.people.set_disabled(id_of(admin, who.name), false))
       people[Int(who)] = signed_in(who.name)
     }
+    :take_down => {
+      reply = signed_in("admin").post_call(Server.takedowns.take_down(id, "Spam"))
+      if is_accepted(reply, not model.is_taken_down) { model.is_taken_down = true }
+      if is_open { model.fate = :called_off }
+    }
+    :put_back => {
+      seen = Seen.of(Takedown { reason: "Spam" })
+      reply = signed_in("admin").post_call(Server.takedowns.put_back(id, seen))
+      if is_accepted(reply, model.is_taken_down) { model.is_taken_down = false }
+    }
     :wait_an_hour => {
       wait(1h)
       if is_open and model.closes_at <= Clock.now() { model.fate = :counted }
@@ -92,6 +111,17 @@ fn take_step(edit model: Model, step: Step, edit people: List<TestClient>, id: S
 fn is_accepted(reply: scenarios.Reply, is_fair: Bool) -> Bool {
   expect reply.status() == if is_fair { 200 } else { 403 }
   is_fair
+}
+
+fn expect_who_sees_it(model: Model, people: [TestClient], id: Str) {
+  is_public = not model.is_taken_down
+  expect shelved(:open).has(id) == (is_public and model.fate is :open)
+  expect shelved(:decided).has(id) == (is_public and model.fate is :counted)
+  _ = is_accepted(anonymous().post_call(Server.campaigns.get(id)), is_public)
+  for who in Person.all {
+    may_see = is_public or who is :ann or not model.rankings[Int(who)].is_empty()
+    _ = is_accepted(people[Int(who)].post_call(Server.campaigns.get(id)), may_see)
+  }
 }
 
 fn expect_the_order(model: Model, creator: TestClient, id: Str) {
@@ -134,13 +164,15 @@ test "the server agrees with a plain model" (opening: [[Choice; 3]; 3], steps: S
 
     for step in steps {
       take_step(edit model, step, edit people, id)
+      expect_who_sees_it(model, people, id)
       for number, person in people {
         expect person.send(Server.rankings.mine(id)) == model.rankings[number]
       }
     }
 
     while model.fate is :open { take_step(edit model, :wait_an_hour, edit people, id) }
-    listing = anonymous().send(Server.campaigns.get(id)).listing
+    asker = if model.is_taken_down { signed_in("admin") } else { anonymous() }
+    listing = asker.send(Server.campaigns.get(id)).listing
     expect listing.backer_count == model.rankings.count(ranking => not ranking.is_empty())
     expect (listing.phase is :called_off(_)) == (model.fate is :called_off)
     if model.fate is :counted { expect_the_order(model, people[0], id) }

@@ -1,7 +1,7 @@
 // Proves that replies don't depend on what their caller may not see. Each proof makes a call on the
 // saved rows, changes the secret, and makes the same call again. Nothing runs this code.
 import calls { Seen }
-import server/backend { Now, Tx, User }
+import server/backend { Now, Staff, Tx, User }
 import server/private_rows { Private }
 import ../share/count { Tally }
 import ../share/offer { Offer }
@@ -13,8 +13,10 @@ import ./closing
 import ./drafts
 import ./facts
 import ./orders
+import ./people
 import ./rankings
-import ./state { Ballot, Campaign, RankingKey, State }
+import ./state { Ballot, Campaign, RankingKey, Reason, State, Takedown }
+import ./takedowns
 
 // A refusal can give a secret away too.
 type Reply<T, E> = given(T) | refused(E)
@@ -64,6 +66,11 @@ pub type MemberCall =
   | save(id: Text, Seen<List<Size>>, Ranking)
   | withdraw(id: Text, Seen<List<Size>>)
 
+pub type StaffCall =
+  | open_campaign_count(creator_id: Text)
+  | take_down(id: Text, Reason)
+  | put_back(id: Text, Seen<Takedown>)
+
 pub fn public_calls_hide_rankings(
   db: State,
   key: RankingKey,
@@ -110,6 +117,24 @@ pub fn member_calls_hide_rankings(
       tx,
       (rows, trial) => rankings.withdraw(user, edit rows, edit trial, id, seen),
     )
+  }
+}
+
+pub fn staff_calls_hide_rankings(
+  db: State,
+  key: RankingKey,
+  other: Ballot,
+  staff: Staff,
+  tx: Tx,
+  call: StaffCall,
+) -> ProofOnly<Bool> fails nothing {
+  claim result
+
+  changed = with_ballot(db, key, other)
+  match call {
+    :open_campaign_count(id) => agree(db, changed, it => people.open_campaign_count(staff, it, tx.now, id))
+    :take_down(id, reason) => changes_agree(db, changed, tx, (rows, trial) => takedowns.take_down(staff, edit rows, edit trial, id, reason))
+    :put_back(id, seen) => changes_agree(db, changed, tx, (rows, trial) => takedowns.put_back(staff, edit rows, edit trial, id, seen))
   }
 }
 

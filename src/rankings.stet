@@ -27,7 +27,7 @@ export query backed(user: User, db: State, now: Now) -> List<Backed> {
   }
 
   keys = db.rankings.all_with_key(it => it.backer, user.id).reversed().keys()
-  found = keys.map(((id, _)) => (copy id, access.visible_campaign(db, user.id, id)))
+  found = keys.map(((id, _)) => (copy id, access.visible_campaign(db, user.id, user.role, id)))
   found.map(((id, campaign)) => Backed {
     listing: campaigns.listing(db, id, campaign, now),
     ranking: access.own_ranking(db, user, id),
@@ -60,7 +60,7 @@ export mutation save(
   // This is the one change that's handed a ranking, so it mustn't leave a copy in a public row.
   claim identical(db.campaigns, old db.campaigns) and identical(db.names, old db.names)
 
-  campaign = access.campaign_to_back(db, tx.user_id, id)
+  campaign = access.campaign_to_back(db, tx.user_id, tx.role, id)
   check_can_rank(campaign, ranking, tx.now)
   seen.check_unchanged(access.own_ranking(db, user, id), changed_elsewhere)
   email = tx.members.get(tx.user_id)?.name else fail calls.refusal(:signed_out)
@@ -79,7 +79,7 @@ export mutation withdraw(
     db.rankings.differs_only_at(old db.rankings, (id, old tx.user_id))
   }
 
-  _ = schedule.check_open(access.campaign_to_back(db, tx.user_id, id), tx.now)
+  _ = schedule.check_open(access.campaign_to_back(db, tx.user_id, tx.role, id), tx.now)
   seen.check_unchanged(access.own_ranking(db, user, id), changed_elsewhere)
   db.rankings.remove((id, tx.user_id))
 }

@@ -14,6 +14,7 @@ import ./rankings
 import ./reset
 import ./running
 import ./state { database }
+import ./takedowns
 
 // What one user can save is limited in state.stet. To limit their calls too, add
 // `calls_per_tenant`.
@@ -34,6 +35,7 @@ pub fn add(edit router: backend.Router) {
   rankings.add_routes(edit router)
   reset.add_routes(edit router)
   running.add_routes(edit router)
+  takedowns.add_routes(edit router)
   backend.add_sign_out(edit router, database)
   router.background(() => announcements.queue_all())
   router.background(() => announcements.send_all())

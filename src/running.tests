@@ -8,8 +8,8 @@ import ./samples { backed_by, launched, order_of, rank }
 
 with scenarios
 
-pub fn deadline_of(id: Str) -> Seen<Deadline> {
-  :open(closes_at) = anonymous().send(Server.campaigns.get(id)).listing.phase else panic("not open")
+pub fn deadline_of(id: Str, asker: TestClient = anonymous()) -> Seen<Deadline> {
+  :open(closes_at) = asker.send(Server.campaigns.get(id)).listing.phase else panic("not open")
   Seen.of(Deadline { id, closes_at })
 }
 

@@ -60,11 +60,12 @@ pub data CampaignIndexes {
 pub CampaignIndexes is store.Indexes<Text, Campaign> {
   fn add_keys(edit self, _id: Text, campaign: Campaign) {
     @creator.add(campaign.creator_id)
+    if campaign.stage is :open(closes_at) { @closes.add(closes_at) }
+
+    // The other two are the public lists.
+    if campaign.takedown is not none { return }
+    if campaign.stage is :open(closes_at) { @open_until.add(closes_at) }
     if campaign.stage is :decided(decision) { @decided_at.add(decision.closed_at) }
-    if campaign.stage is :open(closes_at) {
-      @closes.add(closes_at)
-      @open_until.add(closes_at)
-    }
   }
 }
 
@@ -135,14 +136,13 @@ pub State is saved_state.Stored {
 
     by_staff = campaigns.all_changes(before.campaigns, (_, was, is_now) => {
       campaign = is_now else return true
-      campaign.takedown == was?.takedown
-        or (tx.role >= Role.staff.rank() and row_rules.has_stopped(campaign.stage, tx.now))
+      if campaign.takedown == was?.takedown { return true }
+      tx.role >= Role.staff.rank()
+        and (campaign.takedown is none or row_rules.has_stopped(campaign.stage, tx.now))
     })
 
-    kept_takedowns = tx.keeps_rule(
-      "only staff can take a campaign down or put it back, and neither leaves it open",
-      by_staff,
-    )
+    kept_takedowns =
+      tx.keeps_rule("only staff can take a campaign down, which stops it, or put it back", by_staff)
     proved require kept_takedowns
 
     within_limit = campaigns.all_new_values(
@@ -191,14 +191,17 @@ pub State is saved_state.Stored {
     kept_choices = tx.keeps_rule("a ranking only lists its campaign's versions", on_offer)
     proved require kept_choices
 
-    big_enough = campaigns.all_changes(before.campaigns, (_, _, campaign) => {
-      row_rules.meets_minimums(campaign)
+    // These three test an order as it's saved. A takedown leaves it alone, and mustn't have to read
+    // every ranking again.
+    big_enough = campaigns.all_changes(before.campaigns, (_, was, campaign) => {
+      was?.stage == campaign?.stage or row_rules.meets_minimums(campaign)
     })
 
     kept_minimums = tx.keeps_rule("every version ordered meets its minimum", big_enough)
     proved require kept_minimums
 
-    adds_up = campaigns.all_changes(before.campaigns, (id, _, campaign) => {
+    adds_up = campaigns.all_changes(before.campaigns, (id, was, campaign) => {
+      if was?.stage == campaign?.stage { return true }
       some(Campaign { offer, stage: :decided(decision), .. }) = campaign else return true
       saved = facts.rankings_of(after, id)
       row_rules.has_a_unit_for_each(decision.order, offer.versions.size, saved)
@@ -207,7 +210,8 @@ pub State is saved_state.Stored {
     kept_units = tx.keeps_rule("the order has one unit for each backer who gets a version", adds_up)
     proved require kept_units
 
-    most_wanted = campaigns.all_changes(before.campaigns, (id, _, campaign) => {
+    most_wanted = campaigns.all_changes(before.campaigns, (id, was, campaign) => {
+      if was?.stage == campaign?.stage { return true }
       some(Campaign { offer, stage: :decided(decision), .. }) = campaign else return true
       row_rules.makes_first_choices(offer, decision.order, facts.rankings_of(after, id))
     })

@@ -222,3 +222,10 @@ test "a release doesn't start on rows that disagree with each other" {
     _ = db.campaigns.update("open", campaign => { campaign.offer.versions[2].name = "Ember" })
   })
 }
+
+test "a campaign that's taken down while it waits for its count is still due, but isn't listed" {
+  var db = State {}
+  db.campaigns.insert("1", taken_down(anns(:open(closing_time))))
+  expect db.campaigns.all_by(it => it.closes.index).keys() == ["1"]
+  expect db.campaigns.all_by(it => it.open_until).count() == 0
+}
