@@ -1,4 +1,5 @@
-import server/scenarios { TestClient, anonymous, checkpoint, wait }
+import test_tabs { BrowserTab, css, open_tab }
+import server/scenarios { TestClient, anonymous, becomes_true, checkpoint, kill, start, wait }
 import ../share/offer { Offer }
 import ./account { joined, signed_in }
 import ./announcements { only_mail_to }
@@ -116,5 +117,70 @@ test "a campaign that's taken down as it closes is either called off or counted,
     expect is_counted == (late_by >= 0s) and shelved(:decided) == []
     expect only_mail_to("backer0", since).contains(if is_counted { "Moss" } else { "Spam" })
     expect anonymous().send(Server.campaigns.get(id)) fails e and e.message == told_to_outsiders
+  })
+}
+
+// ## Through the page
+
+fn notices(tab: BrowserTab) -> List<Text> { tab.texts(css(".takedown .reason")) }
+
+test "staff take down spam from its page, and outsiders are told only that" with test_tabs {
+  play(() => {
+    (eve, di, (clerk, _)) = (joined("eve"), joined("di"), invited("clerk", :staff))
+    id = launched(eve, offer: Offer { ..stove(), title: "CHEAP PILLS call 555" })
+    eve.send(Server.running.close_now(deadline_of(id)))
+    office = clerk.open_tab("/campaigns/{id}")
+    office.click("Take down this campaign")
+    expect not office.has_text(css("dialog"), "called off")
+    office.type("Tell its creator and backers why", "Spam")
+    office.click("Take it down")
+    expect notices(office) == ["Spam"] and office.is_visible("CHEAP PILLS call 555")
+    if each(false, true) {
+      kill()
+      start([])
+    }
+
+    for outsider in [open_tab("/?shelf=decided"), di.open_tab("/?shelf=decided")] {
+      expect outsider.is_visible("No campaign has been decided yet.")
+      outsider.visit("/campaigns/{id}")
+      expect outsider.texts(css("main > *")) == [told_to_outsiders, "Go to the front page"]
+      for word in ["PILLS", "Spam"] { expect not outsider.received_text().contains(word) }
+    }
+
+    for address in ["/campaigns/{id}", "/creating"] {
+      own = eve.open_tab(address)
+      expect notices(own) == ["Spam"] and own.is_visible("CHEAP PILLS call 555")
+      expect not own.is_visible("Put back this campaign")
+    }
+
+    office.click("Put back this campaign")
+    expect notices(office) == [] and office.count(css("dialog")) == 0
+    expect open_tab("/?shelf=decided").is_visible("CHEAP PILLS call 555")
+  })
+}
+
+test "those who are watching an open campaign see it taken down" with test_tabs {
+  play(() => {
+    id = launched(joined("eve"))
+    backer = backed_by(id, [[1]])[0].open_tab("/campaigns/{id}")
+    outsider = joined("di").open_tab("/campaigns/{id}")
+    expect not outsider.is_visible("Take down this campaign")
+    office = signed_in("admin").open_tab("/campaigns/{id}")
+    office.click("Take down this campaign")
+    expect office.has_text(css("dialog"), "It will also be called off")
+    office.type("Tell its creator and backers why", "Counterfeit")
+    office.click("Take it down")
+    expect becomes_true(15s, () => notices(backer) == ["Counterfeit"])
+    expect backer.is_visible("Called off by staff") and backer.is_visible("Trail stove")
+    expect becomes_true(15s, () => outsider.is_visible(told_to_outsiders))
+    expect not outsider.screen().contains("Trail stove") and outsider.title() == "Editions"
+  })
+}
+
+test "staff aren't offered a takedown of their own draft" with test_tabs {
+  play(() => {
+    admin = signed_in("admin")
+    tab = admin.open_tab("/campaigns/{admin.send(Server.drafts.create(stove()))}")
+    expect tab.is_visible("Launch") and not tab.is_visible("Take down this campaign")
   })
 }

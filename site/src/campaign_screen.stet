@@ -8,6 +8,7 @@ import ./layout { Layout }
 import ./result_panel { MadeBadge, OrderPanel, ResultPanel }
 import ./running_panel { CallOffButton, RunningPanel }
 import ./sign_in { SignInButton }
+import ./takedown { PutBackButton, TakeDownButton, TakedownNotice }
 import ./version_list { VersionList }
 
 view CampaignScreen(id: Text) at "/campaigns/{id}" in Layout {
@@ -17,6 +18,7 @@ view CampaignScreen(id: Text) at "/campaigns/{id}" in Layout {
 
   <title>{@listing.offer.title}</title>
   <main class="flow">
+    if @listing.takedown is some(takedown) { <TakedownNotice takedown={takedown}/> }
     <Heading listing={@listing}/>
     if @listing.phase is :open(_) and @page.part is :member {
       <Ballot listing={@listing} saved={@ranking}/>
@@ -42,6 +44,15 @@ view CampaignScreen(id: Text) at "/campaigns/{id}" in Layout {
       </div>
     }
     if @listing.phase is :open(_) and @page.may_call_off { <p><CallOffButton id={id}/></p> }
+    if @listing.phase is not :draft and @page.may_take_down {
+      <p>
+        if @listing.takedown is some(takedown) {
+          <PutBackButton id={id} takedown={takedown}/>
+        } else {
+          <TakeDownButton id={id} is_open={@listing.phase is :open(_)}/>
+        }
+      </p>
+    }
   </main>
 }
 

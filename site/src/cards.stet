@@ -3,6 +3,7 @@ import locale
 import widgets/relative_time { RelativeTime }
 import ../../src/campaigns { Listing }
 import ./swatches { Cover }
+import ./takedown { TakedownNotice }
 import ./words
 
 pub view CardGrid(children: view()) { <ul class="cards">children()</ul> }
@@ -15,6 +16,7 @@ pub view Card(listing: Listing, children: view()) {
       <h3><a href="/campaigns/{listing.id}">{listing.offer.title}</a></h3>
       <p>"by {listing.creator}"</p>
     </hgroup>
+    if listing.takedown is some(takedown) { <TakedownNotice takedown={takedown}/> }
     <div class="row facts">
       <Status listing={listing}/>
       if listing.phase is not :draft {

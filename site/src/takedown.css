@@ -1,0 +1,1 @@
+.reason { white-space: pre-line; overflow-wrap: anywhere }
