@@ -57,3 +57,8 @@ pub fn shelved(shelf: Shelf) -> List<Text> {
 
 // The count begins at the closing time, and takes a moment to save.
 pub fn wait_for_the_count() { wait(2h + 1s) }
+
+// The rows of one of a creator's spreadsheets, without its heading or any quotes.
+pub fn sheet_rows(creator: TestClient, id: Str, file: Str) -> List<Text> {
+  creator.get("/downloads/{id}/{file}").body.replace("\"", "").lines()[1..].map(line => Text(line))
+}

@@ -122,7 +122,7 @@ test "a campaign that's taken down as it closes is either called off or counted,
 
 // ## Through the page
 
-fn notices(tab: BrowserTab) -> List<Text> { tab.texts(css(".takedown .reason")) }
+pub fn notices(tab: BrowserTab) -> List<Text> { tab.texts(css(".takedown .reason")) }
 
 test "staff take down spam from its page, and outsiders are told only that" with test_tabs {
   play(() => {
