@@ -37,6 +37,8 @@ Of the order that a creator is given (src/right_order.stet):
 - Each version that's made has one line. Its quantity meets the minimum, and is the number of backers who are listed as getting it.
 - Each backer with a choice that's made is listed once, with the highest such choice and their own address. Nobody else is listed.
 
+After the count, a backer's mail begins with the highest of their choices that's being made, or says that none is (src/announcements.stet).
+
 Of what people are sent (src/privacy.stet and src/campaign_privacy.stet):
 - Replacing someone else's saved ranking makes no difference to any query about campaigns, to the reply when you save or withdraw your own, or to the words of your result mail. That includes refusals. The one exception is that after the count, a creator learns the version that a backer gets, and their address.
 - A count adds nothing to the app's tables about the rankings but the order: any two sets of rankings that come to the same order leave the same campaigns and names.

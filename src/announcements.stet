@@ -6,8 +6,10 @@ import system
 import server/backend { Tx }
 import server/jobs
 import server/mail
+import ../share/count
 import ./access
 import ./account
+import ./facts
 import ./mail_settings
 import ./state { Campaign, State, database }
 
@@ -109,6 +111,19 @@ fn on_one_line(text: Str) -> Text {
 }
 
 pub fn letter_for(db: State, id: Str, user_id: Str) -> Letter? {
+  // After the count, a backer is told of the highest of their choices that's made.
+  claim if db.campaigns.row(id) is some(Campaign { offer, stage: :decided(counted), .. })
+      and db.campaigns.row(id)?.creator_id != user_id
+      and db.rankings.row((id, user_id)) is some(saved)
+      and saved.owner == user_id {
+    result is some(letter)
+      and (if count.first_standing(facts.ranking_in(saved), counted.order.standing) is some(theirs) {
+        theirs < offer.versions.size and letter.news.starts_with("You're getting {offer.versions[theirs].name}. ")
+      } else {
+        letter.news == "None of your choices is being made."
+      })
+  }
+
   campaign = try db.campaigns.get(id)
   title = campaign.offer.title
   match campaign.stage {

@@ -1,17 +1,19 @@
 // Plays generated steps against both the server and a plain model of NOTES.md. The proved rules
 // would all hold of a server that refused everything, so this also expects each fair step to work.
 import calls { Seen }
-import server/scenarios { TestClient, anonymous, kill, start, wait }
+import test_tabs { css }
+import server/scenarios { Checkpoint, TestClient, anonymous, checkpoint, kill, start, wait }
 import ../share/count { count_by_hand }
 import ../share/ranking { Ranking }
 import ./account { joined, signed_in }
+import ./announcements { only_mail_to }
 import ./campaigns
 import ./main { play }
 import ./orders
 import ./people { id_of }
 import ./rankings
 import ./running { Deadline, deadline_of }
-import ./samples { launched, shelved, stove }
+import ./samples { launched, sheet_rows, shelved, stove }
 import ./state { Takedown }
 import ./takedowns
 
@@ -124,7 +126,7 @@ fn expect_who_sees_it(model: Model, people: [TestClient], id: Str) {
   }
 }
 
-fn expect_the_order(model: Model, creator: TestClient, id: Str) {
+fn expect_the_order(model: Model, people: [TestClient], id: Str, since: Checkpoint) {
   piles = count_by_hand(minimums, model.rankings)
   var lines = List<(Text, Int)>(), recipients = List<(Text, Text)>()
   for position, version in stove().versions {
@@ -134,16 +136,35 @@ fn expect_the_order(model: Model, creator: TestClient, id: Str) {
     }
   }
 
+  creator = people[0]
   order = creator.send(Server.orders.get(id))
   expect order.lines.map(line => (Text(line.version.name), line.quantity)) == lines
   expect order.recipients.map(it => (copy it.name, copy it.version)).sorted() == recipients.sorted()
+  expect sheet_rows(creator, id, "order.csv").map(row => cells_at(row, 1, 4))
+    == lines.map(((name, quantity)) => (copy name, "{quantity}"))
+  expect sheet_rows(creator, id, "backers.csv").map(row => cells_at(row, 0, 2)).sorted()
+    == recipients.sorted()
+
+  for who in Person.all {
+    if model.rankings[Int(who)].is_empty() { continue }
+    theirs = recipients.first_where(it => it.0 == who.name)
+    news = theirs.map(it => "You're getting {it.1}") else "None of your choices is being made"
+    expect only_mail_to(who.name, since).starts_with("{news}.")
+    expect people[Int(who)].open_tab("/backing").texts(css(".stake")) == [news]
+  }
+}
+
+fn cells_at(row: Str, first: Size, second: Size) -> (Text, Text) {
+  cells = row.split(',').list()
+  (Text(cells[first]), Text(cells[second]))
 }
 
 test "the server agrees with a plain model" (opening: [[Choice; 3]; 3], steps: Steps)
-    with scenarios {
+    with scenarios, test_tabs {
   set_time_limit(5m)
   play(() => {
     var people = Person.all.map(who => joined(who.name))
+    since = checkpoint()
     var offer = stove()
     for position, minimum in minimums { offer.versions[position].minimum = minimum }
     id = launched(people[0], offer: offer, open_for: 90m)
@@ -175,6 +196,9 @@ test "the server agrees with a plain model" (opening: [[Choice; 3]; 3], steps: S
     listing = asker.send(Server.campaigns.get(id)).listing
     expect listing.backer_count == model.rankings.count(ranking => not ranking.is_empty())
     expect (listing.phase is :called_off(_)) == (model.fate is :called_off)
-    if model.fate is :counted { expect_the_order(model, people[0], id) }
+    if model.fate is :counted {
+      wait(5m)  // for the mail
+      expect_the_order(model, people, id, since)
+    }
   })
 }
