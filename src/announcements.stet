@@ -117,11 +117,13 @@ pub fn letter_for(db: State, id: Str, user_id: Str) -> Letter? {
       and db.rankings.row((id, user_id)) is some(saved)
       and saved.owner == user_id {
     result is some(letter)
-      and (if count.first_standing(facts.ranking_in(saved), counted.order.standing) is some(theirs) {
-        theirs < offer.versions.size and letter.news.starts_with("You're getting {offer.versions[theirs].name}. ")
-      } else {
-        letter.news == "None of your choices is being made."
-      })
+      and (if count.first_standing(facts.ranking_in(saved), counted.order.standing)
+          is some(theirs) {
+            theirs < offer.versions.size
+              and letter.news.starts_with("You're getting {offer.versions[theirs].name}. ")
+          } else {
+            letter.news == "None of your choices is being made."
+          })
   }
 
   campaign = try db.campaigns.get(id)

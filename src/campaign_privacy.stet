@@ -34,8 +34,8 @@ pub type RankingChange = save(Seen<List<Size>>, Ranking) | withdraw(Seen<List<Si
 
 pub type StaffChange = take_down(Reason) | put_back(Seen<Takedown>)
 
-// Returns rows that this user mustn't be able to tell from `db`, or none if they may see `id`. For a
-// campaign that's taken down, that's any rows at all in which it's kept from them too.
+// Returns rows that this user mustn't be able to tell from `db`, or none if they may see `id`. For
+// a campaign that's taken down, that's any rows at all in which it's kept from them too.
 fn look_alike(db: State, other: State, id: Str, user_id: Text?, rank: Int) -> State? {
   if is_taken_from(db, id, user_id, rank) and is_taken_from(other, id, user_id, rank) {
     return copy other
@@ -49,7 +49,9 @@ fn is_taken_from(db: State, id: Str, user_id: Text?, rank: Int) -> Bool {
   campaign = db.campaigns.get(id) else return false
   if campaign.takedown is none or campaign.stage is :draft { return false }
   asker_id = user_id else return true
-  rank < Role.staff.rank() and asker_id != campaign.creator_id and not db.rankings.has((id, asker_id))
+  rank < Role.staff.rank()
+    and asker_id != campaign.creator_id
+    and not db.rankings.has((id, asker_id))
 }
 
 // Returns none unless `id` is a draft, and someone else's.
@@ -61,16 +63,26 @@ fn without_draft(db: State, id: Str, user_id: Text?) -> State? {
   changed
 }
 
-pub fn page_hides_campaigns(db: State, other: State, id: Text, user: User?, now: Now) -> ProofOnly<Bool>
-    fails nothing {
+pub fn page_hides_campaigns(
+  db: State,
+  other: State,
+  id: Text,
+  user: User?,
+  now: Now,
+) -> ProofOnly<Bool> fails nothing {
   claim result
 
   changed = look_alike(db, other, id, user?.id, user?.role else 0) else return proof_only(true)
   agree(db, changed, it => campaigns.get(user, it, now, id))
 }
 
-pub fn queries_hide_campaigns(db: State, other: State, id: Text, user: User, query: Query) -> ProofOnly<Bool>
-    fails nothing {
+pub fn queries_hide_campaigns(
+  db: State,
+  other: State,
+  id: Text,
+  user: User,
+  query: Query,
+) -> ProofOnly<Bool> fails nothing {
   claim result
 
   changed = look_alike(db, other, id, user.id, user.role) else return proof_only(true)
@@ -81,8 +93,13 @@ pub fn queries_hide_campaigns(db: State, other: State, id: Text, user: User, que
   }
 }
 
-pub fn drafting_hides_campaigns(db: State, other: State, id: Text, tx: Tx, call: DraftChange) -> ProofOnly<Bool>
-    fails nothing {
+pub fn drafting_hides_campaigns(
+  db: State,
+  other: State,
+  id: Text,
+  tx: Tx,
+  call: DraftChange,
+) -> ProofOnly<Bool> fails nothing {
   claim result
 
   changed = look_alike(db, other, id, tx.user_id, tx.role) else return proof_only(true)
@@ -94,8 +111,13 @@ pub fn drafting_hides_campaigns(db: State, other: State, id: Text, tx: Tx, call:
   })
 }
 
-pub fn running_hides_campaigns(db: State, other: State, id: Text, tx: Tx, call: RunningChange) -> ProofOnly<Bool>
-    fails nothing {
+pub fn running_hides_campaigns(
+  db: State,
+  other: State,
+  id: Text,
+  tx: Tx,
+  call: RunningChange,
+) -> ProofOnly<Bool> fails nothing {
   claim result
 
   changed = look_alike(db, other, id, tx.user_id, tx.role) else return proof_only(true)
@@ -109,7 +131,8 @@ pub fn running_hides_campaigns(db: State, other: State, id: Text, tx: Tx, call: 
 }
 
 pub fn backing_hides_campaigns(
-  db: State, other: State,
+  db: State,
+  other: State,
   id: Text,
   user: User,
   tx: Tx,
@@ -124,7 +147,13 @@ pub fn backing_hides_campaigns(
   })
 }
 
-pub fn takedowns_hide_drafts(db: State, id: Text, staff: Staff, tx: Tx, call: StaffChange) -> ProofOnly<Bool> fails nothing {
+pub fn takedowns_hide_drafts(
+  db: State,
+  id: Text,
+  staff: Staff,
+  tx: Tx,
+  call: StaffChange,
+) -> ProofOnly<Bool> fails nothing {
   claim result
 
   changed = without_draft(db, id, tx.user_id) else return proof_only(true)

@@ -132,9 +132,20 @@ pub fn staff_calls_hide_rankings(
 
   changed = with_ballot(db, key, other)
   match call {
-    :open_campaign_count(id) => agree(db, changed, it => people.open_campaign_count(staff, it, tx.now, id))
-    :take_down(id, reason) => changes_agree(db, changed, tx, (rows, trial) => takedowns.take_down(staff, edit rows, edit trial, id, reason))
-    :put_back(id, seen) => changes_agree(db, changed, tx, (rows, trial) => takedowns.put_back(staff, edit rows, edit trial, id, seen))
+    :open_campaign_count(id) =>
+      agree(db, changed, it => people.open_campaign_count(staff, it, tx.now, id))
+    :take_down(id, reason) => changes_agree(
+      db,
+      changed,
+      tx,
+      (rows, trial) => takedowns.take_down(staff, edit rows, edit trial, id, reason),
+    )
+    :put_back(id, seen) => changes_agree(
+      db,
+      changed,
+      tx,
+      (rows, trial) => takedowns.put_back(staff, edit rows, edit trial, id, seen),
+    )
   }
 }
 

@@ -2,6 +2,7 @@
 """Runs the largest offer through the built server, with backers who all save at once.
 
 The server is killed before closing, and the order is compared with a count that's made here.
+Its creator is then disabled, with as many of those offers open as an account may have.
 """
 import json
 import os
@@ -16,7 +17,8 @@ from datetime import datetime, timedelta, timezone
 from pathlib import Path
 
 URL, LOG = os.environ["URL"], Path("server.log")
-VERSION_COUNT, BACKER_COUNT = 24, 200
+VERSION_COUNT, BACKER_COUNT, CAMPAIGN_COUNT = 24, 200, 500
+PASSWORD = "a long enough password"
 
 
 def wait_for(find):
@@ -28,7 +30,7 @@ def wait_for(find):
 
 
 def start_server():
-    settings = {**os.environ, "SMTP": "log", "DATA": "data"}
+    settings = {**os.environ, "SMTP": "log", "DATA": "data", "ADMIN_EMAIL": "admin@example.com", "ADMIN_PASSWORD": PASSWORD}
     with LOG.open("w") as log:
         return subprocess.Popen([os.environ["PROGRAM"]], env=settings, stdout=log, stderr=log)
 
@@ -41,8 +43,11 @@ class Person:
     def __init__(self, name):
         self.email = f"{name}@example.com"
         self.browser = urllib.request.build_opener(urllib.request.HTTPCookieProcessor())
-        self.details = dict(name=name, email=self.email, password="a long enough password")
+        self.details = dict(name=name, email=self.email, password=PASSWORD)
+
+    def join(self):
         self.call("account/join", **self.details, code=None)
+        return self
 
     def confirm(self):
         mail = re.escape(self.email) + r".*\n.*mail: +(\S+)\n"
@@ -83,6 +88,19 @@ def launch(creator, offer):
     return dict(id=id, closes_at=closes_at)
 
 
+def stop_everything(creator, offer, counted_id):
+    admin = Person("admin")
+    admin.call("account/sign_in", email=admin.email, password=PASSWORD)
+    for _ in range(CAMPAIGN_COUNT - 1):
+        launch(creator, offer)
+    [id] = [person["id"] for person in admin.call("people/list") if person["email"] == creator.email]
+    assert admin.call("people/open_campaign_count", id=id) == CAMPAIGN_COUNT - 1
+    admin.call("people/set_disabled", id=id, is_disabled=True)
+    admin.call("takedowns/take_down", id=counted_id, reason="🔥" * 500)
+    for shelf in ["open", "decided"]:
+        assert admin.call("campaigns/browse", shelf=shelf, after="")["listings"] == []
+
+
 def main():
     dice = random.Random(1)
     minimums = [dice.randint(8, 30) for _ in range(VERSION_COUNT)]
@@ -90,7 +108,7 @@ def main():
     server = start_server()
     try:
         wait_until_ready()
-        people = [Person(f"person{number}") for number in range(BACKER_COUNT + 1)]
+        people = [Person(f"person{number}").join() for number in range(BACKER_COUNT + 1)]
         creator, *backers = [person.confirm() for person in people]
         deadline = launch(creator, largest_offer(minimums))
 
@@ -106,6 +124,7 @@ def main():
         wait_until_ready()
         creator.call("running/close_now", seen=deadline)
         order = creator.call("orders/get", id=deadline["id"])
+        stop_everything(creator, largest_offer(minimums), deadline["id"])
     finally:
         server.kill()
         server.wait()

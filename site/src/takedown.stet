@@ -26,7 +26,11 @@ pub view TakeDownButton(id: Text, is_open: Bool) {
           "Only staff, its creator and its backers will see it. You can put it back from this address."
           if is_open { " It will also be called off, and that can't be undone." }
         </p>
-        <div><label>"Tell its creator and backers why" <textarea name="reason" required></textarea></label></div>
+        <div>
+          <label>
+            "Tell its creator and backers why" <textarea name="reason" required></textarea>
+          </label>
+        </div>
         <footer>
           <button class="danger">"Take it down"</button>
           <button type="button" on.click={@is_asking = false}>"Leave it up"</button>
@@ -39,5 +43,7 @@ pub view TakeDownButton(id: Text, is_open: Bool) {
 pub view PutBackButton(id: Text, takedown: Takedown) {
   live decision = calls.deciding_on(takedown)
 
-  <button class="link" on.click={await Server.takedowns.put_back(id, @decision.seen)}>"Put back this campaign"</button>
+  <button class="link" on.click={await Server.takedowns.put_back(id, @decision.seen)}>
+    "Put back this campaign"
+  </button>
 }
