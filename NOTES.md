@@ -83,4 +83,6 @@ Takedowns
   launched while it asks is called off too. Enabling the account reopens none.
 - A disabled account's drafts and ended campaigns stay, and its rankings still count. A campaign of
   theirs whose closing time has come is counted.
+- On a server whose memory is nearly full, disabling someone with many large open campaigns can be
+  refused, and then nothing changes. Staff can stop those one at a time first.
 - If an earlier release disabled an account, its campaigns stay open until staff stop them.

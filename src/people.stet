@@ -114,7 +114,6 @@ export mutation set_disabled(
   }
 
   if is_disabled {
-    tx.allow_when_full()  // This may be the account that filled the server.
     members.disable(edit tx, id, members.as_staff(staff), database)
     call_off_campaigns_of(edit db, edit tx, id)
   } else {
