@@ -22,11 +22,14 @@ Of the count (share/count.stet), for any minimums and any rankings:
 Of every mutation and job (`State.rules` and `State.invariants` in src/state.stet):
 - The order that's saved at closing is what that count gives for the campaign's own minimums and all of its rankings. It goes on matching them afterward.
 - Only its backer can change a ranking, and only before closing. It lists only that campaign's versions. A creator can't back their own campaign.
-- What's offered never changes after launch, and a campaign never changes once it's counted or called off. No two of its versions have the very same name.
-- Only its creator can change a campaign, apart from staff calling it off and the count at its closing time.
+- What's offered never changes after launch, and once a campaign is counted or called off, nothing changes but whether it's taken down. No two of its versions have the very same name.
+- Only its creator can change a campaign, apart from the count at its closing time, and staff calling it off, taking it down or putting it back.
+- Only staff can take a campaign down or put it back, and a takedown never leaves one taking rankings.
 - Nobody who has 500 campaigns can add another.
 
 The change that disables an account leaves none of its campaigns taking rankings. It calls off just those that were, as by staff, and changes no other campaign and no ranking. Enabling an account changes none (src/people.stet).
+
+Staff can take down any launched campaign that isn't down already. One that's open is called off with the same reason, and any other stays at its stage. Putting one back only lifts the takedown, and queues no mail. Neither changes a ranking or another campaign (src/takedowns.stet).
 
 Ending a campaign queues at most two jobs, however many backers it has. Their mail is queued afterward.
 
@@ -40,9 +43,11 @@ Of the order that a creator is given (src/right_order.stet):
 After the count, a backer's mail begins with the highest of their choices that's being made, or says that none is (src/announcements.stet).
 
 Of what people are sent (src/privacy.stet and src/campaign_privacy.stet):
-- Replacing someone else's saved ranking makes no difference to any query about campaigns, to the reply when you save or withdraw your own, or to the words of your result mail. That includes refusals. The one exception is that after the count, a creator learns the version that a backer gets, and their address.
+- Replacing someone else's saved ranking makes no difference to any query about campaigns, to the reply when you save or withdraw your own or take a campaign down or put it back, or to the words of your result mail. That includes refusals. The one exception is that after the count, a creator learns the version that a backer gets, and their address.
 - A count adds nothing to the app's tables about the rankings but the order: any two sets of rankings that come to the same order leave the same campaigns and names.
-- A call that names someone else's draft gets the same answer as if it weren't there. Your list of the campaigns that you've created has nobody else's.
+- A call that names someone else's draft gets the same answer as if it weren't there.
+- If you aren't staff, its creator or one of its backers, a call that names a campaign that's taken down gets the same answer whatever its words, versions, backers, creator, result or reason.
+- The public lists have no draft, and nothing that's taken down. Your own lists have only the campaigns that you've created or are backing (src/campaigns.stet and src/rankings.stet).
 
 The compiler also checks which functions can look inside a saved ranking, and who may call those that take a user's id. src/main.stet has the lists. The function that gives a whole ranking takes the signed-in user, which no query can make up.
 
@@ -55,9 +60,9 @@ The compiler also checks which functions can look inside a saved ranking, and wh
 - **Checked at each change:** only staff can set someone else's name.
 - **Checked as a new release starts:** the orders that an earlier release saved meet their minimums and match their rankings. The proofs about a creator's order rest on that.
 - **Checked as a request is read:** a ranking lists at least one version and none twice, and an offer keeps to its limits.
-- **Tested in two worlds,** by playing a scene with two different secrets and comparing what everyone else is sent: that nothing which a change saves gives away a ranking, and that no list gives away a draft. The scenes have a campaign that's open, one that's called off, and ones that are counted, including one where a version has a single backer.
-- **Tested against a plain model,** with generated steps and crashes: that fair requests are accepted, and end in the order that a count by hand gives.
-- **Tested by examples:** that the count runs on time, even with 100,000 backers, that each backer is mailed once, the limit on a day's changes, that names which differ only in case, spacing or invisible characters are refused, an order's sales and its backers' names, the screens, that a printed order fits the paper, the spreadsheets, and what each mail says and where it goes.
+- **Tested in two worlds,** by playing a scene with two different secrets and comparing what everyone else is sent: that nothing which a change saves gives away a ranking, and that no route gives away a draft, or anything of a campaign that's taken down. The scenes have a campaign that's open, one that's called off, and ones that are counted, including one where a version has a single backer.
+- **Tested against a plain model,** with generated steps, crashes, disabled accounts and takedowns: that fair requests are accepted, who sees the campaign, and that it ends in the order that a count by hand gives. Each backer's mail, "What you're backing" and both spreadsheets have to agree with that count.
+- **Tested by examples:** that the count runs on time, even with 100,000 backers, that a campaign that's taken down as it closes is still counted, that a crash or a launch at the same moment leaves a disabled account nothing open, the number that staff are told before they disable someone, that each backer is mailed once, the limit on a day's changes, that names which differ only in case, spacing or invisible characters are refused, an order's sales and its backers' names, the screens, that a printed order fits the paper, the spreadsheets, and where each mail goes and the rest of what it says.
 
 Nothing stops one person from backing with several email addresses, and whoever runs the server can read its files.
 
@@ -66,9 +71,9 @@ Nothing stops one person from backing with several email addresses, and whoever 
 - src/ is the server. Start at state.stet for the data and its rules, and access.stet for who may do what. facts.stet and validity.stet say what claims know of the saved rows. The .tests files are the tests.
 - site/src/ is the page, with a file for each screen or panel.
 
-The page uses Stet's data_table, sortable, tabs, dialog, menus, toasts and relative_time. The rows of versions are lists and not a data_table, since they keep the creator's order and hold a backer's buttons. The People screen is the starter's. There are no product photos, so uploads isn't used: this toolchain lacks the packages that remove a photo's location.
+The page uses Stet's data_table, sortable, tabs, dialog, menus, toasts and relative_time. The rows of versions are lists and not a data_table, since they keep the creator's order and hold a backer's buttons. The People screen is the starter's, with a question before it disables a creator. There are no product photos, so uploads isn't used: this toolchain lacks the packages that remove a photo's location.
 
-Anyone can join. Admins give roles, and can demote or disable each other. Staff can invite members, disable them, and call off a campaign.
+Anyone can join. Admins give roles, and can demote or disable each other. Staff can invite members, disable them, call off a campaign, and take one down or put it back.
 
 ## Putting it online
 Stet's pages are experimental, and `stet doc KNOWN.pages` lists their known bugs.
