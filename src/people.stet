@@ -156,9 +156,8 @@ spec fn calls_off_just_theirs(before: State, after: State, creator_id: Str, now:
 
 spec fn is_called_off_if_open(before: Campaign?, after: Campaign?, now: Moment) -> Bool {
   if before is some(was) and facts.takes_rankings(was, now) {
-    after?.stage is some(:called_off(ending))
-      and ending.is_by_staff
-      and ending.reason == disabled_reason
+    ending = CallOff { at: now, reason: disabled_reason, is_by_staff: true }
+    after == Campaign { ..was, stage: :called_off(ending) }
   } else {
     after == before
   }
