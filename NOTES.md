@@ -1,23 +1,32 @@
 # Notes
 
 ## Open questions
-1. **May a creator copy a campaign that's taken down?** They can, as with any that has ended, since
-   they could type its words again anyway. The copy is a new campaign, so once it's launched those
-   words are public until staff take it down too. Disabling the account stops that.
-2. **May staff put back their own campaign?** They can, even if an admin took it down. An admin would
-   have to demote them first.
+1. **Should backers be told that a second choice can cost them their first?** A rescue only counts the
+   backers who'd otherwise get nothing. So nine who rank just Ember can have it rescued, where nine who
+   rank Ember and then Moss get Moss. That's the rule as it was given. "How it works" states it, but
+   the ballot still asks for every version that they'd be glad to get.
 
 ## Rules that must always hold
 The count
-- Every version ordered meets its minimum.
+- Every version ordered has a backer and meets its minimum. One with spares is ordered at exactly its
+  minimum.
 - Nobody gets a version that they didn't list.
 - Nobody gets a lower choice, or nothing, when one that they ranked higher is being made.
-- The factory order has exactly one unit for each backer who gets a version, and no version twice.
+- The factory order has exactly one unit for each backer who gets a version, plus its spares, and no
+  version twice.
 - A version that's the first choice of enough backers is always made.
+- An allowance never leaves a backer worse off. Each gets what they'd get with an allowance of 0, or
+  something that they like better.
+- The order's spares never exceed the allowance at closing, or the number of backers who'd have got
+  nothing without it and now get a version.
+
+Allowances
+- Nobody but its creator can change an allowance, or learn more of it than the order implies.
+- An allowance locks at the closing time, even if the count runs late, and on a call-off.
 
 Rankings
 - Nobody sees a ranking but the backer who made it: not the creator, and not staff.
-- A count saves and shows only the order, and never its rounds.
+- A count saves and shows only the order, and never its rounds or the rescues that it tried.
 - Only a backer can make, change or withdraw their own ranking, and they have one for each campaign.
 - A ranking lists at least one of the campaign's versions, and none twice.
 - Rankings lock at the closing time, even if the count runs late.
@@ -45,7 +54,7 @@ Takedowns
 | A visitor | See launched campaigns that aren't taken down, how many backers each has, and their results |
 | Anyone signed in | Also back other people's campaigns, and create their own |
 | A backer | See their own ranking and their own result |
-| A creator | After closing, see the name, email address and version of each backer who gets one |
+| A creator | See and set their campaign's allowance. After closing, see the name, email address and version of each backer who gets one |
 | Staff and admins | Call off an open campaign, take down or put back any launched one, and manage accounts |
 
 ## Other rules that a user would notice
@@ -54,10 +63,25 @@ Takedowns
   can back many times, and a creator can lift their own version over its minimum.
 - "Furthest short" is in units: 90 of 100 is further short than 2 of 10. Of two that are equally
   short, the one with fewer backers goes, and then the one that the creator listed later.
-- A dropped version never comes back, even if it's nearly everyone's second choice and nothing else
-  is made. Creators are warned of that.
+- A dropped version only comes back by a rescue. So with an allowance of 0 it stays out, even if it's
+  nearly everyone's second choice and would need no spares. Creators are warned of that.
+- An allowance is the most spares that a creator will buy, over all of a campaign's versions: a whole
+  number from 0 to 1,000,000. It starts at 0, also in a copy and in a campaign from an earlier release.
+  It isn't part of the offer, so it can go up or down in a draft or while the campaign is open.
+- With an allowance above 0, the count goes on to try each version that isn't being made. It adds that
+  one, and gives every backer their highest choice. A version that's left with no backers isn't made,
+  and any other that's short needs spares. The rescue qualifies if the whole order's spares fit the
+  allowance, at least one more backer gets a version, and it adds no more spares than such backers.
+- Of the rescues that qualify, the one that adds the most backers is carried out. In a tie it's the one
+  whose whole order needs fewer spares, and then the one listed earlier. That repeats until none does.
+- A version's quantity is its backers plus its spares, and anyone who sees the result sees both the
+  quantity and the spares. Sales and the list of backers leave spares out. The factory's spreadsheet
+  and the printed order have them in their quantities, and don't tell them apart.
+- The question before closing early states the allowance. If that has changed since, on another
+  device, the campaign isn't closed. Once it's locked, its creator can still see it.
 - Nobody sees a version's total before closing. Afterward the factory order is public. It can imply a
   little about a ranking: if only one version is made, each backer who gets nothing didn't list it.
+  Its spares imply that the allowance was at least that many.
 - A creator may close early, and backers are told so where they rank.
 - There's no limit on a campaign's backers. README.md says how many it's meant for.
 - An account may make 2,000 changes in a day. Its 500 campaigns include drafts, and launched ones
@@ -75,9 +99,12 @@ Takedowns
 - No list shows staff what's taken down, so they need a campaign's address to put it back. One that
   was called off stays called off, and anyone can then read the reason that it was called off with.
 - To change a takedown's reason, staff put the campaign back and take it down again.
-- A creator can copy a finished campaign to a new draft. Its backers aren't copied.
+- Staff may put back their own campaign, even if an admin took it down.
+- A creator can copy a finished campaign to a new draft. Its backers aren't copied. They may copy one
+  that's taken down, and once the copy is launched its words are public until staff take it down too.
 - Backers and the creator are emailed when a campaign is counted or called off.
-- A new release doesn't start if a saved order disagrees with its campaign's rankings.
+- A new release doesn't start if a saved order disagrees with its campaign's rankings, or has more
+  spares than its allowance.
 - Disabling an account calls off its open campaigns, as by staff, with the reason "Its creator's
   account was disabled." If there are any, the People screen first asks, and says how many. One that's
   launched while it asks is called off too. Enabling the account reopens none.
