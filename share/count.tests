@@ -27,7 +27,7 @@ test "a version that just meets its minimum is made, and with no backers nothing
   expect decide([1, 1], []).order == Tally { standing: [], backers: [0, 0] }
 }
 
-// This is the first open question in NOTES.md.
+// Only a rescue can bring it back.
 test "a dropped version stays dropped, even if everyone would have taken it" {
   expect decide([2, 2, 2], [[0, 2], [1, 2]]).order.standing.is_empty()
 }
