@@ -4,6 +4,7 @@ import calls
 import server/backend { User }
 import server/private_rows
 import ../share/count
+import ../share/rescue { Allowance }
 import ./facts
 import ./roles { Role }
 import ./state { Campaign, State }
@@ -103,6 +104,12 @@ pub fn own_ranking(db: State, user: User, id: Str) -> List<Size> {
 
   stored = db.rankings.get((id, user.id)) else return []
   stored.read(private_rows.read_as(user.id))?.ranking else []
+}
+
+// It's 0 unless this is the user's own campaign. As above, no caller can pass someone else.
+pub fn own_allowance(db: State, user: User, id: Str) -> Allowance {
+  stored = db.allowances.get(id) else return 0
+  stored.read(private_rows.read_as(user.id)) else 0
 }
 
 pub data Award { version: Size, email: Text }

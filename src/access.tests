@@ -7,13 +7,14 @@ import ./account { joined, signed_in }
 import ./main { play }
 import ./people { invited }
 import ./running { Deadline, deadline_of }
-import ./samples { backed_by, launched, order_of, rank, stove }
+import ./samples { allow, backed_by, launched, order_of, rank, stove }
 import ../share/offer { Offer }
 import ./drafts { DraftSeen }
 import ./campaigns
 import ./rankings
 import ./orders
 import ./takedowns { put_it_back }
+import ./allowances
 
 // This fails if a user can see or change what's another's, or use what's only for staff. It finds
 // each export by itself, so the list has only what the app is meant to share.
@@ -51,6 +52,26 @@ test "nobody can tell how someone else has ranked an open campaign" with scenari
   })
 }
 
+test "nobody can tell the allowance of someone else's open campaign" with scenarios {
+  set_time_limit(5m)
+  two_worlds.run(play, worlds => {
+    (ann, bo, admin) = (joined("ann"), joined("bo"), signed_in("admin"))
+    id = launched(ann)
+    rank(bo, id, [0])
+    _ = worlds.secretly_either(
+      owner: ann,
+      outsiders: [copy bo, copy admin, anonymous()],
+      () => ann.post_call(Server.allowances.set(id, Edit.of(0, 0))),
+      () => ann.post_call(Server.allowances.set(id, Edit.of(0, 7_391))),
+    )
+
+    // Passing a guess as the allowance that was seen mustn't confirm it.
+    for other in [bo, admin] {
+      _ = other.post_call(Server.allowances.set(id, Edit.of(7_391, 1)))
+    }
+  })
+}
+
 // A draft's id uses up some of the simulation's random numbers, so a later sign-in gets a different
 // token. That's the only reason for the exception.
 test "nobody can tell that someone has a draft" with scenarios {
@@ -79,6 +100,7 @@ fn try_each_change(outsider: TestClient, id: Str) {
   _ = outsider.post_call(Server.drafts.launch(seen, Clock.now() + 1h))
   _ = outsider.post_call(Server.drafts.delete(seen))
   _ = outsider.post_call(Server.rankings.save(id, Seen.of([]), [0]))
+  _ = outsider.post_call(Server.allowances.set(id, Edit.of(0, 1)))
 }
 
 // Bo gets Moss either way, but by a different route.
@@ -258,7 +280,7 @@ fn set_up_users(name: Str) -> Customer {
 // The test can't make up an offer, so this gives it a working call of each export to copy.
 fn try_each_export(user: TestClient, name: Str) {
   offer = Offer { ..stove(), title: "{name}'s stove" }
-  _ = user.send(Server.drafts.create(offer))
+  allow(user, user.send(Server.drafts.create(offer)), 2)
   spare = DraftSeen { id: user.send(Server.drafts.create(offer)), offer }
   user.send(Server.drafts.delete(Seen.of(spare)))
   user.send(Server.running.postpone(deadline_of(launched(user)), Clock.now() + 9h))

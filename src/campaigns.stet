@@ -1,6 +1,7 @@
 // What a campaign looks like to whoever may see it.
 import server/backend { Now, User }
 import ../share/offer { Offer }
+import ../share/rescue { Allowance }
 import ./access { Part }
 import ./account
 import ./state { CallOff, Campaign, Decision, State, Takedown }
@@ -22,7 +23,14 @@ pub data Listing {
   takedown: Takedown?,
 }
 
-pub data CampaignPage { listing: Listing, part: Part, may_call_off: Bool, may_take_down: Bool }
+// Only its creator is sent the `allowance`.
+pub data CampaignPage {
+  listing: Listing,
+  part: Part,
+  allowance: Allowance?,
+  may_call_off: Bool,
+  may_take_down: Bool,
+}
 
 pub type Shelf = open | decided
 
@@ -49,9 +57,15 @@ pub fn listing(db: State, id: Str, campaign: Campaign, now: Moment) -> Listing {
 
 export query get(user: User?, db: State, now: Now, id: Text) -> CampaignPage by anyone {
   campaign = access.visible_campaign(db, user?.id, user?.role, id)
+  part = access.part_in(campaign, user?.id)
   CampaignPage {
     listing: listing(db, id, campaign, now),
-    part: access.part_in(campaign, user?.id),
+    part,
+    allowance: if part is :creator and user is some(creator) {
+      access.own_allowance(db, creator, id)
+    } else {
+      none
+    },
     may_call_off: user is some(asker) and access.may_call_off(campaign, asker.id, asker.role),
     may_take_down: user is some(asker) and access.may_take_down(asker.role),
   }

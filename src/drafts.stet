@@ -44,6 +44,7 @@ export mutation delete(edit db: State, edit tx: Tx, seen: Seen<DraftSeen>) {
   id = seen.value.id
   seen.check_unchanged(DraftSeen { id, offer: own_draft(db, tx.user_id, id).offer })
   db.campaigns.remove(id)
+  db.allowances.remove(id)
 }
 
 fn add_draft(edit db: State, edit tx: Tx, offer: Offer) -> Text {

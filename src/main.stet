@@ -25,9 +25,10 @@ import ./routes
 import ./running
 import ./state { database }
 
-// Only these can look inside a saved ranking.
+// Only these can look inside a saved ranking or allowance.
 claim never uses private_rows.read_as except [
   access.own_ranking,
+  access.own_allowance,
   access.award_of,
   closing.close,
   state.State.rules,

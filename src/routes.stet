@@ -3,6 +3,7 @@ import server/backend
 import server/http
 import ./account
 import ./account_mail
+import ./allowances
 import ./announcements
 import ./campaigns
 import ./closing
@@ -27,6 +28,7 @@ pub fn config() -> http.Config {
 // A file's add_routes serves its queries and mutations.
 pub fn add(edit router: backend.Router) {
   account.add_routes(edit router)
+  allowances.add_routes(edit router)
   campaigns.add_routes(edit router)
   downloads.add_routes(edit router)
   drafts.add_routes(edit router)

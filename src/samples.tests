@@ -1,7 +1,9 @@
 // The campaign that the scenes share.
-import calls { Seen }
+import calls { Edit, Seen }
 import server/scenarios { TestClient, anonymous, wait }
 import ../share/ranking { Ranking }
+import ../share/rescue { Allowance }
+import ./allowances
 import ./rankings
 import ../share/count { Tally }
 import ./account { joined }
@@ -42,6 +44,14 @@ pub fn backed_by(id: Str, lists: [List<Size>]) -> List<TestClient> {
   }
 
   backers
+}
+
+pub fn allowance_of(creator: TestClient, id: Str) -> Allowance {
+  creator.send(Server.campaigns.get(id)).allowance else panic("it isn't theirs")
+}
+
+pub fn allow(creator: TestClient, id: Str, allowance: Allowance) {
+  _ = creator.send(Server.allowances.set(id, Edit.of(allowance_of(creator, id), allowance)))
 }
 
 pub fn order_of(id: Str) -> Tally {

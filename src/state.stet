@@ -7,6 +7,7 @@ import server/store
 import ../share/count { Outcome, Tally }
 import ../share/offer { Offer }
 import ../share/ranking { Ranking }
+import ../share/rescue { Allowance }
 import ./facts
 import ./roles { Role }
 import ./row_rules
@@ -87,6 +88,8 @@ pub type State {
   pub campaigns: store.Table<Text, Campaign, store.InMemory, CampaignIndexes> = store.Table(),
   pub rankings: store.Table<RankingKey, Private<Ballot>, store.InMemory, RankingIndexes> =
     store.Table(),
+  // By campaign id, and owned by its creator. A campaign with no row has an allowance of 0.
+  pub allowances: store.Table<Text, Private<Allowance>> = store.Table(),
 }
 
 pub State is store.Tables
@@ -114,7 +117,7 @@ pub State is saved_state.Stored {
   // nothing is saved.
   fn rules(before: State, after: State, edit tx: saved_state.Tx) {
     // A new table won't compile until it's listed here. Give it a rule, or write `name: _`.
-    State { names, campaigns, rankings } = after
+    State { names, campaigns, rankings, allowances } = after
 
     only_own_name = names.all_changes(before.names, (member_id, _, _) => member_id == tx.user_id)
     tx.guard_rule(
@@ -190,6 +193,21 @@ pub State is saved_state.Stored {
 
     kept_choices = tx.keeps_rule("a ranking only lists its campaign's versions", on_offer)
     proved require kept_choices
+
+    by_creator = allowances.all_changes(before.allowances, (id, _, saved) => {
+      before.campaigns.get(id)?.creator_id == tx.user_id
+        and (saved is none or saved?.owner == tx.user_id)
+    })
+
+    kept_payers = tx.keeps_rule("only its creator can change an allowance", by_creator)
+    proved require kept_payers
+
+    unlocked = allowances.all_changes(before.allowances, (id, _, _) => {
+      before.campaigns.get(id) is some(was) and not row_rules.has_stopped(was.stage, tx.now)
+    })
+
+    kept_allowances = tx.keeps_rule("an allowance locks at closing, and on a call-off", unlocked)
+    proved require kept_allowances
 
     // These three test an order as it's saved. A takedown leaves it alone, and mustn't have to read
     // every ranking again.

@@ -7,8 +7,9 @@ const closing_time = Moment.epoch() + 2h
 const in_time = closing_time - 1ms
 const called_off = Stage.called_off(CallOff { at: in_time, reason: "Spam", is_by_staff: true })
 
-// Ann has a campaign at each stage, whose id is the stage's name. Bo and Di back the open one.
-// She has another that's open, where they both want only Moss, and one that's taken down.
+// Ann has a campaign at each stage, whose id is the stage's name. Bo and Di back the open one,
+// whose allowance is 1. She has another that's open, where they both want only Moss, and one that's
+// taken down.
 fn sample_state() -> State {
   var sample = State {}
   sample.campaigns.insert("draft", anns(:draft))
@@ -17,6 +18,7 @@ fn sample_state() -> State {
   sample.campaigns.insert("taken down", taken_down(anns(called_off)))
   put_ranking(edit sample, "open", "bo", [1, 0])
   put_ranking(edit sample, "open", "di", [2, 1])
+  put_allowance(edit sample, "open", 1)
   sample.campaigns.insert("2 for Moss", anns(:open(closing_time)))
   for backer in ["bo", "di"] { put_ranking(edit sample, "2 for Moss", backer, [1]) }
 
@@ -113,6 +115,26 @@ test "rankings lock at closing, and a creator has none" {
 
 test "a ranking only lists its campaign's versions" {
   expect not is_allowed("bo", db => put_ranking(edit db, "open", "bo", [2, 3]))
+}
+
+fn put_allowance(edit db: State, id: Str, allowance: Allowance, owner: Str = "ann") {
+  db.allowances.put(id, Private(owner, allowance))
+}
+
+test "only its creator can change an allowance" {
+  (user, role, id) = (each("ann", "bo", ""), each(Role.member, Role.admin), each("draft", "open"))
+  expect is_allowed(user, role: role, db => put_allowance(edit db, id, 9)) == (user == "ann")
+  expect is_allowed(user, role: role, db => db.allowances.remove("open")) == (user == "ann")
+  expect not is_allowed(user, role: role, db => put_allowance(edit db, id, 9, owner: "bo"))
+}
+
+test "an allowance locks at closing, and on a call-off" {
+  expect not is_allowed("ann", now: closing_time, db => put_allowance(edit db, "open", 9))
+  expect not is_allowed("ann", now: closing_time, db => db.allowances.remove("open"))
+  expect not is_allowed(
+    "ann",
+    db => put_allowance(edit db, each("decided", "taken down", "missing"), 9),
+  )
 }
 
 fn may_count(user_id: Str, now: Moment, counted: Campaign, id: Str = "open") -> Bool {

@@ -1,6 +1,7 @@
 // One campaign: what's offered, beside a panel for whatever this person can do about it.
 import ../../src/campaigns { CampaignPage, Listing }
 import ../../src/rankings
+import ./allowance_card { AllowanceCard }
 import ./ballot { Ballot }
 import ./campaign_heading { Heading }
 import ./draft_panel { DraftPanel, RunAgainButton }
@@ -37,6 +38,9 @@ view CampaignScreen(id: Text) at "/campaigns/{id}" in Layout {
         </section>
         <aside>
           <Panel page={@page} ranking={@ranking}/>
+          if @page.allowance is some(allowance) {
+            <AllowanceCard listing={@listing} allowance={allowance}/>
+          }
           if @page.part is :creator and @listing.phase is :decided(_) | :called_off(_) {
             <RunAgainButton id={id}/>
           }

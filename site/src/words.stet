@@ -18,3 +18,5 @@ expect [0, 1, 2, 3, 10, 12, 20, 22].map(ordinal)
   == ["1st", "2nd", "3rd", "4th", "11th", "13th", "21st", "23rd"]
 
 pub fn backers(count: Int) -> Text { count.with_noun("backer", "backers") }
+
+pub fn spares(count: Int) -> Text { count.with_noun("spare", "spares") }
