@@ -46,6 +46,8 @@ pub type Versions = List<Version> where 2 <= it.size <= max_versions, "Offer 2 t
 
 pub data Offer { title: Title, pitch: Pitch = "", currency: Currency = :usd, versions: Versions }
 
+pub fn Offer.minimums(self) -> List<Size> { @versions.map(version => version.minimum) }
+
 // Reads a color as a browser's color field writes it.
 pub fn red_green_blue(color: Str) -> (u8, u8, u8)? {
   bytes = try codec.from_hex(try color.strip_prefix("#"))

@@ -23,6 +23,10 @@ pub fn spares_in(order: Tally, minimums: [Size]) -> Int {
   order.standing.sum(version => spares_for(order.backers[version], minimums[version]))
 }
 
+pub fn units_in(order: Tally, minimums: [Size]) -> Int {
+  order.backers.sum() + spares_in(order, minimums)
+}
+
 // Carries out the best rescue, and repeats until none qualifies.
 pub fn spend(
   allowance: Allowance,

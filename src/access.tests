@@ -7,7 +7,9 @@ import ./account { joined, signed_in }
 import ./main { play }
 import ./people { invited }
 import ./running { Deadline, deadline_of }
-import ./samples { allow, backed_by, launched, order_of, rank, stove }
+import ./samples {
+  allow, backed_by, eight_and_five, lantern, launched, order_of, rank, stove, wait_for_the_count,
+}
 import ../share/offer { Offer }
 import ./drafts { DraftSeen }
 import ./campaigns
@@ -69,6 +71,24 @@ test "nobody can tell the allowance of someone else's open campaign" with scenar
     for other in [bo, admin] {
       _ = other.post_call(Server.allowances.set(id, Edit.of(7_391, 1)))
     }
+  })
+}
+
+test "after the count, nobody learns more of an allowance than the order implies" with scenarios {
+  set_time_limit(5m)
+  two_worlds.run(play, worlds => {
+    (ann, admin) = (joined("ann"), signed_in("admin"))
+    id = launched(ann, offer: lantern())
+    backers = backed_by(id, eight_and_five)
+    _ = worlds.secretly_either(
+      owner: ann,
+      outsiders: [copy backers[0], admin, anonymous()],
+      () => ann.post_call(Server.allowances.set(id, Edit.of(0, 2))),
+      () => ann.post_call(Server.allowances.set(id, Edit.of(0, 50))),
+    )
+
+    wait_for_the_count()
+    expect order_of(id).backers == [8, 5]
   })
 }
 

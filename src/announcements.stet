@@ -6,7 +6,8 @@ import system
 import server/backend { Tx }
 import server/jobs
 import server/mail
-import ../share/count
+import ../share/count { Tally }
+import ../share/rescue
 import ./access
 import ./account
 import ./facts
@@ -137,7 +138,7 @@ pub fn letter_for(db: State, id: Str, user_id: Str) -> Letter? {
     :decided(decision) => Letter {
       subject: "{title} has closed",
       news: if user_id == campaign.creator_id {
-        news_for_creator(decision.order.backers.sum())
+        news_for_creator(decision.order, campaign.offer.minimums())
       } else {
         news_for_backer(db, id, campaign, user_id)
       },
@@ -145,12 +146,14 @@ pub fn letter_for(db: State, id: Str, user_id: Str) -> Letter? {
   }
 }
 
-fn news_for_creator(units: Int) -> Text {
+fn news_for_creator(order: Tally, minimums: [Size]) -> Text {
+  (units, spares) = (rescue.units_in(order, minimums), rescue.spares_in(order, minimums))
   if units == 0 {
     return "No version reached its minimum, so there's nothing to order."
   }
 
-  "Your factory order is ready, for {units.with_noun("unit", "units")}."
+  among_them = if spares > 0 { ", including {spares.with_noun("spare", "spares")}" } else { "" }
+  "Your factory order is ready, for {units.with_noun("unit", "units")}{among_them}."
 }
 
 fn news_for_backer(db: State, id: Str, campaign: Campaign, backer_id: Str) -> Text {

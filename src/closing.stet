@@ -2,7 +2,7 @@
 import server/backend { Tx }
 import server/jobs
 import server/private_rows
-import ../share/count
+import ../share/rescue
 import ./announcements
 import ./facts
 import ./row_rules
@@ -36,7 +36,9 @@ pub fn close(edit db: State, edit tx: Tx, id: Str, campaign: Campaign, closed_at
     stored.read(private_rows.read_as(stored.owner))?.ranking else never
   })
 
-  order = count.decide(campaign.offer.versions.map(version => version.minimum), rankings).order
+  saved = db.allowances.get(id)
+  allowance = saved.map(it => it.read(private_rows.read_as(it.owner)) else never) else 0
+  order = rescue.final_order(campaign.offer.minimums(), rankings, allowance)
   proof facts.walk_finds_each_ballot(db, id)
   prove identical(rankings, facts.rankings_in(db, id))
   prove row_rules.makes_first_choices(campaign.offer, order, rankings)

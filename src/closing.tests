@@ -1,6 +1,7 @@
 import calls { Seen }
 import tasks
 import server/scenarios { anonymous, kill, start, wait }
+import ../share/count
 import ./account { joined, signed_in }
 import ./campaigns
 import ./main { play }

@@ -1,7 +1,7 @@
-// What rules and claims can say about the saved rows. A route that looked inside a ranking through
-// these would break the claim in main.stet.
+// What rules and claims can say about the saved rows. A route that looked inside a ranking or an
+// allowance through these would break the claim in main.stet.
 import server/private_rows { Private }
-import ../share/count
+import ../share/rescue { Allowance }
 import ./state { Ballot, Campaign, RankingKey, State }
 
 // One campaign's rows of the rankings table, in the order of their keys.
@@ -62,16 +62,29 @@ pub fn rankings_of(db: State, id: Str) -> List<List<Size>> {
   })
 }
 
-// Whether a campaign that was counted between these two states has what `count.decide` gives for
-// its own minimums and all of its rankings. So every claim of `decide` is true of what's saved.
+pub spec fn allowance_in(db: State, id: Str) -> Allowance {
+  stored = db.allowances.row(id) else return 0
+  stored.read(private_rows.read_as(stored.owner)) else 0
+}
+
+pub fn allowance_of(db: State, id: Str) -> Allowance {
+  claim result == allowance_in(db, id)
+
+  stored = db.allowances.get(id) else return 0
+  stored.read(private_rows.read_as(stored.owner)) else never
+}
+
+// Whether a campaign that was counted between these two states has what `rescue.final_order` gives
+// for its own minimums, all of its rankings and its allowance. So every claim of that function is
+// true of what's saved.
 pub spec fn saves_the_count(before: State, after: State, id: Str) -> Bool {
   if before.campaigns.row(id)?.stage is some(:decided(_)) { return true }
   some(Campaign { offer, stage: :decided(decision), .. }) = after.campaigns.row(id) else return true
   rankings = rankings_in(after, id)
 
-  // A proof's lists have no limit, so it has to know that `decide` could be given these.
+  // A proof's lists have no limit, so it has to know that the count could be given these.
   if rankings.size > Size.max_items() { return false }
   if any ranking in rankings { ranking.size > Size.max_items() } { return false }
 
-  decision.order == count.decide(offer.versions.map(version => version.minimum), rankings).order
+  decision.order == rescue.final_order(offer.minimums(), rankings, allowance_in(after, id))
 }

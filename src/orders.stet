@@ -4,6 +4,7 @@ import fields
 import server/backend { User }
 import ../share/count { Tally }
 import ../share/offer { Amount, Currency, Offer, Version }
+import ../share/rescue
 import ./access
 import ./account
 import ./facts
@@ -11,14 +12,14 @@ import ./right_order
 import ./state { State }
 import ./validity
 
-pub data Line { version: Version, quantity: Int }
+pub data Line { version: Version, backers: Int, spares: Int, quantity: Int }
 pub data Recipient { key id: Text, name: Text, email: Text, version: Text }
 
 pub Line is fields.Fields
 pub Recipient is fields.Fields
 
-// `sales` is what the units come to at their listed prices, and `left_out` is how many backers get
-// nothing.
+// `sales` is what the backers' units come to at their listed prices, and `left_out` is how many
+// backers get nothing.
 pub data Order {
   title: Text,
   closed_at: Moment,
@@ -49,7 +50,7 @@ pub fn order_for(db: State, user_id: Str, id: Str) -> Order {
     title: campaign.offer.title,
     closed_at: decision.closed_at,
     currency: campaign.offer.currency,
-    sales: Amount.units(lines.sum(line => line.version.price.units * line.quantity)),
+    sales: Amount.units(lines.sum(line => line.version.price.units * line.backers)),
     left_out: db.rankings.count_under(id) - recipients.size,
     lines,
     recipients,
@@ -57,7 +58,11 @@ pub fn order_for(db: State, user_id: Str, id: Str) -> Order {
 }
 
 fn lines_of(offer: Offer, order: Tally) -> List<Line> {
-  order.standing.map(made => Line { version: offer.versions[made], quantity: order.backers[made] })
+  order.standing.map(made => {
+    (version, backers) = (offer.versions[made], order.backers[made])
+    spares = rescue.spares_for(backers, version.minimum)
+    Line { version, backers, spares, quantity: backers + spares }
+  })
 }
 
 // This is only public for privacy.stet's proof. The claims in main.stet keep other routes from it.

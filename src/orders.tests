@@ -19,9 +19,9 @@ test "a creator gets the factory order, and learns who gets which" with test_tab
     tab = ann.open_tab("/campaigns/{id}")
     expect tab.is_visible("Order 6 units in 2 versions")
     tab.click("Open the factory order")
-    expect tab.texts(css(".stats dd")) == ["6", "2", "$550.50", "1"]
+    expect tab.texts(css(".stats dd")) == ["6", "0", "2", "$550.50", "1"]
     expect tab.texts(css(".lines tbody td")).filter(cell => not cell.is_empty())
-      == ["Ember", "3", "3", "Moss", "2", "3"]
+      == ["Ember", "3", "3", "0", "3", "Moss", "2", "3", "0", "3"]
     expect tab.texts(css(".recipients tbody td")).chunks(3).map(cells => cells.join(" ")) == [
       "backer0 backer0@example.com Moss",
       "backer1 backer1@example.com Ember",

@@ -12,6 +12,7 @@ pub spec fn is_right(order: Order, db: State, id: Str) -> Bool {
   made = decision.order.standing
   has_a_line_for_each(order, offer, made)
     and adds_up(order, db.rankings.count_under(id))
+    and order.lines.sum(line => line.spares) <= facts.allowance_in(db, id)
     and names_who_gets_which(order.recipients, facts.ballots_in(db, id), offer, made)
 }
 
@@ -24,11 +25,15 @@ spec fn has_a_line_for_each(order: Order, offer: Offer, made: [Size]) -> Bool {
     and order.lines.all_distinct(line => line.version.name)
 }
 
-// Each line meets its minimum, and has one unit for each backer who is listed as getting it.
+// Each line meets its minimum, and has one unit for each backer who is listed as getting it. It
+// only has spares to reach that minimum exactly, and is never all spares.
 spec fn adds_up(order: Order, backer_count: Int) -> Bool {
   (every line in order.lines {
     line.quantity >= line.version.minimum
-      and line.quantity == order.recipients.count(backer => backer.version == line.version.name)
+      and line.backers == order.recipients.count(backer => backer.version == line.version.name)
+      and line.backers > 0
+      and line.quantity == line.backers + line.spares
+      and (line.spares == 0 or (line.spares > 0 and line.quantity == line.version.minimum))
   }) and order.recipients.size + order.left_out == backer_count
 }
 

@@ -55,12 +55,14 @@ pub fn lists_only_its_versions(saved: Campaign?, ranking: [Size]) -> Bool {
   saved is some(campaign) and ranking.all(version => version < campaign.offer.versions.size)
 }
 
-pub fn meets_minimums(saved: Campaign?) -> Bool {
+// Whatever a version is short by is ordered as spares, so the allowance has to cover all of that.
+pub fn meets_minimums(saved: Campaign?, allowance: Int) -> Bool {
   some(Campaign { offer, stage: :decided(decision), .. }) = saved else return true
-  order = decision.order
-  order.backers.size == offer.versions.size and order.standing.all(version => {
-    version < offer.versions.size and order.backers[version] >= offer.versions[version].minimum
-  })
+  (order, versions) = (decision.order, offer.versions)
+  order.backers.size == versions.size
+    and order.standing.all(made => made < versions.size and order.backers[made] > 0)
+    and order.standing.sum(made => max(0, versions[made].minimum - order.backers[made]))
+      <= allowance
 }
 
 pub fn has_a_unit_for_each(order: Tally, version_count: Size, rankings: [List<Size>]) -> Bool {

@@ -23,6 +23,20 @@ pub fn stove() -> Offer {
   }
 }
 
+// Two versions. With `eight_and_five`, Moss is made and Ember is 2 short.
+pub fn lantern() -> Offer {
+  Offer {
+    title: "Lantern",
+    versions: [
+      Version { id: 1, name: "Ember", color: "#c2410c", price: 80.00, minimum: 10 },
+      Version { id: 2, name: "Moss", color: "#4d7c0f", price: 100.00, minimum: 5 },
+    ],
+  }
+}
+
+pub const eight_and_five: List<List<Size>> =
+  List.filled<List<Size>>(8, [0]) + List.filled<List<Size>>(5, [1])
+
 // Returns the new campaign's id.
 pub fn launched(creator: TestClient, offer: Offer = stove(), open_for: Duration = 2h) -> Text {
   id = creator.send(Server.drafts.create(offer))

@@ -20,7 +20,8 @@ pub type UserName = Text
 pub type Reason = Text
   where not it.is_blank() and it.char_count() <= 500, "Give a reason, in up to 500 characters."
 
-// Anyone can read this. So it has the order, and nothing of how the count came to it.
+// Anyone can read this. So it has the order, and nothing of how the count came to it. A version
+// that's made with fewer backers than its minimum has spares for the rest.
 pub data Decision { closed_at: Moment, order: Tally }
 
 pub Decision is store.Row {
@@ -211,11 +212,15 @@ pub State is saved_state.Stored {
 
     // These three test an order as it's saved. A takedown leaves it alone, and mustn't have to read
     // every ranking again.
-    big_enough = campaigns.all_changes(before.campaigns, (_, was, campaign) => {
-      was?.stage == campaign?.stage or row_rules.meets_minimums(campaign)
+    big_enough = campaigns.all_changes(before.campaigns, (id, was, campaign) => {
+      was?.stage == campaign?.stage
+        or row_rules.meets_minimums(campaign, facts.allowance_of(after, id))
     })
 
-    kept_minimums = tx.keeps_rule("every version ordered meets its minimum", big_enough)
+    kept_minimums = tx.keeps_rule(
+      "every version ordered has a backer, and the allowance covers what it's short by",
+      big_enough,
+    )
     proved require kept_minimums
 
     adds_up = campaigns.all_changes(before.campaigns, (id, was, campaign) => {

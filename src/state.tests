@@ -148,8 +148,20 @@ test "only its creator can have a campaign counted before its closing time" {
   expect not may_count("", closing_time, Campaign { ..counted, creator_id: "bo" })
 }
 
-test "every version ordered meets its minimum" {
+// Returns whether this order may be saved, if the open campaign has this allowance.
+fn may_order(allowance: Allowance, counted: Campaign) -> Bool {
+  is_allowed("ann", db => {
+    put_allowance(edit db, "open", allowance)
+    db.campaigns.put("open", counted)
+  })
+}
+
+test "every version ordered has a backer, and the allowance covers what it's short by" {
   expect not may_count("", closing_time, decided([0], [1, 0, 0]))
+  allowance = each(0..6)
+  expect may_order(allowance, decided([0], [1, 0, 0])) == (allowance >= 2)
+  expect may_order(allowance, decided([1, 2], [0, 1, 1])) == (allowance >= 4)
+  expect not may_order(allowance, decided([0, 1], [0, 2, 0]))
 }
 
 test "the order has one unit for each backer who gets a version" {
@@ -238,6 +250,11 @@ test "a release doesn't start on rows that disagree with each other" {
   expect not would_start(db => db.campaigns.put("open", decided([0], [1, 0, 0])))
   expect not would_start(db => db.campaigns.put("open", decided([1, 1], [0, 2, 0])))
   expect not would_start(db => db.campaigns.put("open", decided([1, 3], [0, 2, 0])))
+  expect would_start(db => {
+    put_allowance(edit db, "open", 2)
+    db.campaigns.put("open", decided([0], [1, 0, 0]))
+  })
+
   cys = Private("cy", Ballot { ranking: [2], email: "" })
   expect not would_start(db => db.rankings.put(("open", "bo"), cys))
   expect not would_start(db => {

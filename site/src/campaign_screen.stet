@@ -30,7 +30,11 @@ view CampaignScreen(id: Text) at "/campaigns/{id}" in Layout {
           <VersionList offer={@listing.offer}>
             view aside(version) {
               if @listing.phase is :decided(decision) {
-                <MadeBadge order={decision.order} version={version}/>
+                <MadeBadge
+                  order={decision.order}
+                  version={version}
+                  minimum={@listing.offer.versions[version].minimum}
+                />
               }
             }
           </VersionList>
@@ -75,6 +79,7 @@ view Panel(page: CampaignPage, ranking: [Size]) {
     </div>
     :decided(decision) if page.part is :creator => <OrderPanel
       id={page.listing.id}
+      offer={page.listing.offer}
       order={decision.order}
     />
     :decided(decision) if not ranking.is_empty() => <ResultPanel

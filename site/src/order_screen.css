@@ -4,4 +4,7 @@ hgroup, .lines { overflow-wrap: anywhere }
 
 @media print {
   .screen-only { display: none }
+
+  /* The factory isn't shown the Backers and Spares columns. A column's class misses its heading. */
+  .lines :global(tr > :is(:nth-child(4), :nth-child(5))) { display: none }
 }

@@ -44,6 +44,9 @@ view Totals(order: Order) {
     <div>
       <dt>"Units to make"</dt><dd>{order.lines.sum(line => line.quantity).with_commas()}</dd>
     </div>
+    <div class="screen-only">
+      <dt>"Spares"</dt><dd>{order.lines.sum(line => line.spares).with_commas()}</dd>
+    </div>
     <div><dt>"Versions"</dt><dd>"{order.lines.size}"</dd></div>
     <div class="screen-only">
       <dt>"Sales at your prices"</dt>
@@ -60,6 +63,8 @@ view Lines(lines: List<Line>) {
     data_table.column("version.name", "Version", cell_class: "wrap"),
     data_table.column("version.detail", "Details", cell_class: "wrap"),
     data_table.column("version.minimum", "Minimum"),
+    data_table.column("backers", "Backers"),
+    data_table.column("spares", "Spares"),
     data_table.column("quantity", "Quantity"),
   ]
   live table = data_table.table(lines, line => line.version.name, @columns)

@@ -1,6 +1,7 @@
 // What the count means for a backer, and for the creator.
 import ../../share/count { Tally, best_choice }
 import ../../share/offer { Offer }
+import ../../share/rescue
 import ./swatches { Paint, Swatch }
 import ./version_list { price_of }
 import ./words { ordinal }
@@ -43,13 +44,13 @@ pub view ResultPanel(offer: Offer, creator: Str, order: Tally, ranking: [Size]) 
   </div>
 }
 
-pub view OrderPanel(id: Text, order: Tally) {
+pub view OrderPanel(id: Text, offer: Offer, order: Tally) {
   <div class="card stack result">
     if order.standing.is_empty() {
       <h2>"Nothing reached its minimum"</h2>
       <p class="muted">"Another try with fewer versions would spread your backers less thinly."</p>
     } else {
-      units = order.backers.sum().with_noun("unit", "units")
+      units = rescue.units_in(order, offer.minimums()).with_noun("unit", "units")
       <h2>"Order {units} in {order.standing.size.with_noun("version", "versions")}"</h2>
       <p class="muted">"Every version in your order meets its minimum."</p>
       <a class="button primary" href="/campaigns/{id}/order">"Open the factory order"</a>
@@ -57,10 +58,14 @@ pub view OrderPanel(id: Text, order: Tally) {
   </div>
 }
 
-pub view MadeBadge(order: Tally, version: Size) {
+pub view MadeBadge(order: Tally, version: Size, minimum: Size) {
   <span class="made">
     if order.standing.has(version) {
-      <span class="badge success">"{order.backers[version].with_commas()} made"</span>
+      spares = rescue.spares_for(order.backers[version], minimum)
+      <span class="badge success">"{(order.backers[version] + spares).with_commas()} made"</span>
+      if spares > 0 {
+        <small class="muted">"including {words.spares(spares)}"</small>
+      }
     } else {
       <span class="badge">"Not made"</span>
     }
