@@ -5,6 +5,7 @@ import calls { Edit, Seen }
 import server/backend { Now, Staff, Tx, User }
 import ../share/offer { Offer }
 import ../share/ranking { Ranking }
+import ../share/rescue { Allowance }
 import ./campaigns
 import ./drafts { DraftSeen }
 import ./orders
@@ -27,7 +28,7 @@ pub type DraftChange =
 
 pub type RunningChange =
   | postpone(Seen<Deadline>, Moment)
-  | close_now(Seen<Deadline>)
+  | close_now(Seen<Deadline>, Seen<Allowance>)
   | call_off(Reason)
 
 pub type RankingChange = save(Seen<List<Size>>, Ranking) | withdraw(Seen<List<Size>>)
@@ -115,6 +116,7 @@ pub fn running_hides_campaigns(
   db: State,
   other: State,
   id: Text,
+  user: User,
   tx: Tx,
   call: RunningChange,
 ) -> ProofOnly<Bool> fails nothing {
@@ -125,7 +127,9 @@ pub fn running_hides_campaigns(
     :postpone(seen, at) => if seen.value.id == id {
       running.postpone(edit rows, edit trial, seen, at)
     }
-    :close_now(seen) => if seen.value.id == id { running.close_now(edit rows, edit trial, seen) }
+    :close_now(seen, stated) => if seen.value.id == id {
+      running.close_now(user, edit rows, edit trial, seen, stated)
+    }
     :call_off(reason) => running.call_off(edit rows, edit trial, id, reason)
   })
 }

@@ -1,7 +1,8 @@
 // What can be done to a campaign while it's open.
 import calls { Seen }
-import server/backend { Tx }
+import server/backend { Tx, User }
 import server/jobs
+import ../share/rescue { Allowance }
 import ./access
 import ./announcements
 import ./closing
@@ -13,6 +14,8 @@ pub type Reason = state.Reason
 // An open campaign, as someone saw it when they chose to postpone or close it.
 pub data Deadline { key id: Text, closes_at: Moment }
 
+const allowance_changed = "You've changed your allowance somewhere else. Check it, and try again."
+
 export mutation postpone(edit db: State, edit tx: Tx, seen: Seen<Deadline>, closes_at: Moment) {
   campaign = own_open_campaign(db, tx, seen)
   later = schedule.closing_time(closes_at, tx.now)
@@ -23,10 +26,19 @@ export mutation postpone(edit db: State, edit tx: Tx, seen: Seen<Deadline>, clos
   db.campaigns.put(seen.value.id, Campaign { ..campaign, stage: :open(later) })
 }
 
-export mutation close_now(edit db: State, edit tx: Tx, seen: Seen<Deadline>) {
+// `stated` is the allowance that its creator was told of.
+export mutation close_now(
+  user: User,
+  edit db: State,
+  edit tx: Tx,
+  seen: Seen<Deadline>,
+  // allow(unchecked-edit): a tab that's open from before allowances tells of none.
+  stated: Seen<Allowance> = Seen.of(0),
+) {
   claim if succeeds { db.campaigns.row(seen.value.id)?.stage is some(:decided(_)) }
 
   campaign = own_open_campaign(db, tx, seen)
+  stated.check_unchanged(access.own_allowance(db, user, seen.value.id), allowance_changed)
   closing.close(edit db, edit tx, seen.value.id, campaign, tx.now)
 }
 

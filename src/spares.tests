@@ -1,5 +1,5 @@
 // What people see of a campaign whose count had an allowance to spend.
-import calls { Edit }
+import calls { Edit, Seen }
 import tasks
 import test_tabs { BrowserTab, css, open_tab }
 import server/scenarios { TestClient, checkpoint, kill, start, wait }
@@ -133,5 +133,49 @@ test "a change that races the closing counts just if its creator was told yes" {
       wait(5s)
       expect order_of(id).backers == if is_saved { [8, 5] } else { [0, 5] }
     })
+  })
+}
+
+test "the question before closing early states the allowance" with test_tabs {
+  play(() => {
+    ann = joined("ann")
+    id = launched(ann, offer: lantern())
+    _ = backed_by(id, eight_and_five)
+    allow(ann, id, 2)
+    kill()
+    start([])
+    tab = ann.open_tab("/campaigns/{id}")
+    tab.click("Close now")
+    expect tab.has_text(css("dialog"), "with your allowance of 2 spares,")
+    tab.click("Cancel")
+
+    // It's the saved one that counts, and not what has only been typed.
+    tab.type("Allowance", "3")
+    tab.click("Save allowance")
+    tab.type("Allowance", "1")
+    tab.click("Close now")
+    expect tab.has_text(css("dialog"), "with your allowance of 3 spares,")
+    tab.click("Close and count")
+    expect tab.is_visible("Order 15 units in 2 versions")
+  })
+}
+
+test "a campaign isn't closed early with another allowance than the question stated"
+    with test_tabs {
+  play(() => {
+    ann = joined("ann")
+    id = launched(ann)
+    tab = ann.open_tab("/campaigns/{id}")
+    tab.click("Close now")
+    allow(ann, id, 50)
+    wait(each(0s, 15s))
+    tab.click("Close and count")
+    expect ann.send(Server.running.close_now(deadline_of(id))) fails e
+      and e.code == "changed_elsewhere"
+    wait(15s)
+    tab.click("Close now")
+    expect tab.has_text(css("dialog"), "with your allowance of 50 spares,")
+    tab.click("Close and count")
+    expect tab.is_visible("Nothing reached its minimum")
   })
 }

@@ -67,9 +67,10 @@ view CampaignScreen(id: Text) at "/campaigns/{id}" in Layout {
 view Panel(page: CampaignPage, ranking: [Size]) {
   match page.listing.phase {
     :draft => <DraftPanel listing={page.listing}/>
-    :open(closes_at) if page.part is :creator => <RunningPanel
+    :open(closes_at) if page.allowance is some(allowance) => <RunningPanel
       listing={page.listing}
       closes_at={closes_at}
+      allowance={allowance}
     />
     :open(_) => <VisitorPanel/>
     :called_off(ending) => <div class="card stack">

@@ -5,19 +5,21 @@ import icons { Icon }
 import locale
 import widgets/dialog
 import widgets/toasts
+import ../../share/rescue { Allowance }
 import ../../src/campaigns { Listing }
 import ../../src/running { Deadline }
 import ./layout { Field }
 import ./words
 
-pub view RunningPanel(listing: Listing, closes_at: Moment) {
+pub view RunningPanel(listing: Listing, closes_at: Moment, allowance: Allowance) {
   live decision = calls.deciding_on(Deadline { id: listing.id, closes_at })
+  live spending = calls.deciding_on(allowance)
   var is_postponing = false
 
   fn close_now() {
-    detail = "It has {words.backers(listing.backer_count)}. Their rankings will lock and be counted at once, and this can't be undone."
+    detail = "It has {words.backers(listing.backer_count)}. Their rankings will lock and be counted at once, with your allowance of {words.spares(allowance)}, and this can't be undone."
     if await dialog.confirm("Close it early?", detail: detail, accept: "Close and count") {
-      await Server.running.close_now(@decision.seen)
+      await Server.running.close_now(@decision.seen, stated: @spending.seen)
     }
   }
 
