@@ -63,7 +63,7 @@ test "the order, the spreadsheets and the mail count spares as units, but not as
 
     visitor = open_tab("/campaigns/{id}")
     expect visitor.texts(css(".made .badge")) == ["10 made", "5 made"]
-    expect visitor.texts(css(".made small")) == ["including 2 spares"]
+    expect visitor.texts(css(".made small")) == ["incl. 2 spares"]
     expect backers[0].open_tab("/campaigns/{id}").is_visible("You're getting Ember")
     for number in 0..8 {
       mails = since.outgoing_calls("MAIL backer{number}@example.com")

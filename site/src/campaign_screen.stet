@@ -97,7 +97,7 @@ view Panel(page: CampaignPage, ranking: [Size]) {
 view HowItWasDecided() {
   <h2 class="later">"How it was decided"</h2>
   <p class="muted">
-    "The version that was furthest short was dropped, until all that were left met their minimums. The rounds could give away people's rankings, so they aren't shown. "
+    "The version that was furthest short was dropped, until all that were left met their minimums. If the creator allowed spare units, those could then rescue a dropped version. The rounds and rescues could give away people's rankings, so they aren't shown. "
     <a href="/how-it-works">"See an example"</a>
   </p>
 }
@@ -106,7 +106,7 @@ view VisitorPanel() {
   <div class="card stack">
     <h2>"Want one?"</h2>
     <p class="muted">
-      "Rank the versions that you'd accept, in private. You'll get the highest one that reaches its factory minimum."
+      "Rank the versions that you'd accept, in private. You'll get the highest one that's made."
     </p>
     <SignInButton class="primary">"Sign in to rank them"</SignInButton>
   </div>

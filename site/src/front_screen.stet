@@ -12,7 +12,7 @@ view FrontScreen(shelf: Shelf = :open, after: Text = "") at "/" in Layout {
     <div class="hero">
       <h1>"Which editions get made?"</h1>
       <p>
-        "A factory only makes a version in a minimum run. Rank the ones that you'd accept, and if your favorite falls short, you move on to your next."
+        "A factory only makes a version in a minimum run. Rank the ones that you'd accept, and if your favorite isn't made, you move on to your next."
       </p>
       <a class="button primary" href="/new">"Start a campaign"</a>
     </div>

@@ -1,6 +1,7 @@
 // Explains the count with a made-up campaign. It runs the same code as a real closing does.
 import ../../share/count
 import ../../share/offer { Minimum, Version }
+import ../../share/rescue { Allowance }
 import ./layout { Layout }
 import ./rounds { Rounds }
 import ./swatches { Swatch }
@@ -19,6 +20,7 @@ data Crowd { size: Size, ranking: List<Size> }
 
 const crowds: List<Crowd> = [
   Crowd { size: 32, ranking: [0, 2] },
+  Crowd { size: 5, ranking: [0] },
   Crowd { size: 14, ranking: [1, 3] },
   Crowd { size: 27, ranking: [2, 0] },
   Crowd { size: 21, ranking: [3, 2] },
@@ -30,7 +32,11 @@ const rankings: List<List<Size>> = crowds.flat_map(crowd => List.filled(crowd.si
 
 view GuideScreen() at "/how-it-works" in Layout {
   var versions = stoves
-  live outcome = count.decide(@versions.map(version => version.minimum), rankings)
+  var allowance: Allowance = 0
+  var step = 0
+  live minimums = @versions.map(version => Size(version.minimum))
+  live outcome = count.decide(@minimums, rankings)
+  live rescued = rescue.spend(@allowance, @minimums, rankings, @outcome.order)
 
   <title>"How it works"</title>
   <main class="flow">
@@ -40,11 +46,13 @@ view GuideScreen() at "/how-it-works" in Layout {
       <hgroup>
         <h2>"Try it on a camping stove"</h2>
         <p>
-          "It has {rankings.size} imaginary backers. Step through the rounds, or change a minimum."
+          "It has {rankings.size} imaginary backers. Step through the rounds, change a minimum, or allow some spares to see a rescue."
         </p>
       </hgroup>
       <div class="with-panel">
-        <div class="stack"><Rounds versions={@versions} outcome={@outcome}/></div>
+        <div class="stack">
+          <Rounds versions={@versions} outcome={@outcome} rescued={@rescued} chosen={edit @step}/>
+        </div>
         <div class="card minimums">
           <h3>"Factory minimums"</h3>
           for position, version in @versions {
@@ -61,6 +69,20 @@ view GuideScreen() at "/how-it-works" in Layout {
               <output>"{version.minimum}"</output>
             </label>
           }
+          <h3>"Spare units"</h3>
+          <label>
+            <span>"Allowance"</span>
+            // An allowance changes none of the rounds, so this skips to the result.
+            <input
+              type="range"
+              aria-label="Allowance"
+              min="0"
+              max="20"
+              value={edit @allowance}
+              on.input={@step = Int.max_value()}
+            />
+            <output>"{@allowance}"</output>
+          </label>
         </div>
       </div>
     </section>
@@ -71,11 +93,32 @@ view GuideScreen() at "/how-it-works" in Layout {
       </hgroup>
       <ul class="list">
         for position, crowd in crowds key position {
-          <CrowdRow crowd={crowd} made={@outcome.order.standing}/>
+          <CrowdRow crowd={crowd} made={@rescued.order.standing}/>
         }
       </ul>
     </section>
+    <RescueRules/>
   </main>
+}
+
+view RescueRules() {
+  <section>
+    <h2>"How rescues work"</h2>
+    <ol class="rules">
+      <li>
+        "With an allowance of 0 there are none. Otherwise each version that isn't being made is tried, and every backer moves to their highest choice, so nobody is worse off."
+      </li>
+      <li>
+        "A version that's left with no backers isn't made. Any other that's short needs spares, to reach its minimum exactly."
+      </li>
+      <li>
+        "The rescue qualifies if the whole order's spares fit the allowance, at least one more backer gets a version, and it adds no more spares than it adds such backers. Those who only move up from a lower choice don't count."
+      </li>
+      <li>
+        "The one that adds the most backers is carried out. In a tie, it's the one that needs fewer spares, and then the one listed earlier. That repeats until none qualifies."
+      </li>
+    </ol>
+  </section>
 }
 
 view Steps() {
@@ -92,6 +135,12 @@ view Steps() {
       <h2>"The furthest short is dropped"</h2>
       <p>
         "Its backers move down their lists, and that repeats until all that are left meet their minimums. In a tie, the one with fewer backers goes, and then the one listed later."
+      </p>
+    </li>
+    <li>
+      <h2>"Spares can rescue a version"</h2>
+      <p>
+        "The creator may privately allow some spare units, to fill runs that are short. A dropped version can then come back, if that gives a version to backers who had none."
       </p>
     </li>
   </ol>

@@ -45,7 +45,7 @@ pub view OfferFields(edit offer: Draft<Offer>) {
     <hgroup>
       <h2>"Versions"</h2>
       <p>
-        "A minimum is the smallest run that your factory will make. Every version you add splits your backers further, and one that's dropped never comes back."
+        "A minimum is the smallest run that your factory will make. Every version you add splits your backers further, and one that's dropped only comes back if you allow spares to rescue it."
       </p>
     </hgroup>
     for i, _ in @offer.versions {

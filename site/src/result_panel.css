@@ -4,5 +4,5 @@ li { flex-wrap: nowrap; --swatch-size: 1.25rem }
 li > :global(*) { align-self: center }
 .place { min-width: 1.9rem; color: var(--muted-foreground) }
 .name { flex: 1; min-width: 0; overflow-wrap: anywhere }
-.made { flex: none; width: 6.5rem; text-align: end }
+.made { flex: none; min-width: 6rem; text-align: end }
 .made small { display: block }

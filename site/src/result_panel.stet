@@ -64,7 +64,7 @@ pub view MadeBadge(order: Tally, version: Size, minimum: Size) {
       spares = rescue.spares_for(order.backers[version], minimum)
       <span class="badge success">"{(order.backers[version] + spares).with_commas()} made"</span>
       if spares > 0 {
-        <small class="muted">"including {words.spares(spares)}"</small>
+        <small class="muted">"incl. {words.spares(spares)}"</small>
       }
     } else {
       <span class="badge">"Not made"</span>

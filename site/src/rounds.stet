@@ -1,23 +1,30 @@
-// Replays a count, a round at a time. Each version has a bar for its backers, and a mark at its
-// minimum.
+// Replays a count, a round or a rescue at a time. Each version has a bar for its backers, and a
+// mark at its minimum.
 import widgets/tabs
 import ../../share/count { Outcome, Round, Tally }
 import ../../share/offer { Version }
+import ../../share/rescue { Rescue, Rescued }
 import ./swatches { Paint }
 import ./words
 
-// The steps are the rounds, and then the result.
-pub view Rounds(versions: [Version], outcome: Outcome) {
-  var chosen = 0
-  live last = outcome.rounds.size
+// The steps are the rounds, then the rescues, and then the result. Each shows the tally that it
+// starts from.
+pub view Rounds(versions: [Version], outcome: Outcome, rescued: Rescued, edit chosen: Int) {
+  live tallies = outcome.rounds.map(round => copy round.tally)
+    + [outcome.order]
+    + rescued.rescues.map(it => copy it.order)
+  live last = @tallies.size - 1
   live step = min(@chosen, @last)
-  live tally = outcome.rounds.get(@step)?.tally else outcome.order
+  live tally = @tallies[@step]
+  live previous = @tallies.get(@step - 1)
   live dropping = outcome.rounds.get(@step)?.dropped
-  live previous = outcome.rounds.get(@step - 1)
+  live rescuing = rescued.rescues.get(@step - outcome.rounds.size)
 
   // Every step has the same scale, so that a bar only grows when it gains backers.
-  live scale =
-    max(versions.map(version => version.minimum).max() else 1, outcome.order.backers.max() else 1)
+  live scale = max(
+    versions.map(version => version.minimum).max() else 1,
+    @tallies.flat_map(it => copy it.backers).max() else 1,
+  )
 
   <tabs.Tabs
     id="rounds"
@@ -27,13 +34,26 @@ pub view Rounds(versions: [Version], outcome: Outcome) {
     on.select={@chosen = value}
   >
     view label(number) {
-      if number == @last { "Result" } else { "Round {number + 1}" }
+      if number == @last {
+        "Result"
+      } else if number < outcome.rounds.size {
+        "Round {number + 1}"
+      } else {
+        "Rescue {number + 1 - outcome.rounds.size}"
+      }
     }
   </tabs.Tabs>
   <tabs.Panel id="rounds" class="stack">
     <p class="story">
-      if @previous is some(round) { "{what_moved(versions, round, @tally)} " }
-      {what_happens(versions, @tally, @dropping)}
+      if outcome.rounds.get(@step - 1) is some(round) { "{what_moved(versions, round, @tally)} " }
+      if rescued.rescues.get(@step - 1 - outcome.rounds.size) is some(done) {
+        "{versions[done.version].name} has been rescued. "
+      }
+      if @rescuing is some(next) {
+        {why_rescued(versions, @tally, next)}
+      } else {
+        {what_happens(versions, @tally, @dropping)}
+      }
     </p>
     <ul class="bars">
       for position, version in versions key position {
@@ -41,10 +61,11 @@ pub view Rounds(versions: [Version], outcome: Outcome) {
         <Bar
           version={version}
           count={count}
-          gained={max(0, count - (@previous?.tally.backers.get(position) else count))}
+          gained={max(0, count - (@previous?.backers.get(position) else count))}
           scale={@scale}
           is_standing={@tally.standing.has(position)}
           is_dropping={@dropping == position}
+          is_order={@dropping is none}
         />
       }
     </ul>
@@ -58,6 +79,7 @@ view Bar(
   scale: Int,
   is_standing: Bool,
   is_dropping: Bool,
+  is_order: Bool,
 ) {
   <li class.out={not is_standing}>
     <span class="name">{version.name}</span>
@@ -76,6 +98,8 @@ view Bar(
         "Dropped"
       } else if count >= version.minimum {
         <span class="status success">"Met"</span>
+      } else if is_order {
+        <span class="status success">{words.spares(version.minimum - count)}</span>
       } else {
         <span class="status" class.danger={is_dropping}>
           "{(version.minimum - count).with_commas()} short"
@@ -117,5 +141,19 @@ fn what_happens(versions: [Version], tally: Tally, dropping: Size?) -> Text {
   }
 
   if tally.standing.is_empty() { return "No version is left, so nothing is made." }
-  "Every version that's left has met its minimum, and is made."
+  spares = spares_in(versions, tally)
+  if spares == 0 {
+    return "Every version that's left has met its minimum, and is made."
+  }
+
+  "With {words.spares(spares)}, every version that's left meets its minimum, and is made."
+}
+
+fn why_rescued(versions: [Version], tally: Tally, next: Rescue) -> Text {
+  added = next.order.backers.sum() - tally.backers.sum()
+  "{versions[next.version].name} can be rescued: that gives a version to {words.backers(added)} who had none, and the order then needs {words.spares(spares_in(versions, next.order))}."
+}
+
+fn spares_in(versions: [Version], order: Tally) -> Int {
+  rescue.spares_in(order, versions.map(version => version.minimum))
 }
