@@ -1,11 +1,12 @@
 // Plays generated steps against both the server and a plain model of NOTES.md. The proved rules
 // would all hold of a server that refused everything, so this also expects each fair step to work.
-import calls { Seen }
+import calls { Edit, Seen }
 import test_tabs { css }
 import server/scenarios { Checkpoint, TestClient, anonymous, checkpoint, kill, start, wait }
-import ../share/count { count_by_hand }
 import ../share/ranking { Ranking }
+import ../share/rescue { rescue_by_hand }
 import ./account { joined, signed_in }
+import ./allowances
 import ./announcements { only_mail_to }
 import ./campaigns
 import ./main { play }
@@ -23,6 +24,7 @@ type Choice = Int where 0 <= it <= 2
 type Step =
   | rank(Person, first: Choice, then: [Choice; 2])
   | withdraw(Person)
+  | allow(Person, spares: Choice)
   | postpone(Person)
   | close_now(Person)
   | call_off(Person)
@@ -41,6 +43,7 @@ const minimums: List<Size> = [2, 1, 2]
 data Model {
   rankings: List<List<Size>>,
   closes_at: Moment,
+  allowance: Int = 0,
   fate: Fate = :open,
   is_taken_down: Bool = false,
 }
@@ -69,12 +72,19 @@ fn take_step(edit model: Model, step: Step, edit people: List<TestClient>, id: S
         people[Int(who)].post_call(Server.rankings.withdraw(id, Seen.of(model.rankings[Int(who)])))
       if is_accepted(reply, is_open and who is not :ann) { model.rankings[Int(who)].clear() }
     }
+    :allow(who, spares) => {
+      reply =
+        people[Int(who)].post_call(Server.allowances.set(id, Edit.of(model.allowance, spares)))
+      if is_accepted(reply, is_open and who is :ann) { model.allowance = spares }
+    }
     :postpone(who) => {
       reply = people[Int(who)].post_call(Server.running.postpone(deadline, model.closes_at + 1h))
       if is_accepted(reply, is_open and who is :ann) { model.closes_at += 1h }
     }
     :close_now(who) => {
-      reply = people[Int(who)].post_call(Server.running.close_now(deadline))
+      reply = people[Int(who)].post_call(
+        Server.running.close_now(deadline, stated: Seen.of(model.allowance))
+      )
       if is_accepted(reply, is_open and who is :ann) { model.fate = :counted }
     }
     :call_off(who) => {
@@ -122,15 +132,19 @@ fn expect_who_sees_it(model: Model, people: [TestClient], id: Str) {
   _ = is_accepted(anonymous().post_call(Server.campaigns.get(id)), is_public)
   for who in Person.all {
     may_see = is_public or who is :ann or not model.rankings[Int(who)].is_empty()
-    _ = is_accepted(people[Int(who)].post_call(Server.campaigns.get(id)), may_see)
+    if is_accepted(people[Int(who)].post_call(Server.campaigns.get(id)), may_see) {
+      shown = people[Int(who)].send(Server.campaigns.get(id)).allowance
+      expect if who is :ann { shown == model.allowance } else { shown is none }
+    }
   }
 }
 
 fn expect_the_order(model: Model, people: [TestClient], id: Str, since: Checkpoint) {
-  piles = count_by_hand(minimums, model.rankings)
+  piles = rescue_by_hand(minimums, model.rankings, model.allowance)
   var lines = List<(Text, Int)>(), recipients = List<(Text, Text)>()
   for position, version in stove().versions {
-    if not piles[position].is_empty() { lines.push((version.name, piles[position].size)) }
+    backers = piles[position].size
+    if backers > 0 { lines.push((version.name, max(backers, minimums[position]))) }
     for who in Person.all {
       if piles[position].has(model.rankings[Int(who)]) { recipients.push((who.name, version.name)) }
     }
@@ -140,6 +154,7 @@ fn expect_the_order(model: Model, people: [TestClient], id: Str, since: Checkpoi
   order = creator.send(Server.orders.get(id))
   expect order.lines.map(line => (Text(line.version.name), line.quantity)) == lines
   expect order.recipients.map(it => (copy it.name, copy it.version)).sorted() == recipients.sorted()
+  expect order.lines.sum(line => line.spares) == lines.sum(line => line.1) - recipients.size
   expect sheet_rows(creator, id, "order.csv").map(row => cells_at(row, 1, 4))
     == lines.map(((name, quantity)) => (copy name, "{quantity}"))
   expect sheet_rows(creator, id, "backers.csv").map(row => cells_at(row, 0, 2)).sorted()
@@ -159,8 +174,11 @@ fn cells_at(row: Str, first: Size, second: Size) -> (Text, Text) {
   (Text(cells[first]), Text(cells[second]))
 }
 
-test "the server agrees with a plain model" (opening: [[Choice; 3]; 3], steps: Steps)
-    with scenarios, test_tabs {
+test "the server agrees with a plain model" (
+  opening: [[Choice; 3]; 3],
+  allowance: Choice,
+  steps: Steps,
+) with scenarios, test_tabs {
   set_time_limit(5m)
   play(() => {
     var people = Person.all.map(who => joined(who.name))
@@ -173,7 +191,7 @@ test "the server agrees with a plain model" (opening: [[Choice; 3]; 3], steps: S
       closes_at: deadline_of(id).value.closes_at,
     }
 
-    // Few generated runs would have enough backers without these.
+    // Few generated runs would have enough backers, or an allowance, without these.
     for number, choices in opening {
       take_step(
         edit model,
@@ -183,6 +201,7 @@ test "the server agrees with a plain model" (opening: [[Choice; 3]; 3], steps: S
       )
     }
 
+    take_step(edit model, :allow(:ann, allowance), edit people, id)
     for step in steps {
       take_step(edit model, step, edit people, id)
       expect_who_sees_it(model, people, id)

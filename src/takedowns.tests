@@ -31,6 +31,18 @@ test "staff can take down spam that was closed at once" {
   })
 }
 
+test "a creator may copy a campaign that's taken down, and staff may put back their own" {
+  play(() => {
+    (clerk, _) = invited("clerk", :staff)
+    id = launched(clerk)
+    signed_in("admin").send(Server.takedowns.take_down(id, "Spam"))
+    copied = clerk.send(Server.campaigns.get(clerk.send(Server.drafts.run_again(id)))).listing
+    expect copied.offer == stove() and copied.takedown is none
+    put_it_back(clerk, id, "Spam")
+    expect anonymous().send(Server.campaigns.get(id)).listing.takedown is none
+  })
+}
+
 test "an open campaign that's taken down is called off, and stays so when it's put back" {
   play(() => {
     (id, bo, di, admin) = (launched(joined("eve")), joined("bo"), joined("di"), signed_in("admin"))

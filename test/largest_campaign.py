@@ -1,7 +1,7 @@
 #!/usr/bin/env python3
 """Runs the largest offer through the built server, with backers who all save at once.
 
-The server is killed before closing, and the order is compared with a count that's made here.
+The server is killed before closing, and the order is compared with a count and rescues made here.
 Its creator is then disabled, with as many of those offers open as an account may have.
 """
 import json
@@ -18,6 +18,7 @@ from pathlib import Path
 
 URL, LOG = os.environ["URL"], Path("server.log")
 VERSION_COUNT, BACKER_COUNT, CAMPAIGN_COUNT = 24, 200, 500
+ALLOWANCE = 1_000_000
 PASSWORD = "a long enough password"
 
 
@@ -81,6 +82,24 @@ def count(minimums, rankings):
         standing.remove(max(gaps)[2])
 
 
+def rescue(minimums, rankings, given):
+    """Returns the version that each backer gets once the allowance has been spent."""
+
+    def spares(given):
+        return sum(max(0, minimums[version] - given.count(version)) for version in set(given) - {None})
+
+    while True:
+        made, qualifying = set(given) - {None}, []
+        for version in set(range(len(minimums))) - made:
+            trial = [next((choice for choice in ranking if choice in made | {version}), None) for ranking in rankings]
+            added = given.count(None) - trial.count(None)
+            if spares(trial) <= ALLOWANCE and added >= max(1, spares(trial) - spares(given)):
+                qualifying.append((-added, spares(trial), version, trial))
+        if not qualifying:
+            return given
+        given = min(qualifying)[3]
+
+
 def launch(creator, offer):
     id = creator.call("drafts/create", offer=offer)
     closes_at = (datetime.now(timezone.utc) + timedelta(days=1)).strftime("%Y-%m-%dT%H:%M:%SZ")
@@ -104,13 +123,16 @@ def stop_everything(creator, offer, counted_id):
 def main():
     dice = random.Random(1)
     minimums = [dice.randint(8, 30) for _ in range(VERSION_COUNT)]
-    rankings = [dice.sample(range(VERSION_COUNT), dice.randint(1, VERSION_COUNT)) for _ in range(BACKER_COUNT)]
+    # Half of them list just one version, or there would be few to rescue.
+    sizes = [dice.choice([1, dice.randint(1, VERSION_COUNT)]) for _ in range(BACKER_COUNT)]
+    rankings = [dice.sample(range(VERSION_COUNT), size) for size in sizes]
     server = start_server()
     try:
         wait_until_ready()
         people = [Person(f"person{number}").join() for number in range(BACKER_COUNT + 1)]
         creator, *backers = [person.confirm() for person in people]
         deadline = launch(creator, largest_offer(minimums))
+        creator.call("allowances/set", id=deadline["id"], change=dict(was=0, now=ALLOWANCE))
 
         def save(backer, ranking):
             backer.call("rankings/save", id=deadline["id"], seen=[], ranking=ranking)
@@ -122,19 +144,20 @@ def main():
         server.wait()
         server = start_server()
         wait_until_ready()
-        creator.call("running/close_now", seen=deadline)
+        creator.call("running/close_now", seen=deadline, stated=ALLOWANCE)
         order = creator.call("orders/get", id=deadline["id"])
         stop_everything(creator, largest_offer(minimums), deadline["id"])
     finally:
         server.kill()
         server.wait()
 
-    given = count(minimums, rankings)
+    given = rescue(minimums, rankings, count(minimums, rankings))
     expected = {backer.email: version for backer, version in zip(backers, given) if version is not None}
     assert {it["email"]: int(it["version"][:2]) for it in order["recipients"]} == expected
     quantities = {line["version"]["id"]: line["quantity"] for line in order["lines"]}
-    assert quantities == {version: given.count(version) for version in expected.values()}
+    assert quantities == {version: max(given.count(version), minimums[version]) for version in expected.values()}
     assert 1 < len(quantities) < VERSION_COUNT
+    assert sum(line["spares"] > 0 for line in order["lines"]) > 1
 
 
 main()
