@@ -1,0 +1,43 @@
+// earlier_data/ is the data folder that the last release without allowances left. Ann had a counted
+// campaign there, and one that's open until December 2027. In each, Ember has 8 backers and a
+// minimum of 10, and Moss has 5 and a minimum of 5.
+import calls { Seen }
+import server/scenarios { anonymous, checkpoint }
+import ./account { mailed_code, signed_in }
+import ./main { play }
+import ./orders
+import ./reset
+import ./running { deadline_of }
+import ./samples { allow, allowance_of, shelved }
+
+const state_0: [u8] = embed "earlier_data/state.0"
+const state_1: [u8] = embed "earlier_data/state.1"
+const state_end: [u8] = embed "earlier_data/state.end"
+const state_repeats: [u8] = embed "earlier_data/state.repeats"
+
+fn lines_in(order: orders.Order) -> List<Text> {
+  order.lines.map(line => "{line.version.name} {line.backers}+{line.spares}={line.quantity}")
+}
+
+test "an earlier release's campaigns have an allowance of 0, and keep their orders" with scenarios {
+  files: [(Str, [u8])] = [
+    ("data/state.0", state_0),
+    ("data/state.1", state_1),
+    ("data/state.end", state_end),
+    ("data/state.repeats", state_repeats),
+  ]
+
+  play(files: files, () => {
+    // A scene can't check a password that a real server saved.
+    since = checkpoint()
+    anonymous().send(Server.reset.send_link("ann@example.com"))
+    _ = anonymous().send(Server.reset.set_password(mailed_code("ann", since), "a-password"))
+    (ann, counted, open) = (signed_in("ann"), shelved(:decided)[0], shelved(:open)[0])
+    expect lines_in(ann.send(Server.orders.get(counted))) == ["Moss 5+0=5"]
+    expect allowance_of(ann, counted) == 0 and allowance_of(ann, open) == 0
+
+    allow(ann, open, 2)
+    ann.send(Server.running.close_now(deadline_of(open), stated: Seen.of(2)))
+    expect lines_in(ann.send(Server.orders.get(open))) == ["Ember 8+2=10", "Moss 5+0=5"]
+  })
+}

@@ -1,0 +1,2 @@
+▀Й3└a⌡┌bеча/М
+cед╚з╔Ъ#╒#S©▌ДБ
