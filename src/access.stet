@@ -108,6 +108,9 @@ pub fn own_ranking(db: State, user: User, id: Str) -> List<Size> {
 
 // It's 0 unless this is the user's own campaign. As above, no caller can pass someone else.
 pub fn own_allowance(db: State, user: User, id: Str) -> Allowance {
+  claim result
+    == if db.allowances.row(id)?.owner == user.id { facts.allowance_in(db, id) } else { 0 }
+
   stored = db.allowances.get(id) else return 0
   stored.read(private_rows.read_as(user.id)) else 0
 }

@@ -4,6 +4,7 @@ import server/backend { Tx, User }
 import server/private_rows { Private }
 import ../share/rescue { Allowance }
 import ./access
+import ./facts
 import ./schedule
 import ./state { State }
 
@@ -14,6 +15,12 @@ export mutation set(
   id: Text,
   change: Edit<Allowance>,
 ) -> Allowance {
+  claim if succeeds { facts.allowance_in(db, id) == result }
+
+  // This is handed an allowance, so it mustn't leave a copy in a public row.
+  claim db.allowances.differs_only_at(old db.allowances, id)
+  claim identical(db.campaigns, old db.campaigns) and identical(db.names, old db.names)
+
   campaign = access.own_campaign(db, tx.user_id, id)
   if campaign.stage is not :draft and not schedule.is_open(campaign, tx.now) {
     fail calls.forbidden("This campaign has ended, and its allowance is locked.")

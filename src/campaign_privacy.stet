@@ -6,6 +6,7 @@ import server/backend { Now, Staff, Tx, User }
 import ../share/offer { Offer }
 import ../share/ranking { Ranking }
 import ../share/rescue { Allowance }
+import ./allowances
 import ./campaigns
 import ./drafts { DraftSeen }
 import ./orders
@@ -30,6 +31,7 @@ pub type RunningChange =
   | postpone(Seen<Deadline>, Moment)
   | close_now(Seen<Deadline>, Seen<Allowance>)
   | call_off(Reason)
+  | set_allowance(Edit<Allowance>)
 
 pub type RankingChange = save(Seen<List<Size>>, Ranking) | withdraw(Seen<List<Size>>)
 
@@ -131,6 +133,7 @@ pub fn running_hides_campaigns(
       running.close_now(user, edit rows, edit trial, seen, stated)
     }
     :call_off(reason) => running.call_off(edit rows, edit trial, id, reason)
+    :set_allowance(change) => _ = allowances.set(user, edit rows, edit trial, id, change)
   })
 }
 

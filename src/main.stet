@@ -14,6 +14,7 @@ import server/members
 import server/private_rows
 import server/saved_state
 import ./access
+import ./allowance_privacy
 import ./announcements
 import ./campaign_privacy
 import ./closing

@@ -1,12 +1,14 @@
 // Proves that replies don't depend on what their caller may not see. Each proof makes a call on the
 // saved rows, changes the secret, and makes the same call again. Nothing runs this code.
-import calls { Seen }
+import calls { Edit, Seen }
 import server/backend { Now, Staff, Tx, User }
 import server/private_rows { Private }
 import ../share/count { Tally }
 import ../share/offer { Offer }
 import ../share/ranking { Ranking }
+import ../share/rescue { Allowance }
 import ./access
+import ./allowances
 import ./announcements
 import ./campaigns { Shelf }
 import ./closing
@@ -63,6 +65,7 @@ pub type PublicCall = own_ranking(id: Text) | campaign(id: Text) | shelf(Shelf, 
 pub type MemberCall =
   | created
   | draft(id: Text)
+  | set_allowance(id: Text, Edit<Allowance>)
   | save(id: Text, Seen<List<Size>>, Ranking)
   | withdraw(id: Text, Seen<List<Size>>)
 
@@ -105,6 +108,12 @@ pub fn member_calls_hide_rankings(
   match call {
     :created => agree(db, changed, it => campaigns.created(user, it, tx.now))
     :draft(id) => agree(db, changed, it => drafts.get(user, it, id))
+    :set_allowance(id, change) => changes_agree(
+      db,
+      changed,
+      tx,
+      (rows, trial) => allowances.set(user, edit rows, edit trial, id, change),
+    )
     :save(id, seen, ranking) => changes_agree(
       db,
       changed,
@@ -235,8 +244,8 @@ spec fn changes_award(db: State, key: RankingKey, other: Ballot) -> Bool {
 }
 
 // The proofs above replace a ballot once the count has been saved, so they'd miss what the count
-// had copied out of it. This counts a campaign on two different sets of ballots. If both come to
-// the same order, they leave the same rows for everyone to read.
+// had copied out of it. This counts a campaign on two different sets of ballots and allowances. If
+// both come to the same order, they leave the same rows for everyone to read.
 pub fn count_hides_rankings(
   db: State,
   other: State,
@@ -249,10 +258,10 @@ pub fn count_hides_rankings(
 
   proof { unfold closing.close }
   first = counted(copy db, copy tx, id, campaign, closed_at)
-  second = counted(with_ballots_of(copy db, other), copy tx, id, campaign, closed_at)
-  second_but_for_ballots = with_ballots_of(copy second, first)
+  second = counted(with_secrets_of(copy db, other), copy tx, id, campaign, closed_at)
+  second_but_for_secrets = with_secrets_of(copy second, first)
   proof_only(
-    order_in(first, id) != order_in(second, id) or identical(first, second_but_for_ballots)
+    order_in(first, id) != order_in(second, id) or identical(first, second_but_for_secrets)
   )
 }
 
@@ -262,8 +271,9 @@ fn counted(take db: State, take tx: Tx, id: Str, campaign: Campaign, closed_at: 
   db
 }
 
-fn with_ballots_of(take db: State, other: State) -> State {
+fn with_secrets_of(take db: State, other: State) -> State {
   db.rankings = copy other.rankings
+  db.allowances = copy other.allowances
   db
 }
 

@@ -30,13 +30,18 @@ const crowds: List<Crowd> = [
 
 const rankings: List<List<Size>> = crowds.flat_map(crowd => List.filled(crowd.size, crowd.ranking))
 
+// This counts again, since a proof can't tell that two live values have the same minimums.
+fn rescued_with(allowance: Allowance, minimums: [Size]) -> rescue.Rescued {
+  rescue.spend(allowance, minimums, rankings, count.decide(minimums, rankings).order)
+}
+
 view GuideScreen() at "/how-it-works" in Layout {
   var versions = stoves
   var allowance: Allowance = 0
   var step = 0
   live minimums = @versions.map(version => Size(version.minimum))
   live outcome = count.decide(@minimums, rankings)
-  live rescued = rescue.spend(@allowance, @minimums, rankings, @outcome.order)
+  live rescued = rescued_with(@allowance, @minimums)
 
   <title>"How it works"</title>
   <main class="flow">
