@@ -1,6 +1,6 @@
 # Editions
 
-A factory will only make each version of a product in a minimum run. A creator lists the versions and their minimums, and backers privately rank those that they'd accept. At closing, the app drops the version that's furthest short, moves its backers down their lists, and repeats. The creator gets a factory order, and each backer sees their version or learns that none was made.
+A factory will only make each version of a product in a minimum run. A creator lists the versions and their minimums, and backers privately rank those that they'd accept. At closing, the app drops the version that's furthest short, moves its backers down their lists, and repeats. If the creator has allowed some spare units, it then spends those to rescue versions that fell short. The creator gets a factory order, and each backer sees their version or learns that none was made.
 
     stet run --watch    # serves it at http://127.0.0.1:8081, and prints the mail that it would send
     stet test           # runs the tests. With --scripts, it also tries the built server
@@ -8,19 +8,27 @@ A factory will only make each version of a product in a minimum run. A creator l
 
 It needs Node 22.15 or later. To try it, join with the code that's printed, start a campaign, and back it from a second account. "How it works" has an example that needs no account. [NOTES.md](NOTES.md) has the rules, and any open questions.
 
-A campaign is meant for up to 500,000 backers, though nothing stops more from backing it. With 1,000,000 the count is still made at the closing time, but the order is too large to open or download, and closing early fails.
+A campaign is meant for up to 500,000 backers, though nothing stops more from backing it. At that size, closing one with 24 versions and long rankings took about 2 seconds, or 3.6 with ten rescues. Before there were rescues, a review found that with 1,000,000 the count is still made at the closing time, but the order is too large to open or download, and closing early fails.
 
 ## What's proved
-Of the count (share/count.stet), for any minimums and any rankings:
-- Every version ordered meets its minimum, and the order has one unit for each backer who gets a version.
+Of the count before any rescue (share/count.stet), for any minimums and any rankings:
+- Every version that's left has as many backers as its minimum, and each backer who gets a version is counted once.
 - Nobody gets a version that they didn't list, or a lower choice or nothing when a higher one is being made.
 - A version is only left out by a round in which it's short, and no other that's left is further short. One that's the first choice of enough backers is always made.
 - Of two that are equally short, the one with fewer backers goes, and then the one that's listed later.
 - No version is in the order twice.
 - The count always ends, and never panics.
 
+Of the rescues that follow (share/rescue.stet), for any offer, rankings and allowance:
+- With an allowance of 0 there are none. Otherwise each one qualifies, and is the one that adds the most backers, then needs fewer spares, and then is listed earlier. They only stop when none qualifies.
+- Nobody is worse off than with an allowance of 0, and each backer gets their highest choice that's made.
+- Every version made has a backer, and none is in the order twice. One that's the first choice of enough backers is still made.
+- The spares never exceed the allowance, or the number of backers who'd have got nothing and now get a version.
+- They always end, and never panic.
+
 Of every mutation and job (`State.rules` and `State.invariants` in src/state.stet):
-- The order that's saved at closing is what that count gives for the campaign's own minimums and all of its rankings. It goes on matching them afterward.
+- The order that's saved at closing is what that count and its rescues give for the campaign's own minimums, all of its rankings and its allowance. Afterward it goes on matching the rankings, and its spares go on fitting the allowance.
+- Only its creator can change an allowance, and only in a draft or before the closing time of a campaign that's still open.
 - Only its backer can change a ranking, and only before closing. It lists only that campaign's versions. A creator can't back their own campaign.
 - What's offered never changes after launch, and once a campaign is counted or called off, nothing changes but whether it's taken down. No two of its versions have the very same name.
 - Only its creator can change a campaign, apart from the count at its closing time, and staff calling it off, taking it down or putting it back.
@@ -37,37 +45,39 @@ A ranking that's accepted is saved just as it was sent, with its backer's own ad
 
 Of the order that a creator is given (src/right_order.stet):
 - It's given to the campaign's creator once the count is saved, and refused to anyone else.
-- Each version that's made has one line. Its quantity meets the minimum, and is the number of backers who are listed as getting it.
+- Each version that's made has one line. Its quantity meets the minimum, and is its spares plus the backers who are listed as getting it, of whom there's at least one.
+- A line with spares is at exactly its minimum, and the lines' spares fit the allowance.
 - Each backer with a choice that's made is listed once, with the highest such choice and their own address. Nobody else is listed.
 
 After the count, a backer's mail begins with the highest of their choices that's being made, or says that none is (src/announcements.stet).
 
-Of what people are sent (src/privacy.stet and src/campaign_privacy.stet):
-- Replacing someone else's saved ranking makes no difference to any query about campaigns, to the reply when you save or withdraw your own or take a campaign down or put it back, or to the words of your result mail. That includes refusals. The one exception is that after the count, a creator learns the version that a backer gets, and their address.
-- A count adds nothing to the app's tables about the rankings but the order: any two sets of rankings that come to the same order leave the same campaigns and names.
+Of what people are sent (src/privacy.stet, src/campaign_privacy.stet and src/allowance_privacy.stet):
+- Replacing someone else's saved ranking makes no difference to any query about campaigns, to the reply when you save or withdraw your own, set an allowance, or take a campaign down or put it back, or to the words of your result mail. That includes refusals. The one exception is that after the count, a creator learns the version that a backer gets, and their address.
+- Changing the allowance of someone else's campaign makes no difference to any query that gives a campaign, a ranking or an order, to the reply when you set an allowance or close early, or to the words of your result mail. Setting one changes no campaign and no name.
+- A count adds nothing to the app's tables about the rankings or the allowance but the order: any two sets of them that come to the same order leave the same campaigns and names.
 - A call that names someone else's draft gets the same answer as if it weren't there.
 - If you aren't staff, its creator or one of its backers, a call that names a campaign that's taken down gets the same answer whatever its words, versions, backers, creator, result or reason.
 - The public lists have no draft, and nothing that's taken down. Your own lists have only the campaigns that you've created or are backing (src/campaigns.stet and src/rankings.stet).
 
-The compiler also checks which functions can look inside a saved ranking, and who may call those that take a user's id. src/main.stet has the lists. The function that gives a whole ranking takes the signed-in user, which no query can make up.
+The compiler also checks which functions can look inside a saved ranking or allowance, and who may call those that take a user's id. src/main.stet has the lists. The functions that give a whole ranking or an allowance take the signed-in user, which no query can make up.
 
 ### Where the proofs stop
-- They take the word of Stet's store and sign-in. They say nothing of a call that runs out of memory, or of how long one takes, and only the count's rule out a panic.
-- The privacy proofs cover the calls that those two files list, so a new export has to be added there. They don't cover what a change might put in a queued job, or what one other than saving or counting might copy out of a ranking. Nor do they cover what can be worked out from the order itself (NOTES.md has an example).
+- They take the word of Stet's store and sign-in. They say nothing of a call that runs out of memory, or of how long one takes, and only those of the count and its rescues rule out a panic.
+- The privacy proofs cover the calls that those three files list, so a new export has to be added there. They don't cover what a change might put in a queued job, or what one other than saving or counting might copy out of a ranking or an allowance. Nor do they cover what can be worked out from the order itself (NOTES.md has an example).
 - They end at the server's reply. The screens and the spreadsheets that are made from it are only tested.
 
 ## What's only checked or tested
 - **Checked at each change:** only staff can set someone else's name.
-- **Checked as a new release starts:** the orders that an earlier release saved meet their minimums and match their rankings. The proofs about a creator's order rest on that.
-- **Checked as a request is read:** a ranking lists at least one version and none twice, and an offer keeps to its limits.
-- **Tested in two worlds,** by playing a scene with two different secrets and comparing what everyone else is sent: that nothing which a change saves gives away a ranking, and that no route gives away a draft, or anything of a campaign that's taken down. The scenes have a campaign that's open, one that's called off, and ones that are counted, including one where a version has a single backer.
-- **Tested against a plain model,** with generated steps, crashes, disabled accounts and takedowns: that fair requests are accepted, who sees the campaign, and that it ends in the order that a count by hand gives. Each backer's mail, "What you're backing" and both spreadsheets have to agree with that count.
-- **Tested by examples:** that the count runs on time, even with 100,000 backers, that a campaign that's taken down as it closes is still counted, that a crash or a launch at the same moment leaves a disabled account nothing open, the number that staff are told before they disable someone, that each backer is mailed once, the limit on a day's changes, that names which differ only in case, spacing or invisible characters are refused, an order's sales and its backers' names, the screens, that a printed order fits the paper, the spreadsheets, and where each mail goes and the rest of what it says.
+- **Checked as a new release starts:** the orders that an earlier release saved match their rankings, and meet their minimums with no more spares than were allowed. The proofs about a creator's order rest on that.
+- **Checked as a request is read:** a ranking lists at least one version and none twice, and an offer and an allowance keep to their limits.
+- **Tested in two worlds,** by playing a scene with two different secrets and comparing what everyone else is sent: that nothing which a change saves gives away a ranking or an allowance, and that no route gives away a draft, or anything of a campaign that's taken down. The scenes have a campaign that's open, one that's called off, and ones that are counted, including one where a version has a single backer.
+- **Tested against a plain model,** with generated steps, allowances, crashes, disabled accounts and takedowns: that fair requests are accepted, who sees the campaign, and that it ends in the order that a count by hand gives. Each backer's mail, "What you're backing" and both spreadsheets have to agree with that count.
+- **Tested by examples:** that the count runs on time, even with 100,000 backers, that ten rescues work at that size, that the last release's data opens with its orders unchanged, that a copy's allowance is 0, that closing early is refused if the allowance isn't the one stated, that a campaign that's taken down as it closes is still counted, that a crash or a launch at the same moment leaves a disabled account nothing open, the number that staff are told before they disable someone, that each backer is mailed once, the limit on a day's changes, that names which differ only in case, spacing or invisible characters are refused, an order's sales and its backers' names, the screens, that a printed order fits the paper, the spreadsheets, and where each mail goes and the rest of what it says, such as the creator's units and spares.
 
 Nothing stops one person from backing with several email addresses, and whoever runs the server can read its files.
 
 ## Finding your way
-- share/ has the count, and the types that both sides use.
+- share/ has the count and its rescues, and the types that both sides use.
 - src/ is the server. Start at state.stet for the data and its rules, and access.stet for who may do what. facts.stet and validity.stet say what claims know of the saved rows. The .tests files are the tests.
 - site/src/ is the page, with a file for each screen or panel.
 

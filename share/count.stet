@@ -1,5 +1,6 @@
-// The count that decides which versions are made, and who gets which. A version goes by its
-// position in the campaign's list, and a ranking is a list of those, best first.
+// The count that decides which versions are made, and who gets which, before rescue.stet spends any
+// spares. A version goes by its position in the campaign's list, and a ranking is a list of those,
+// best first.
 
 // `standing` has the versions that haven't been dropped, and `backers[version]` is how many backers
 // like that one best of them.
@@ -7,7 +8,7 @@ pub data Tally { standing: List<Size>, backers: List<Size> }
 
 pub data Round { tally: Tally, dropped: Size }
 
-// `order` is the tally after the last round. What's still standing there is made. The rounds can
+// `order` is the tally after the last round. With no allowance, that's made. The rounds can
 // spell out a backer's ranking, so they're only shown for the made-up campaign in "How it works".
 pub data Outcome { rounds: List<Round>, order: Tally }
 

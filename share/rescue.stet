@@ -149,7 +149,8 @@ fn best_rescue(
 // `added` is how many more backers get a version, and `spares` is for the whole order.
 data Trial { rescue: Rescue, added: Int, spares: Int, added_spares: Int }
 
-// A version that's already being made moves nobody, so it never qualifies.
+// A version that's already being made moves nobody, so it never qualifies. `rankings` is only for
+// the claims.
 fn trial(
   version: Size,
   minimums: [Size],
