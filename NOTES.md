@@ -1,10 +1,10 @@
 # Notes
 
 ## Open questions
-1. **Should backers be told that a second choice can cost them their first?** A rescue only counts the
-   backers who'd otherwise get nothing. So nine who rank just Ember can have it rescued, where nine who
-   rank Ember and then Moss get Moss. That's the rule as it was given. "How it works" states it, but
-   the ballot still asks for every version that they'd be glad to get.
+1. **Should discarding reach a campaign that has closed or been called off?** The ticket says that the
+   account's rankings are deleted, but also that just one old rule changes. Rankings lock at closing,
+   and a campaign that has ended never changes, so those rules were kept: only rankings of open
+   campaigns go. A fake account that's found after closing stays in the order and the creator's list.
 
 ## Rules that must always hold
 The count
@@ -27,9 +27,14 @@ Allowances
 Rankings
 - Nobody sees a ranking but the backer who made it: not the creator, and not staff.
 - A count saves and shows only the order, and never its rounds or the rescues that it tried.
-- Only a backer can make, change or withdraw their own ranking, and they have one for each campaign.
+- Only a backer can make or edit their own ranking, and they have one for each campaign. It's only
+  removed when they withdraw it, or staff discard it.
+- Only staff can discard rankings, and only those of a disabled account that they may enable. No other
+  account's ranking changes.
+- Discarding tells staff nothing of what a ranking listed.
 - A ranking lists at least one of the campaign's versions, and none twice.
-- Rankings lock at the closing time, even if the count runs late.
+- Rankings lock at the closing time, even if the count runs late, and on a call-off. Staff can't
+  discard one that's locked.
 - A creator can't back their own campaign.
 
 Campaigns
@@ -55,12 +60,13 @@ Takedowns
 | Anyone signed in | Also back other people's campaigns, and create their own |
 | A backer | See their own ranking and their own result |
 | A creator | See and set their campaign's allowance. After closing, see the name, email address and version of each backer who gets one |
-| Staff and admins | Call off an open campaign, take down or put back any launched one, and manage accounts |
+| Staff and admins | Call off an open campaign, take down or put back any launched one, manage accounts, and discard the rankings of a disabled one that they may enable |
 
 ## Other rules that a user would notice
 - Each backer stands for one unit. Prices are shown, but the app takes no payments.
 - One account is one backer. ann+1@example.com is another account than ann@example.com, so one person
-  can back many times, and a creator can lift their own version over its minimum.
+  can back many times, and a creator can lift their own version over its minimum, unless staff disable
+  those accounts and discard their rankings before closing.
 - "Furthest short" is in units: 90 of 100 is further short than 2 of 10. Of two that are equally
   short, the one with fewer backers goes, and then the one that the creator listed later.
 - A dropped version only comes back by a rescue. So with an allowance of 0 it stays out, even if it's
@@ -74,6 +80,9 @@ Takedowns
   allowance, at least one more backer gets a version, and it adds no more spares than such backers.
 - Of the rescues that qualify, the one that adds the most backers is carried out. In a tie it's the one
   whose whole order needs fewer spares, and then the one listed earlier. That repeats until none does.
+- A rescue only counts the backers who'd otherwise get nothing, so a second choice can cost a backer
+  their first. The ballot doesn't warn of that, and asks for every version that they'd be glad to get,
+  since cutting a ranking short loses a backer their version far more often than it wins their first.
 - A version's quantity is its backers plus its spares, and anyone who sees the result sees both the
   quantity and the spares. Sales and the list of backers leave spares out. The factory's spreadsheet
   and the printed order have them in their quantities, and don't tell them apart.
@@ -108,8 +117,15 @@ Takedowns
 - Disabling an account calls off its open campaigns, as by staff, with the reason "Its creator's
   account was disabled." If there are any, the People screen first asks, and says how many. One that's
   launched while it asks is called off too. Enabling the account reopens none.
-- A disabled account's drafts and ended campaigns stay, and its rankings still count. A campaign of
-  theirs whose closing time has come is counted.
+- A disabled account's drafts and ended campaigns stay, and its rankings count unless staff discard
+  them. A campaign of theirs whose closing time has come is counted.
+- "Discard rankings", on the People screen, deletes a disabled account's rankings of open campaigns, all
+  at once. It's then no longer a backer of those, so it gets no version and none of their mail. Nobody
+  is mailed about it. Enabling the account brings none back, though it can back those campaigns again.
+- Discarding asks first, and says how many rankings will go, or that there are none. It names no
+  campaign, and doesn't count those that are locked. If the number has changed by the time that staff
+  agree, nothing is discarded. Only someone who may discard them is told the number.
+- Staff may discard a ranking of a campaign that they created themselves.
 - On a server whose memory is nearly full, disabling someone with many large open campaigns can be
   refused, and then nothing changes. Staff can stop those one at a time first.
 - If an earlier release disabled an account, its campaigns stay open until staff stop them.
