@@ -1,7 +1,9 @@
 // What each rule in `State.rules` asks of one row. A row is none before it's added, and after it's
 // removed. A mutation's code mustn't call these, so that a slip in it can't be shared by its rule.
+import server/members { Member }
 import ../share/count { Tally }
 import ../share/offer { Offer }
+import ./roles { Role }
 import ./state { Campaign, Stage }
 
 pub fn is_creators_change(before: Campaign?, after: Campaign?, user_id: Str) -> Bool {
@@ -49,6 +51,14 @@ pub fn takes_rankings(campaign: Campaign?, backer_id: Str, now: Moment) -> Bool 
   campaign?.stage is some(:open(closes_at))
     and now < closes_at
     and campaign?.creator_id != backer_id
+}
+
+// Whether someone of this rank may remove the rankings of an account that isn't their own.
+pub fn may_discard(rank: Int, account: Member?) -> Bool {
+  backer = account else return false
+  backer.disabled
+    and rank >= Role.staff.rank()
+    and (backer.role < rank or (backer.role == rank and rank >= Role.admin.rank()))
 }
 
 pub fn lists_only_its_versions(saved: Campaign?, ranking: [Size]) -> Bool {

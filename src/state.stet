@@ -173,14 +173,18 @@ pub State is saved_state.Stored {
     proved require kept_stages
 
     only_own = rankings.all_changes(before.rankings, (key, _, saved) => {
-      key.1 == tx.user_id and (saved is none or saved?.owner == tx.user_id)
+      if key.1 == tx.user_id { return saved is none or saved?.owner == tx.user_id }
+      saved is none and row_rules.may_discard(tx.role, tx.members.get(key.1))
     })
 
-    kept_owners = tx.keeps_rule("only its backer can change a ranking", only_own)
+    kept_owners = tx.keeps_rule(
+      "only its backer can change a ranking, though staff can discard a disabled account's",
+      only_own,
+    )
     proved require kept_owners
 
     in_time = rankings.all_changes(before.rankings, (key, _, _) => {
-      row_rules.takes_rankings(campaigns.get(key.0), tx.user_id, tx.now)
+      row_rules.takes_rankings(campaigns.get(key.0), key.1, tx.now)
     })
 
     kept_locks = tx.keeps_rule("rankings lock at closing, and a creator has none", in_time)

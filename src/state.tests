@@ -113,6 +113,66 @@ test "rankings lock at closing, and a creator has none" {
   expect not is_allowed("ann", db => put_ranking(edit db, "open", "ann", [2]))
 }
 
+// As `is_allowed`, once a new account backs the campaigns that are open, counted and taken down.
+// The edit is given that account's id.
+fn may_do_to_account(
+  user_id: Str,
+  role: Role,
+  its_role: Role = :member,
+  is_disabled: Bool = true,
+  now: Moment = in_time,
+  make_edit: fn(edit State, Str),
+) -> Bool {
+  var before = sample_state(), tx = saved_state.fake_tx(user_id, now, role.rank())
+  id = copy members.add_account(edit tx, "fay@example.com", members.no_password(), database).id
+  members.set_role(edit tx, id, its_role.rank(), members.allowed_by_app(), database)
+  if is_disabled {
+    members.disable(edit tx, id, members.allowed_by_app(), database)
+  }
+
+  for campaign_id in ["open", "decided", "taken down"] {
+    put_ranking(edit before, campaign_id, id, [0])
+  }
+
+  var after = copy before
+  make_edit(edit after, id)
+  saved_state.run_rules(before, after, edit tx)
+  tx.broken_rule is none
+}
+
+test "staff can discard the ranking of a disabled account that they may enable" {
+  (role, its_role) =
+    (each(Role.member, Role.staff, Role.admin), each(Role.member, Role.staff, Role.admin))
+  (user, is_disabled) = (each("sam", "ann"), each(false, true))
+  allowed = may_do_to_account(
+    user,
+    role,
+    its_role: its_role,
+    is_disabled: is_disabled,
+    (db, id) => { db.rankings.remove(("open", id)) },
+  )
+
+  expect allowed == (is_disabled and (role is :admin or (role is :staff and its_role is :member)))
+}
+
+test "staff can't make or edit a disabled account's ranking, or discard another's with it" {
+  expect not may_do_to_account("sam", :admin, (db, id) => put_ranking(edit db, "open", id, [1]))
+  expect not may_do_to_account("sam", :admin, (db, id) => put_ranking(edit db, "2 for Moss", id, [
+    1,
+  ]))
+  expect not may_do_to_account("sam", :admin, (db, id) => {
+    db.rankings.remove(("open", id))
+    db.rankings.remove(("open", "bo"))
+  })
+}
+
+test "staff can't discard a ranking that's locked" {
+  (campaign_id, now) = each(("open", closing_time), ("decided", in_time), ("taken down", in_time))
+  expect not may_do_to_account("sam", :admin, now: now, (db, id) => {
+    db.rankings.remove((campaign_id, id))
+  })
+}
+
 test "a ranking only lists its campaign's versions" {
   expect not is_allowed("bo", db => put_ranking(edit db, "open", "bo", [2, 3]))
 }
