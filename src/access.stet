@@ -2,12 +2,14 @@
 // test the user themselves.
 import calls
 import server/backend { User }
+import server/members { Member }
 import server/private_rows
 import ../share/count
 import ../share/rescue { Allowance }
 import ./facts
 import ./roles { Role }
-import ./state { Campaign, State }
+import ./schedule
+import ./state { Campaign, RankingKey, State }
 
 // What someone is to a campaign.
 pub type Part = visitor | member | creator
@@ -104,6 +106,33 @@ pub fn own_ranking(db: State, user: User, id: Str) -> List<Size> {
 
   stored = db.rankings.get((id, user.id)) else return []
   stored.read(private_rows.read_as(user.id))?.ranking else []
+}
+
+// Whether one of the staff may disable or enable this account.
+pub fn may_change_account(staff_id: Str, rank: Int, account: Member) -> Bool {
+  account.role < rank
+    or (account.role == rank and rank >= Role.admin.rank() and account.id != staff_id)
+}
+
+// The account's rankings that would go if one of the staff discarded them now. Those that are locked
+// stay, or an order could disagree with its campaign's rankings.
+pub fn rankings_to_discard(
+  db: State,
+  staff_id: Str,
+  rank: Int,
+  id: Str,
+  account: Member?,
+  now: Moment,
+) -> List<RankingKey> {
+  backer = account else fail calls.not_found()
+  if not may_change_account(staff_id, rank, backer) {
+    fail calls.forbidden("Only someone who may enable this account can discard its rankings.")
+  }
+
+  if not backer.disabled { fail calls.forbidden("This account isn't disabled.") }
+  db.rankings.all_with_key(it => it.backer, id).keys().filter(key => {
+    db.campaigns.get(key.0) is some(campaign) and schedule.is_open(campaign, now)
+  })
 }
 
 // It's 0 unless this is the user's own campaign. As above, no caller can pass someone else.

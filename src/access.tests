@@ -278,6 +278,7 @@ test "only staff can tell the email address of a member who backs nothing" with 
 const only_for_admins = """
   /_calls/people/* except /_calls/people/list /_calls/people/invite /_calls/people/withdraw
   /_calls/people/set_disabled /_calls/people/open_campaign_count
+  /_calls/people/discard_count /_calls/people/discard_rankings
   """
 
 // This is called for each of two users, on one server. If the test can't make an export work, it

@@ -4,9 +4,11 @@
 //
 // Nothing here sets a password or an address, since whoever can do that can sign in as anyone, and
 // read what's private to them. People choose their own passwords, by a link that's mailed to them.
+import calls { Seen }
 import server/backend { After, Now, Staff, Tx }
 import server/members
 import server/password_reset
+import ./access
 import ./account
 import ./account { UserName }
 import ./account_mail
@@ -47,8 +49,7 @@ export query list(staff: Staff) -> List<Person> {
     role: roles.with_rank(member.role),
     is_invited: member.invited,
     is_disabled: member.disabled,
-    may_change: member.role < staff.role
-      or (member.role == staff.role and staff.role >= Role.admin.rank() and member.id != staff.id),
+    may_change: access.may_change_account(staff.id, staff.role, member),
   })
 }
 
@@ -161,4 +162,25 @@ spec fn is_called_off_if_open(before: Campaign?, after: Campaign?, now: Moment) 
   } else {
     after == before
   }
+}
+
+// How many of this account's rankings would go if they were discarded now.
+export query discard_count(staff: Staff, now: Now, id: Text) -> Int {
+  (db, account) = (database.state(), database.members().get(id))
+  access.rankings_to_discard(db, staff.id, staff.role, id, account, now).size
+}
+
+const count_changed = "The number of their rankings has changed, so none was discarded. Try again."
+
+// `stated` is how many the staff were told would go.
+export mutation discard_rankings(
+  _: Staff,
+  edit db: State,
+  edit tx: Tx,
+  id: Text,
+  stated: Seen<Int>,
+) {
+  keys = access.rankings_to_discard(db, tx.user_id, tx.role, id, tx.members.get(id), tx.now)
+  stated.check_unchanged(keys.size, count_changed)
+  for key in keys { db.rankings.remove(key) }
 }

@@ -1,0 +1,196 @@
+// Staff discard the rankings of a disabled account.
+import calls { Seen }
+import tasks
+import test_tabs { css, open_tab }
+import server/scenarios { Checkpoint, TestClient, anonymous, checkpoint, kill, start, wait }
+import ../share/offer { Offer }
+import ./account { joined, signed_in }
+import ./announcements { only_mail_to }
+import ./campaigns
+import ./main { play }
+import ./orders
+import ./people { id_of, invited }
+import ./rankings
+import ./running { deadline_of }
+import ./samples { allow, lantern, launched, order_of, rank, wait_for_the_count }
+import ./takedowns
+
+with scenarios
+
+const ember: Size = 0
+const moss: Size = 1
+
+// Ember needs 3 backers and costs $80, and Moss needs 2 and costs $100.
+fn small_run() -> Offer {
+  var offer = lantern()
+  offer.versions[ember].minimum = 3
+  offer.versions[moss].minimum = 2
+  offer
+}
+
+// Has the admin disable them, and returns their id.
+pub fn disabled(name: Str) -> Text {
+  admin = signed_in("admin")
+  id = id_of(admin, name)
+  admin.send(Server.people.set_disabled(id, true))
+  id
+}
+
+// Returns how many rankings the staff were told would go.
+pub fn discard(staff: TestClient, id: Str) -> Int {
+  count = staff.send(Server.people.discard_count(id))
+  staff.send(Server.people.discard_rankings(id, Seen.of(count)))
+  count
+}
+
+fn backer_count(id: Str) -> Int {
+  signed_in("admin").send(Server.campaigns.get(id)).listing.backer_count
+}
+
+// Each line's version, backers and spares.
+fn lines_of(order: orders.Order) -> List<(Text, Int, Int)> {
+  order.lines.map(line => (Text(line.version.name), line.backers, line.spares))
+}
+
+fn names_in(order: orders.Order) -> List<Text> { order.recipients.map(it => copy it.name).sorted() }
+
+fn is_unmailed(name: Str, since: Checkpoint) -> Bool {
+  since.outgoing_calls("MAIL {name}@example.com").is_empty()
+}
+
+// Fay and Gus lift Ember over its minimum.
+fn with_two_fakes(ann: TestClient) -> Text {
+  id = launched(ann, offer: small_run())
+  for name in ["fay", "gus"] { rank(joined(name), id, [ember]) }
+  rank(joined("bo"), id, [ember, moss])
+  rank(joined("cy"), id, [moss])
+  id
+}
+
+test "an account whose rankings are discarded is out of the count, the list and the mail"
+    with test_tabs {
+  play(() => {
+    ann = joined("ann")
+    (id, since) = (with_two_fakes(ann), checkpoint())
+    for name in ["fay", "gus"] { expect discard(signed_in("admin"), disabled(name)) == 1 }
+    expect open_tab("/campaigns/{id}").screen().contains("\nBackers\n2\n")
+    ann.send(Server.running.close_now(deadline_of(id)))
+    order = ann.send(Server.orders.get(id))
+    expect lines_of(order) == [("Moss", 2, 0)] and order.sales == 200.00 and order.left_out == 0
+    expect names_in(order) == ["bo", "cy"]
+    wait(1m)
+    for name in ["bo", "cy"] {
+      expect only_mail_to(name, since).starts_with("You're getting Moss.")
+    }
+
+    expect is_unmailed("fay", since) and is_unmailed("gus", since)
+  })
+}
+
+test "disabling alone leaves rankings as they are" {
+  play(() => {
+    ann = joined("ann")
+    (id, since) = (with_two_fakes(ann), checkpoint())
+    _ = (disabled("fay"), disabled("gus"))
+    expect backer_count(id) == 4
+    ann.send(Server.running.close_now(deadline_of(id)))
+    order = ann.send(Server.orders.get(id))
+    expect lines_of(order) == [("Ember", 3, 0)] and names_in(order) == ["bo", "fay", "gus"]
+    wait(1m)
+    expect only_mail_to("cy", since).starts_with("None of your choices is being made.")
+  })
+}
+
+test "a version that a discard leaves short is only made if the allowance covers it" {
+  play(() => {
+    (ann, allowance) = (joined("ann"), each(0, 1))
+    id = launched(ann, offer: small_run())
+    allow(ann, id, allowance)
+    for name in ["fay", "bo", "cy"] { rank(joined(name), id, [ember]) }
+    _ = discard(signed_in("admin"), disabled("fay"))
+    wait_for_the_count()
+    order = ann.send(Server.orders.get(id))
+    if allowance == 0 {
+      expect order.lines.is_empty()
+    } else {
+      expect lines_of(order) == [("Ember", 2, 1)] and order.lines[0].quantity == 3
+    }
+  })
+}
+
+test "enabling the account brings no ranking back, but it can back the campaign again"
+    with test_tabs {
+  play(() => {
+    (ann, admin) = (joined("ann"), signed_in("admin"))
+    id = launched(ann, offer: small_run())
+    for name in ["fay", "cy"] { rank(joined(name), id, [ember]) }
+    rank(joined("bo"), id, [moss])
+    fay_id = disabled("fay")
+    _ = discard(admin, fay_id)
+    admin.send(Server.people.set_disabled(fay_id, false))
+    fay = signed_in("fay")
+    expect fay.send(Server.rankings.backed()).is_empty()
+    expect not fay.open_tab("/backing").screen().contains("Lantern")
+    rank(fay, id, [moss])
+    expect backer_count(id) == 3
+    ann.send(Server.running.close_now(deadline_of(id)))
+    order = ann.send(Server.orders.get(id))
+    expect lines_of(order) == [("Moss", 2, 0)] and names_in(order) == ["bo", "fay"]
+  })
+}
+
+// Expects that they can neither learn the number nor discard, even if they guess it.
+fn expect_refused(asker: TestClient, id: Str, status: Int = 403) {
+  expect asker.post_call(Server.people.discard_count(id)).status() == status
+  for guess in [0, 1] {
+    expect asker.post_call(Server.people.discard_rankings(id, Seen.of(guess))).status() == status
+  }
+}
+
+test "only someone who may enable an account can count or discard its rankings" {
+  play(() => {
+    (ann, admin, (sam, _)) = (joined("ann"), signed_in("admin"), invited("sam", :staff))
+    id = launched(ann)
+    for backer in [joined("fay"), invited("tam", :staff).0, invited("uma", :admin).0] {
+      rank(backer, id, [ember])
+    }
+
+    (fay_id, tam_id, uma_id) = (disabled("fay"), disabled("tam"), disabled("uma"))
+    for member in [ann, joined("bo")] { expect_refused(member, fay_id) }
+    expect_refused(anonymous(), fay_id, status: 401)
+    for equal_or_higher in [tam_id, uma_id] { expect_refused(sam, equal_or_higher) }
+    expect_refused(admin, id_of(admin, "admin"))
+    expect_refused(admin, "nobody", status: 404)
+    expect backer_count(id) == 3
+    expect discard(sam, fay_id) == 1 and backer_count(id) == 2
+    expect discard(admin, tam_id) == 1 and discard(admin, uma_id) == 1 and backer_count(id) == 0
+  })
+}
+
+test "staff may discard a ranking of their own campaign" {
+  play(() => {
+    (sam, _) = invited("sam", :staff)
+    id = launched(sam)
+    rank(joined("fay"), id, [ember])
+    expect discard(sam, disabled("fay")) == 1 and backer_count(id) == 0
+  })
+}
+
+test "the rankings of campaigns that have ended stay, and the open one's still goes" {
+  play(() => {
+    (ann, fay, bo, admin) = (joined("ann"), joined("fay"), joined("bo"), signed_in("admin"))
+    (counted, called_off, taken_down) = (launched(ann), launched(ann), launched(ann))
+    open = launched(ann)
+    for id in [counted, called_off, taken_down, open] {
+      for backer in [fay, bo] { rank(backer, id, [moss]) }
+    }
+
+    ann.send(Server.running.close_now(deadline_of(counted)))
+    ann.send(Server.running.call_off(called_off, "The factory shut."))
+    admin.send(Server.takedowns.take_down(taken_down, "Spam"))
+    order = ann.send(Server.orders.get(counted))
+    expect discard(admin, disabled("fay")) == 1
+    expect [counted, called_off, taken_down, open].map(id => backer_count(id)) == [2, 2, 2, 1]
+    expect ann.send(Server.orders.get(counted)) == order and names_in(order) == ["bo", "fay"]
+  })
+}
