@@ -4,6 +4,7 @@ import tasks
 import test_tabs { css, open_tab }
 import server/scenarios { Checkpoint, TestClient, anonymous, checkpoint, kill, start, wait }
 import ../share/offer { Offer }
+import ../share/ranking { Ranking }
 import ./account { joined, signed_in }
 import ./announcements { only_mail_to }
 import ./campaigns
@@ -12,7 +13,7 @@ import ./orders
 import ./people { id_of, invited }
 import ./rankings
 import ./running { deadline_of }
-import ./samples { allow, lantern, launched, order_of, rank, wait_for_the_count }
+import ./samples { allow, lantern, launched, order_of, rank, stove, wait_for_the_count }
 import ./takedowns
 
 with scenarios
@@ -192,5 +193,94 @@ test "the rankings of campaigns that have ended stay, and the open one's still g
     expect discard(admin, disabled("fay")) == 1
     expect [counted, called_off, taken_down, open].map(id => backer_count(id)) == [2, 2, 2, 1]
     expect ann.send(Server.orders.get(counted)) == order and names_in(order) == ["bo", "fay"]
+  })
+}
+
+// ## The People screen
+
+const fays_button = "Discard rankings of fay@example.com"
+
+test "discarding asks first, says how many rankings will go, and mails nobody" with test_tabs {
+  play(() => {
+    (ann, di, fay, bo) = (joined("ann"), joined("di"), joined("fay"), joined("bo"))
+    ids = [launched(ann), launched(ann), launched(di)]
+    bos: List<Ranking> = [[moss], [ember, moss], [moss, ember]]
+    for number, id in ids {
+      rank(fay, id, [ember])
+      rank(bo, id, bos[number])
+    }
+
+    (office, since) = (signed_in("admin").open_tab("/people"), checkpoint())
+    office.click("Disable fay@example.com")
+    office.click(fays_button)
+    expect office.has_text(css("dialog"), "Their 3 rankings in open campaigns will be deleted")
+    expect not office.screen().contains(stove().title)
+    office.click("Cancel")
+    expect ids.map(id => backer_count(id)) == [2, 2, 2]
+    office.click(fays_button)
+    office.click("Discard")
+    expect office.is_visible("Discarded 3 rankings of fay@example.com.")
+    expect ids.map(id => backer_count(id)) == [1, 1, 1]
+    office.close()
+
+    kill()
+    start([])
+    wait(5m)
+    expect ids.map(id => backer_count(id)) == [1, 1, 1]
+    for number, id in ids { expect bo.send(Server.rankings.mine(id)) == bos[number] }
+    expect since.outgoing_calls("MAIL").is_empty()
+    again = signed_in("admin").open_tab("/people")
+    again.click(fays_button)
+    expect again.count(css("dialog")) == 0
+    expect again.is_visible("fay@example.com has no rankings to discard in open campaigns.")
+  })
+}
+
+test "only a disabled account that may be enabled has the button" with test_tabs {
+  play(() => {
+    (id, (sam, _), _) = (launched(joined("ann")), invited("sam", :staff), invited("tam", :staff))
+    for name in ["bo", "fay"] { rank(joined(name), id, [ember]) }
+    _ = (disabled("fay"), disabled("tam"))
+    (admin, buttons) = (signed_in("admin"), css("button", text: "Discard rankings"))
+    (sams, admins) = (sam.open_tab("/people"), admin.open_tab("/people"))
+    expect sams.count(buttons) == 1 and sams.is_visible(fays_button)
+    expect admins.count(buttons) == 2 and admins.is_visible("Discard rankings of tam@example.com")
+    expect_refused(admin, id_of(admin, "bo"))
+    expect backer_count(id) == 2
+  })
+}
+
+test "discarding is refused if the account is enabled while it asks" with test_tabs {
+  play(() => {
+    (id, (sam, _)) = (launched(joined("ann")), invited("sam", :staff))
+    rank(joined("fay"), id, [moss, ember])
+    (fay_id, office) = (disabled("fay"), sam.open_tab("/people"))
+    office.click(fays_button)
+    expect office.has_text(css("dialog"), "Their 1 ranking in")
+    signed_in("admin").send(Server.people.set_disabled(fay_id, false))
+    wait(each(0s, 10s))  // The screen may or may not have heard of it.
+    office.click("Discard")
+    expect office.screen().contains("This account isn't disabled.")
+    expect signed_in("fay").send(Server.rankings.mine(id)) == [moss, ember]
+  })
+}
+
+test "discarding is refused if a campaign closes while it asks, and then asks about the rest"
+    with test_tabs {
+  play(() => {
+    (ann, fay) = (joined("ann"), joined("fay"))
+    ids = [launched(ann), launched(ann)]
+    for id in ids { rank(fay, id, [ember]) }
+    _ = disabled("fay")
+    office = signed_in("admin").open_tab("/people")
+    office.click(fays_button)
+    ann.send(Server.running.close_now(deadline_of(ids[0])))
+    office.click("Discard")
+    expect office.screen().contains("The number of their rankings has changed")
+    expect ids.map(id => backer_count(id)) == [1, 1]
+    office.click(fays_button)
+    expect office.has_text(css("dialog"), "Their 1 ranking in")
+    office.click("Discard")
+    expect ids.map(id => backer_count(id)) == [1, 0]
   })
 }

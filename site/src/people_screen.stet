@@ -1,5 +1,7 @@
 // The staff's list of accounts. For anyone else the query is refused, and they get the error page.
+import calls { Seen }
 import widgets/dialog
+import widgets/toasts
 import ../../src/account
 import ../../src/people { Person }
 import ../../src/roles { Role }
@@ -40,9 +42,28 @@ view PeopleScreen() at "/people" in NarrowLayout {
 }
 
 view PersonRow(person: Person, is_admin: Bool) {
+  var stated_count: Int? = none  // how many rankings would be discarded, while that's being asked
+
   fn set_disabled(is_disabled: Bool) {
     if is_disabled and not await agrees_to_disable(person) { return }
     await Server.people.set_disabled(person.id, is_disabled)
+  }
+
+  fn ask_to_discard() {
+    count = await Server.people.discard_count(person.id)
+    if count > 0 {
+      @stated_count = count
+    } else {
+      toasts.show("{person.email} has no rankings to discard in open campaigns.")
+    }
+  }
+
+  action discard(count: Int) {
+    skip if running
+
+    @stated_count = none
+    await Server.people.discard_rankings(person.id, Seen.of(count))
+    toasts.show("Discarded {count.with_noun("ranking", "rankings")} of {person.email}.", kind: :success)
   }
 
   <li tabindex="-1">
@@ -69,6 +90,14 @@ view PersonRow(person: Person, is_admin: Bool) {
       >
         {verb}
       </button>
+      if person.is_disabled {
+        <button
+          aria-label="Discard rankings of {person.email}"
+          on.click={await ask_to_discard()}
+        >
+          "Discard rankings"
+        </button>
+      }
       if person.is_invited {
         <button
           aria-label="Delete {person.email}"
@@ -78,7 +107,24 @@ view PersonRow(person: Person, is_admin: Bool) {
         </button>
       }
     }
+    if @stated_count is some(count) {
+      <DiscardQuestion email={person.email} count={count} on.agree={discard(count)} on.cancel={@stated_count = none}/>
+    }
   </li>
+}
+
+// The question of `dialog.confirm` would vanish with its button, if someone enabled the account.
+view DiscardQuestion(email: Str, count: Int, on.agree, on.cancel) {
+  <dialog.AlertDialog aria-label="Discard rankings?" on.close={on.cancel()}>
+    <h2>"Discard the rankings of {email}?"</h2>
+    <p class="muted">
+      "Their {count.with_noun("ranking", "rankings")} in open campaigns will be deleted, and nobody will be emailed. Enabling the account won't undo that. Any in campaigns that have ended will stay."
+    </p>
+    <footer>
+      <button on.click={on.cancel()}>"Cancel"</button>
+      <button class="danger" on.click={on.agree()}>"Discard"</button>
+    </footer>
+  </dialog.AlertDialog>
 }
 
 // This only asks if there are campaigns to call off.
