@@ -4,7 +4,7 @@ import server/scenarios { becomes_true, wait }
 import ./account { join_by_form, joined }
 import ./main { play }
 import ./rankings
-import ./samples { launched, rank }
+import ./samples { allow, launched, rank }
 
 with scenarios, test_tabs
 
@@ -24,6 +24,24 @@ test "a visitor joins from a campaign, and saves a ranking" {
     tab.reload()
     expect tab.is_visible("Saved") and ranked(tab) == ["Slate", "Ember"]
     expect tab.texts(css(".backer-count")) == ["1"]
+  })
+}
+
+test "the ballot asks for every version that a backer would be glad of, and warns of none" {
+  play(() => {
+    ann = joined("ann")
+    id = launched(ann)
+    allow(ann, id, 25)
+    tab = joined("bo").open_tab("/campaigns/{id}")
+    expect tab.is_visible(
+      "Add every version that you'd be glad to get, starting with your favorite."
+    )
+    tab.click("Accept Ember")
+    tab.click("Accept Moss")
+    expect tab.texts(css("#ranking p")) == [
+      "Not saved",
+      "You'll get one unit: the highest of these that's made, or nothing if none is.",
+    ]
   })
 }
 
