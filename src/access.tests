@@ -5,7 +5,7 @@ import server/scenarios { TestClient, anonymous }
 import server/two_worlds
 import ./account { joined, signed_in }
 import ./main { play }
-import ./people { invited }
+import ./people { id_of, invited }
 import ./running { Deadline, deadline_of }
 import ./samples {
   allow, backed_by, eight_and_five, lantern, launched, order_of, rank, stove, wait_for_the_count,
@@ -258,6 +258,26 @@ test "taking a campaign down and putting it back shows staff no ranking" with sc
     admin.send(Server.takedowns.take_down(id, "Spam"))
     put_it_back(admin, id, "Spam")
     admin.send(Server.takedowns.take_down(id, "Spam"))
+  })
+}
+
+test "discarding tells staff nothing of what a ranking listed" with scenarios {
+  set_time_limit(5m)
+  two_worlds.run(play, worlds => {
+    (id, fay, admin) = (launched(joined("ann")), joined("fay"), signed_in("admin"))
+    _ = worlds.secretly_either(
+      owner: fay,
+      outsiders: [copy admin],
+      () => fay.post_call(Server.rankings.save(id, Seen.of([]), [0])),
+      () => fay.post_call(Server.rankings.save(id, Seen.of([]), [1, 0])),
+    )
+
+    _ = fay.send(Server.rankings.mine(id))  // She can't read it afterward.
+    fay_id = id_of(admin, "fay")
+    admin.send(Server.people.set_disabled(fay_id, true))
+    expect admin.send(Server.people.discard_count(fay_id)) == 1
+    expect admin.send(Server.people.discard_rankings(fay_id, Seen.of(2))) fails _
+    admin.send(Server.people.discard_rankings(fay_id, Seen.of(1)))
   })
 }
 

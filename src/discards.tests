@@ -30,7 +30,7 @@ fn small_run() -> Offer {
 }
 
 // Has the admin disable them, and returns their id.
-pub fn disabled(name: Str) -> Text {
+fn disabled(name: Str) -> Text {
   admin = signed_in("admin")
   id = id_of(admin, name)
   admin.send(Server.people.set_disabled(id, true))
@@ -38,7 +38,7 @@ pub fn disabled(name: Str) -> Text {
 }
 
 // Returns how many rankings the staff were told would go.
-pub fn discard(staff: TestClient, id: Str) -> Int {
+fn discard(staff: TestClient, id: Str) -> Int {
   count = staff.send(Server.people.discard_count(id))
   staff.send(Server.people.discard_rankings(id, Seen.of(count)))
   count
@@ -74,7 +74,7 @@ test "an account whose rankings are discarded is out of the count, the list and 
     ann = joined("ann")
     (id, since) = (with_two_fakes(ann), checkpoint())
     for name in ["fay", "gus"] { expect discard(signed_in("admin"), disabled(name)) == 1 }
-    expect open_tab("/campaigns/{id}").screen().contains("\nBackers\n2\n")
+    expect open_tab("/campaigns/{id}").texts(css(".backer-count")) == ["2"]
     ann.send(Server.running.close_now(deadline_of(id)))
     order = ann.send(Server.orders.get(id))
     expect lines_of(order) == [("Moss", 2, 0)] and order.sales == 200.00 and order.left_out == 0
@@ -282,5 +282,75 @@ test "discarding is refused if a campaign closes while it asks, and then asks ab
     expect office.has_text(css("dialog"), "Their 1 ranking in")
     office.click("Discard")
     expect ids.map(id => backer_count(id)) == [1, 0]
+  })
+}
+
+// ## Crashes, and changes at the same moment
+
+test "an account's rankings all go or all stay, even if the server crashes" {
+  play(() => {
+    (ann, fay, admin) = (joined("ann"), joined("fay"), signed_in("admin"))
+    ids = [launched(ann), launched(ann), launched(ann)]
+    for id in ids { rank(fay, id, [ember]) }
+    discarding = Server.people.discard_rankings(disabled("fay"), Seen.of(3))
+    _ = simulate(() => admin.post_call(discarding))
+    left = ids.map(id => backer_count(id))
+    expect left == [0, 0, 0] or left == [1, 1, 1]
+  })
+}
+
+test "a discard as the campaign closes is either left out of the count or refused" {
+  play(() => {
+    (ann, admin) = (joined("ann"), signed_in("admin"))
+    id = launched(ann)
+    for name in ["fay", "bo", "cy"] { rank(joined(name), id, [moss]) }
+    discarding = admin.new_call(Server.people.discard_rankings(disabled("fay"), Seen.of(1)))
+    deadline = deadline_of(id)
+    (is_early, gap) = (each(false, true), each(-1s, -1ms, 0s, 1ms))
+    replies = simulate(only: [], () => {
+      wait(deadline.value.closes_at - Clock.now() + gap - if is_early { 1m } else { 0s })
+      tasks.map_index(if is_early { 2 } else { 1 }, i => {
+        if i == 0 { discarding.send() } else { ann.post_call(Server.running.close_now(deadline)) }
+      })
+    })
+
+    wait(5s)
+    is_discarded = replies[0].status() == 200
+    expect is_early or (if gap == -1s { is_discarded } else { gap < 0s or not is_discarded })
+    left = if is_discarded { 2 } else { 3 }
+    expect order_of(id).backers == [0, left, 0] and backer_count(id) == left
+  })
+}
+
+test "a ranking that's still on its way when its account is discarded isn't saved" {
+  play(() => {
+    (id, fay, admin) = (launched(joined("ann")), joined("fay"), signed_in("admin"))
+    saving = fay.with_slow_body(5s).new_call(Server.rankings.save(id, Seen.of([]), [ember]))
+    _ = tasks.map_index(2, i => {
+      if i == 0 { return saving.send().status() }
+      wait(1s)
+      discard(admin, disabled("fay"))
+    })
+
+    expect backer_count(id) == 0
+  })
+}
+
+test "a discard that's still on its way when its sender is demoted is refused" {
+  play(() => {
+    (id, (sam, sam_id), admin) =
+      (launched(joined("ann")), invited("sam", :staff), signed_in("admin"))
+    rank(joined("fay"), id, [ember])
+    slow =
+      sam.with_slow_body(5s).new_call(Server.people.discard_rankings(disabled("fay"), Seen.of(1)))
+    replies = tasks.map_index(2, i => {
+      if i == 0 { return slow.send() }
+      wait(1s)
+      admin.post_call(Server.people.set_role(sam_id, :member))
+    })
+
+    // Lowering a role rejects any write that's in progress, and the page would then send it again.
+    expect replies.map(reply => reply.status()) == [503, 200]
+    expect slow.send().status() == 403 and backer_count(id) == 1
   })
 }

@@ -29,6 +29,7 @@ type Step =
   | close_now(Person)
   | call_off(Person)
   | disable_for_an_hour(Person)
+  | discard(Person, disables_first: Bool)
   | take_down
   | put_back
   | wait_an_hour
@@ -99,6 +100,23 @@ fn take_step(edit model: Model, step: Step, edit people: List<TestClient>, id: S
       admin.send(Server.people.set_disabled(id_of(admin, who.name), false))
       people[Int(who)] = signed_in(who.name)
     }
+    :discard(who, disables_first) => {
+      admin = signed_in("admin")
+      account_id = id_of(admin, who.name)
+      going = if is_open and not model.rankings[Int(who)].is_empty() { 1 } else { 0 }
+      if disables_first {
+        admin.send(Server.people.set_disabled(account_id, true))
+        if is_open and who is :ann { model.fate = :called_off }
+        expect admin.send(Server.people.discard_count(account_id)) == going
+      }
+
+      reply = admin.post_call(Server.people.discard_rankings(account_id, Seen.of(going)))
+      if is_accepted(reply, disables_first) {
+        if is_open { model.rankings[Int(who)].clear() }
+        admin.send(Server.people.set_disabled(account_id, false))
+        people[Int(who)] = signed_in(who.name)
+      }
+    }
     :take_down => {
       reply = signed_in("admin").post_call(Server.takedowns.take_down(id, "Spam"))
       if is_accepted(reply, not model.is_taken_down) { model.is_taken_down = true }
@@ -161,7 +179,11 @@ fn expect_the_order(model: Model, people: [TestClient], id: Str, since: Checkpoi
     == recipients.sorted()
 
   for who in Person.all {
-    if model.rankings[Int(who)].is_empty() { continue }
+    if model.rankings[Int(who)].is_empty() {
+      expect who is :ann or since.outgoing_calls("MAIL {who.name}@example.com").is_empty()
+      continue
+    }
+
     theirs = recipients.first_where(it => it.0 == who.name)
     news = theirs.map(it => "You're getting {it.1}") else "None of your choices is being made"
     expect only_mail_to(who.name, since).starts_with("{news}.")
