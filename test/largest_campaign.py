@@ -2,7 +2,8 @@
 """Runs the largest offer through the built server, with backers who all save at once.
 
 The server is killed before closing, and the order is compared with a count and rescues made here.
-Its creator is then disabled, with as many of those offers open as an account may have.
+Its creator then opens as many of those offers as an account may have. A backer of them all has their
+rankings discarded, and the creator is disabled.
 """
 import json
 import os
@@ -107,12 +108,28 @@ def launch(creator, offer):
     return dict(id=id, closes_at=closes_at)
 
 
-def stop_everything(creator, offer, counted_id):
+def id_of(admin, wanted):
+    [id] = [person["id"] for person in admin.call("people/list") if person["email"] == wanted.email]
+    return id
+
+
+def discard_all(admin, fake, open_ids, counted_id):
+    for id in open_ids:
+        fake.call("rankings/save", id=id, seen=[], ranking=list(range(VERSION_COUNT)))
+    fake_id = id_of(admin, fake)
+    admin.call("people/set_disabled", id=fake_id, is_disabled=True)
+    assert admin.call("people/discard_count", id=fake_id) == len(open_ids)
+    admin.call("people/discard_rankings", id=fake_id, stated=len(open_ids))
+    counts = [admin.call("campaigns/get", id=id)["listing"]["backer_count"] for id in [counted_id, *open_ids]]
+    assert counts == [BACKER_COUNT] + [0] * len(open_ids)
+
+
+def stop_everything(creator, fake, offer, counted_id):
     admin = Person("admin")
     admin.call("account/sign_in", email=admin.email, password=PASSWORD)
-    for _ in range(CAMPAIGN_COUNT - 1):
-        launch(creator, offer)
-    [id] = [person["id"] for person in admin.call("people/list") if person["email"] == creator.email]
+    open_ids = [launch(creator, offer)["id"] for _ in range(CAMPAIGN_COUNT - 1)]
+    discard_all(admin, fake, open_ids, counted_id)
+    id = id_of(admin, creator)
     assert admin.call("people/open_campaign_count", id=id) == CAMPAIGN_COUNT - 1
     admin.call("people/set_disabled", id=id, is_disabled=True)
     admin.call("takedowns/take_down", id=counted_id, reason="🔥" * 500)
@@ -146,7 +163,7 @@ def main():
         wait_until_ready()
         creator.call("running/close_now", seen=deadline, stated=ALLOWANCE)
         order = creator.call("orders/get", id=deadline["id"])
-        stop_everything(creator, largest_offer(minimums), deadline["id"])
+        stop_everything(creator, backers[0], largest_offer(minimums), deadline["id"])
     finally:
         server.kill()
         server.wait()
