@@ -62,8 +62,13 @@ view PersonRow(person: Person, is_admin: Bool) {
     skip if running
 
     @stated_count = none
+
+    // allow(unchecked-edit): no refresh changes the number that the question stated.
     await Server.people.discard_rankings(person.id, Seen.of(count))
-    toasts.show("Discarded {count.with_noun("ranking", "rankings")} of {person.email}.", kind: :success)
+    toasts.show(
+      "Discarded {count.with_noun("ranking", "rankings")} of {person.email}.",
+      kind: :success,
+    )
   }
 
   <li tabindex="-1">
@@ -91,10 +96,7 @@ view PersonRow(person: Person, is_admin: Bool) {
         {verb}
       </button>
       if person.is_disabled {
-        <button
-          aria-label="Discard rankings of {person.email}"
-          on.click={await ask_to_discard()}
-        >
+        <button aria-label="Discard rankings of {person.email}" on.click={await ask_to_discard()}>
           "Discard rankings"
         </button>
       }
@@ -108,7 +110,12 @@ view PersonRow(person: Person, is_admin: Bool) {
       }
     }
     if @stated_count is some(count) {
-      <DiscardQuestion email={person.email} count={count} on.agree={discard(count)} on.cancel={@stated_count = none}/>
+      <DiscardQuestion
+        email={person.email}
+        count={count}
+        on.agree={discard(count)}
+        on.cancel={@stated_count = none}
+      />
     }
   </li>
 }
