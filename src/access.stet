@@ -114,8 +114,8 @@ pub fn may_change_account(staff_id: Str, rank: Int, account: Member) -> Bool {
     or (account.role == rank and rank >= Role.admin.rank() and account.id != staff_id)
 }
 
-// The account's rankings that would go if one of the staff discarded them now. Those that are locked
-// stay, or an order could disagree with its campaign's rankings.
+// The account's rankings that would go if one of the staff discarded them now. Those that are
+// locked stay, or an order could disagree with its campaign's rankings.
 pub fn rankings_to_discard(
   db: State,
   staff_id: Str,
@@ -124,6 +124,21 @@ pub fn rankings_to_discard(
   account: Member?,
   now: Moment,
 ) -> List<RankingKey> {
+  claim succeeds == facts.may_discard(staff_id, rank, account)
+  claim if succeeds {
+    every key: RankingKey {
+      result.has(key)
+        == (key.1 == id and db.rankings.row(key) is not none and facts.is_open_in(db, key.0, now))
+    }
+  }
+
+  // So none is counted twice.
+  claim if succeeds {
+    every j in 0..result.size {
+      every i in 0..j { result[i].0 < result[j].0 }
+    }
+  }
+
   backer = account else fail calls.not_found()
   if not may_change_account(staff_id, rank, backer) {
     fail calls.forbidden("Only someone who may enable this account can discard its rankings.")

@@ -1,14 +1,17 @@
 // Proves that only a creator's replies depend on their allowance. privacy.stet explains the method,
 // and proves that a count leaves nothing of an allowance in public but the order.
 import calls { Edit, Seen }
-import server/backend { Now, Tx, User }
+import server/backend { Now, Staff, Tx, User }
+import server/members { Member }
 import server/private_rows { Private }
 import ../share/rescue { Allowance }
+import ./access
 import ./allowances
 import ./announcements
 import ./campaigns { Shelf }
 import ./drafts
 import ./orders
+import ./people
 import ./privacy { agree, changes_agree }
 import ./rankings
 import ./running { Deadline }
@@ -92,6 +95,34 @@ pub fn changes_hide_allowances(
       0
     }
   })
+}
+
+pub fn discarding_hides_allowances(
+  db: State,
+  secret: Secret,
+  staff: Staff,
+  tx: Tx,
+  id: Text,
+  account: Member?,
+  stated: Seen<Int>,
+) -> ProofOnly<Bool> fails nothing {
+  claim result
+
+  proof { unfold people.discard_rankings }
+  changed = with_secret(db, secret, none) else return proof_only(true)
+  same_count = agree(
+    db,
+    changed,
+    it => access.rankings_to_discard(it, staff.id, staff.role, id, account, tx.now),
+  )
+  same_reply = changes_agree(
+    db,
+    changed,
+    tx,
+    (rows, trial) => people.discard_rankings(staff, edit rows, edit trial, id, stated),
+  )
+
+  proof_only(same_count and same_reply)
 }
 
 pub fn mail_hides_allowances(

@@ -6,6 +6,7 @@
 // read what's private to them. People choose their own passwords, by a link that's mailed to them.
 import calls { Seen }
 import server/backend { After, Now, Staff, Tx }
+import server/jobs
 import server/members
 import server/password_reset
 import ./access
@@ -17,7 +18,7 @@ import ./roles
 import ./roles { Role }
 import ./running
 import ./schedule
-import ./state { CallOff, Campaign, database, Reason, State }
+import ./state { CallOff, Campaign, database, RankingKey, Reason, State }
 
 // If the role went to whoever joined first, a stranger could take over a new server. If no admin
 // can sign in, a new ADMIN_EMAIL adds another, who can then disable the old ones.
@@ -180,6 +181,35 @@ export mutation discard_rankings(
   id: Text,
   stated: Seen<Int>,
 ) {
+  spec account = (old tx).members.get(id)
+  claim if succeeds { facts.may_discard(old tx.user_id, old tx.role, account) }
+
+  // It's accepted just when they were told the right number.
+  claim if access.rankings_to_discard(
+    old db,
+    old tx.user_id,
+    old tx.role,
+    id,
+    account,
+    old tx.now,
+  ) returns going {
+    succeeds == (stated.value == going.size)
+  }
+
+  // Their rankings of open campaigns all go. Nobody else's changes, and nor does one that's locked.
+  claim if succeeds {
+    every key: RankingKey {
+      if key.1 == id and facts.is_open_in(old db, key.0, old tx.now) {
+        db.rankings.row(key) is none
+      } else {
+        identical(db.rankings.row(key), (old db).rankings.row(key))
+      }
+    }
+  }
+
+  claim identical(db, State { ..old db, rankings: db.rankings })
+  claim jobs.Queue.add never called
+
   keys = access.rankings_to_discard(db, tx.user_id, tx.role, id, tx.members.get(id), tx.now)
   stated.check_unchanged(keys.size, count_changed)
   for key in keys { db.rankings.remove(key) }

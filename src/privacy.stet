@@ -2,6 +2,7 @@
 // saved rows, changes the secret, and makes the same call again. Nothing runs this code.
 import calls { Edit, Seen }
 import server/backend { Now, Staff, Tx, User }
+import server/members { Member }
 import server/private_rows { Private }
 import ../share/count { Tally }
 import ../share/offer { Offer }
@@ -192,6 +193,59 @@ pub fn backed_list_hides_rankings(
   proof same_members_sorted(first, second, (a, b) => a.0 > b.0)
 
   agree(db, changed, it => rankings.backed(user, it, now))
+}
+
+// `people.discard_count` looks the account up by a port, which a proof can't call twice. So this
+// has the rest of it, for any account.
+pub fn discard_count_hides_rankings(
+  db: State,
+  key: RankingKey,
+  other: Ballot,
+  staff: Staff,
+  now: Now,
+  id: Text,
+  account: Member?,
+) -> ProofOnly<Bool> fails nothing {
+  claim result
+
+  changed = with_ballot(db, key, other)
+  first = reply(() => access.rankings_to_discard(db, staff.id, staff.role, id, account, now))
+  second = reply(() => access.rankings_to_discard(changed, staff.id, staff.role, id, account, now))
+  if first is :given(keys) and second is :given(new_keys) {
+    proof same_members_sorted(keys, new_keys, (a, b) => a.0 < b.0)
+  }
+
+  proof_only(identical(first, second))
+}
+
+pub fn discarding_hides_rankings(
+  db: State,
+  key: RankingKey,
+  other: Ballot,
+  staff: Staff,
+  tx: Tx,
+  id: Text,
+  stated: Seen<Int>,
+) -> ProofOnly<Bool> fails nothing {
+  claim result
+
+  changed = with_ballot(db, key, other)
+  proof { unfold people.discard_rankings }
+  account = tx.members.get(id)
+  first = reply(() => access.rankings_to_discard(db, tx.user_id, tx.role, id, account, tx.now))
+  second =
+    reply(() => access.rankings_to_discard(changed, tx.user_id, tx.role, id, account, tx.now))
+  if first is :given(keys) and second is :given(new_keys) {
+    proof same_members_sorted(keys, new_keys, (a, b) => a.0 < b.0)
+  }
+
+  prove identical(first, second)
+  changes_agree(
+    db,
+    changed,
+    tx,
+    (rows, trial) => people.discard_rankings(staff, edit rows, edit trial, id, stated),
+  )
 }
 
 pub fn mail_hides_rankings(

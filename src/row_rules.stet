@@ -47,10 +47,8 @@ pub fn is_next_stage(before: Stage?, after: Stage?, now: Moment) -> Bool {
   }
 }
 
-pub fn takes_rankings(campaign: Campaign?, backer_id: Str, now: Moment) -> Bool {
-  campaign?.stage is some(:open(closes_at))
-    and now < closes_at
-    and campaign?.creator_id != backer_id
+pub fn takes_rankings(campaign: Campaign?, now: Moment) -> Bool {
+  campaign?.stage is some(:open(closes_at)) and now < closes_at
 }
 
 // Whether someone of this rank may remove the rankings of an account that isn't their own.

@@ -183,8 +183,10 @@ pub State is saved_state.Stored {
     )
     proved require kept_owners
 
-    in_time = rankings.all_changes(before.rankings, (key, _, _) => {
-      row_rules.takes_rankings(campaigns.get(key.0), key.1, tx.now)
+    in_time = rankings.all_changes(before.rankings, (key, _, saved) => {
+      campaign = campaigns.get(key.0)
+      row_rules.takes_rankings(campaign, tx.now)
+        and (saved is none or campaign?.creator_id != key.1)
     })
 
     kept_locks = tx.keeps_rule("rankings lock at closing, and a creator has none", in_time)
