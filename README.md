@@ -8,7 +8,7 @@ A factory will only make each version of a product in a minimum run. A creator l
 
 It needs Node 22.15 or later. To try it, join with the code that's printed, start a campaign, and back it from a second account. "How it works" has an example that needs no account. [NOTES.md](NOTES.md) has the rules, and any open questions.
 
-A campaign is meant for up to 500,000 backers, though nothing stops more from backing it. At that size, closing one with 24 versions and long rankings took about 2 seconds, or 3.6 with ten rescues. Before there were rescues, a review found that with 1,000,000 the count is still made at the closing time, but the order is too large to open or download, and closing early fails.
+A campaign is meant for up to 500,000 backers, though nothing stops more from backing it. At that size, closing one with 24 versions and long rankings took about 2 seconds, or 3.6 with ten rescues. Before there were rescues, a review found that with 1,000,000 the count is still made at the closing time, but the order is too large to open or download, and closing early fails. Discarding the rankings of an account that backed 50,000 of the largest offers took 0.6 seconds.
 
 ## What's proved
 Of the count before any rescue (share/count.stet), for any minimums and any rankings:
@@ -29,13 +29,15 @@ Of the rescues that follow (share/rescue.stet), for any offer, rankings and allo
 Of every mutation and job (`State.rules` and `State.invariants` in src/state.stet):
 - The order that's saved at closing is what that count and its rescues give for the campaign's own minimums, all of its rankings and its allowance. Afterward it goes on matching the rankings, and its spares go on fitting the allowance.
 - Only its creator can change an allowance, and only in a draft or before the closing time of a campaign that's still open.
-- Only its backer can change a ranking, and only before closing. It lists only that campaign's versions. A creator can't back their own campaign.
+- Only its backer can make or edit a ranking. Only they can remove it, or staff who may enable their account while it's disabled. Neither can once its campaign has closed or been called off. It lists only that campaign's versions. A creator can't back their own campaign.
 - What's offered never changes after launch, and once a campaign is counted or called off, nothing changes but whether it's taken down. No two of its versions have the very same name.
 - Only its creator can change a campaign, apart from the count at its closing time, and staff calling it off, taking it down or putting it back.
 - Only staff can take a campaign down or put it back, and a takedown never leaves one taking rankings.
 - Nobody who has 500 campaigns can add another.
 
 The change that disables an account leaves none of its campaigns taking rankings. It calls off just those that were, as by staff, and changes no other campaign and no ranking. Enabling an account changes none (src/people.stet).
+
+Discarding an account's rankings is accepted just when it's disabled, the caller may enable it, and the number that they state is how many would go. It removes all of that account's rankings of open campaigns. It changes no other ranking, and no campaign, allowance or name, and it queues no mail (src/people.stet).
 
 Staff can take down any launched campaign that isn't down already. One that's open is called off with the same reason, and any other stays at its stage. Putting one back only lifts the takedown, and queues no mail. Neither changes a ranking or another campaign (src/takedowns.stet).
 
@@ -52,8 +54,8 @@ Of the order that a creator is given (src/right_order.stet):
 After the count, a backer's mail begins with the highest of their choices that's being made, or says that none is (src/announcements.stet).
 
 Of what people are sent (src/privacy.stet, src/campaign_privacy.stet and src/allowance_privacy.stet):
-- Replacing someone else's saved ranking makes no difference to any query about campaigns, to the reply when you save or withdraw your own, set an allowance, or take a campaign down or put it back, or to the words of your result mail. That includes refusals. The one exception is that after the count, a creator learns the version that a backer gets, and their address.
-- Changing the allowance of someone else's campaign makes no difference to any query that gives a campaign, a ranking or an order, to the reply when you set an allowance or close early, or to the words of your result mail. Setting one changes no campaign and no name.
+- Replacing someone else's saved ranking makes no difference to any query about campaigns, to the reply when you save or withdraw your own, set an allowance, take a campaign down or put it back, or discard an account's rankings, to the number that would be discarded, or to the words of your result mail. That includes refusals. The one exception is that after the count, a creator learns the version that a backer gets, and their address.
+- Changing the allowance of someone else's campaign makes no difference to any query that gives a campaign, a ranking or an order, to the reply when you set an allowance, close early or discard rankings, or to the words of your result mail. Setting one changes no campaign and no name.
 - A count adds nothing to the app's tables about the rankings or the allowance but the order: any two sets of them that come to the same order leave the same campaigns and names.
 - A call that names someone else's draft gets the same answer as if it weren't there.
 - If you aren't staff, its creator or one of its backers, a call that names a campaign that's taken down gets the same answer whatever its words, versions, backers, creator, result or reason.
@@ -63,27 +65,27 @@ The compiler also checks which functions can look inside a saved ranking or allo
 
 ### Where the proofs stop
 - They take the word of Stet's store and sign-in. They say nothing of a call that runs out of memory, or of how long one takes, and only those of the count and its rescues rule out a panic.
-- The privacy proofs cover the calls that those three files list, so a new export has to be added there. They don't cover what a change might put in a queued job, or what one other than saving or counting might copy out of a ranking or an allowance. Nor do they cover what can be worked out from the order itself (NOTES.md has an example).
+- The privacy proofs cover the calls that those three files list, so a new export has to be added there. For the number that would be discarded, they cover the function that finds the rankings, and the query that calls it is only tested. They don't cover what a change might put in a queued job, or what one other than saving or counting might copy out of a ranking or an allowance. Nor do they cover what can be worked out from the order itself (NOTES.md has an example).
 - They end at the server's reply. The screens and the spreadsheets that are made from it are only tested.
 
 ## What's only checked or tested
 - **Checked at each change:** only staff can set someone else's name.
 - **Checked as a new release starts:** the orders that an earlier release saved match their rankings, and meet their minimums with no more spares than were allowed. The proofs about a creator's order rest on that.
 - **Checked as a request is read:** a ranking lists at least one version and none twice, and an offer and an allowance keep to their limits.
-- **Tested in two worlds,** by playing a scene with two different secrets and comparing what everyone else is sent: that nothing which a change saves gives away a ranking or an allowance, and that no route gives away a draft, or anything of a campaign that's taken down. The scenes have a campaign that's open, one that's called off, and ones that are counted, including one where a version has a single backer.
-- **Tested against a plain model,** with generated steps, allowances, crashes, disabled accounts and takedowns: that fair requests are accepted, who sees the campaign, and that it ends in the order that a count by hand gives. Each backer's mail, "What you're backing" and both spreadsheets have to agree with that count.
-- **Tested by examples:** that the count runs on time, even with 100,000 backers, that ten rescues work at that size, that data from before allowances opens with its orders unchanged, that a copy's allowance is 0, that closing early is refused if the allowance isn't the one stated, that a campaign that's taken down as it closes is still counted, that a crash or a launch at the same moment leaves a disabled account nothing open, the number that staff are told before they disable someone, that each backer is mailed once, the limit on a day's changes, that names which differ only in case, spacing or invisible characters are refused, an order's sales and its backers' names, the screens, that a printed order fits the paper, the spreadsheets, and where each mail goes and the rest of what it says, such as the creator's units and spares.
+- **Tested in two worlds,** by playing a scene with two different secrets and comparing what everyone else is sent: that nothing which a change saves gives away a ranking or an allowance, and that no route gives away a draft, or anything of a campaign that's taken down. The scenes have a campaign that's open, one whose ranking is discarded, one that's called off, and ones that are counted, including one where a version has a single backer.
+- **Tested against a plain model,** with generated steps, allowances, crashes, disabled accounts, discards and takedowns: that fair requests are accepted, who sees the campaign, and that it ends in the order that a count by hand gives. Each backer's mail, "What you're backing" and both spreadsheets have to agree with that count.
+- **Tested by examples:** that the count runs on time, even with 100,000 backers, that ten rescues work at that size, that data from before allowances opens with its orders unchanged, that a copy's allowance is 0, that closing early is refused if the allowance isn't the one stated, that a campaign that's taken down as it closes is still counted, that a crash or a launch at the same moment leaves a disabled account nothing open, the number that staff are told before they disable someone or discard their rankings and who may learn it, that a crash discards all or none, that a discard as a campaign closes is either left out of the count or refused, that each backer is mailed once, the limit on a day's changes, that names which differ only in case, spacing or invisible characters are refused, an order's sales and its backers' names, the screens, that a printed order fits the paper, the spreadsheets, and where each mail goes and the rest of what it says, such as the creator's units and spares.
 
-Nothing stops one person from backing with several email addresses, and whoever runs the server can read its files.
+Nothing stops one person from backing with several email addresses, though staff who notice before closing can disable those accounts and discard their rankings. Whoever runs the server can read its files.
 
 ## Finding your way
 - share/ has the count and its rescues, and the types that both sides use.
 - src/ is the server. Start at state.stet for the data and its rules, and access.stet for who may do what. facts.stet and validity.stet say what claims know of the saved rows. The .tests files are the tests.
 - site/src/ is the page, with a file for each screen or panel.
 
-The page uses Stet's data_table, sortable, tabs, dialog, menus, toasts and relative_time. The rows of versions are lists and not a data_table, since they keep the creator's order and hold a backer's buttons. The People screen is the starter's, with a question before it disables a creator. There are no product photos, so uploads isn't used: this toolchain lacks the packages that remove a photo's location.
+The page uses Stet's data_table, sortable, tabs, dialog, menus, toasts and relative_time. The rows of versions are lists and not a data_table, since they keep the creator's order and hold a backer's buttons. The People screen is the starter's, with a question before it disables a creator or discards rankings. There are no product photos, so uploads isn't used: this toolchain lacks the packages that remove a photo's location.
 
-Anyone can join. Admins give roles, and can demote or disable each other. Staff can invite members, disable them, call off a campaign, and take one down or put it back.
+Anyone can join. Admins give roles, and can demote or disable each other. Staff can invite members, disable them, discard a disabled account's rankings, call off a campaign, and take one down or put it back.
 
 ## Putting it online
 Stet's pages are experimental, and `stet doc KNOWN.pages` lists their known bugs.
