@@ -11,62 +11,82 @@ It needs Node 22.15 or later. To try it, join with the code that's printed, star
 A campaign is meant for up to 500,000 backers, though nothing stops more from backing it. At that size, closing one with 24 versions and long rankings took about 2 seconds, or 3.6 with ten rescues. Before there were rescues, a review found that with 1,000,000 the count is still made at the closing time, but the order is too large to open or download, and closing early fails. Discarding the rankings of an account that backed 50,000 of the largest offers took 0.6 seconds.
 
 ## What's proved
-Of the count before any rescue (share/count.stet), for any minimums and any rankings:
-- Every version that's left has as many backers as its minimum, and each backer who gets a version is counted once.
-- Nobody gets a version that they didn't list, or a lower choice or nothing when a higher one is being made.
-- A version is only left out by a round in which it's short, and no other that's left is further short. One that's the first choice of enough backers is always made.
+"Where the proofs stop", below, applies to all of this.
+
+The count, before any rescue, for any minimums and rankings (share/count.stet):
+- Every version that's left has at least its minimum of backers, and each backer who gets a version is counted once.
+- Nobody gets a version that they didn't list. Nobody gets a lower choice, or nothing, when a higher one is being made.
+- Each round drops the version that's furthest short of its minimum, and no other version is left out.
 - Of two that are equally short, the one with fewer backers goes, and then the one that's listed later.
+- A version that's the first choice of enough backers is always made.
 - No version is in the order twice.
 - The count always ends, and never panics.
 
-Of the rescues that follow (share/rescue.stet), for any offer, rankings and allowance:
-- With an allowance of 0 there are none. Otherwise each one qualifies, and is the one that adds the most backers, then needs fewer spares, and then is listed earlier. They only stop when none qualifies.
+The rescues that follow, for any offer, rankings and allowance (share/rescue.stet). An allowance is the most spare units that a creator will buy.
+- With an allowance of 0 there are no rescues.
+- A rescue has to fit the allowance, give a version to at least one backer who had none, and add no more spares than such backers.
+- Of those that qualify, the one that adds the most backers is carried out. In a tie it's the one that needs fewer spares, and then the one that's listed earlier. That repeats until none qualifies.
 - Nobody is worse off than with an allowance of 0, and each backer gets their highest choice that's made.
 - Every version made has a backer, and none is in the order twice. One that's the first choice of enough backers is still made.
 - The spares never exceed the allowance, or the number of backers who'd have got nothing and now get a version.
-- They always end, and never panic.
+- The rescues always end, and never panic.
 
-Of every mutation and job (`State.rules` and `State.invariants` in src/state.stet):
-- The order that's saved at closing is what that count and its rescues give for the campaign's own minimums, all of its rankings and its allowance. Afterward it goes on matching the rankings, and its spares go on fitting the allowance.
-- Only its creator can change an allowance, and only in a draft or before the closing time of a campaign that's still open.
-- Only its backer can make or edit a ranking. Only they can remove it, or staff who may enable their account while it's disabled. Neither can once its campaign has closed or been called off. It lists only that campaign's versions. A creator can't back their own campaign.
-- What's offered never changes after launch, and once a campaign is counted or called off, nothing changes but whether it's taken down. No two of its versions have the very same name.
-- Only its creator can change a campaign, apart from the count at its closing time, and staff calling it off, taking it down or putting it back.
-- Only staff can take a campaign down or put it back, and a takedown never leaves one taking rankings.
+Every change to the saved data (`State.rules` and `State.invariants` in src/state.stet):
+- The order that's saved at closing is what the count and its rescues give for that campaign's minimums, all of its rankings and its allowance. Afterward it goes on matching the rankings and fitting the allowance.
+- Only its creator can change an allowance, and not once the campaign has closed or been called off.
+- Only its backer can make or edit a ranking, and it lists only that campaign's versions. A creator can't back their own campaign.
+- Only its backer can remove a ranking, except that staff who may enable a disabled account can discard that account's.
+- No ranking is added, edited or removed once its campaign has closed or been called off.
+- What's offered never changes after launch, and no two of its versions have exactly the same name.
+- Once a campaign is counted or called off, nothing in it changes but whether it's taken down.
+- Only its creator can change a campaign, except that it's counted at its closing time, and staff can call it off, take it down or put it back.
+- Only staff can take a campaign down or put it back, and one that's taken down takes no rankings.
 - Nobody who has 500 campaigns can add another.
 
-The change that disables an account leaves none of its campaigns taking rankings. It calls off just those that were, as by staff, and changes no other campaign and no ranking. Enabling an account changes none (src/people.stet).
+Saving a ranking (src/rankings.stet):
+- One that's accepted is saved just as it was sent, with its backer's own email address. That changes no campaign and nobody's name.
+- One that's withdrawn is removed.
 
-Discarding an account's rankings is accepted just when it's disabled, the caller may enable it, and the number that they state is how many would go. It removes all of that account's rankings of open campaigns. It changes no other ranking, and no campaign, allowance or name, and it queues no mail (src/people.stet).
+What staff do (src/people.stet and src/takedowns.stet):
+- Disabling an account calls off all of its open campaigns at once. It changes no other campaign and no ranking, and enabling an account changes none at all.
+- A discard is accepted just when the account is disabled, the caller may enable it, and they've agreed to the right number of rankings.
+- It removes all of that account's rankings of open campaigns. It changes no other ranking, and no campaign, allowance or name, and it mails nobody.
+- Staff can take down any launched campaign that isn't down already. One that's open is also called off, with the same reason, and any other keeps its result or its coming count.
+- Putting a campaign back only lifts the takedown, and mails nobody. Neither that nor a takedown changes a ranking or another campaign.
 
-Staff can take down any launched campaign that isn't down already. One that's open is called off with the same reason, and any other stays at its stage. Putting one back only lifts the takedown, and queues no mail. Neither changes a ranking or another campaign (src/takedowns.stet).
+The order that a creator opens (src/orders.stet and src/right_order.stet):
+- It's given to the campaign's creator once the count is saved, and refused to anyone else. That the two spreadsheets are refused too is only tested.
+- Each version that's made has one line, with at least one backer. Its quantity meets the minimum, and is its spares plus the backers who are listed as getting it.
+- A line with spares is at exactly its minimum, and the lines' spares together fit the allowance.
+- Each backer with a choice that's made is listed once, with the highest such choice and their own email address. Nobody else is listed.
 
-Ending a campaign queues at most two jobs, however many backers it has. Their mail is queued afterward.
+The mail when a campaign ends (src/announcements.stet, src/closing.stet and src/running.stet):
+- The mail that's written for a backer after the count begins with the highest of their choices that's being made, or says that none is.
+- The change that ends a campaign queues at most two jobs for its mail, however many backers it has.
+- That each backer's mail is then queued and sent, to their own address, is only tested.
 
-A ranking that's accepted is saved just as it was sent, with its backer's own address, and saving it changes no campaign and no name. One that's withdrawn is removed (src/rankings.stet).
-
-Of the order that a creator is given (src/right_order.stet):
-- It's given to the campaign's creator once the count is saved, and refused to anyone else.
-- Each version that's made has one line. Its quantity meets the minimum, and is its spares plus the backers who are listed as getting it, of whom there's at least one.
-- A line with spares is at exactly its minimum, and the lines' spares fit the allowance.
-- Each backer with a choice that's made is listed once, with the highest such choice and their own address. Nobody else is listed.
-
-After the count, a backer's mail begins with the highest of their choices that's being made, or says that none is (src/announcements.stet).
-
-Of what people are sent (src/privacy.stet, src/campaign_privacy.stet and src/allowance_privacy.stet):
-- Replacing someone else's saved ranking makes no difference to any query about campaigns, to the reply when you save or withdraw your own, set an allowance, take a campaign down or put it back, or discard an account's rankings, to the number that would be discarded, or to the words of your result mail. That includes refusals. The one exception is that after the count, a creator learns the version that a backer gets, and their address.
-- Changing the allowance of someone else's campaign makes no difference to any query that gives a campaign, a ranking or an order, to the reply when you set an allowance, close early or discard rankings, or to the words of your result mail. Setting one changes no campaign and no name.
-- A count adds nothing to the app's tables about the rankings or the allowance but the order: any two sets of them that come to the same order leave the same campaigns and names.
+What's kept private (src/privacy.stet, src/campaign_privacy.stet and src/allowance_privacy.stet). Here "doesn't depend on" covers refusals too:
+- What you're sent doesn't depend on what someone else's ranking lists. The one exception is that after the count, a creator learns each backer's version and, if they get one, their address. That's proved of:
+  - every query about campaigns, the words of your result mail, and the number of rankings that would be discarded;
+  - the reply when you save or withdraw a ranking, set an allowance, take a campaign down, put one back or discard rankings.
+- What you're sent doesn't depend on someone else's allowance. That's proved of:
+  - every query that gives a campaign, a ranking or an order, and the words of your result mail;
+  - the reply when you set an allowance, close early or discard rankings.
+- Setting an allowance changes no campaign and nobody's name.
+- A count saves the order, and nothing else about the rankings or the allowance.
 - A call that names someone else's draft gets the same answer as if it weren't there.
-- If you aren't staff, its creator or one of its backers, a call that names a campaign that's taken down gets the same answer whatever its words, versions, backers, creator, result or reason.
-- The public lists have no draft, and nothing that's taken down. Your own lists have only the campaigns that you've created or are backing (src/campaigns.stet and src/rankings.stet).
+- Unless you're staff, its creator or one of its backers, the answer to a call that names a taken-down campaign doesn't depend on its words, versions, backers, creator, result or reason.
+- The public lists have no draft, and nothing that's taken down. Your own lists have only campaigns that you've created or are backing (src/campaigns.stet and src/rankings.stet).
 
-The compiler also checks which functions can look inside a saved ranking or allowance, and who may call those that take a user's id. src/main.stet has the lists. The functions that give a whole ranking or an allowance take the signed-in user, which no query can make up.
+The compiler also checks which functions can look inside a saved ranking or allowance, and which can ask for a given user's result or order. src/main.stet has the lists. A query can only get a whole ranking or an allowance for whoever is signed in.
 
 ### Where the proofs stop
-- They take the word of Stet's store and sign-in. They say nothing of a call that runs out of memory, or of how long one takes, and only those of the count and its rescues rule out a panic.
-- The privacy proofs cover the calls that those three files list, so a new export has to be added there. For the number that would be discarded, they cover the function that finds the rankings, and the query that calls it is only tested. They don't cover what a change might put in a queued job, or what one other than saving or counting might copy out of a ranking or an allowance. Nor do they cover what can be worked out from the order itself (NOTES.md has an example).
-- They end at the server's reply. The screens and the spreadsheets that are made from it are only tested.
+- **What people see is only tested.** The proofs cover what's saved, the creator's order and the words of a backer's mail. They don't show that a campaign's page or "What you're backing" is sent the right result, ranking or number of backers. Nor do they cover any screen, or the spreadsheets and who may download them.
+- **A call that's "accepted" or "given" above can still be refused** if it runs out of memory, or if it's a change and its caller has made 2,000 that day. That goes for staff too.
+- **They hide what a ranking lists, but not who backs a campaign.** Its number of backers is public, so staff who discard an account's rankings can see which numbers drop.
+- **They don't cover what can be worked out from the order itself.** NOTES.md has an example.
+- **The privacy proofs cover only the calls that those three files list,** so a new export has to be added there. For the number that would be discarded, they cover the function that finds the rankings, and the query that calls it is only tested. They don't cover what a change puts in a queued job, or what one other than saving or counting might copy out of a ranking or an allowance.
+- **They take the word of Stet's store and sign-in,** and say nothing of how long a call takes. Only those of the count and its rescues rule out a panic.
 
 ## What's only checked or tested
 - **Checked at each change:** only staff can set someone else's name.
