@@ -35,3 +35,34 @@ I saw each of these on the built server. The first two aren't spelled out in REA
 - Downloads by a visitor, a backer and an admin. Joining with an invited address, and inviting one that has joined.
 - In Chromium: the editor and its unsaved typing, prices with commas, one ballot on two devices, withdrawing, postponing, closing early, discarding, the example in "How it works", and a printed order of 24 lines.
 - Closing, the order screen and both spreadsheets with 500,000 backers.
+
+## 2027-01-09, at 9ed87d1
+A second review, of what the first didn't try. One more bug was found. The code hasn't changed since the first, so its bug and its ten items stand.
+
+### Bug: with longer names, a campaign of the intended size gives its creator no order
+- **Input:** one campaign with 500,000 backers, who all get a version. Its three versions have names of 37 to 40 characters, such as "Forest green, large, with titanium legs". The backers have names and addresses such as "Alexandra Johnson 499.723" and alexandra.johnson499.723@example.com. A scratch program wrote their accounts and rankings, and the committed build served them. The creator closes it, and presses "Open the factory order".
+- **Right answer:** the order opens, and both spreadsheets download. SPEC.md says that the creator gets a factory order, README.md says that a campaign is meant for up to 500,000 backers, and every name is within the limits.
+- **What it did:** the count was saved, and the creator was mailed "Your factory order is ready, for 500,000 units." But the order's screen said only "Something went wrong." Its query, order.csv and backers.csv were each refused with 507, "this needs more than a request's memory limit". That stayed so with STET_MEMORY=16G, after a restart, and once all the mail had gone.
+- **Why it matters:** the campaign's page still has the quantities, but nothing else says who gets which, or gives their addresses. Each backer has been mailed that the creator has their address, and the names can't be shortened after launch.
+
+Item 9 above saw the same refusal at 1,000,000 backers, which is past the intended size. It begins within that size:
+
+| Backers' names and addresses | Versions' names | The order and both spreadsheets |
+|-|-|-|
+| Up to 19 and 24 characters | 37 to 40 characters | Given at 500,000 |
+| Up to 25 and 36 characters | 18 or 19 characters | Given at 500,000 |
+| Up to 25 and 36 characters | 37 to 40 characters | Given at 450,000, and refused at 500,000 |
+| Such as "Александра Кузнецова 349.390" and alexandra.kuznetsova349.390@example.com | Such as "Тёмно-зелёная, большая, с чехлом" | Given at 350,000, and refused at 400,000 |
+
+### For the owner to decide
+I saw each of these on the built server. Only the third is in NOTES.md.
+1. **A disabled admin's invitations still work.** An admin invited a second address as an admin, and was then disabled. The link still set a password, and that new admin disabled the first one. Until it's used, the invitation is just a row on the People screen.
+2. **Anyone can launch a campaign under another creator's name.** A second account joined as "ann", and its campaign gave the same creator's name as hers. Backers are shown nothing else of a creator, and one who gets a version gives them their address.
+3. **A takedown doesn't keep a scammer from their backers' addresses.** One who closed early and was then taken down still opened the list of names and addresses. Only disabling the account stops that.
+
+### What I tried and found right
+- The mail for 500,000 backers, through a real SMTP exchange, with a kill and a clean stop on the way. Everyone was told their own version, and one mail came twice. Forty addresses that the relay kept putting off held up the rest by under 10 seconds, and were mailed five minutes later.
+- 1,497 campaigns closing within a minute, with one backer of them all watching "What you're backing". The order's screen, left open while its mail was going out.
+- Accounts: staff inviting again or deleting an invited admin, reset links that were used or outdated, a disabled account resetting or joining again, 21 odd addresses, guessed codes, two admins demoting each other at once, two users with one idempotency key, and a request from another site.
+- The data folder: cut short, with a bit flipped, with a file missing or replaced, behind a link, and opened by a second server. Damage stopped the start, and a cut tail was logged.
+- In Chromium: signing out and going Back, a session that ends with a ranking unsaved and the same or another person signing in, saving through a restart or while offline, removing and editing versions in two tabs, allowances typed in three locales, markup in names, a ranking of 24, and dragging by touch and the print layout at a phone's width.
