@@ -1,10 +1,7 @@
 # Notes
 
 ## Open questions
-1. **Should discarding reach a campaign that has closed or been called off?** The ticket says that the
-   account's rankings are deleted, but also that just one old rule changes. Rankings lock at closing,
-   and a campaign that has ended never changes, so those rules were kept: only rankings of open
-   campaigns go. A fake account that's found after closing stays in the order and the creator's list.
+None.
 
 ## Rules that must always hold
 The count
@@ -31,6 +28,7 @@ Rankings
   removed when they withdraw it, or staff discard it.
 - Only staff can discard rankings, and only those of a disabled account that they may enable. No other
   account's ranking changes.
+- Discarding never reaches a campaign that has closed or been called off.
 - Discarding tells staff nothing of what a ranking listed.
 - A ranking lists at least one of the campaign's versions, and none twice.
 - Rankings lock at the closing time, even if the count runs late, and on a call-off. Staff can't
@@ -95,6 +93,10 @@ Takedowns
 - There's no limit on a campaign's backers. README.md says how many it's meant for.
 - An account may make 2,000 changes in a day. Its 500 campaigns include drafts, and launched ones
   can't be deleted, so they count for good. Someone with many accounts can still fill the server.
+- The 2,000 changes bind staff too, even for a takedown. Disabling a fake account and discarding its
+  rankings takes two, so each of the staff can clear at most 1,000 in a day.
+- Two accounts may have the same name, and backers are shown nothing else of a creator. So anyone can
+  launch a campaign under another creator's name.
 - A campaign has 2 to 24 versions, with different names. Case, spacing and invisible characters don't
   make a name different, but a letter from another alphabet does, even if it looks the same.
 - A closing time is at most a year from when it's set. It can be moved later, again and again, but
@@ -105,6 +107,8 @@ Takedowns
 - A campaign that's taken down leaves the public lists. Staff, its creator and its backers see what
   they did before, with a notice that gives the reason, and the order and its downloads still work.
   Anyone else is told only that staff took it down. Someone who withdrew their ranking isn't a backer.
+- A creator whose counted campaign is taken down still gets its backers' names and addresses, unless
+  they're disabled too.
 - No list shows staff what's taken down, so they need a campaign's address to put it back. One that
   was called off stays called off, and anyone can then read the reason that it was called off with.
 - To change a takedown's reason, staff put the campaign back and take it down again.
@@ -119,13 +123,19 @@ Takedowns
   launched while it asks is called off too. Enabling the account reopens none.
 - A disabled account's drafts and ended campaigns stay, and its rankings count unless staff discard
   them. A campaign of theirs whose closing time has come is counted.
+- While a creator is disabled, nobody can open their orders, though their backers are still told which
+  version they're getting.
 - "Discard rankings", on the People screen, deletes a disabled account's rankings of open campaigns, all
   at once. It's then no longer a backer of those, so it gets no version and none of their mail. Nobody
   is mailed about it. Enabling the account brings none back, though it can back those campaigns again.
 - Discarding asks first, and says how many rankings will go, or that there are none. It names no
   campaign, and doesn't count those that are locked. If the number has changed by the time that staff
   agree, nothing is discarded. Only someone who may discard them is told the number.
-- Staff may discard a ranking of a campaign that they created themselves.
+- A fake account that's found after closing stays in the order and the creator's list. A creator can
+  close early at any moment, so staff may get no chance to discard it.
+- Staff may discard a ranking of a campaign that they created themselves. By disabling, discarding and
+  enabling, they can remove a real backer, who isn't told. Each campaign's number of backers is public,
+  so staff can see which ones that account backed.
 - On a server whose memory is nearly full, disabling someone with many large open campaigns can be
   refused, and then nothing changes. Staff can stop those one at a time first.
 - If an earlier release disabled an account, its campaigns stay open until staff stop them.
