@@ -5,63 +5,13 @@ The server is killed before closing, and the order is compared with a count and 
 Its creator then opens as many of those offers as an account may have. A backer of them all has their
 rankings discarded, and the creator is disabled.
 """
-import json
-import os
 import random
-import re
-import subprocess
-import time
-import urllib.request
-import uuid
 from concurrent.futures import ThreadPoolExecutor
-from datetime import datetime, timedelta, timezone
-from pathlib import Path
 
-URL, LOG = os.environ["URL"], Path("server.log")
+from served import PASSWORD, Person, launch, start_server, wait_until_ready
+
 VERSION_COUNT, BACKER_COUNT, CAMPAIGN_COUNT = 24, 200, 500
 ALLOWANCE = 1_000_000
-PASSWORD = "a long enough password"
-
-
-def wait_for(find):
-    for _ in range(600):
-        if found := find():
-            return found
-        time.sleep(0.1)
-    raise SystemExit("Waited a minute in vain. The log ends:\n" + LOG.read_text()[-2000:])
-
-
-def start_server():
-    settings = {**os.environ, "SMTP": "log", "DATA": "data", "ADMIN_EMAIL": "admin@example.com", "ADMIN_PASSWORD": PASSWORD}
-    with LOG.open("w") as log:
-        return subprocess.Popen([os.environ["PROGRAM"]], env=settings, stdout=log, stderr=log)
-
-
-def wait_until_ready():
-    wait_for(lambda: "listening on" in LOG.read_text())
-
-
-class Person:
-    def __init__(self, name):
-        self.email = f"{name}@example.com"
-        self.browser = urllib.request.build_opener(urllib.request.HTTPCookieProcessor())
-        self.details = dict(name=name, email=self.email, password=PASSWORD)
-
-    def join(self):
-        self.call("account/join", **self.details, code=None)
-        return self
-
-    def confirm(self):
-        mail = re.escape(self.email) + r".*\n.*mail: +(\S+)\n"
-        code = wait_for(lambda: re.search(mail, LOG.read_text()))[1]
-        self.call("account/join", **self.details, code=code)
-        return self
-
-    def call(self, export, **arguments):
-        headers = {"content-type": "application/json", "idempotency-key": str(uuid.uuid4())}
-        request = urllib.request.Request(f"{URL}/_calls/{export}", json.dumps(arguments).encode(), headers)
-        with self.browser.open(request, timeout=60) as reply:
-            return json.load(reply)
 
 
 def largest_offer(minimums):
@@ -99,13 +49,6 @@ def rescue(minimums, rankings, given):
         if not qualifying:
             return given
         given = min(qualifying)[3]
-
-
-def launch(creator, offer):
-    id = creator.call("drafts/create", offer=offer)
-    closes_at = (datetime.now(timezone.utc) + timedelta(days=1)).strftime("%Y-%m-%dT%H:%M:%SZ")
-    creator.call("drafts/launch", seen=dict(id=id, offer=offer), closes_at=closes_at)
-    return dict(id=id, closes_at=closes_at)
 
 
 def id_of(admin, wanted):
