@@ -42,6 +42,12 @@ CROWDS = {
         lambda n: "Ж" * 94 + spelled(n, "АБВГДЕжзик"),
         lambda n: f"johnson.{n}@{'b' * 23}.example.com".rjust(100, "a"),
     ),
+    # Each text has as many bytes as its limit allows.
+    "longest": Crowd(
+        ["🔥" * 39 + letter for letter in "🌲🌊🍊"],
+        lambda n: "𐐀" * 94 + spelled(n, "𐐁𐐂𐐃𐐄𐐅𐐆𐐇𐐈𐐉𐐊"),
+        lambda n: f"johnson.{n}".rjust(64, "a") + "@" + ("b" * 58 + ".") * 3 + "bbbb.example",
+    ),
 }
 
 

@@ -11,6 +11,7 @@ import ../share/offer { Offer, Version, max_versions }
 import ../share/ranking { Ranking }
 import ./account { joined, signed_in }
 import ./campaigns
+import ./main { usual_settings }
 import ./people
 import ./routes
 import ./running { deadline_of }
@@ -53,9 +54,14 @@ fn ranking_of(number: Size, version_count: Size) -> Ranking {
   List<Size>.filled_by(hopeless_count, version => version) + [hopeless_count + number % 10]
 }
 
-fn back_it(operator: saved_state.Operator) {
+// Waits for a campaign to be launched, and returns its id.
+pub fn first_campaign() -> Text {
   while database.state().campaigns.all_by(it => it.open_until).count() == 0 { _ = tasks.sleep(1s) }
-  id = copy database.state().campaigns.all().keys()[0]
+  copy database.state().campaigns.all().keys()[0]
+}
+
+fn back_it(operator: saved_state.Operator) {
+  id = first_campaign()
   version_count = database.state().campaigns.get(id)?.offer.versions.size else never
   for number in 0..crowd_size {
     (backer_id, ranking) = ("backer{number}", ranking_of(number, version_count))
@@ -67,15 +73,7 @@ fn back_it(operator: saved_state.Operator) {
 }
 
 fn play_with_crowd(scene: fn()) {
-  settings: [Str] = [
-    "ADMIN_EMAIL=admin@example.com",
-    "ADMIN_PASSWORD=a-password",
-    "SMTP={scenarios.mail_relay_address("smtp")}",
-    "MAIL_FROM=app@example.com",
-    "SITE_URL=https://app.example",
-  ]
-
-  scenarios.run(serve_with_crowd, settings: settings, scene)
+  scenarios.run(serve_with_crowd, settings: usual_settings(), scene)
 }
 
 test "a campaign with 100,000 backers is counted at its closing time" with scenarios {

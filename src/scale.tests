@@ -1,0 +1,106 @@
+// A server at a hundredth of the size that it's meant for. It has a hundredth of the backers, and
+// each request gets a hundredth of the usual memory. So a call that holds too much for each backer
+// fails here as it would with 500,000.
+import server/backend
+import server/http
+import server/members
+import server/private_rows { Private }
+import server/rules
+import server/saved_state { Operator }
+import server/scenarios
+import ./account { joined }
+import ./crowd { first_campaign }
+import ./main { usual_settings }
+import ./orders
+import ./people
+import ./routes
+import ./samples { launched, sheet_rows, stove, wait_for_the_count }
+import ./state { Ballot, database }
+
+with scenarios
+
+const scale = 100
+const backer_count = 500_000 / scale
+
+// Each name is as long as it may be, in one of these. A quote is doubled in a spreadsheet, and a
+// control takes six bytes in JSON.
+table Letter | text: Str {
+  latin      | "W"
+  russian    | "Ж"
+  emoji      | "🔥"
+  quote      | "\""
+  control    | "\u{1}"
+}
+
+fn name_of(number: Size, letter: Letter) -> Text { "N{number.zero_pad(5)}{letter.text.repeat(94)}" }
+
+// This has the 254 bytes that an address may.
+fn email_of(number: Size) -> Text {
+  "{"a".repeat(59)}{number.zero_pad(5)}@{"{"b".repeat(58)}.".repeat(3)}bbbb.example"
+}
+
+expect email_of(0).size == 254
+
+fn add_backers(operator: Operator, letter: Letter) {
+  (id, password) = (first_campaign(), members.hash_password("a-password", database))
+  for number in 0..backer_count {
+    email = email_of(number)
+    database.change(rules.no_caller(), (db, tx) => {
+      backer_id = copy members.add_account(edit tx, email, password, database).id
+      tx.act_for(operator, backer_id)
+      db.names.insert(backer_id, name_of(number, letter))
+      ballot = Ballot { ranking: [number % 3], email }
+      db.rankings.insert((id, backer_id), Private(backer_id, ballot))
+    })
+  }
+}
+
+// Stands in for main.
+fn serve_at_scale(letter: Letter) -> u8 {
+  with saved_state.Store = database.open(state.store_options) {
+    people.add_first_admin()
+    http.serve(
+      "127.0.0.1",
+      scenarios.port,
+      http.Config { ..routes.config(), memory: routes.config().memory / scale },
+      routes.identify,
+      backend.error_response,
+      store: database.upkeep(),
+      router => {
+        routes.add(edit router)
+        database.background(edit router, operator => add_backers(operator, letter))
+      },
+    )
+  } catch _ {
+    return 1
+  }
+
+  0
+}
+
+fn play_at_scale(letter: Letter, scene: fn()) {
+  scenarios.run(() => serve_at_scale(letter), settings: usual_settings(), scene)
+}
+
+test "a creator gets their order and every backer once, however long the names are" {
+  set_time_limit(10m)
+  letter = each(Letter.all)
+  play_at_scale(letter, () => {
+    var offer = stove()
+    for position, edit version in offer.versions {
+      version.name = "V{position}{letter.text.repeat(38)}"
+    }
+
+    ann = joined("ann")
+    id = launched(ann, offer: offer)
+    wait_for_the_count()
+    expect ann.send(Server.orders.get(id)).lines.map(line => line.quantity) == [1_667, 1_667, 1_666]
+    expect sheet_rows(ann, id, "order.csv").size == 3
+    expected = List.filled_by(backer_count, number => {
+      row = "{name_of(number, letter)},{email_of(number)},{offer.versions[number % 3].name}"
+      row.replace("\"", "")
+    })
+
+    expect sheet_rows(ann, id, "backers.csv").sorted() == expected
+  })
+}
