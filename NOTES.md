@@ -17,6 +17,10 @@ The count
 - The order's spares never exceed the allowance at closing, or the number of backers who'd have got
   nothing without it and now get a version.
 
+Orders
+- A creator can always get their order and every backer who gets a version, each exactly once, up to
+  500,000 backers and however long the names and addresses are. Nobody else can get that list.
+
 Allowances
 - Nobody but its creator can change an allowance, or learn more of it than the order implies.
 - An allowance locks at the closing time, even if the count runs late, and on a call-off.
@@ -84,6 +88,8 @@ Takedowns
 - A version's quantity is its backers plus its spares, and anyone who sees the result sees both the
   quantity and the spares. Sales and the list of backers leave spares out. The factory's spreadsheet
   and the printed order have them in their quantities, and don't tell them apart.
+- The order's screen lists backers a page at a time, and its search, filter and sort cover them all. A
+  sort goes by about the first 160 bytes of a name or an address. Their spreadsheet is always one file.
 - The question before closing early states the allowance. If that has changed since, on another
   device, the campaign isn't closed. Once it's locked, its creator can still see it.
 - Nobody sees a version's total before closing. Afterward the factory order is public. It can imply a

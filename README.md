@@ -8,7 +8,7 @@ A factory will only make each version of a product in a minimum run. A creator l
 
 It needs Node 22.15 or later. To try it, join with the code that's printed, start a campaign, and back it from a second account. "How it works" has an example that needs no account. [NOTES.md](NOTES.md) has the rules, and any open questions.
 
-A campaign is meant for up to 500,000 backers, though nothing stops more from backing it. At that size, closing one with 24 versions and long rankings took about 2 seconds, or 3.6 with ten rescues. Before there were rescues, a review found that with 1,000,000 the count is still made at the closing time, but the order is too large to open or download, and closing early fails. Discarding the rankings of an account that backed 50,000 of the largest offers took 0.6 seconds.
+A campaign is meant for up to 500,000 backers, though nothing stops more from backing it. At that size, closing one with 24 versions and long rankings took about 2 seconds, or 3.6 with ten rescues. The order then opens at once. A page of its backers takes about a second, or up to 4 with the longest names and addresses, and their spreadsheet is one file that takes 1 to 3. Past that size, closing early can fail, though the count is still made at the closing time, and so can the screen's list of backers. Discarding the rankings of an account that backed 50,000 of the largest offers took 0.6 seconds.
 
 ## What's proved
 "Where the proofs stop", below, applies to all of this.
@@ -54,11 +54,12 @@ What staff do (src/people.stet and src/takedowns.stet):
 - Staff can take down any launched campaign that isn't down already. One that's open is also called off, with the same reason, and any other keeps its result or its coming count.
 - Putting a campaign back only lifts the takedown, and mails nobody. Neither that nor a takedown changes a ranking or another campaign.
 
-The order that a creator opens (src/orders.stet and src/right_order.stet):
-- It's given to the campaign's creator once the count is saved, and refused to anyone else. That the two spreadsheets are refused too is only tested.
-- Each version that's made has one line, with at least one backer. Its quantity meets the minimum, and is its spares plus the backers who are listed as getting it.
+The order that a creator opens, and its list of backers (src/orders.stet, src/recipients.stet and src/right_order.stet):
+- Both are given to the campaign's creator once the count is saved, and refused to anyone else. That the two spreadsheets are refused too is only tested.
+- Each version that's made has one line, with at least one backer. Its quantity meets the minimum, and is its spares plus the backers whose highest choice of those made is that version.
 - A line with spares is at exactly its minimum, and the lines' spares together fit the allowance.
-- Each backer with a choice that's made is listed once, with the highest such choice and their own email address. Nobody else is listed.
+- Everyone on a page of the list is a backer with a choice that's made, and is shown with the highest such choice and their own email address.
+- With no search or filter, the list that's cut into pages has each of those backers once, in whichever order. Cutting it, searching, filtering and the order itself are only tested.
 
 The mail when a campaign ends (src/announcements.stet, src/closing.stet and src/running.stet):
 - The mail that's written for a backer after the count begins with the highest of their choices that's being made, or says that none is.
@@ -70,7 +71,7 @@ What's kept private (src/privacy.stet, src/campaign_privacy.stet and src/allowan
   - every query about campaigns, the words of your result mail, and the number of rankings that would be discarded;
   - the reply when you save or withdraw a ranking, set an allowance, take a campaign down, put one back or discard rankings.
 - What you're sent doesn't depend on someone else's allowance. That's proved of:
-  - every query that gives a campaign, a ranking or an order, and the words of your result mail;
+  - every query that gives a campaign, a ranking, an order or its backers, and the words of your result mail;
   - the reply when you set an allowance, close early or discard rankings.
 - Setting an allowance changes no campaign and nobody's name.
 - A count saves the order, and nothing else about the rankings or the allowance.
@@ -95,6 +96,7 @@ The compiler also checks which functions can look inside a saved ranking or allo
 - **Tested in two worlds,** by playing a scene with two different secrets and comparing what everyone else is sent: that nothing which a change saves gives away a ranking or an allowance, and that no route gives away a draft, or anything of a campaign that's taken down. The scenes have a campaign that's open, one whose ranking is discarded, one that's called off, and ones that are counted, including one where a version has a single backer.
 - **Tested against a plain model,** with generated steps, allowances, crashes, disabled accounts, discards and takedowns: that fair requests are accepted, who sees the campaign, and that it ends in the order that a count by hand gives. Each backer's mail, "What you're backing" and both spreadsheets have to agree with that count.
 - **Tested by examples:** that the count runs on time, even with 100,000 backers, that ten rescues work at that size, that data from before allowances opens with its orders unchanged, that a copy's allowance is 0, that closing early is refused if the allowance isn't the one stated, that a campaign that's taken down as it closes is still counted, that a crash or a launch at the same moment leaves a disabled account nothing open, the number that staff are told before they disable someone or discard their rankings and who may learn it, that a crash discards all or none, that a discard as a campaign closes is either left out of the count or refused, that each backer is mailed once, the limit on a day's changes, that names which differ only in case, spacing or invisible characters are refused, an order's sales and its backers' names, the screens, that a printed order fits the paper, the spreadsheets, and where each mail goes and the rest of what it says, such as the creator's units and spares.
+- **Tested at size:** that the order, its list and both spreadsheets have every backer once, with the longest names and addresses. The gate tries a hundredth of the backers in a hundredth of the memory. slow/large_server.py tries 500,000 on the built server, and takes about seven minutes.
 
 Nothing stops one person from backing with several email addresses, though staff who notice before closing can disable those accounts and discard their rankings. Whoever runs the server can read its files.
 

@@ -13,6 +13,7 @@ import server/private_rows { Private }
 import server/rules
 import server/saved_state { Operator }
 import ../src/routes
+import ../src/schedule
 import ../src/state { Ballot, database }
 
 fn main() {
@@ -53,6 +54,13 @@ fn add_backer(operator: Operator, password: members.PasswordHash, line: Str) {
     id = copy members.add_account(edit tx, email, password, database).id
     members.confirm_address(edit tx, id, email, members.allowed_by_app(), database)
     tx.act_for(operator, id)
+    campaign = db.campaigns.get(campaign_id) else panic("there's no such campaign")
+    if not (schedule.is_open(campaign, tx.now)
+        and campaign.creator_id != id
+        and version < campaign.offer.versions.size) {
+      panic("the campaign doesn't take that ranking")
+    }
+
     db.names.insert(id, name)
     db.rankings.insert((campaign_id, id), Private(id, Ballot { ranking: [version], email }))
   })

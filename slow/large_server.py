@@ -105,9 +105,27 @@ def check_order(crowd, ann, id):
     assert Counter(map(tuple, rows)) == Counter((crowd.name(n), crowd.email(n), crowd.versions[n % 3]) for n in range(BACKER_COUNT))
 
 
+def page_of(person, id, **query):
+    return person.call("recipients/page", id=id, query=query)
+
+
+def check_pages(crowd, ann, id):
+    for sort in ["name", "-email", "version"]:
+        page = timed(f"the last page by {sort}", lambda: page_of(ann, id, sort=sort, page=500, page_size=1000))
+        assert page["total"] == BACKER_COUNT and len(page["rows"]) == 1000
+    page = timed("a search of backers", lambda: page_of(ann, id, search="johnson.499999@"))
+    assert [(it["email"], it["version"]) for it in page["rows"]] == [(crowd.email(499_999), crowd.versions[1])]
+    page = timed("a search that finds them all", lambda: page_of(ann, id, search="johnson example"))
+    assert page["total"] == BACKER_COUNT
+    page = timed("one version", lambda: page_of(ann, id, filter="version:" + crowd.versions[2].replace(",", "%2C")))
+    assert page["total"] == QUANTITIES[2] and {it["version"] for it in page["rows"]} == {crowd.versions[2]}
+
+
 def check_refusals(crowd, id):
     for other, status in [(signed_in(crowd.email(0)), 403), (signed_in("admin@example.com"), 403), (Person("visitor"), 401)]:
         assert status_of(lambda: other.call("orders/get", id=id)) == status
+        assert status_of(lambda: page_of(other, id, page=2)) == status
+        assert status_of(lambda: page_of(other, id, search="johnson")) == status
         for file in ["order.csv", "backers.csv"]:
             assert status_of(lambda: sheet_rows(other, id, file)) == status
 
@@ -122,6 +140,7 @@ def try_crowd(crowd):
     with serving():
         timed("closing", lambda: ann.call("running/close_now", seen=deadline, stated=0))
         check_order(crowd, ann, deadline["id"])
+        check_pages(crowd, ann, deadline["id"])
         check_refusals(crowd, deadline["id"])
 
 

@@ -5,11 +5,12 @@ import server/backend { User }
 import server/members { Member }
 import server/private_rows
 import ../share/count
+import ../share/offer { Offer }
 import ../share/rescue { Allowance }
 import ./facts
 import ./roles { Role }
 import ./schedule
-import ./state { Campaign, RankingKey, State }
+import ./state { Campaign, Decision, RankingKey, State }
 
 // What someone is to a campaign.
 pub type Part = visitor | member | creator
@@ -67,6 +68,15 @@ pub fn own_campaign(db: State, user_id: Str, id: Str) -> Campaign {
   }
 
   campaign
+}
+
+// For the order and its list of backers, which only a campaign's creator is given.
+pub fn own_counted_campaign(db: State, user_id: Str, id: Str) -> (Offer, Decision) {
+  campaign = own_campaign(db, user_id, id)
+  :decided(decision) = campaign.stage
+    else fail calls.forbidden("There's only a factory order once a campaign has been counted.")
+
+  (campaign.offer, decision)
 }
 
 // Anyone can publish a campaign, so staff need a way to stop one.

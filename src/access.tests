@@ -8,7 +8,8 @@ import ./main { play }
 import ./people { id_of, invited }
 import ./running { Deadline, deadline_of }
 import ./samples {
-  allow, backed_by, eight_and_five, lantern, launched, order_of, rank, stove, wait_for_the_count,
+  allow, backed_by, eight_and_five, lantern, launched, order_of, rank, recipients_of, stove,
+  wait_for_the_count,
 }
 import ../share/offer { Offer }
 import ./drafts { DraftSeen }
@@ -139,7 +140,7 @@ test "after the count, nobody learns more of a ranking than the version that it 
     )
 
     ann.send(Server.running.close_now(deadline_of(id)))
-    expect ann.send(Server.orders.get(id)).recipients.size == 2
+    expect recipients_of(ann, id).size == 2
   })
 }
 
@@ -325,7 +326,9 @@ fn try_each_export(user: TestClient, name: Str) {
   spare = DraftSeen { id: user.send(Server.drafts.create(offer)), offer }
   user.send(Server.drafts.delete(Seen.of(spare)))
   user.send(Server.running.postpone(deadline_of(launched(user)), Clock.now() + 9h))
-  user.send(Server.running.close_now(deadline_of(launched(user))))
+  counted = launched(user)
+  for fan in ["fan-{name}", "pal-{name}"] { rank(joined(fan), counted, [1]) }
+  user.send(Server.running.close_now(deadline_of(counted)))
   user.send(Server.running.call_off(launched(user), "The factory shut."))
 
   backed = launched(signed_in("admin"))

@@ -1,6 +1,7 @@
 // Proves that only a creator's replies depend on their allowance. privacy.stet explains the method,
 // and proves that a count leaves nothing of an allowance in public but the order.
 import calls { Edit, Seen }
+import extra/data_table { Query }
 import server/backend { Now, Staff, Tx, User }
 import server/members { Member }
 import server/private_rows { Private }
@@ -14,6 +15,7 @@ import ./orders
 import ./people
 import ./privacy { agree, changes_agree }
 import ./rankings
+import ./recipients
 import ./running { Deadline }
 import ./state { State }
 
@@ -39,7 +41,13 @@ fn with_secret(db: State, secret: Secret, user_id: Text?) -> State? {
 // These cover each query about campaigns, and each change that reads an allowance. Add a case for a
 // new one.
 pub type PublicCall = own_ranking(id: Text) | campaign(id: Text) | shelf(Shelf, after: Text)
-pub type MemberCall = created | backed | draft(id: Text) | order(id: Text)
+
+pub type MemberCall =
+  | created
+  | backed
+  | draft(id: Text)
+  | order(id: Text)
+  | recipients(id: Text, Query)
 
 pub type Change = set(id: Text, Edit<Allowance>) | close_now(Seen<Deadline>, Seen<Allowance>)
 
@@ -75,6 +83,7 @@ pub fn member_calls_hide_allowances(
     :backed => agree(db, changed, it => rankings.backed(user, it, now))
     :draft(id) => agree(db, changed, it => drafts.get(user, it, id))
     :order(id) => agree(db, changed, it => orders.get(user, it, id))
+    :recipients(id, query) => agree(db, changed, it => recipients.page(user, it, id, query))
   }
 }
 

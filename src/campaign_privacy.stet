@@ -2,6 +2,7 @@
 // draft is there, and an outsider can only tell of a campaign that's taken down that it is.
 // privacy.stet explains the method.
 import calls { Edit, Seen }
+import extra/data_table
 import server/backend { Now, Staff, Tx, User }
 import ../share/offer { Offer }
 import ../share/ranking { Ranking }
@@ -12,6 +13,7 @@ import ./drafts { DraftSeen }
 import ./orders
 import ./privacy { agree, changes_agree }
 import ./rankings
+import ./recipients
 import ./roles { Role }
 import ./running { Deadline, Reason }
 import ./state { State, Takedown }
@@ -19,7 +21,7 @@ import ./takedowns
 
 // With `campaigns.get`, these are the exports that are given a campaign's id. Add a case for a new
 // one. They're in groups, since one proof of them all is slow.
-pub type Query = draft | order | ranking
+pub type Query = draft | order | recipients(data_table.Query) | ranking
 
 pub type DraftChange =
   | run_again
@@ -92,6 +94,7 @@ pub fn queries_hide_campaigns(
   match query {
     :draft => agree(db, changed, it => drafts.get(user, it, id))
     :order => agree(db, changed, it => orders.get(user, it, id))
+    :recipients(wanted) => agree(db, changed, it => recipients.page(user, it, id, wanted))
     :ranking => agree(db, changed, it => rankings.mine(user, it, id))
   }
 }

@@ -13,7 +13,9 @@ import ./orders
 import ./people { id_of, invited }
 import ./rankings
 import ./running { deadline_of }
-import ./samples { allow, lantern, launched, order_of, rank, stove, wait_for_the_count }
+import ./samples {
+  allow, lantern, launched, order_of, rank, recipients_of, stove, wait_for_the_count,
+}
 import ./takedowns
 
 with scenarios
@@ -53,7 +55,9 @@ fn lines_of(order: orders.Order) -> List<(Text, Int, Int)> {
   order.lines.map(line => (Text(line.version.name), line.backers, line.spares))
 }
 
-fn names_in(order: orders.Order) -> List<Text> { order.recipients.map(it => copy it.name).sorted() }
+fn names_in(creator: TestClient, id: Str) -> List<Text> {
+  recipients_of(creator, id).map(it => copy it.name).sorted()
+}
 
 fn is_unmailed(name: Str, since: Checkpoint) -> Bool {
   since.outgoing_calls("MAIL {name}@example.com").is_empty()
@@ -78,7 +82,7 @@ test "an account whose rankings are discarded is out of the count, the list and 
     ann.send(Server.running.close_now(deadline_of(id)))
     order = ann.send(Server.orders.get(id))
     expect lines_of(order) == [("Moss", 2, 0)] and order.sales == 200.00 and order.left_out == 0
-    expect names_in(order) == ["bo", "cy"]
+    expect names_in(ann, id) == ["bo", "cy"]
     wait(1m)
     for name in ["bo", "cy"] {
       expect only_mail_to(name, since).starts_with("You're getting Moss.")
@@ -96,7 +100,7 @@ test "disabling alone leaves rankings as they are" {
     expect backer_count(id) == 4
     ann.send(Server.running.close_now(deadline_of(id)))
     order = ann.send(Server.orders.get(id))
-    expect lines_of(order) == [("Ember", 3, 0)] and names_in(order) == ["bo", "fay", "gus"]
+    expect lines_of(order) == [("Ember", 3, 0)] and names_in(ann, id) == ["bo", "fay", "gus"]
     wait(1m)
     expect only_mail_to("cy", since).starts_with("None of your choices is being made.")
   })
@@ -136,7 +140,7 @@ test "enabling the account brings no ranking back, but it can back the campaign 
     expect backer_count(id) == 3
     ann.send(Server.running.close_now(deadline_of(id)))
     order = ann.send(Server.orders.get(id))
-    expect lines_of(order) == [("Moss", 2, 0)] and names_in(order) == ["bo", "fay"]
+    expect lines_of(order) == [("Moss", 2, 0)] and names_in(ann, id) == ["bo", "fay"]
   })
 }
 
@@ -192,7 +196,7 @@ test "the rankings of campaigns that have ended stay, and the open one's still g
     order = ann.send(Server.orders.get(counted))
     expect discard(admin, disabled("fay")) == 1
     expect [counted, called_off, taken_down, open].map(id => backer_count(id)) == [2, 2, 2, 1]
-    expect ann.send(Server.orders.get(counted)) == order and names_in(order) == ["bo", "fay"]
+    expect ann.send(Server.orders.get(counted)) == order and names_in(ann, counted) == ["bo", "fay"]
   })
 }
 

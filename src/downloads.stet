@@ -1,4 +1,5 @@
 // The factory order and the list of backers, as spreadsheets.
+import calls
 import csv
 import error
 import server/backend { Request }
@@ -6,16 +7,20 @@ import server/http { SignedIn }
 import server/sheets
 import server/verbs { Verbs }
 import ./orders
+import ./recipients { Recipient }
 import ./state { database }
 
 pub fn add_routes(edit router: backend.Router) {
   router.read("GET /downloads/:id/order.csv", order_sheet)
-  router.read("GET /downloads/:id/backers.csv", backers_sheet)
+  router.stream("GET /downloads/:id/backers.csv", backers_sheet)
 }
 
 // This goes to the factory, so it has no prices and no backers.
 fn order_sheet(caller: SignedIn<Text>, request: Request, id: Str) -> http.Response {
-  order = read_order(caller, request, id)
+  order = database.read(request, db => {
+    orders.order_for(db, caller.id, id) catch refusal { fail as_error(refusal) }
+  })
+
   var sheet = csv.Writer.for_people(',', [:words, :words, :words])
   sheet.write_row(["Product", "Version", "Details", "Minimum", "Quantity"])
   for line in order.lines {
@@ -32,19 +37,40 @@ fn order_sheet(caller: SignedIn<Text>, request: Request, id: Str) -> http.Respon
   sheets.download("factory-order.csv", sheet)
 }
 
-fn backers_sheet(caller: SignedIn<Text>, request: Request, id: Str) -> http.Response {
-  order = read_order(caller, request, id)
+const batch_size = 200
+
+// This can be hundreds of megabytes, so it's sent as it's read. A campaign's rankings can't change
+// once it has been counted, so no backer is missed or repeated between batches.
+fn backers_sheet(caller: SignedIn<Text>, edit out: http.Stream, request: Request, id: Str) {
   var sheet = csv.Writer.for_people(',', [:words, :words, :words])
   sheet.write_row(["Name", "Email", "Version"])
-  for backer in order.recipients { sheet.write_row([backer.name, backer.email, backer.version]) }
-
-  sheets.download("backers.csv", sheet)
-}
-
-fn read_order(caller: SignedIn<Text>, request: Request, id: Str) -> orders.Order {
-  database.read(request, db => {
-    orders.order_for(db, caller.id, id) catch refusal {
-      fail if refusal.kind is :not_found { error.not_found() } else { error.forbidden() }
+  out.send_with(http.bytes(200, sheets.content_type, []).as_attachment("backers.csv"), to => {
+    to.add("\u{feff}")  // Excel needs this mark.
+    var after = ""
+    loop {
+      (batch, last_id) = read_batch(caller, request, id, after)
+      for backer in batch { sheet.write_row([backer.name, backer.email, backer.version]) }
+      to.add(sheet.take_text())
+      after = last_id else break
     }
   })
+}
+
+// Returns those of the next backers who get a version, and the last backer's id if there are any.
+fn read_batch(
+  caller: SignedIn<Text>,
+  request: Request,
+  id: Str,
+  after: Str,
+) -> (List<Recipient>, Text?) {
+  database.read(request, db => {
+    keys = db.rankings.all().under(id).after((id, after)).limit(batch_size).keys()
+    backer_ids = keys.map(key => copy key.1)
+    batch = recipients.among(db, caller.id, id, backer_ids) catch refusal { fail as_error(refusal) }
+    (batch, backer_ids.last())
+  })
+}
+
+fn as_error(refusal: calls.CallError) -> error.Error {
+  if refusal.kind is :not_found { error.not_found() } else { error.forbidden() }
 }

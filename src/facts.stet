@@ -11,6 +11,8 @@ pub spec fn ballots_in(db: State, id: Str) -> [(RankingKey, Private<Ballot>)] {
   db.rankings.entries().filter(row => row.0.0 == id)
 }
 
+pub spec fn backer_ids_in(db: State, id: Str) -> [Text] { ballots_in(db, id).map(row => row.0.1) }
+
 pub spec fn ranking_in(stored: Private<Ballot>) -> List<Size> {
   stored.read(private_rows.read_as(stored.owner))?.ranking else []
 }

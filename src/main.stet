@@ -22,6 +22,7 @@ import ./downloads
 import ./orders
 import ./people
 import ./privacy
+import ./recipients
 import ./routes
 import ./running
 import ./state { database }
@@ -36,10 +37,17 @@ claim never uses private_rows.read_as except [
   state.State.invariants,
 ]
 
-// These two are passed a user's id, so they would answer for anyone. Their callers pass the right
-// one: each backer for the creator's order, a mail's addressee, and whoever is signed in.
-claim never uses access.award_of except [orders.order_for, announcements.send_all]
-claim never uses orders.order_for except [orders.get, downloads.read_order]
+// These are passed a user's id, so they would answer for anyone. Their callers pass the right one:
+// each backer for the creator's list, a mail's addressee, and whoever is signed in.
+claim never uses access.award_of except [
+  recipients.matches,
+  recipients.among,
+  announcements.send_all,
+]
+
+claim never uses recipients.matches except [recipients.page]
+claim never uses recipients.among except [recipients.page, downloads.read_batch]
+claim never uses orders.order_for except [orders.get, downloads.order_sheet]
 
 // A count that was made on a copy of the rows would give away the totals of an open campaign.
 claim never uses closing.close except [closing.count_when_due, running.close_now]

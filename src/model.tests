@@ -14,7 +14,7 @@ import ./orders
 import ./people { id_of }
 import ./rankings
 import ./running { Deadline, deadline_of }
-import ./samples { launched, sheet_rows, shelved, stove }
+import ./samples { launched, recipients_of, sheet_rows, shelved, stove }
 import ./state { Takedown }
 import ./takedowns
 
@@ -171,7 +171,8 @@ fn expect_the_order(model: Model, people: [TestClient], id: Str, since: Checkpoi
   creator = people[0]
   order = creator.send(Server.orders.get(id))
   expect order.lines.map(line => (Text(line.version.name), line.quantity)) == lines
-  expect order.recipients.map(it => (copy it.name, copy it.version)).sorted() == recipients.sorted()
+  expect recipients_of(creator, id).map(it => (copy it.name, copy it.version)).sorted()
+    == recipients.sorted()
   expect order.lines.sum(line => line.spares) == lines.sum(line => line.1) - recipients.size
   expect sheet_rows(creator, id, "order.csv").map(row => cells_at(row, 1, 4))
     == lines.map(((name, quantity)) => (copy name, "{quantity}"))

@@ -1,9 +1,11 @@
 import test_tabs { BrowserTab, css }
+import extra/data_table { Query }
 import server/scenarios { anonymous, wait }
 import ../share/offer { Offer }
 import ./account { joined, signed_in }
 import ./main { play }
-import ./samples { backed_by, launched, rank, stove, wait_for_the_count }
+import ./recipients
+import ./samples { backed_by, launched, rank, recipients_of, stove, wait_for_the_count }
 
 with scenarios
 
@@ -46,9 +48,67 @@ test "the spreadsheets have the same order and the same backers" {
     order =
       ann.get("/downloads/{id}/order.csv").body.replace("\"", "").lines().map(line => Text(line))
     expect order[1..] == ["Trail stove,Moss,,2,3"]
-    backers = ann.get("/downloads/{id}/backers.csv").body.replace("\"", "")
+    reply = ann.get("/downloads/{id}/backers.csv")
+    expect reply.header("content-type") == "text/csv; charset=utf-8"
+    expect reply.header("content-disposition").contains("backers.csv")
+    backers = reply.body.replace("\"", "")
+    expect backers.starts_with("\u{feff}Name,Email,Version\r\n")
     expect backers.lines().size == 4 and backers.contains("backer0,backer0@example.com,Moss")
     expect not backers.contains("backer3")
+  })
+}
+
+fn names_shown(tab: BrowserTab) -> List<Text> { tab.texts(css(".recipients tbody td:first-child")) }
+
+test "the screen lists backers a page at a time, and searches, filters and sorts them all"
+    with test_tabs {
+  play(() => {
+    var offer = stove()
+    offer.versions[1].name = " Moss: 50%, dark"  // A filter's text gives those signs a meaning.
+    ann = joined("ann")
+    id = launched(ann, offer: offer)
+
+    // Every tenth backer gets Moss, and the last gets nothing.
+    _ = backed_by(
+      id,
+      List<List<Size>>.filled_by(30, n => if n % 10 == 9 { [1] } else { [0] }) + [[2]],
+    )
+    wait_for_the_count()
+    tab = ann.open_tab("/campaigns/{id}/order")
+    expect names_shown(tab) == List.filled_by(25, number => "backer{number}")
+    tab.click("Next page")
+    expect names_shown(tab) == List.filled_by(5, number => "backer{25 + number}")
+    tab.type("Search", "BACKER2@")
+    expect names_shown(tab) == ["backer2"]
+    tab.type("Search", "backer30")
+    expect not tab.has_text(css(".recipients tbody"), "backer30@")
+    tab.type("Search", "")
+    tab.click(css(".recipients button[popovertarget]", text: "Version"))
+    tab.click("Moss: 50%, dark")
+    expect names_shown(tab) == ["backer9", "backer19", "backer29"]
+    tab.click(css(".recipients th button", text: "Name"))
+    expect names_shown(tab) == ["backer29", "backer19", "backer9"]
+  })
+}
+
+test "the pages have each backer who gets a version once, in any order" (choices: [u8; 7]) {
+  play(() => {
+    ann = joined("ann")
+    id = launched(ann)
+    _ = backed_by(id, choices.map(choice => List<Size>.filled(1, choice % 3)))
+    wait_for_the_count()
+    var expected = List<Text>()
+    for number, choice in choices {
+      version = stove().versions[choice % 3]
+      if choices.count(other => other % 3 == choice % 3) >= version.minimum {
+        expected.push("backer{number}@example.com {version.name}")
+      }
+    }
+
+    for sort in ["", "-name", "email", "version", "-version", "nothing"] {
+      listed = recipients_of(ann, id, query: Query { sort, page_size: 2 })
+      expect listed.map(it => "{it.email} {it.version}").sorted() == expected
+    }
   })
 }
 
@@ -59,14 +119,18 @@ test "only its creator gets the order, and only after the count" {
     backers = backed_by(id, [[1], [1]])
     sheets = ["/downloads/{id}/order.csv", "/downloads/{id}/backers.csv"]
     expect ann.send(Server.orders.get(id)) fails e and e.message.contains("has been counted")
+    listing = Server.recipients.page(id, each(Query {}, Query { search: "backer0", page: 2 }))
+    expect ann.send(listing) fails e and e.message.contains("has been counted")
     for sheet in sheets { expect ann.get(sheet).status() == 403 }
 
     wait_for_the_count()
     for other in [copy backers[0], signed_in("admin")] {
       expect other.send(Server.orders.get(id)) fails e and e.kind is :forbidden
+      expect other.send(listing) fails e and e.kind is :forbidden
       for sheet in sheets { expect other.get(sheet).status() == 403 }
     }
 
+    expect anonymous().send(listing) fails e and e.kind is :signed_out
     for sheet in sheets { expect anonymous().get(sheet).status() == 401 }
   })
 }

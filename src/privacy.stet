@@ -1,6 +1,7 @@
 // Proves that replies don't depend on what their caller may not see. Each proof makes a call on the
 // saved rows, changes the secret, and makes the same call again. Nothing runs this code.
 import calls { Edit, Seen }
+import extra/data_table { Query }
 import server/backend { Now, Staff, Tx, User }
 import server/members { Member }
 import server/private_rows { Private }
@@ -18,6 +19,7 @@ import ./facts
 import ./orders
 import ./people
 import ./rankings
+import ./recipients
 import ./state { Ballot, Campaign, RankingKey, Reason, State, Takedown }
 import ./takedowns
 
@@ -66,6 +68,7 @@ pub type PublicCall = own_ranking(id: Text) | campaign(id: Text) | shelf(Shelf, 
 pub type MemberCall =
   | created
   | draft(id: Text)
+  | order(id: Text)
   | set_allowance(id: Text, Edit<Allowance>)
   | save(id: Text, Seen<List<Size>>, Ranking)
   | withdraw(id: Text, Seen<List<Size>>)
@@ -109,6 +112,7 @@ pub fn member_calls_hide_rankings(
   match call {
     :created => agree(db, changed, it => campaigns.created(user, it, tx.now))
     :draft(id) => agree(db, changed, it => drafts.get(user, it, id))
+    :order(id) => agree(db, changed, it => orders.get(user, it, id))
     :set_allowance(id, change) => changes_agree(
       db,
       changed,
@@ -263,28 +267,52 @@ pub fn mail_hides_rankings(
   proof_only(identical(first, second))
 }
 
-// The spreadsheets are made from this same order.
-pub fn order_hides_rankings(
+// The backers' spreadsheet is made of these.
+pub fn recipients_hide_rankings(
+  db: State,
+  key: RankingKey,
+  other: Ballot,
+  user_id: Text,
+  id: Text,
+  backer_ids: List<Text>,
+) -> ProofOnly<Bool> fails nothing {
+  claim result
+
+  changed = with_ballot(db, key, other)
+  compare_awards(db, key, other, id)
+  compare_recipients(db, changed, user_id, id, backer_ids)
+  is_same = agree(db, changed, it => recipients.among(it, user_id, id, backer_ids))
+  proof_only(is_same or may_learn_of(db, key, other, user_id))
+}
+
+pub fn pages_hide_rankings(
   db: State,
   key: RankingKey,
   other: Ballot,
   user: User,
   id: Text,
+  query: Query,
 ) -> ProofOnly<Bool> fails nothing {
   claim result
 
   changed = with_ballot(db, key, other)
-  proof { unfold orders.order_for }
-  if db.campaigns.get(id) is some(campaign)
-      and campaign.creator_id == user.id
-      and campaign.stage is :decided(_) {
-    compare_recipients(db, key, other, id, campaign.offer)
+  proof { unfold recipients.page }
+  compare_awards(db, key, other, id)
+  if db.campaigns.get(id) is some(campaign) {
+    compare_backers(db, key, other, id)
+    backer_ids = recipients.backers_of(db, id)
+    compare_matches(db, changed, id, campaign.offer, backer_ids, query)
+    found = recipients.matches(db, id, campaign.offer, backer_ids, query)
+    shown = query.page_of(recipients.ids_in_order(found, query.order("name")))
+    compare_recipients(db, changed, user.id, id, shown.rows)
   }
 
-  first = reply(() => orders.get(user, db, id))
-  second = reply(() => orders.get(user, changed, id))
-  is_its_creator = db.campaigns.get(key.0)?.creator_id == user.id
-  proof_only(identical(first, second) or (is_its_creator and changes_award(db, key, other)))
+  is_same = agree(db, changed, it => recipients.page(user, it, id, query))
+  proof_only(is_same or may_learn_of(db, key, other, user.id))
+}
+
+spec fn may_learn_of(db: State, key: RankingKey, other: Ballot, user_id: Str) -> Bool {
+  db.campaigns.row(key.0)?.creator_id == user_id and changes_award(db, key, other)
 }
 
 // All that a creator may learn from a ballot is the version that it gets, if any, and then its
@@ -336,17 +364,78 @@ spec fn order_in(db: State, id: Str) -> Tally? {
   decision.order
 }
 
-// This is a lemma. It's ordinary code, so that its proof can take it that the walks return.
-fn compare_recipients(db: State, key: RankingKey, other: Ballot, id: Text, offer: Offer) {
-  spec is_hidden = key.0 != id or not changes_award(db, key, other)
-  claim if is_hidden {
+// ## Lemmas
+// These are ordinary code, so that their proofs can take it that the walks return.
+
+spec fn keeps_awards(db: State, changed: State, id: Str) -> Bool {
+  identical(changed.campaigns, db.campaigns)
+    and identical(changed.names, db.names)
+    and (every backer_id: Text {
+      if access.award_of(db, id, backer_id) returns was
+          and access.award_of(changed, id, backer_id) returns now {
+        identical(was, now)
+      }
+    })
+}
+
+fn compare_awards(db: State, key: RankingKey, other: Ballot, id: Text) {
+  claim if key.0 != id or not changes_award(db, key, other) {
+    keeps_awards(db, with_ballot(db, key, other), id)
+  }
+
+  changed = with_ballot(db, key, other)
+  prove every found: RankingKey {
+    found == key or identical(changed.rankings.row(found), db.rankings.row(found))
+  }
+
+  prove if db.rankings.row(key) is some(was) {
+    changed.rankings.row(key) is some(now)
+      and now.owner == was.owner
+      and facts.ranking_in(now) == other.ranking
+      and facts.email_in(now) == other.email
+  }
+}
+
+fn compare_recipients(db: State, changed: State, user_id: Text, id: Text, backer_ids: List<Text>) {
+  claim if keeps_awards(db, changed, id)
+      and recipients.among(db, user_id, id, backer_ids) returns was
+      and recipients.among(changed, user_id, id, backer_ids) returns now {
+    identical(was, now)
+  }
+
+  proof { unfold recipients.among }
+  first = recipients.among(db, user_id, id, backer_ids) catch _ { return }
+  second = recipients.among(changed, user_id, id, backer_ids) catch _ { return }
+  prove if keeps_awards(db, changed, id) { identical(first, second) }
+}
+
+fn compare_matches(
+  db: State,
+  changed: State,
+  id: Text,
+  offer: Offer,
+  backer_ids: List<Text>,
+  query: Query,
+) {
+  claim if keeps_awards(db, changed, id) {
     identical(
-      orders.recipients_of(db, id, offer),
-      orders.recipients_of(with_ballot(db, key, other), id, offer),
+      recipients.matches(db, id, offer, backer_ids, query),
+      recipients.matches(changed, id, offer, backer_ids, query),
     )
   }
 
-  proof { unfold orders.recipients_of }
+  proof { unfold recipients.matches }
+  first = recipients.matches(db, id, offer, backer_ids, query)
+  second = recipients.matches(changed, id, offer, backer_ids, query)
+  prove if keeps_awards(db, changed, id) { identical(first, second) }
+}
+
+fn compare_backers(db: State, key: RankingKey, other: Ballot, id: Text) {
+  claim identical(
+    recipients.backers_of(db, id),
+    recipients.backers_of(with_ballot(db, key, other), id),
+  )
+
   changed = with_ballot(db, key, other)
   (keys, new_keys) = (db.rankings.all().under(id).keys(), changed.rankings.all().under(id).keys())
   prove every found: RankingKey { keys.has(found) == new_keys.has(found) }
@@ -359,40 +448,8 @@ fn compare_recipients(db: State, key: RankingKey, other: Ballot, id: Text, offer
   }
 
   proof same_members_sorted(keys, new_keys, (a, b) => a.1 < b.1)
-  prove identical(changed.campaigns, db.campaigns) and identical(changed.names, db.names)
-  prove every found: RankingKey {
-    found == key or identical(changed.rankings.row(found), db.rankings.row(found))
-  }
-
-  prove if db.rankings.row(key) is some(was) {
-    changed.rankings.row(key) is some(now)
-      and now.owner == was.owner
-      and facts.ranking_in(now) == other.ranking
-      and facts.email_in(now) == other.email
-  }
-
-  prove if is_hidden
-      and access.award_of(db, id, key.1) returns was
-      and access.award_of(changed, id, key.1) returns now {
-    identical(was, now)
-  }
-
-  prove every found in keys {
-    if found != key
-        and access.award_of(db, id, found.1) returns was
-        and access.award_of(changed, id, found.1) returns now {
-      identical(was, now)
-    }
-  }
-
-  prove every found in keys {
-    if is_hidden
-        and access.award_of(db, id, found.1) returns was
-        and access.award_of(changed, id, found.1) returns now {
-      identical(was, now)
-    }
-  }
-
-  (first, second) = (orders.recipients_of(db, id, offer), orders.recipients_of(changed, id, offer))
-  prove if is_hidden { identical(first, second) }
+  proof facts.walk_finds_each_ballot(db, id)
+  proof facts.walk_finds_each_ballot(changed, id)
+  (backer_ids, new_ids) = (recipients.backers_of(db, id), recipients.backers_of(changed, id))
+  prove identical(backer_ids, new_ids)
 }

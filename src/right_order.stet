@@ -1,19 +1,25 @@
-// What's claimed of the order that a creator is given. None of this is built into the server.
-import server/private_rows { Private }
+// What's claimed of the order that a creator is given, and of its list of backers. None of this is
+// built into the server.
+import extra/data_table { Query }
 import ../share/count
 import ../share/offer { Offer }
+import ../share/right_rescue { served }
 import ./facts
-import ./orders { Order, Recipient }
-import ./state { Ballot, Campaign, RankingKey, State }
-import ./validity
+import ./orders { Order }
+import ./recipients { Recipient }
+import ./state { Campaign, State }
+
+pub spec fn is_theirs_to_see(db: State, user_id: Str, id: Str) -> Bool {
+  db.campaigns.row(id) is some(saved) and saved.creator_id == user_id and saved.stage is :decided(_)
+}
 
 pub spec fn is_right(order: Order, db: State, id: Str) -> Bool {
   some(Campaign { offer, stage: :decided(decision), .. }) = db.campaigns.row(id) else return false
   made = decision.order.standing
   has_a_line_for_each(order, offer, made)
-    and adds_up(order, db.rankings.count_under(id))
+    and adds_up(order, facts.rankings_in(db, id), made)
+    and order.left_out == db.rankings.count_under(id) - served(facts.rankings_in(db, id), made)
     and order.lines.sum(line => line.spares) <= facts.allowance_in(db, id)
-    and names_who_gets_which(order.recipients, facts.ballots_in(db, id), offer, made)
 }
 
 // Each version that's made has one line, and no other has any.
@@ -25,109 +31,53 @@ spec fn has_a_line_for_each(order: Order, offer: Offer, made: [Size]) -> Bool {
     and order.lines.all_distinct(line => line.version.name)
 }
 
-// Each line meets its minimum, and has one unit for each backer who is listed as getting it. It
-// only has spares to reach that minimum exactly, and is never all spares.
-spec fn adds_up(order: Order, backer_count: Int) -> Bool {
-  (every line in order.lines {
+// Each line meets its minimum, and has one unit for each backer who gets its version. It only has
+// spares to reach that minimum exactly, and is never all spares.
+spec fn adds_up(order: Order, rankings: [List<Size>], made: [Size]) -> Bool {
+  every place, line in order.lines {
     line.quantity >= line.version.minimum
-      and line.backers == order.recipients.count(backer => backer.version == line.version.name)
+      and line.backers == count.backers_of(made[place], rankings, made)
       and line.backers > 0
       and line.quantity == line.backers + line.spares
       and (line.spares == 0 or (line.spares > 0 and line.quantity == line.version.minimum))
-  }) and order.recipients.size + order.left_out == backer_count
+  }
 }
 
-// Each backer with a choice that's made is listed once, with the highest such choice. Nobody else
-// is listed, so the creator isn't given their address.
+// The highest of this user's choices that's made. It's none if they aren't a backer.
+pub spec fn version_for(db: State, id: Str, backer_id: Str) -> Size? {
+  stored = try db.rankings.row((id, backer_id))
+  count.first_standing(facts.ranking_in(stored), facts.made_in(db, id))
+}
+
+pub spec fn lucky_among(db: State, id: Str, backer_ids: [Text]) -> [Text] {
+  backer_ids.filter(backer_id => version_for(db, id, backer_id) is not none)
+}
+
+pub spec fn asks_for_all(query: Query) -> Bool {
+  query.search_words().is_empty() and query.filter_values("version").is_empty()
+}
+
+// Each of these backers with a choice that's made is listed, in the same order. Nobody else is, so
+// the creator isn't given their address.
 pub spec fn names_who_gets_which(
-  recipients: [Recipient],
-  ballots: [(RankingKey, Private<Ballot>)],
-  offer: Offer,
-  made: [Size],
+  listed: [Recipient],
+  db: State,
+  id: Str,
+  backer_ids: [Text],
 ) -> Bool {
-  lucky = ballots.filter(row => count.first_standing(facts.ranking_in(row.1), made) is not none)
-  recipients.size == lucky.size
-    and (every place, (key, stored) in lucky {
-      recipients[place].id == key.1
-        and recipients[place].email == facts.email_in(stored)
-        and count.first_standing(facts.ranking_in(stored), made) is some(version)
-        and version < offer.versions.size
-        and recipients[place].version == offer.versions[version].name
+  lucky = lucky_among(db, id, backer_ids)
+  listed.size == lucky.size
+    and (every place, backer in listed {
+      backer.id == lucky[place] and says_what_they_get(backer, db, id)
     })
 }
 
-// The same, for one ballot.
-pub spec fn says_what_they_get(
-  found: Recipient?,
-  key: RankingKey,
-  stored: Private<Ballot>,
-  offer: Offer,
-  made: [Size],
-) -> Bool {
-  version = count.first_standing(facts.ranking_in(stored), made) else return found is none
-  found is some(recipient)
-    and recipient.id == key.1
-    and recipient.email == facts.email_in(stored)
-    and version < offer.versions.size
-    and recipient.version == offer.versions[version].name
-}
-
-// ## Lemmas
-
-// The quantities were saved at closing, and the recipients are worked out for each reply.
-pub proof fn quantities_agree(recipients: [Recipient], db: State, id: Text) {
-  spec made = facts.made_in(db, id)
-  claim if validity.is_valid(db)
-      and db.campaigns.row(id) is some(Campaign { offer, stage: :decided(decision), .. })
-      and names_who_gets_which(recipients, facts.ballots_in(db, id), offer, made) {
-    every version in made {
-      decision.order.backers[version]
-        == recipients.count(backer => backer.version == offer.versions[version].name)
-    }
-  }
-
-  campaign = db.campaigns.row(id) else return
-  ballots = facts.ballots_in(db, id)
-  if not (validity.is_valid(db)
-      and names_who_gets_which(recipients, ballots, campaign.offer, made)) {
-    return
-  }
-
-  prove every version in made {
-    recipients.count(backer => backer.version == campaign.offer.versions[version].name)
-      == count.backers_of(version, facts.rankings_in(db, id), made)
-  } by {
-    counts_agree(recipients, ballots, campaign.offer, made, version)
-  }
-}
-
-proof fn counts_agree(
-  recipients: [Recipient],
-  ballots: [(RankingKey, Private<Ballot>)],
-  offer: Offer,
-  made: [Size],
-  version: Size,
-) {
-  require names_who_gets_which(recipients, ballots, offer, made)
-  require offer.versions.all_distinct(it => it.name) and version < offer.versions.size
-  claim recipients.count(backer => backer.version == offer.versions[version].name)
-    == count.backers_of(version, ballots.map(row => facts.ranking_in(row.1)), made)
-}
-
-pub proof fn leaving_out_the_rest(
-  found: [Recipient?],
-  ballots: [(RankingKey, Private<Ballot>)],
-  offer: Offer,
-  made: [Size],
-) {
-  claim if found.size == ballots.size
-      and (every place, (key, stored) in ballots {
-        says_what_they_get(found[place], key, stored, offer, made)
-      }) {
-    names_who_gets_which(found.filter_map(it => it), ballots, offer, made)
-  }
-
-  if found.size == ballots.size and found.size > 0 {
-    leaving_out_the_rest(found[..found.size - 1], ballots[..found.size - 1], offer, made)
-  }
+// It has the highest of their choices that's made, and their own address.
+pub spec fn says_what_they_get(backer: Recipient, db: State, id: Str) -> Bool {
+  db.campaigns.row(id) is some(campaign)
+    and db.rankings.row((id, backer.id)) is some(stored)
+    and backer.email == facts.email_in(stored)
+    and version_for(db, id, backer.id) is some(version)
+    and version < campaign.offer.versions.size
+    and backer.version == campaign.offer.versions[version].name
 }

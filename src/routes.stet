@@ -12,6 +12,7 @@ import ./drafts
 import ./orders
 import ./people
 import ./rankings
+import ./recipients
 import ./reset
 import ./running
 import ./state { database }
@@ -35,6 +36,7 @@ pub fn add(edit router: backend.Router) {
   orders.add_routes(edit router)
   people.add_routes(edit router)
   rankings.add_routes(edit router)
+  recipients.add_routes(edit router)
   reset.add_routes(edit router)
   running.add_routes(edit router)
   takedowns.add_routes(edit router)

@@ -1,10 +1,12 @@
 // The campaign that the scenes share.
 import calls { Edit, Seen }
+import extra/data_table { Query }
 import server/scenarios { TestClient, anonymous, wait }
 import ../share/ranking { Ranking }
 import ../share/rescue { Allowance }
 import ./allowances
 import ./rankings
+import ./recipients { Recipient }
 import ../share/count { Tally }
 import ./account { joined }
 import ./campaigns { Shelf }
@@ -72,6 +74,17 @@ pub fn order_of(id: Str) -> Tally {
   :decided(decision) =
     anonymous().send(Server.campaigns.get(id)).listing.phase else panic("it hasn't been counted")
   decision.order
+}
+
+// Who gets which, from every page of the creator's list.
+pub fn recipients_of(creator: TestClient, id: Str, query: Query = Query {}) -> List<Recipient> {
+  var listed = List<Recipient>(), number = 1
+  loop {
+    page = creator.send(Server.recipients.page(id, query.with_page(number)))
+    listed.extend(page.rows)
+    if listed.size >= page.total { return listed }
+    number += 1
+  }
 }
 
 // The ids on the first page of a public list.

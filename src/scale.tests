@@ -1,6 +1,7 @@
 // A server at a hundredth of the size that it's meant for. It has a hundredth of the backers, and
 // each request gets a hundredth of the usual memory. So a call that holds too much for each backer
 // fails here as it would with 500,000.
+import extra/data_table { Query }
 import server/backend
 import server/http
 import server/members
@@ -13,6 +14,7 @@ import ./crowd { first_campaign }
 import ./main { usual_settings }
 import ./orders
 import ./people
+import ./recipients
 import ./routes
 import ./samples { launched, sheet_rows, stove, wait_for_the_count }
 import ./state { Ballot, database }
@@ -102,5 +104,16 @@ test "a creator gets their order and every backer once, however long the names a
     })
 
     expect sheet_rows(ann, id, "backers.csv").sorted() == expected
+
+    // The last page of each order.
+    for sort in ["name", "email", "version"] {
+      page = ann.send(Server.recipients.page(id, Query { sort, page: backer_count / 25 }))
+      expect page.total == backer_count and page.rows.size == 25
+      expect page.rows[24].email == email_of(if sort == "version" { 4_997 } else { 4_999 })
+    }
+
+    [found] =
+      ann.send(Server.recipients.page(id, Query { search: "A04999@" })).rows else panic("not one")
+    expect found.name == name_of(4_999, letter) and found.version == offer.versions[1].name
   })
 }

@@ -11,8 +11,8 @@ import ./main { play }
 import ./orders
 import ./running { deadline_of }
 import ./samples {
-  allow, allowance_of, backed_by, eight_and_five, lantern, launched, order_of, sheet_rows,
-  wait_for_the_count,
+  allow, allowance_of, backed_by, eight_and_five, lantern, launched, order_of, recipients_of,
+  sheet_rows, wait_for_the_count,
 }
 
 with scenarios
@@ -91,7 +91,7 @@ test "a backer moves up to a rescued version, and spares fill the place that the
     (id, _) = counted(ann, allowance, crowds([(1, [0, 1]), (7, [0]), (4, [1])]))
     order = ann.send(Server.orders.get(id))
     lines = order.lines.map(it => "{it.version.name} {it.backers}+{it.spares}={it.quantity}")
-    theirs = order.recipients.first_where(it => it.name == "backer0")?.version
+    theirs = recipients_of(ann, id).first_where(it => it.name == "backer0")?.version
     if allowance == 2 {
       expect lines == ["Moss 5+0=5"] and theirs == "Moss" and order.left_out == 7
     } else {

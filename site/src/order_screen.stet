@@ -1,8 +1,9 @@
 // A creator's factory order, and who gets which version. Only the order is printed.
 import icons { Icon }
 import locale
-import extra/data_table { DataTable }
-import ../../src/orders { Line, Order, Recipient }
+import extra/data_table { DataTable, FilterOption, Query, ServerPage }
+import ../../src/orders { Line, Order }
+import ../../src/recipients { Recipient }
 import ./layout { Layout }
 import ./swatches { Swatch }
 
@@ -34,7 +35,7 @@ view OrderScreen(id: Text) at "/campaigns/{id}/order" in Layout {
     } else {
       <Totals order={@order}/>
       <Lines lines={@order.lines}/>
-      <Recipients id={id} recipients={@order.recipients}/>
+      <Recipients id={id} lines={@order.lines}/>
     }
   </main>
 }
@@ -84,13 +85,33 @@ view Lines(lines: List<Line>) {
   </div>
 }
 
-view Recipients(id: Text, recipients: List<Recipient>) {
+view Recipients(id: Text, lines: List<Line>) {
+  var query = Query {}
+  var found: ServerPage<Recipient>? = none
+
+  live versions = lines.map(it => FilterOption { value: it.version.name, label: it.version.name })
   live columns = [
     data_table.column("name", "Name"),
     data_table.column("email", "Email"),
-    data_table.column("version", "Version", filter: true),
+    data_table.column("version", "Version", options: @versions),
   ]
-  live table = data_table.table(recipients, backer => backer.id, @columns, default_sort: "name")
+  live table = data_table.table(
+    @found?.rows,
+    backer => backer.id,
+    @columns,
+    @query,
+    default_sort: "name",
+    server_total: @found?.total else 0,
+    is_loading: @found?.query != @query,
+    on.query: @query = value,
+  )
+
+  // The list never changes. A live query would search all of it again after each save.
+  task load {
+    restart on @query
+
+    @found = await Server.recipients.page(id, @query)
+  }
 
   <section class="recipients screen-only">
     <header>
