@@ -1,6 +1,6 @@
 import calls { Seen }
 import tasks
-import test_tabs { css, open_tab }
+import test_tabs { BrowserTab, css, open_tab }
 import server/scenarios { TestClient, anonymous, checkpoint, wait }
 import ./account { joined, mailed_code, signed_in }
 import ./announcements { only_mail_to }
@@ -65,6 +65,27 @@ test "an admin can disable another, even the first, but not themselves" with sce
     ann.send(Server.people.set_disabled(id_of(ann, "admin"), true))
     expect first.send(Server.people.list()) fails e and e.kind is :signed_out
     expect ann.send(Server.people.set_disabled(ann_id, true)) fails e and e.kind is :forbidden
+  })
+}
+
+// ## Many accounts
+
+// Has the admin invite guest0, guest1 and so on.
+fn invite_guests(admin: TestClient, count: Size) {
+  for number in 0..count {
+    admin.send(Server.people.invite("guest{number}", "guest{number}@example.com", :member))
+  }
+}
+
+fn names_shown(tab: BrowserTab) -> List<Text> {
+  tab.texts(css(".list > li > div")).map(row => Text(row.cut(' ').0))
+}
+
+test "the People screen opens on the newest fifty accounts" with scenarios, test_tabs {
+  play(() => {
+    admin = signed_in("admin")
+    invite_guests(admin, 249)
+    expect names_shown(admin.open_tab("/people")) == List.filled_by(50, i => "guest{248 - i}")
   })
 }
 
