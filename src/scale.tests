@@ -1,15 +1,17 @@
 // A server at a hundredth of the size that it's meant for. It has a hundredth of the backers, and
 // each request gets a hundredth of the usual memory. So a call that holds too much for each backer
 // fails here as it would with 500,000.
+import test_tabs { css }
 import extra/data_table { Query }
 import server/backend
+import server/built_page
 import server/http
 import server/members
 import server/private_rows { Private }
 import server/rules
 import server/saved_state { Operator }
 import server/scenarios
-import ./account { joined }
+import ./account { joined, signed_in }
 import ./crowd { first_campaign }
 import ./main { usual_settings }
 import ./orders
@@ -60,6 +62,7 @@ fn add_backers(operator: Operator, letter: Letter) {
 // Stands in for main.
 fn serve_at_scale(letter: Letter) -> u8 {
   with saved_state.Store = database.open(state.store_options) {
+    page = built_page.load()
     people.add_first_admin()
     http.serve(
       "127.0.0.1",
@@ -70,6 +73,7 @@ fn serve_at_scale(letter: Letter) -> u8 {
       store: database.upkeep(),
       router => {
         routes.add(edit router)
+        router.public_page("GET /*", page)
         database.background(edit router, operator => add_backers(operator, letter))
       },
     )
@@ -115,5 +119,29 @@ test "a creator gets their order and every backer once, however long the names a
     [found] =
       ann.send(Server.recipients.page(id, Query { search: "A04999@" })).rows else panic("not one")
     expect found.name == name_of(4_999, letter) and found.version == offer.versions[1].name
+  })
+}
+
+// A browser freezes on a row for each account, long before the server runs out of memory.
+test "no screen is sent, or draws, something for each account" with test_tabs {
+  set_time_limit(10m)
+  play_at_scale(:latin, () => {
+    (ann, admin) = (joined("ann"), signed_in("admin"))
+    id = launched(ann)
+    wait_for_the_count()
+    for (user, address, heading) in [
+      (copy admin, "/people", "People"),
+      (copy admin, "/?shelf=decided", "Which editions get made?"),
+      (copy admin, "/campaigns/{id}", "Trail stove"),
+      (copy ann, "/creating", "Your campaigns"),
+      (copy ann, "/campaigns/{id}", "Trail stove"),
+      (copy ann, "/campaigns/{id}/order", "Factory order"),
+    ] {
+      tab = user.open_tab(address)
+      expect tab.texts(css("h1")) == [heading]
+      expect tab.count(css("main *")) < backer_count / 5
+      expect tab.received_text().size < backer_count * 20
+      tab.close()
+    }
   })
 }
