@@ -124,6 +124,9 @@ Takedowns
 - Backers and the creator are emailed when a campaign is counted or called off.
 - A new release doesn't start if a saved order disagrees with its campaign's rankings, or has more
   spares than its allowance.
+- The People screen shows 50 accounts at a time, newest first. Staff can search them all by any part of
+  a name or an address, ignoring case and accents, and can list just the staff, admins and people whose
+  invitations are unused. The search and the page are in the address, and stay after an action.
 - Disabling an account calls off its open campaigns, as by staff, with the reason "Its creator's
   account was disabled." If there are any, the People screen first asks, and says how many. One that's
   launched while it asks is called off too. Enabling the account reopens none.

@@ -8,7 +8,7 @@ A factory will only make each version of a product in a minimum run. A creator l
 
 It needs Node 22.15 or later. To try it, join with the code that's printed, start a campaign, and back it from a second account. "How it works" has an example that needs no account. [NOTES.md](NOTES.md) has the rules, and any open questions.
 
-A campaign is meant for up to 500,000 backers, though nothing stops more from backing it. At that size, closing one with 24 versions and long rankings took about 2 seconds, or 3.6 with ten rescues. The order then opens at once. A page of its backers takes about a second, or up to 4 with the longest names and addresses, and their spreadsheet is one file that takes 1 to 3. Past that size, closing early can fail, though the count is still made at the closing time, and so can the screen's list of backers. Discarding the rankings of an account that backed 50,000 of the largest offers took 0.6 seconds.
+A campaign is meant for up to 500,000 backers, though nothing stops more from backing it. At that size, closing one with 24 versions and long rankings took about 2 seconds, or 3.6 with ten rescues. The order then opens at once. A page of its backers takes about a second, or up to 4 with the longest names and addresses, and their spreadsheet is one file that takes 1 to 3. Past that size, closing early can fail, though the count is still made at the closing time, and so can the screen's list of backers. Discarding the rankings of an account that backed 50,000 of the largest offers took 0.6 seconds. With 500,000 accounts, the People screen opens at once. A search of them takes 0.4 seconds, or up to 1.5 with the longest names, and so does an action while one is shown.
 
 ## What's proved
 "Where the proofs stop", below, applies to all of this.
@@ -96,7 +96,7 @@ The compiler also checks which functions can look inside a saved ranking or allo
 - **Tested in two worlds,** by playing a scene with two different secrets and comparing what everyone else is sent: that nothing which a change saves gives away a ranking or an allowance, and that no route gives away a draft, or anything of a campaign that's taken down. The scenes have a campaign that's open, one whose ranking is discarded, one that's called off, and ones that are counted, including one where a version has a single backer.
 - **Tested against a plain model,** with generated steps, allowances, crashes, disabled accounts, discards and takedowns: that fair requests are accepted, who sees the campaign, and that it ends in the order that a count by hand gives. Each backer's mail, "What you're backing" and both spreadsheets have to agree with that count.
 - **Tested by examples:** that the count runs on time, even with 100,000 backers, that ten rescues work at that size, that data from before allowances opens with its orders unchanged, that a copy's allowance is 0, that closing early is refused if the allowance isn't the one stated, that a campaign that's taken down as it closes is still counted, that a crash or a launch at the same moment leaves a disabled account nothing open, the number that staff are told before they disable someone or discard their rankings and who may learn it, that a crash discards all or none, that a discard as a campaign closes is either left out of the count or refused, that each backer is mailed once, the limit on a day's changes, that names which differ only in case, spacing or invisible characters are refused, an order's sales and its backers' names, the screens, that a printed order fits the paper, the spreadsheets, and where each mail goes and the rest of what it says, such as the creator's units and spares.
-- **Tested at size:** that the order, its list and both spreadsheets have every backer once, with the longest names and addresses. The gate tries a hundredth of the backers in a hundredth of the memory. slow/large_server.py tries 500,000 on the built server, and takes about seven minutes.
+- **Tested at size:** that the order, its list and both spreadsheets have every backer once, with the longest names and addresses, and that no screen is sent something for each account. The gate tries a hundredth of the backers in a hundredth of the memory. slow/large_server.py tries 500,000 on the built server, times each of the People screen's calls, and takes about seven minutes.
 
 Nothing stops one person from backing with several email addresses, though staff who notice before closing can disable those accounts and discard their rankings. Whoever runs the server can read its files.
 
@@ -105,7 +105,7 @@ Nothing stops one person from backing with several email addresses, though staff
 - src/ is the server. Start at state.stet for the data and its rules, and access.stet for who may do what. facts.stet and validity.stet say what claims know of the saved rows. The .tests files are the tests.
 - site/src/ is the page, with a file for each screen or panel.
 
-The page uses Stet's data_table, sortable, tabs, dialog, menus, toasts and relative_time. The rows of versions are lists and not a data_table, since they keep the creator's order and hold a backer's buttons. The People screen is the starter's, with a question before it disables a creator or discards rankings. There are no product photos, so uploads isn't used: this toolchain lacks the packages that remove a photo's location.
+The page uses Stet's data_table, sortable, tabs, dialog, menus, toasts and relative_time. The rows of versions are lists and not a data_table, since they keep the creator's order and hold a backer's buttons. The People screen is the starter's list, with a search, pages, and a question before it disables a creator or discards rankings. It doesn't use data_table or its pagination, whose pages go by number: each person who joined would then move every row under the staff's pointer. Its pages go from an account instead. There are no product photos, so uploads isn't used: this toolchain lacks the packages that remove a photo's location.
 
 Anyone can join. Admins give roles, and can demote or disable each other. Staff can invite members, disable them, discard a disabled account's rankings, call off a campaign, and take one down or put it back.
 

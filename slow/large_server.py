@@ -62,10 +62,12 @@ def serving():
         server.wait()
 
 
-def timed(what, call):
+def timed(what, call, limit=30):
     start = time.monotonic()
     result = call()
-    print(f"  {time.monotonic() - start:5.2f} s  {what}", flush=True)
+    seconds = time.monotonic() - start
+    print(f"  {seconds:5.2f} s  {what}", flush=True)
+    assert seconds < limit
     return result
 
 
@@ -130,6 +132,31 @@ def check_refusals(crowd, id):
             assert status_of(lambda: sheet_rows(other, id, file)) == status
 
 
+def check_people(crowd, ann, id):
+    admin, fay, sam = signed_in("admin@example.com"), Person("fay").join().confirm(), Person("sam").join().confirm()
+    fay.call("rankings/save", id=id, seen=[], ranking=[0])
+
+    def quickly(export, **arguments):
+        return timed(f"{export} {arguments}", lambda: admin.call(export, **arguments), limit=2)
+
+    def found(**arguments):
+        return quickly("people/list", **arguments)["people"]
+
+    sam_id, fay_id = [person["id"] for person in found()[:2]]
+    assert [person["email"] for person in found(search="JOHNSON.499999@")] == [crowd.email(499_999)]
+    assert found(search="nobody-here") == []
+    assert [person["id"] for person in found(search="fay@")] == [fay_id]
+    assert quickly("people/open_campaign_count", id=fay_id) == 0
+    quickly("people/set_disabled", id=fay_id, is_disabled=True)
+    assert quickly("people/discard_count", id=fay_id) == 1
+    quickly("people/discard_rankings", id=fay_id, stated=1)
+    quickly("people/set_role", id=sam_id, role="staff")
+    quickly("people/invite", name="zed", email="zed@example.com", role="member")
+    assert [person["name"] for person in found(group="team")] == ["zed", "sam", "Admin"]
+    for arguments in [{}, dict(search="fay@"), dict(group="team")]:
+        assert status_of(lambda: ann.call("people/list", **arguments)) == 403
+
+
 def try_crowd(crowd):
     versions = [dict(id=n, name=name, detail="", color="#c2410c", price=10, minimum=10) for n, name in enumerate(crowd.versions)]
     offer = dict(title="Stove", pitch="", currency="usd", versions=versions)
@@ -138,6 +165,7 @@ def try_crowd(crowd):
         deadline = launch(ann, offer)
     fill(crowd, deadline["id"])
     with serving():
+        check_people(crowd, ann, deadline["id"])
         timed("closing", lambda: ann.call("running/close_now", seen=deadline, stated=0))
         check_order(crowd, ann, deadline["id"])
         check_pages(crowd, ann, deadline["id"])

@@ -5,12 +5,13 @@
 // Nothing here sets a password or an address, since whoever can do that can sign in as anyone, and
 // read what's private to them. People choose their own passwords, by a link that's mailed to them.
 import calls { Seen }
-import server/backend { After, Now, Staff, Tx }
+import text_search
+import unicode
+import server/backend { After, Now, Request, Staff, Tx }
 import server/jobs
-import server/members
+import server/members { Member }
 import server/password_reset
 import ./access
-import ./account
 import ./account { UserName }
 import ./account_mail
 import ./facts
@@ -42,17 +43,51 @@ pub data Person {
   may_change: Bool,
 }
 
-export query list(staff: Staff) -> List<Person> {
-  database.members().list().items.map(member => Person {
-    id: member.id,
-    name: account.name_of(database.state(), member.id),
-    email: member.name,
-    role: roles.with_rank(member.role),
-    is_invited: member.invited,
-    is_disabled: member.disabled,
-    may_change: access.may_change_account(staff.id, staff.role, member),
+// `team` is the staff, the admins and the people who've been invited.
+pub type Group = everyone | team
+
+// `next` is what to pass as `after` for the following page, if there is one.
+pub data PeoplePage { people: List<Person>, next: Text? }
+
+const page_size = 50
+
+// The newest come first. `search` is any part of a name or an address.
+export query list(
+  staff: Staff,
+  request: Request,
+  search: Text = "",
+  group: Group = :everyone,
+  after: Text = "",
+) -> PeoplePage {
+  (accounts, wanted) = (database.members(), text_search.fold(unicode.trim(search)))
+  database.read(request, db => {
+    // Every account has a name, and later ids sort after earlier ones.
+    page = db.names.all().reversed().page(after, page_size, (id, name) => {
+      member = try accounts.get(id)
+      if not (is_in(group, member) and (has(name, wanted) or has(member.name, wanted))) {
+        return none
+      }
+
+      Person {
+        id,
+        name,
+        email: member.name,
+        role: roles.with_rank(member.role),
+        is_invited: member.invited,
+        is_disabled: member.disabled,
+        may_change: access.may_change_account(staff.id, staff.role, member),
+      }
+    })
+
+    PeoplePage { people: page.items, next: page.next }
   })
 }
+
+fn is_in(group: Group, member: Member) -> Bool {
+  group is :everyone or member.invited or member.role >= Role.staff.rank()
+}
+
+fn has(text: Str, folded: Str) -> Bool { text_search.fold(text).contains(folded) }
 
 // Adds a member, and mails them a link. Until they've used it, inviting them again sends a new one.
 // Checking the mail settings needs a port, which a transaction can't use. So this returns `After`,

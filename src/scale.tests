@@ -129,7 +129,7 @@ test "no screen is sent, or draws, something for each account" with test_tabs {
     (ann, admin) = (joined("ann"), signed_in("admin"))
     id = launched(ann)
     wait_for_the_count()
-    for (user, address, heading) in [
+    for number, (user, address, heading) in [
       (copy admin, "/people", "People"),
       (copy admin, "/?shelf=decided", "Which editions get made?"),
       (copy admin, "/campaigns/{id}", "Trail stove"),
@@ -137,10 +137,10 @@ test "no screen is sent, or draws, something for each account" with test_tabs {
       (copy ann, "/campaigns/{id}", "Trail stove"),
       (copy ann, "/campaigns/{id}/order", "Factory order"),
     ] {
-      tab = user.open_tab(address)
+      tab = user.open_tab(address, browser: "{number}")
       expect tab.texts(css("h1")) == [heading]
       expect tab.count(css("main *")) < backer_count / 5
-      expect tab.received_text().size < backer_count * 20
+      expect tab.received_text().size < backer_count * id.size  // Most of it is the script.
       tab.close()
     }
   })

@@ -52,7 +52,7 @@ def rescue(minimums, rankings, given):
 
 
 def id_of(admin, wanted):
-    [id] = [person["id"] for person in admin.call("people/list") if person["email"] == wanted.email]
+    [id] = [person["id"] for person in admin.call("people/list", search=wanted.email)["people"] if person["email"] == wanted.email]
     return id
 
 
@@ -106,6 +106,7 @@ def main():
         wait_until_ready()
         creator.call("running/close_now", seen=deadline, stated=ALLOWANCE)
         order = creator.call("orders/get", id=deadline["id"])
+        listed = creator.call("recipients/page", id=deadline["id"], query=dict(page_size=BACKER_COUNT))["rows"]
         stop_everything(creator, backers[0], largest_offer(minimums), deadline["id"])
     finally:
         server.kill()
@@ -113,7 +114,7 @@ def main():
 
     given = rescue(minimums, rankings, count(minimums, rankings))
     expected = {backer.email: version for backer, version in zip(backers, given) if version is not None}
-    assert {it["email"]: int(it["version"][:2]) for it in order["recipients"]} == expected
+    assert {it["email"]: int(it["version"][:2]) for it in listed} == expected
     quantities = {line["version"]["id"]: line["quantity"] for line in order["lines"]}
     assert quantities == {version: max(given.count(version), minimums[version]) for version in expected.values()}
     assert 1 < len(quantities) < VERSION_COUNT

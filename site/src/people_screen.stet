@@ -3,19 +3,48 @@ import calls { Seen }
 import widgets/dialog
 import widgets/toasts
 import ../../src/account
-import ../../src/people { Person }
+import ../../src/people { Group, Person }
 import ../../src/roles { Role }
 import ./layout { Field, NarrowLayout }
 
-view PeopleScreen() at "/people" in NarrowLayout {
-  live everyone = await Server.people.list()
+// The search and the page are in the address, so they stay through an action or a reload.
+view PeopleScreen(
+  edit search: Text = "",
+  edit group: Group = :everyone,
+  edit after: Text = "",
+) at "/people" in NarrowLayout {
+  live page = await Server.people.list(@search, @group, @after)
   live is_admin = await Server.account.is_admin()
 
   <title>"People"</title>
   <h1>"People"</h1>
+  <div class="stack">
+    <Field
+      label="Search by name or address"
+      type="search"
+      autocomplete="off"
+      value={@search}
+      on.input={(@search, @after) = (value, "")}
+    />
+    <label>
+      <input
+        type="checkbox"
+        checked={@group is :team}
+        on.change={(@group, @after) = (if checked { :team } else { :everyone }, "")}
+      />
+      "Only staff, admins and people invited"
+    </label>
+  </div>
+  if @page.people.is_empty() { <p class="empty">"No account matches."</p> }
   <ul class="list">
-    for person in @everyone { <PersonRow person={person} is_admin={@is_admin}/> }
+    for person in @page.people { <PersonRow person={person} is_admin={@is_admin}/> }
   </ul>
+  <div class="row">
+    if not @after.is_empty() { <a href="/people?search={@search}&group={@group.name}">"Back to the newest"</a> }
+    if @page.next is some(next) {
+      <a class="end" href="/people?search={@search}&group={@group.name}&after={next}">"Older accounts"</a>
+    }
+  </div>
   <h2>"Invite someone"</h2>
   <form
     class="card"
