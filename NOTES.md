@@ -49,6 +49,10 @@ Campaigns
   down and put it back.
 - Disabling an account leaves none of its campaigns taking rankings, even after a crash.
 
+Invitations
+- No unused invitation outlasts its sender's being disabled or demoted, even after a crash. That leaves
+  out those from a release that didn't record senders, until they're sent again.
+
 Takedowns
 - While a campaign is taken down, nothing that its creator wrote in it reaches anyone but staff, its
   creator and its backers.
@@ -127,6 +131,9 @@ Takedowns
 - The People screen shows 50 accounts at a time, newest first. Staff can search them all by any part of
   a name or an address, ignoring case and accents, and can list just the staff, admins and people whose
   invitations are unused. The search and the page are in the address, and stay after an action.
+- Disabling an account, or lowering its role, deletes its unused invitations as "Delete" does, without
+  asking. Those who've accepted stay, and enabling or promoting the sender brings none back.
+- An invitation belongs to whoever sent it last, even if someone else has changed its role since.
 - Disabling an account calls off its open campaigns, as by staff, with the reason "Its creator's
   account was disabled." If there are any, the People screen first asks, and says how many. One that's
   launched while it asks is called off too. Enabling the account reopens none.
@@ -147,4 +154,6 @@ Takedowns
   so staff can see which ones that account backed.
 - On a server whose memory is nearly full, disabling someone with many large open campaigns can be
   refused, and then nothing changes. Staff can stop those one at a time first.
+- One change can delete about 200,000 invitations, which take 100 days to send. Disabling or demoting
+  someone who has more unused is refused, until staff have deleted the rest.
 - If an earlier release disabled an account, its campaigns stay open until staff stop them.

@@ -42,6 +42,7 @@ Every change to the saved data (`State.rules` and `State.invariants` in src/stat
 - Only its creator can change a campaign, except that it's counted at its closing time, and staff can call it off, take it down or put it back.
 - Only staff can take a campaign down or put it back, and one that's taken down takes no rankings.
 - Nobody who has 500 campaigns can add another.
+- Only staff can record who sent an invitation, and only as themselves.
 
 Saving a ranking (src/rankings.stet):
 - One that's accepted is saved just as it was sent, with its backer's own email address. That changes no campaign and nobody's name.
@@ -49,6 +50,7 @@ Saving a ranking (src/rankings.stet):
 
 What staff do (src/people.stet and src/takedowns.stet):
 - Disabling an account calls off all of its open campaigns at once. It changes no other campaign and no ranking, and enabling an account changes none at all.
+- Disabling or demoting an account deletes no invitation but those recorded as theirs. That it deletes all of their unused ones is only tested.
 - A discard is accepted just when the account is disabled, the caller may enable it, and they've agreed to the right number of rankings.
 - It removes all of that account's rankings of open campaigns. It changes no other ranking, and no campaign, allowance or name, and it mails nobody.
 - Staff can take down any launched campaign that isn't down already. One that's open is also called off, with the same reason, and any other keeps its result or its coming count.
@@ -79,7 +81,7 @@ What's kept private (src/privacy.stet, src/campaign_privacy.stet and src/allowan
 - Unless you're staff, its creator or one of its backers, the answer to a call that names a taken-down campaign doesn't depend on its words, versions, backers, creator, result or reason.
 - The public lists have no draft, and nothing that's taken down. Your own lists have only campaigns that you've created or are backing (src/campaigns.stet and src/rankings.stet).
 
-The compiler also checks which functions can look inside a saved ranking or allowance, and which can ask for a given user's result or order. src/main.stet has the lists. A query can only get a whole ranking or an allowance for whoever is signed in.
+The compiler also checks which functions can look inside a saved ranking or allowance, and which can ask for a given user's result or order. It checks which can disable an account, change a role or invite someone too. src/main.stet has the lists. A query can only get a whole ranking or an allowance for whoever is signed in.
 
 ### Where the proofs stop
 - **What people see is only tested.** The proofs cover what's saved, the creator's order and the words of a backer's mail. They don't show that a campaign's page or "What you're backing" is sent the right result, ranking or number of backers. Nor do they cover any screen, or the spreadsheets and who may download them.
@@ -95,6 +97,7 @@ The compiler also checks which functions can look inside a saved ranking or allo
 - **Checked as a request is read:** a ranking lists at least one version and none twice, and an offer and an allowance keep to their limits.
 - **Tested in two worlds,** by playing a scene with two different secrets and comparing what everyone else is sent: that nothing which a change saves gives away a ranking or an allowance, and that no route gives away a draft, or anything of a campaign that's taken down. The scenes have a campaign that's open, one whose ranking is discarded, one that's called off, and ones that are counted, including one where a version has a single backer.
 - **Tested against a plain model,** with generated steps, allowances, crashes, disabled accounts, discards and takedowns: that fair requests are accepted, who sees the campaign, and that it ends in the order that a count by hand gives. Each backer's mail, "What you're backing" and both spreadsheets have to agree with that count.
+- **Tested against another,** with generated invitations, roles, disabled accounts and crashes: which accounts there are, and which links work. Examples add a crash in the middle, calls at the same moment, and an earlier release's invitation.
 - **Tested by examples:** that the count runs on time, even with 100,000 backers, that ten rescues work at that size, that data from before allowances opens with its orders unchanged, that a copy's allowance is 0, that closing early is refused if the allowance isn't the one stated, that a campaign that's taken down as it closes is still counted, that a crash or a launch at the same moment leaves a disabled account nothing open, the number that staff are told before they disable someone or discard their rankings and who may learn it, that a crash discards all or none, that a discard as a campaign closes is either left out of the count or refused, that each backer is mailed once, the limit on a day's changes, that names which differ only in case, spacing or invisible characters are refused, an order's sales and its backers' names, the screens, that a printed order fits the paper, the spreadsheets, and where each mail goes and the rest of what it says, such as the creator's units and spares.
 - **Tested at size:** that the order, its list and both spreadsheets have every backer once, with the longest names and addresses, and that no screen is sent something for each account. The gate tries a hundredth of the backers in a hundredth of the memory. slow/large_server.py tries 500,000 on the built server, times each of the People screen's calls, and takes about seven minutes.
 

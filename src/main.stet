@@ -11,6 +11,7 @@ import server/config
 import server/earlier_pages
 import server/http
 import server/members
+import server/password_reset
 import server/private_rows
 import server/saved_state
 import ./access
@@ -52,8 +53,15 @@ claim never uses orders.order_for except [orders.get, downloads.order_sheet]
 // A count that was made on a copy of the rows would give away the totals of an open campaign.
 claim never uses closing.close except [closing.count_when_due, running.close_now]
 
-// Any other way to disable an account would leave its campaigns open.
+// Any other way to disable an account would leave its campaigns open, and its invitations working.
 claim never uses members.disable except [people.set_disabled]
+
+// Any other way to demote one would leave its invitations too. Someone who is being invited has
+// sent none.
+claim never uses members.set_role except [people.set_role, people.Invitation.save]
+
+// An invitation that was sent any other way would belong to nobody.
+claim never uses password_reset.invite except [people.Invitation.save]
 
 fn main() {
   system.private_file_modes()  // so that this machine's other users can't read what it saves

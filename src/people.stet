@@ -19,7 +19,7 @@ import ./roles
 import ./roles { Role }
 import ./running
 import ./schedule
-import ./state { CallOff, Campaign, database, RankingKey, Reason, State }
+import ./state { CallOff, Campaign, database, Invited, RankingKey, Reason, State }
 
 // If the role went to whoever joined first, a stranger could take over a new server. If no admin
 // can sign in, a new ADMIN_EMAIL adds another, who can then disable the old ones.
@@ -105,18 +105,40 @@ Invitation is backend.Change {
     member = password_reset.invite(edit tx, @email, members.as_staff(staff), database)
     members.set_role(edit tx, member.id, @role.rank(), members.as_staff(staff), database)
     db.names.put(member.id, @name)
+    db.invited.put(member.id, Invited { sender_id: tx.user_id })
   }
 }
 
 // Removes someone who hasn't accepted, which ends their link and frees their address.
 export mutation withdraw(staff: Staff, edit db: State, edit tx: Tx, id: Text) {
-  members.withdraw_invitation(edit tx, id, members.as_staff(staff), database)
-  db.names.remove(id)
+  delete_invitation(staff, edit db, edit tx, id)
 }
 
-export mutation set_role(staff: Staff, edit _db: State, edit tx: Tx, id: Text, role: Role) {
+fn delete_invitation(staff: Staff, edit db: State, edit tx: Tx, id: Str) {
+  members.withdraw_invitation(edit tx, id, members.as_staff(staff), database)
+  db.names.remove(id)
+  db.invited.remove(id)
+}
+
+// Otherwise someone who has been removed could come back under an address that they had invited.
+// Only an admin can disable or demote those who may invite, and an admin may delete any invitation.
+fn delete_invitations_from(staff: Staff, edit db: State, edit tx: Tx, sender_id: Str) {
+  claim identical(db, State { ..old db, names: db.names, invited: db.invited })
+  claim before members.withdraw_invitation(_, id, _, _) {
+    (old db).invited.row(id)?.sender_id == sender_id
+  }
+
+  for id in db.invited.all_with_key(it => it.sender, sender_id).keys() {
+    if tx.members.get(id)?.invited == true { delete_invitation(staff, edit db, edit tx, id) }
+  }
+}
+
+// If that lowers their role, their unused invitations are deleted in the same change.
+export mutation set_role(staff: Staff, edit db: State, edit tx: Tx, id: Text, role: Role) {
   roles.check_at_least(staff.role, :admin)
+  is_lower = tx.members.get(id) is some(member) and role.rank() < member.role
   members.set_role(edit tx, id, role.rank(), members.as_staff(staff), database)
+  if is_lower { delete_invitations_from(staff, edit db, edit tx, id) }
 }
 
 // How many campaigns would be called off if this account were disabled now.
@@ -125,8 +147,8 @@ export query open_campaign_count(_: Staff, db: State, now: Now, id: Text) -> Int
   created.count(campaign => schedule.is_open(campaign, now))
 }
 
-// They're signed out and can't sign in. Their open campaigns are called off in the same change, so
-// that a crash can't leave one open, and their other rows stay.
+// They're signed out and can't sign in. Their open campaigns are called off and their unused
+// invitations deleted in the same change, so that a crash can't leave one. Their other rows stay.
 export mutation set_disabled(
   staff: Staff,
   edit db: State,
@@ -143,16 +165,14 @@ export mutation set_disabled(
     }
   }
 
-  // Nothing else happens to a campaign or a ranking.
-  claim if succeeds and is_disabled {
-    calls_off_just_theirs(old db, db, id, old tx.now)
-  } else {
-    identical(db, old db)
-  }
+  // Nothing else happens to a campaign or a ranking. The store saves nothing of a call that fails.
+  claim if succeeds and is_disabled { calls_off_just_theirs(old db, db, id, old tx.now) }
+  claim if not is_disabled { identical(db, old db) }
 
   if is_disabled {
     members.disable(edit tx, id, members.as_staff(staff), database)
     call_off_campaigns_of(edit db, edit tx, id)
+    delete_invitations_from(staff, edit db, edit tx, id)
   } else {
     members.enable(edit tx, id, members.as_staff(staff), database)
   }

@@ -83,6 +83,15 @@ pub RankingIndexes is store.Indexes<RankingKey, Private<Ballot>> {
   fn add_keys(edit self, key: RankingKey, _ballot: Private<Ballot>) { @backer.add(key.1) }
 }
 
+// Who invited an account last. It says nothing of whether they've accepted.
+pub data Invited { sender_id: Text }
+
+pub data InvitedIndexes { sender: store.Index<Text> }
+
+pub InvitedIndexes is store.Indexes<Text, Invited> {
+  fn add_keys(edit self, _id: Text, invited: Invited) { @sender.add(invited.sender_id) }
+}
+
 pub type State {
   // By user id. Show these to others, and not email addresses.
   pub names: store.Table<Text, UserName> = store.Table(),
@@ -91,6 +100,8 @@ pub type State {
     store.Table(),
   // By campaign id, and owned by its creator. A campaign with no row has an allowance of 0.
   pub allowances: store.Table<Text, Private<Allowance>> = store.Table(),
+  // By user id. An invitation from an earlier release has no row, so it belongs to nobody.
+  pub invited: store.Table<Text, Invited, store.InMemory, InvitedIndexes> = store.Table(),
 }
 
 pub State is store.Tables
@@ -118,13 +129,20 @@ pub State is saved_state.Stored {
   // nothing is saved.
   fn rules(before: State, after: State, edit tx: saved_state.Tx) {
     // A new table won't compile until it's listed here. Give it a rule, or write `name: _`.
-    State { names, campaigns, rankings, allowances } = after
+    State { names, campaigns, rankings, allowances, invited } = after
 
     only_own_name = names.all_changes(before.names, (member_id, _, _) => member_id == tx.user_id)
     tx.guard_rule(
       "only staff can set someone else's name",
       only_own_name or tx.role >= Role.staff.rank(),
     )
+
+    by_sender = invited.all_changes(before.invited, (_, _, saved) => {
+      tx.role >= Role.staff.rank() and (saved is none or saved?.sender_id == tx.user_id)
+    })
+
+    kept_senders = tx.keeps_rule("an invitation belongs to the staff who sent it", by_sender)
+    proved require kept_senders
 
     by_right = campaigns.all_changes(before.campaigns, (_, was, is_now) => {
       row_rules.is_creators_change(was, is_now, tx.user_id)

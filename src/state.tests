@@ -56,6 +56,12 @@ test "only staff can set someone else's name" {
   expect is_allowed("bo", role: :staff, db => db.names.put("ann", "Ann"))
 }
 
+test "an invitation belongs to the staff who sent it" {
+  (user, role) = (each("sam", "bo"), each(Role.member, Role.staff))
+  allowed = is_allowed(user, role: role, db => db.invited.put("ida", Invited { sender_id: "sam" }))
+  expect allowed == (user == "sam" and role is :staff)
+}
+
 test "only its creator can change a campaign" {
   user = each("ann", "bo", "")
   expect is_allowed(user, db => db.campaigns.put("new", anns(:draft))) == (user == "ann")

@@ -40,9 +40,13 @@ view PeopleScreen(
     for person in @page.people { <PersonRow person={person} is_admin={@is_admin}/> }
   </ul>
   <div class="row">
-    if not @after.is_empty() { <a href="/people?search={@search}&group={@group.name}">"Back to the newest"</a> }
+    if not @after.is_empty() {
+      <a href="/people?search={@search}&group={@group.name}">"Back to the newest"</a>
+    }
     if @page.next is some(next) {
-      <a class="end" href="/people?search={@search}&group={@group.name}&after={next}">"Older accounts"</a>
+      <a class="end" href="/people?search={@search}&group={@group.name}&after={next}">
+        "Older accounts"
+      </a>
     }
   </div>
   <h2>"Invite someone"</h2>

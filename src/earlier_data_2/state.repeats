@@ -1,0 +1,2 @@
+Β†Φ’ΣΰΡ΄q·ΆΧ
+›‰σ<.ώδ„E8G“h¬/Φ2
