@@ -14,8 +14,8 @@ import ./samples { backed_by, launched, rank }
 // The relay can refuse a mail when it's given the address, or once it has all of the message.
 type Stage = address | message
 
-// It refuses `to`, or everyone if that's none.
-data Refusal { answer: Text, to: Text? = none, stage: Stage = :address }
+// It refuses each address that starts with `to`.
+data Refusal { answer: Text, to: Text = "", stage: Stage = :address }
 
 data Try { to: Text, at: Moment, is_accepted: Bool }
 
@@ -28,7 +28,7 @@ fn Postbox.slow_down(edit self, delay: Duration) { @delay = delay }
 fn Postbox.delay_now(self) -> Duration { @delay }
 
 fn Postbox.answer(edit self, stage: Stage, to: Text, at: Moment) -> Text {
-  if @refusal is some(it) and it.stage == stage and (it.to is none or it.to == to) {
+  if @refusal is some(it) and it.stage == stage and to.starts_with(it.to) {
     @tries.push(Try { to, at, is_accepted: false })
     return it.answer
   }
@@ -132,5 +132,71 @@ test "mail to an address that's always refused holds up no other, and is given u
     before_tenth = Relay.tries_for("bo").size
     wait(2 * day)
     expect Relay.tries_for("bo").size == before_tenth and since.was_logged("has given up")
+  })
+}
+
+type Code = Int where 400 <= it <= 599
+
+table Words   | text: Str {
+  none_at_all | ""
+  no_user     | "5.1.1 No such user"
+  full        | "5.2.2 Mailbox full"
+  too_large   | "5.3.4 Message too large"
+  quota       | "5.4.5 Daily sending quota exceeded"
+  spam        | "5.7.1 Rejected as spam"
+  log_in      | "5.7.0 Authentication required"
+  closing     | "4.3.2 Shutting down"
+  later       | "4.7.1 Greylisted, try again later"
+}
+
+test "whatever the answer, it's tried within an hour and then daily, for seven days" (
+  code: Code,
+  words: Words,
+  stage: Stage,
+  restart_hour: u8,
+) {
+  set_time_limit(5m)
+  play_with_relay((ann, id) => {
+    Relay.refuse(Refusal { answer: "{code} {words.text}", to: "bo", stage })
+    since = checkpoint()
+    end_it(ann, id)
+    wait(2s)
+    expect copies_for("ann") == 1 and copies_for("cy") == 1
+    wait(1h)
+    wait(1h * Int(restart_hour))
+    kill()
+    start([])
+    wait(11 * day - 1h * Int(restart_hour))
+    times = Relay.tries_for("bo").map(it => it.at)
+    expect times.size > 1 and times[1] - times[0] <= 1h
+    for number in 1..times.size { expect times[number] - times[number - 1] <= day }
+    expect 7 * day <= times[times.size - 1] - times[0] <= 8 * day
+    expect since.was_logged("has given up")
+  })
+}
+
+test "however much mail is waiting, another campaign's goes at once" {
+  set_time_limit(5m)
+  play_with_relay(others: 30, (ann, id) => {
+    answer = each("421 4.7.0 Try later", "451 4.7.1 Greylisted", "550 5.4.5 Over quota")
+    Relay.refuse(Refusal { answer, to: "backer" })
+    end_it(ann, id)
+    wait(each(2s, 20s, 5m))
+    end_it(ann, launched(ann), is_called_off: true)
+    wait(2s)
+    expect copies_for("ann") == 2 and copies_for("cy") == 1
+  })
+}
+
+// A real relay can take hours over the largest campaign.
+test "a refused mail is tried again within an hour, even if its campaign's other mail takes longer" {
+  set_time_limit(5m)
+  play_with_relay(others: 100, (ann, id) => {
+    Relay.slow_down(9m)
+    Relay.refuse(Refusal { answer: "451 4.7.1 Greylisted", to: "ann" })
+    end_it(ann, id)
+    wait(1h)
+    expect List.filled_by(100, number => copies_for("backer{number}")).has(0)
+    expect Relay.tries_for("ann").size > 1
   })
 }
