@@ -125,7 +125,12 @@ Takedowns
 - Staff may put back their own campaign, even if an admin took it down.
 - A creator can copy a finished campaign to a new draft. Its backers aren't copied. They may copy one
   that's taken down, and once the copy is launched its words are public until staff take it down too.
-- Backers and the creator are emailed when a campaign is counted or called off.
+- Backers and the creator are emailed when a campaign is counted or called off. If the relay refuses
+  that mail or puts it off, whatever it answers, it's tried again within an hour, and then at least
+  daily until seven days have passed. Then it's given up, and the log says so. Waiting mail survives a
+  restart, and holds up no other.
+- A code to join, or a link to choose a password, is still given up at an answer that reads as final.
+  Whoever wanted it can ask again.
 - A new release doesn't start if a saved order disagrees with its campaign's rankings, or has more
   spares than its allowance.
 - The People screen shows 50 accounts at a time, newest first. Staff can search them all by any part of

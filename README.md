@@ -66,7 +66,7 @@ The order that a creator opens, and its list of backers (src/orders.stet, src/re
 The mail when a campaign ends (src/announcements.stet, src/closing.stet and src/running.stet):
 - The mail that's written for a backer after the count begins with the highest of their choices that's being made, or says that none is.
 - The change that ends a campaign queues at most two jobs for its mail, however many backers it has.
-- That each backer's mail is then queued and sent, to their own address, is only tested.
+- That each backer's mail is then queued and sent, to their own address, is only tested. So is trying it again for seven days, with generated answers from the relay and restarts.
 
 What's kept private (src/privacy.stet, src/campaign_privacy.stet and src/allowance_privacy.stet). Here "doesn't depend on" covers refusals too:
 - What you're sent doesn't depend on what someone else's ranking lists. The one exception is that after the count, a creator learns each backer's version and, if they get one, their address. That's proved of:
@@ -121,3 +121,5 @@ For a hosting service, run `stet release --verify --target x86_64-linux-gnu` and
 - DATA is the folder that it saves in, which has to be on a disk that lasts. After the first start, set DATA_THERE=1, so that it won't start empty if that disk is missing. Back it up with `out/backup --from FOLDER --to NEW_FOLDER`, and never with cp.
 - ADMIN_EMAIL and ADMIN_PASSWORD add an admin. Use an address that's yours, since its mail can reset the password. If no admin can sign in, a new address adds another.
 - SMTP is the mail relay's HOST:PORT, and SMTP_LOGIN is user:password@HOST if it needs a login. MAIL_FROM is the sender's address, and SITE_URL is where a mail's links lead. The built server starts without these, but nobody can join until it can send mail. To try it on your own machine, set SMTP=log.
+
+If the relay refuses mail about a count or a call-off, or puts it off, it's tried again at once, and then at waits that double from 15 seconds to 6 hours. **After seven days it's given up,** and the log says "mail_retries has given up". Up to eight mails are sent at a time, and eight more tried again.

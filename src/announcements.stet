@@ -28,6 +28,20 @@ Announcements is jobs.Queue {
   max_backlog_from_jobs = system.no_limit
 }
 
+// A mail that the relay didn't take. With its first key, a mailbox can still hide a second copy.
+data Retry { to: Addressee, key: Text }
+
+Retry is Json { is_saved = true }
+
+// These have a queue of their own, so that they neither hold up other mail nor wait behind it.
+data Retries {}
+
+Retries is jobs.Queue {
+  name = "mail_retries"
+  Value = Retry
+  max_backlog_from_jobs = system.no_limit
+}
+
 // The backers of a campaign whose mail hasn't been queued, who are those with ids after this one.
 data Mailing { campaign_id: Text, after: Text }
 
@@ -75,13 +89,37 @@ fn queue_batch(db: State, edit tx: Tx, mailing: Mailing) {
   }
 }
 
-// Runs until the server stops.
-pub fn send_all() {
-  Announcements {}.run_calls(database, :one_peer, job => send(job))
+// The queues are `:exact`, since with `:one_peer` one mail's refusal could pause all the others.
+const pacing = jobs.Options {
+  waits: jobs.doubling(15s, 6h),
+  give_up: :after(7 * 24h),
+  max_concurrent: 8,
+  max_concurrent_per_owner: 8,
 }
 
-fn send(job: jobs.Job<Addressee>) {
-  Addressee { campaign_id, user_id } = job.value
+// Runs until the server stops.
+pub fn send_all() {
+  Announcements {}.run(
+    database,
+    :exact,
+    job => {
+      send(job.value, job.idempotency_key) catch _ { return some(job.idempotency_key) }
+      none
+    },
+    (_, tx, to, refused_key) => {
+      if refused_key is some(key) { Retries {}.add(edit tx, to.campaign_id, Retry { to, key }) }
+    },
+    options: pacing,
+  )
+}
+
+// Runs until the server stops.
+pub fn retry_all() {
+  Retries {}.run_calls(database, :exact, job => send(job.value.to, job.value.key), options: pacing)
+}
+
+fn send(to: Addressee, key: Str) {
+  Addressee { campaign_id, user_id } = to
   member = database.members().get(user_id) else return
   letter = letter_for(database.state(), campaign_id, user_id) else return
   address =
@@ -96,8 +134,13 @@ fn send(job: jobs.Job<Addressee>) {
     text: "{letter.news}\n\n{link}\n",
   }
 
+  // An answer that reads as final may only mean a full mailbox or a day's limit. So this doesn't
+  // use `jobs.require_sent`, which would give up at one.
   with mail.Transport = mailer.relay {
-    jobs.require_sent(mail.try_send(job.idempotency_key, message))
+    match mail.try_send(key, message) {
+      :done(_) => {}
+      :give_up(e, _) | :retry(e) | :busy(e) | :outcome_unknown(e) => fail e
+    }
   }
 }
 

@@ -43,7 +43,7 @@ claim never uses private_rows.read_as except [
 claim never uses access.award_of except [
   recipients.matches,
   recipients.among,
-  announcements.send_all,
+  announcements.send,
 ]
 
 claim never uses recipients.matches except [recipients.page]

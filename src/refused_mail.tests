@@ -127,11 +127,13 @@ test "mail to an address that's always refused holds up no other, and is given u
     wait(6 * day)
     before_seventh = Relay.tries_for("bo").size
     wait(22h)
-    expect Relay.tries_for("bo").size > before_seventh and not since.was_logged("has given up")
+    expect Relay.tries_for("bo").size > before_seventh
+      and not since.was_logged("mail_retries has given up")
     wait(2 * day)
     before_tenth = Relay.tries_for("bo").size
     wait(2 * day)
-    expect Relay.tries_for("bo").size == before_tenth and since.was_logged("has given up")
+    expect Relay.tries_for("bo").size == before_tenth
+      and since.was_logged("mail_retries has given up")
   })
 }
 
@@ -171,7 +173,7 @@ test "whatever the answer, it's tried within an hour and then daily, for seven d
     expect times.size > 1 and times[1] - times[0] <= 1h
     for number in 1..times.size { expect times[number] - times[number - 1] <= day }
     expect 7 * day <= times[times.size - 1] - times[0] <= 8 * day
-    expect since.was_logged("has given up")
+    expect since.was_logged("mail_retries has given up")
   })
 }
 

@@ -43,6 +43,7 @@ pub fn add(edit router: backend.Router) {
   backend.add_sign_out(edit router, database)
   router.background(() => announcements.queue_all())
   router.background(() => announcements.send_all())
+  router.background(() => announcements.retry_all())
   router.background(() => closing.count_when_due())
   router.background(() => account_mail.send_codes(database))
   router.background(() => account_mail.send_links(database))
