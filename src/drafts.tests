@@ -40,6 +40,32 @@ test "a second space or an invisible character doesn't make a name different" {
   })
 }
 
+table Misleading | name: Str           | refusal: Str {
+  braille        | "Ember\u{2800}"     | "Version 2's name has a blank Braille cell (U+2800). Type it again without that."
+  reversed       | "\u{202e}rebmE"     | "Version 2's name has a direction override (U+202E). Type it again without that."
+  filled         | "Dark\u{3164}green" | "Version 2's name has a Hangul filler (U+3164). Type it again without that."
+  filler         | "\u{3164}"          | "Version 2's name has a Hangul filler (U+3164). Type it again without that."
+  selector       | "\u{fe0f}"          | "Version 2's name has nothing visible."
+}
+
+test "a name that looks blank, or could pass for another, is refused at its field" with test_tabs {
+  play(() => {
+    ann = joined("ann")
+    tab = ann.open_tab("/campaigns/{ann.send(Server.drafts.create(stove()))}/edit")
+    for misleading in Misleading.all {
+      tab.type("Name 2", misleading.name)
+      tab.click("Save draft")
+      expect tab.has_text(css("[aria-label='Version 2']"), misleading.refusal)
+    }
+
+    for name in ["Moss", "אדום", "초록", "\u{2764}\u{fe0f}"] {
+      var offer = stove()
+      offer.versions[1].name = name
+      _ = launched(ann, offer: offer)
+    }
+  })
+}
+
 table Word | plain: Str | typed: Str {
   ember    | "Ember"    | "EMBER"
   duo      | "Duo"      | "duo"

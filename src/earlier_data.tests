@@ -2,6 +2,7 @@
 // campaign there, and one that's open until December 2027. In each, Ember has 8 backers and a
 // minimum of 10, and Moss has 5 and a minimum of 5.
 import calls { Seen }
+import test_tabs { css }
 import server/scenarios { TestClient, anonymous, checkpoint }
 import ./account { mailed_code, signed_in }
 import ./main { play }
@@ -77,5 +78,26 @@ test "an earlier release's invitation stays, unless it has been sent again" with
     admin.send(Server.people.set_disabled(id_of(admin, "mal"), true))
     expect admin.send(Server.people.list(group: :team)).people.map(it => copy it.name)
       == if is_sent_again { ["mal", "Admin"] } else { ["ida", "mal", "Admin"] }
+  })
+}
+
+test "an earlier release's look-alike names are counted, but a copy has to be mended to launch"
+    with scenarios, test_tabs {
+  play_on_second(() => {
+    (ann, id) = (let_in("ann"), shelved(:open)[0])
+    ann.send(Server.running.close_now(deadline_of(id)))
+    expect lines_in(ann.send(Server.orders.get(id))) == ["Ember 1+0=1", "Ember\u{2800} 2+0=2"]
+
+    tab = ann.open_tab("/campaigns/{id}")
+    tab.click("Copy to a new draft")
+    tab.click("Cancel")
+    tab.click("Launch")
+    expect tab.has_text(css("form"), "Version 2's name has a blank Braille cell")
+    expect shelved(:open) == []
+    tab.click("Edit")
+    tab.type("Name 2", "Moss")
+    tab.click("Save draft")
+    tab.click("Launch")
+    expect shelved(:open).size == 1
   })
 }
