@@ -1,6 +1,7 @@
 import test_tabs { BrowserTab, css }
 import server/saved_state
 import server/scenarios { anonymous, kill, start, wait }
+import ../share/offer { VersionName }
 import ./account { joined, signed_in }
 import ./main { play }
 import ./samples { launched, stove, wait_for_the_count }
@@ -101,28 +102,78 @@ fn as_typed(typed: Typed) -> Text {
   "{start}{typed.unseen.text}{letters[start.size..]}"
 }
 
-// This tries each way to save or launch an offer, since a draft may be older than the check.
-test "two names are refused just if they read the same" (typed: [Typed; 2], other: Word) {
-  var offer = stove()
-  offer.versions[0].name = typed.map(as_typed).join("")
-  (first, second) = (typed[0].word, each(typed[1].word, other))
-  offer.versions[2].name = "{first.plain} {second.plain}"
+// Each way to save or launch an offer has to check it, since a draft may be older than the check.
+type Way = create | update | launch
 
+// Returns "" if it's accepted.
+fn refusal_of(offer: Offer, way: Way) -> Text {
   var db = State {}, tx = saved_state.fake_tx("ann", Moment.epoch())
   db.campaigns.insert("1", Campaign { creator_id: "ann", offer })
-  refusal = {
-    match each("create", "update", "launch") {
-      "create" => _ = create(edit db, edit tx, offer)
-      "update" => _ = update(edit db, edit tx, "1", Edit.of(offer, offer))
-      else => launch(edit db, edit tx, Seen.of(DraftSeen { id: "1", offer }), tx.now + 1h)
+  {
+    match way {
+      :create => _ = create(edit db, edit tx, offer)
+      :update => _ = update(edit db, edit tx, "1", Edit.of(offer, offer))
+      :launch => launch(edit db, edit tx, Seen.of(DraftSeen { id: "1", offer }), tx.now + 1h)
     }
 
     ""
   } catch calls.CallError(e) {
     e.message
   }
+}
 
+test "two names are refused just if they read the same" (typed: [Typed; 2], other: Word) {
+  var offer = stove()
+  offer.versions[0].name = typed.map(as_typed).join("")
+  (first, second) = (typed[0].word, each(typed[1].word, other))
+  offer.versions[2].name = "{first.plain} {second.plain}"
+  refusal = refusal_of(offer, each(Way.all))
   expect refusal == if second == typed[1].word { "Another version has this name." } else { "" }
+}
+
+type Look = visible | unseen | misleading
+
+table Piece       | text: Str   | look: Look {
+  letter          | "x"         | :visible
+  hebrew          | "א"         | :visible
+  hangul          | "초"        | :visible
+  heart           | "\u{2764}"  | :visible
+  braille_dot     | "\u{2801}"  | :visible
+  verse_end       | "\u{6dd}"   | :visible
+  space           | " "         | :unseen
+  wide_space      | "\u{3000}"  | :unseen
+  control         | "\u{7f}"    | :unseen
+  soft_hyphen     | "\u{ad}"    | :unseen
+  joiner          | "\u{200d}"  | :unseen
+  grapheme_joiner | "\u{34f}"   | :unseen
+  direction_mark  | "\u{200f}"  | :unseen
+  embedding       | "\u{202b}"  | :unseen
+  isolate         | "\u{2067}"  | :unseen
+  selector        | "\u{fe0f}"  | :unseen
+  tag             | "\u{e0041}" | :unseen
+  annotation      | "\u{fff9}"  | :unseen
+  object          | "\u{fffc}"  | :unseen
+  null_note       | "\u{1d159}" | :unseen
+  blank_braille   | "\u{2800}"  | :misleading
+  initial_filler  | "\u{115f}"  | :misleading
+  vowel_filler    | "\u{1160}"  | :misleading
+  filler          | "\u{3164}"  | :misleading
+  narrow_filler   | "\u{ffa0}"  | :misleading
+  left_to_right   | "\u{202d}"  | :misleading
+  right_to_left   | "\u{202e}"  | :misleading
+}
+
+test "a name is accepted just if something in it shows, and nothing misleads" (
+  pieces: [Piece; 3],
+  place: u8,
+) {
+  used = pieces[..each(1..=3)]
+  var offer = stove()
+  offer.versions[place % 3].name =
+    VersionName.of(used.map(piece => Text(piece.text)).join("")) else return  // It's just spaces.
+  is_fair = used.any(piece => piece.look is :visible) and not used.any(it => it.look is :misleading)
+  refusal = refusal_of(offer, each(Way.all))
+  expect if is_fair { refusal == "" } else { refusal.starts_with("Version {place % 3 + 1}'s name") }
 }
 
 test "nobody else can see or change a draft, and that goes for an admin too" {
