@@ -109,6 +109,9 @@ Takedowns
   launch a campaign under another creator's name.
 - A campaign has 2 to 24 versions, with different names. Case, spacing and invisible characters don't
   make a name different, but a letter from another alphabet does, even if it looks the same.
+- A version's name is refused if nothing in it is visible, or if it has a blank Braille cell (U+2800), a
+  Hangul filler (U+115F, U+1160, U+3164, U+FFA0) or a direction override (U+202D, U+202E). A draft or a
+  copy that already has one can be opened and mended, but not launched. Launched campaigns keep theirs.
 - A closing time is at most a year from when it's set. It can be moved later, again and again, but
   not earlier.
 - A campaign that's called off makes nothing and leaves the public lists. Its address still works.
