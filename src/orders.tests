@@ -91,6 +91,23 @@ test "the screen lists backers a page at a time, and searches, filters and sorts
   })
 }
 
+test "if a page of backers can't be fetched, the screen says so and can try again" with test_tabs {
+  play(() => {
+    ann = joined("ann")
+    id = launched(ann)
+    _ = backed_by(id, [[1], [1]])
+    wait_for_the_count()
+    tab = ann.open_tab("/campaigns/{id}/order")
+    tab.set_network(:offline)
+    tab.type("Search", "backer1")
+    wait(1m)
+    expect names_shown(tab) == [] and tab.count(css(".recipients [role=alert]")) == 1
+    tab.set_network(:ok)
+    tab.click(css(".recipients button", text: "Try again"))
+    expect names_shown(tab) == ["backer1"]
+  })
+}
+
 test "the pages have each backer who gets a version once, in any order" (choices: [u8; 7]) {
   play(() => {
     ann = joined("ann")

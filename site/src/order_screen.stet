@@ -88,6 +88,7 @@ view Lines(lines: List<Line>) {
 view Recipients(id: Text, lines: List<Line>) {
   var query = Query {}
   var found: ServerPage<Recipient>? = none
+  var failure: Text? = none
 
   live versions = lines.map(it => FilterOption { value: it.version.name, label: it.version.name })
   live columns = [
@@ -108,9 +109,13 @@ view Recipients(id: Text, lines: List<Line>) {
 
   // The list never changes. A live query would search all of it again after each save.
   task load {
+    run while @failure is none
     restart on @query
 
-    @found = await Server.recipients.page(id, @query)
+    @found = await Server.recipients.page(id, @query) catch e {
+      @failure = e.message
+      return
+    }
   }
 
   <section class="recipients screen-only">
@@ -121,6 +126,10 @@ view Recipients(id: Text, lines: List<Line>) {
         "Download backers"
       </a>
     </header>
-    <DataTable table={@table} label="Backers"/>
+    if @failure is some(message) {
+      <p role="alert">"{message} " <button on.click={@failure = none}>"Try again"</button></p>
+    } else {
+      <DataTable table={@table} label="Backers"/>
+    }
   </section>
 }
