@@ -91,6 +91,18 @@ test "the screen lists backers a page at a time, and searches, filters and sorts
   })
 }
 
+test "a backer's version stays in sight, however long their name is" with test_tabs {
+  play(() => {
+    ann = joined("ann")
+    id = launched(ann)
+    for name in ["bo", "w".repeat(64)] { rank(joined(name), id, [1]) }
+    wait_for_the_count()
+    tab = ann.open_tab("/campaigns/{id}/order")
+    tab.resize(720, 1000)
+    expect names_shown(tab).size == 2 and fits_the_paper(tab, css(".recipients td"))
+  })
+}
+
 test "if a page of backers can't be fetched, the screen says so and can try again" with test_tabs {
   play(() => {
     ann = joined("ann")

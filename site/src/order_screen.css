@@ -2,6 +2,9 @@
 hgroup, .lines { overflow-wrap: anywhere }
 .lines .row { flex-wrap: nowrap; min-width: 9rem }
 
+/* A long name mustn't push its backer's version out of sight. */
+.recipients :global(td) { overflow-wrap: anywhere }
+
 @media print {
   .screen-only { display: none }
 

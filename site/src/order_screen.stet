@@ -92,9 +92,9 @@ view Recipients(id: Text, lines: List<Line>) {
 
   live versions = lines.map(it => FilterOption { value: it.version.name, label: it.version.name })
   live columns = [
-    data_table.column("name", "Name"),
-    data_table.column("email", "Email"),
-    data_table.column("version", "Version", options: @versions),
+    data_table.column("name", "Name", cell_class: "wrap"),
+    data_table.column("email", "Email", cell_class: "wrap"),
+    data_table.column("version", "Version", options: @versions, cell_class: "wrap"),
   ]
   live table = data_table.table(
     @found?.rows,
