@@ -276,7 +276,7 @@ pub State is saved_state.Stored {
   // is proved to keep them valid.
   fn invariants(before: State, after: State, edit checks: saved_state.Checks) {
     if before.campaigns.size() == 0 {
-      checks.guard_rule("each order matches its campaign's rankings", validity.all_rows_pass(after))
+      validity.check_all_rows(after, edit checks)
     } else {
       proof validity.stays_valid(before, after)
     }

@@ -1,4 +1,5 @@
 // What's true of the saved rows at all times. `State.invariants` makes sure of it.
+import server/saved_state
 import ../share/count
 import ./facts { allowance_in, allowance_of, ballots_in, rankings_in, rankings_of }
 import ./row_rules
@@ -65,6 +66,12 @@ pub proof fn stays_valid(before: State, after: State) {
 }
 
 // The test that a release makes as it starts.
+pub fn check_all_rows(db: State, edit checks: saved_state.Checks) {
+  claim if checks.have_passed() { is_valid(db) }
+
+  checks.guard_rule("each order matches its campaign's rankings", all_rows_pass(db))
+}
+
 pub fn all_rows_pass(db: State) -> Bool {
   claim if result { is_valid(db) }
 
