@@ -99,13 +99,14 @@ The compiler also checks which functions can look inside a saved ranking or allo
 - **Tested against a plain model,** with generated steps, allowances, crashes, disabled accounts, discards and takedowns: that fair requests are accepted, who sees the campaign, and that it ends in the order that a count by hand gives. Each backer's mail, "What you're backing" and both spreadsheets have to agree with that count.
 - **Tested against another,** with generated invitations, roles, disabled accounts and crashes: which accounts there are, and which links work. Examples add a crash in the middle, calls at the same moment, and an earlier release's invitation.
 - **Tested by examples:** that the count runs on time, even with 100,000 backers, that ten rescues work at that size, that data from before allowances opens with its orders unchanged, that a copy's allowance is 0, that closing early is refused if the allowance isn't the one stated, that a campaign that's taken down as it closes is still counted, that a crash or a launch at the same moment leaves a disabled account nothing open, the number that staff are told before they disable someone or discard their rankings and who may learn it, that a crash discards all or none, that a discard as a campaign closes is either left out of the count or refused, that each backer is mailed once, the limit on a day's changes, that a version's name is refused if it looks blank, has a filler or a direction override, or differs from another only in case, spacing or invisible characters, an order's sales and its backers' names, the screens, that a printed order fits the paper, the spreadsheets, and where each mail goes and the rest of what it says, such as the creator's units and spares.
-- **Tested at size:** that the order, its list and both spreadsheets have every backer once, with the longest names and addresses, and that no screen is sent something for each account. The gate tries a hundredth of the backers in a hundredth of the memory. slow/large_server.py tries 500,000 on the built server, times each of the People screen's calls, and takes about seven minutes.
+- **Tested at size:** that the order, its list and both spreadsheets have every backer once, with the longest names and addresses, and that no screen is sent something for each account. The gate tries a hundredth of the backers in a hundredth of the memory. slow/large_server.py tries 500,000 on the built server, times each of the People screen's calls, and takes about five minutes.
 
 Other look-alike names can still pass, such as one with a letter from another alphabet, and only versions' names are checked. Nothing stops one person from backing with several email addresses, though staff who notice before closing can disable those accounts and discard their rankings. Whoever runs the server can read its files.
 
 ## Finding your way
 - share/ has the count and its rescues, and the types that both sides use.
 - src/ is the server. Start at state.stet for the data and its rules, and access.stet for who may do what. facts.stet and validity.stet say what claims know of the saved rows. The .tests files are the tests.
+- test/ has the scripts that try the built server. slow/ has one that the gate doesn't run, and the program that fills its data.
 - site/src/ is the page, with a file for each screen or panel.
 
 The page uses Stet's data_table, sortable, tabs, dialog, menus, toasts and relative_time. The rows of versions are lists and not a data_table, since they keep the creator's order and hold a backer's buttons. The People screen is the starter's list, with a search, pages, and a question before it disables a creator or discards rankings. It doesn't use data_table or its pagination, whose pages go by number: each person who joined would then move every row under the staff's pointer. Its pages go from an account instead. There are no product photos, so uploads isn't used: this toolchain lacks the packages that remove a photo's location.
@@ -122,4 +123,4 @@ For a hosting service, run `stet release --verify --target x86_64-linux-gnu` and
 - ADMIN_EMAIL and ADMIN_PASSWORD add an admin. Use an address that's yours, since its mail can reset the password. If no admin can sign in, a new address adds another.
 - SMTP is the mail relay's HOST:PORT, and SMTP_LOGIN is user:password@HOST if it needs a login. MAIL_FROM is the sender's address, and SITE_URL is where a mail's links lead. The built server starts without these, but nobody can join until it can send mail. To try it on your own machine, set SMTP=log.
 
-If the relay refuses mail about a count or a call-off, or puts it off, it's tried again at once, and then at waits that double from 15 seconds to 6 hours. **After seven days it's given up,** and the log says "mail_retries has given up". Up to eight mails are sent at a time, and eight more tried again.
+If the relay refuses mail about a count or a call-off, or puts it off, it's tried again at once, and then at waits that double from 15 seconds to 6 hours. **After seven days it's given up,** and the log says "mail_retries has given up". Up to eight mails are sent at a time, and eight more tried again. A relay that's down or refuses the login gets the same treatment, so a large campaign's mail can make many failed logins.

@@ -40,11 +40,7 @@ claim never uses private_rows.read_as except [
 
 // These are passed a user's id, so they would answer for anyone. Their callers pass the right one:
 // each backer for the creator's list, a mail's addressee, and whoever is signed in.
-claim never uses access.award_of except [
-  recipients.matches,
-  recipients.among,
-  announcements.send,
-]
+claim never uses access.award_of except [recipients.matches, recipients.among, announcements.send]
 
 claim never uses recipients.matches except [recipients.page]
 claim never uses recipients.among except [recipients.page, downloads.read_batch]

@@ -124,9 +124,6 @@ fn delete_invitation(staff: Staff, edit db: State, edit tx: Tx, id: Str) {
 // Only an admin can disable or demote those who may invite, and an admin may delete any invitation.
 fn delete_invitations_from(staff: Staff, edit db: State, edit tx: Tx, sender_id: Str) {
   claim identical(db, State { ..old db, names: db.names, invited: db.invited })
-  claim before members.withdraw_invitation(_, id, _, _) {
-    (old db).invited.row(id)?.sender_id == sender_id
-  }
 
   for id in db.invited.all_with_key(it => it.sender, sender_id).keys() {
     if tx.members.get(id)?.invited == true { delete_invitation(staff, edit db, edit tx, id) }
@@ -135,6 +132,10 @@ fn delete_invitations_from(staff: Staff, edit db: State, edit tx: Tx, sender_id:
 
 // If that lowers their role, their unused invitations are deleted in the same change.
 export mutation set_role(staff: Staff, edit db: State, edit tx: Tx, id: Text, role: Role) {
+  claim before members.withdraw_invitation(_, invitee_id, _, _) {
+    (old db).invited.row(invitee_id)?.sender_id == id
+  }
+
   roles.check_at_least(staff.role, :admin)
   is_lower = tx.members.get(id) is some(member) and role.rank() < member.role
   members.set_role(edit tx, id, role.rank(), members.as_staff(staff), database)
@@ -168,6 +169,11 @@ export mutation set_disabled(
   // Nothing else happens to a campaign or a ranking. The store saves nothing of a call that fails.
   claim if succeeds and is_disabled { calls_off_just_theirs(old db, db, id, old tx.now) }
   claim if not is_disabled { identical(db, old db) }
+
+  // Nobody else's invitation is deleted.
+  claim before members.withdraw_invitation(_, invitee_id, _, _) {
+    (old db).invited.row(invitee_id)?.sender_id == id
+  }
 
   if is_disabled {
     members.disable(edit tx, id, members.as_staff(staff), database)
