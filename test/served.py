@@ -31,6 +31,11 @@ def wait_until_ready():
     wait_for(lambda: "listening on" in LOG.read_text())
 
 
+def logged_mail():
+    """Another core's line can land in the middle of a mail, so this leaves the others out."""
+    return "".join(line for line in LOG.read_text().splitlines(keepends=True) if " mail: " in line)
+
+
 class Person:
     def __init__(self, name):
         self.email = f"{name}@example.com"
@@ -43,7 +48,7 @@ class Person:
 
     def confirm(self):
         mail = re.escape(self.email) + r".*\n.*mail: +(\S+)\n"
-        code = wait_for(lambda: re.search(mail, LOG.read_text()))[1]
+        code = wait_for(lambda: re.search(mail, logged_mail()))[1]
         self.call("account/join", **self.details, code=code)
         return self
 
