@@ -61,7 +61,7 @@ The order that a creator opens, and its list of backers (src/orders.stet, src/re
 - Each version that's made has one line, with at least one backer. Its quantity meets the minimum, and is its spares plus the backers whose highest choice of those made is that version.
 - A line with spares is at exactly its minimum, and the lines' spares together fit the allowance.
 - Everyone on a page of the list is a backer with a choice that's made, and is shown with the highest such choice and their own email address.
-- With no search or filter, the list that's cut into pages has each of those backers once, in whichever order. Cutting it, searching, filtering and the order itself are only tested.
+- With no search or filter, the list that's cut into pages has each of those backers once, however it's sorted. Cutting it, searching, filtering and the sort's order are only tested.
 
 The mail when a campaign ends (src/announcements.stet, src/closing.stet and src/running.stet):
 - The mail that's written for a backer after the count begins with the highest of their choices that's being made, or says that none is.
@@ -97,9 +97,9 @@ The compiler also checks which functions can look inside a saved ranking or allo
 - **Checked as a request is read:** a ranking lists at least one version and none twice, and an offer and an allowance keep to their limits.
 - **Tested in two worlds,** by playing a scene with two different secrets and comparing what everyone else is sent: that nothing which a change saves gives away a ranking or an allowance, and that no route gives away a draft, or anything of a campaign that's taken down. The scenes have a campaign that's open, one whose ranking is discarded, one that's called off, and ones that are counted, including one where a version has a single backer.
 - **Tested against a plain model,** with generated steps, allowances, crashes, disabled accounts, discards and takedowns: that fair requests are accepted, who sees the campaign, and that it ends in the order that a count by hand gives. Each backer's mail, "What you're backing" and both spreadsheets have to agree with that count.
-- **Tested against another,** with generated invitations, roles, disabled accounts and crashes: which accounts there are, and which links work. Examples add a crash in the middle, calls at the same moment, and an earlier release's invitation.
+- **Tested against a second model,** with generated invitations, roles, disabled accounts and crashes: which accounts there are, and which links work. Examples add a crash in the middle, calls at the same moment, and an earlier release's invitation.
 - **Tested by examples:** that the count runs on time, even with 100,000 backers, that ten rescues work at that size, that data from before allowances opens with its orders unchanged, that a copy's allowance is 0, that closing early is refused if the allowance isn't the one stated, that a campaign that's taken down as it closes is still counted, that a crash or a launch at the same moment leaves a disabled account nothing open, the number that staff are told before they disable someone or discard their rankings and who may learn it, that a crash discards all or none, that a discard as a campaign closes is either left out of the count or refused, that each backer is mailed once, the limit on a day's changes, that a version's name is refused if it looks blank, has a filler or a direction override, or differs from another only in case, spacing or invisible characters, an order's sales and its backers' names, the screens, that a printed order fits the paper, the spreadsheets, and where each mail goes and the rest of what it says, such as the creator's units and spares.
-- **Tested at size:** that the order, its list and both spreadsheets have every backer once, with the longest names and addresses, and that no screen is sent something for each account. The gate tries a hundredth of the backers in a hundredth of the memory. slow/large_server.py tries 500,000 on the built server, times each of the People screen's calls, and takes about five minutes.
+- **Tested at size:** that the order, its list and both spreadsheets work with the longest names and addresses, that the backers' one has each of them once, and that no screen is sent something for each account. The gate tries a hundredth of the backers in a hundredth of the memory. slow/large_server.py tries 500,000 on the built server, times each of the People screen's calls, and takes about five minutes.
 
 Other look-alike names can still pass, such as one with a letter from another alphabet, and only versions' names are checked. Nothing stops one person from backing with several email addresses, though staff who notice before closing can disable those accounts and discard their rankings. Whoever runs the server can read its files.
 
