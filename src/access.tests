@@ -3,20 +3,19 @@ import json
 import server/access_test { Customer }
 import server/scenarios { TestClient, anonymous }
 import server/two_worlds
-import ./account { joined, signed_in }
 import ./main { play }
-import ./people { id_of, invited }
-import ./running { Deadline, deadline_of }
+import ./people
+import ./running { Deadline }
 import ./samples {
-  allow, backed_by, eight_and_five, lantern, launched, order_of, rank, recipients_of, stove,
-  wait_for_the_count,
+  allow, backed_by, deadline_of, eight_and_five, id_of, invited, joined, lantern, launched,
+  order_of, put_it_back, rank, recipients_of, signed_in, stove, wait_for_the_count,
 }
 import ../share/offer { Offer }
 import ./drafts { DraftSeen }
 import ./campaigns
 import ./rankings
 import ./orders
-import ./takedowns { put_it_back }
+import ./takedowns
 import ./allowances
 
 // This fails if a user can see or change what's another's, or use what's only for staff. It finds

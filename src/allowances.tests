@@ -1,13 +1,12 @@
 import calls { Seen }
 import tasks
-import test_tabs { css, open_tab }
-import server/scenarios { TestClient, anonymous, kill, start, stored_rows, wait }
-import ./account { joined, signed_in }
+import test_tabs { css }
+import server/scenarios { anonymous, kill, start, stored_rows, wait }
 import ./campaigns
 import ./drafts { DraftSeen }
 import ./main { play }
-import ./running { deadline_of }
-import ./samples { allow, allowance_of, launched, stove }
+import ./running
+import ./samples { allow, allowance_of, deadline_of, joined, launched, signed_in, stove }
 import ./takedowns
 
 with scenarios

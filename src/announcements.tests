@@ -1,17 +1,12 @@
-import server/scenarios { Checkpoint, checkpoint, kill, last_as_reply, start, wait }
+import server/scenarios { checkpoint, kill, last_as_reply, start, wait }
 import ../share/offer { Offer }
-import ./account { joined }
 import ./main { play }
-import ./running { deadline_of }
-import ./samples { backed_by, launched, stove, wait_for_the_count }
+import ./running
+import ./samples {
+  backed_by, deadline_of, joined, launched, only_mail_to, stove, wait_for_the_count,
+}
 
 with scenarios
-
-pub fn only_mail_to(name: Str, since: Checkpoint) -> Text {
-  sent = since.outgoing_calls("MAIL {name}@example.com")
-  expect sent.size == 1
-  last_as_reply(sent).body
-}
 
 test "each backer is told their own result, and the creator the size of the order" {
   play(() => {

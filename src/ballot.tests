@@ -1,10 +1,9 @@
 // A backer ranks a campaign's versions through the page.
 import test_tabs { BrowserTab, css, open_tab }
 import server/scenarios { becomes_true, wait }
-import ./account { join_by_form, joined }
 import ./main { play }
 import ./rankings
-import ./samples { allow, launched, rank }
+import ./samples { allow, join_by_form, joined, launched, rank }
 
 with scenarios, test_tabs
 

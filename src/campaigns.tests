@@ -1,11 +1,10 @@
 // The lists of campaigns.
 import test_tabs { BrowserTab, css, open_tab }
 import server/scenarios { TestClient, wait }
-import ./account { joined }
 import ./drafts
 import ./main { play }
 import ./running
-import ./samples { backed_by, launched, rank, stove }
+import ./samples { backed_by, joined, launched, rank, stove }
 
 with scenarios, test_tabs
 

@@ -2,12 +2,13 @@ import calls { Seen }
 import tasks
 import server/scenarios { anonymous, kill, start, wait }
 import ../share/count
-import ./account { joined, signed_in }
 import ./campaigns
 import ./main { play }
-import ./people { invited }
+import ./people
 import ./rankings
-import ./samples { backed_by, launched, order_of, rank, wait_for_the_count }
+import ./samples {
+  backed_by, invited, joined, launched, order_of, rank, signed_in, wait_for_the_count,
+}
 
 with scenarios
 

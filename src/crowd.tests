@@ -9,15 +9,14 @@ import server/saved_state
 import server/scenarios { anonymous, wait }
 import ../share/offer { Offer, Version, max_versions }
 import ../share/ranking { Ranking }
-import ./account { joined, signed_in }
 import ./campaigns
 import ./main { usual_settings }
 import ./people
 import ./routes
-import ./running { deadline_of }
-import ./samples { allow, launched, order_of, shelved }
+import ./running
+import ./samples { allow, deadline_of, joined, launched, order_of, put_it_back, shelved, signed_in }
 import ./state { Ballot, database }
-import ./takedowns { put_it_back }
+import ./takedowns
 
 // A step may not leave more than this many jobs waiting for one owner.
 const crowd_size = 100_000

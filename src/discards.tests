@@ -5,16 +5,15 @@ import test_tabs { css, open_tab }
 import server/scenarios { Checkpoint, TestClient, anonymous, checkpoint, kill, start, wait }
 import ../share/offer { Offer }
 import ../share/ranking { Ranking }
-import ./account { joined, signed_in }
-import ./announcements { only_mail_to }
 import ./campaigns
 import ./main { play }
 import ./orders
-import ./people { id_of, invited }
+import ./people
 import ./rankings
-import ./running { deadline_of }
+import ./running
 import ./samples {
-  allow, lantern, launched, order_of, rank, recipients_of, stove, wait_for_the_count,
+  allow, deadline_of, id_of, invited, joined, lantern, launched, lines_in, only_mail_to, order_of,
+  rank, recipients_of, signed_in, stove, wait_for_the_count,
 }
 import ./takedowns
 
@@ -50,11 +49,6 @@ fn backer_count(id: Str) -> Int {
   signed_in("admin").send(Server.campaigns.get(id)).listing.backer_count
 }
 
-// Each line's version, backers and spares.
-fn lines_of(order: orders.Order) -> List<(Text, Int, Int)> {
-  order.lines.map(line => (Text(line.version.name), line.backers, line.spares))
-}
-
 fn names_in(creator: TestClient, id: Str) -> List<Text> {
   recipients_of(creator, id).map(it => copy it.name).sorted()
 }
@@ -81,7 +75,7 @@ test "an account whose rankings are discarded is out of the count, the list and 
     expect open_tab("/campaigns/{id}").texts(css(".backer-count")) == ["2"]
     ann.send(Server.running.close_now(deadline_of(id)))
     order = ann.send(Server.orders.get(id))
-    expect lines_of(order) == [("Moss", 2, 0)] and order.sales == 200.00 and order.left_out == 0
+    expect lines_in(order) == ["Moss 2+0=2"] and order.sales == 200.00 and order.left_out == 0
     expect names_in(ann, id) == ["bo", "cy"]
     wait(1m)
     for name in ["bo", "cy"] {
@@ -100,7 +94,7 @@ test "disabling alone leaves rankings as they are" {
     expect backer_count(id) == 4
     ann.send(Server.running.close_now(deadline_of(id)))
     order = ann.send(Server.orders.get(id))
-    expect lines_of(order) == [("Ember", 3, 0)] and names_in(ann, id) == ["bo", "fay", "gus"]
+    expect lines_in(order) == ["Ember 3+0=3"] and names_in(ann, id) == ["bo", "fay", "gus"]
     wait(1m)
     expect only_mail_to("cy", since).starts_with("None of your choices is being made.")
   })
@@ -118,7 +112,7 @@ test "a version that a discard leaves short is only made if the allowance covers
     if allowance == 0 {
       expect order.lines.is_empty()
     } else {
-      expect lines_of(order) == [("Ember", 2, 1)] and order.lines[0].quantity == 3
+      expect lines_in(order) == ["Ember 2+1=3"]
     }
   })
 }
@@ -140,7 +134,7 @@ test "enabling the account brings no ranking back, but it can back the campaign 
     expect backer_count(id) == 3
     ann.send(Server.running.close_now(deadline_of(id)))
     order = ann.send(Server.orders.get(id))
-    expect lines_of(order) == [("Moss", 2, 0)] and names_in(ann, id) == ["bo", "fay"]
+    expect lines_in(order) == ["Moss 2+0=2"] and names_in(ann, id) == ["bo", "fay"]
   })
 }
 

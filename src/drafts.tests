@@ -2,9 +2,8 @@ import test_tabs { BrowserTab, css }
 import server/saved_state
 import server/scenarios { anonymous, kill, start, wait }
 import ../share/offer { VersionName }
-import ./account { joined, signed_in }
 import ./main { play }
-import ./samples { launched, stove, wait_for_the_count }
+import ./samples { joined, launched, signed_in, stove, wait_for_the_count }
 import ./campaigns
 
 with scenarios

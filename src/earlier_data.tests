@@ -4,13 +4,14 @@
 import calls { Seen }
 import test_tabs { css }
 import server/scenarios { TestClient, anonymous, checkpoint }
-import ./account { mailed_code, signed_in }
 import ./main { play }
 import ./orders
-import ./people { id_of }
+import ./people
 import ./reset
-import ./running { deadline_of }
-import ./samples { allow, allowance_of, shelved }
+import ./running
+import ./samples {
+  allow, allowance_of, deadline_of, id_of, lines_in, mailed_code, shelved, signed_in,
+}
 
 const state_0: [u8] = embed "earlier_data/state.0"
 const state_1: [u8] = embed "earlier_data/state.1"
@@ -23,10 +24,6 @@ fn let_in(name: Str) -> TestClient {
   anonymous().send(Server.reset.send_link("{name}@example.com"))
   _ = anonymous().send(Server.reset.set_password(mailed_code(name, since), "a-password"))
   signed_in(name)
-}
-
-fn lines_in(order: orders.Order) -> List<Text> {
-  order.lines.map(line => "{line.version.name} {line.backers}+{line.spares}={line.quantity}")
 }
 
 test "an earlier release's campaigns have an allowance of 0, and keep their orders" with scenarios {

@@ -1,30 +1,13 @@
 // What becomes of an invitation when its sender is disabled or demoted.
 import tasks
-import server/scenarios { TestClient, anonymous, checkpoint, kill, start }
-import ./account { joined, mailed_code, signed_in }
+import server/scenarios { TestClient, anonymous, kill, start }
 import ./main { play }
-import ./people { Person, id_of, invited }
+import ./people { Person }
 import ./reset
 import ./roles { Role }
+import ./samples { accept, id_of, invite, invited, joined, signed_in }
 
 with scenarios
-
-// Returns the code in their link.
-fn invite(sender: TestClient, name: Str, role: Role) -> Text {
-  since = checkpoint()
-  sender.send(Server.people.invite(name, "{name}@example.com", role))
-  mailed_code(name, since)
-}
-
-// Returns whether the link worked.
-fn accept(code: Str) -> Bool {
-  anonymous().send(Server.reset.set_password(code, "a-password")) catch refusal {
-    expect refusal.code == "bad-link"
-    return false
-  }
-
-  true
-}
 
 fn row_of(name: Str) -> Person? {
   signed_in("admin").send(Server.people.list("{name}@example.com")).people.first()

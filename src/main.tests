@@ -1,8 +1,7 @@
 // Scenes run the real main on a simulated network, disk and clock.
 import server/scenarios
-import ./account { joined }  // so that stet eval has it
+import ./samples { joined }  // so that stet eval has it
 
-// Put any settings that the server needs here, as in "LIMIT=5".
 pub fn usual_settings() -> List<Text> {
   [
     "ADMIN_EMAIL=admin@example.com",

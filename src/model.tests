@@ -5,16 +5,17 @@ import test_tabs { css }
 import server/scenarios { Checkpoint, TestClient, anonymous, checkpoint, kill, start, wait }
 import ../share/ranking { Ranking }
 import ../share/rescue { rescue_by_hand }
-import ./account { joined, signed_in }
 import ./allowances
-import ./announcements { only_mail_to }
 import ./campaigns
 import ./main { play }
 import ./orders
-import ./people { id_of }
+import ./people
 import ./rankings
-import ./running { Deadline, deadline_of }
-import ./samples { launched, recipients_of, sheet_rows, shelved, stove }
+import ./running { Deadline }
+import ./samples {
+  deadline_of, id_of, joined, launched, only_mail_to, recipients_of, sheet_rows, shelved, signed_in,
+  stove,
+}
 import ./state { Takedown }
 import ./takedowns
 

@@ -2,10 +2,11 @@ import test_tabs { BrowserTab, css }
 import extra/data_table { Query }
 import server/scenarios { anonymous, wait }
 import ../share/offer { Offer }
-import ./account { joined, signed_in }
 import ./main { play }
 import ./recipients
-import ./samples { backed_by, launched, rank, recipients_of, stove, wait_for_the_count }
+import ./samples {
+  backed_by, joined, launched, rank, recipients_of, signed_in, stove, wait_for_the_count,
+}
 
 with scenarios
 

@@ -1,30 +1,18 @@
 import calls { Seen }
 import tasks
-import test_tabs { BrowserTab, css, open_tab }
+import test_tabs { BrowserTab, css }
 import server/scenarios { TestClient, anonymous, checkpoint, wait }
-import ./account { joined, mailed_code, signed_in }
-import ./announcements { only_mail_to }
+import ./account
 import ./campaigns
 import ./drafts { DraftSeen }
 import ./main { play }
 import ./orders
 import ./people
 import ./reset
-import ./roles { Role }
-import ./running { deadline_of }
-import ./samples { backed_by, launched, order_of, rank, shelved, stove, wait_for_the_count }
-
-// Returns someone whom the admin has invited, and their account's id.
-pub fn invited(name: Str, role: Role = :member) -> (TestClient, Text) {
-  (admin, since) = (signed_in("admin"), checkpoint())
-  admin.send(Server.people.invite(name, "{name}@example.com", role))
-  anonymous().send(Server.reset.set_password(mailed_code(name, since), "a-password"))
-  (signed_in(name), id_of(admin, name))
-}
-
-pub fn id_of(staff: TestClient, name: Str) -> Text {
-  found = staff.send(Server.people.list("{name}@example.com")).people
-  copy (found.first_where(it => it.email == "{name}@example.com") else panic("not listed")).id
+import ./running
+import ./samples {
+  backed_by, deadline_of, id_of, invited, joined, launched, mailed_code, only_mail_to, order_of,
+  rank, shelved, signed_in, stove, wait_for_the_count,
 }
 
 test "an admin invites someone as staff, demotes them, and disables them"

@@ -1,10 +1,9 @@
 import calls { Seen }
 import server/scenarios { anonymous, wait }
-import ./account { joined, signed_in }
 import ./campaigns
 import ./drafts
 import ./main { play }
-import ./samples { launched, rank, stove }
+import ./samples { joined, launched, rank, signed_in, stove }
 
 with scenarios
 

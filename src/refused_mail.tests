@@ -4,10 +4,10 @@ import net
 import streams
 import tasks
 import server/scenarios { TestClient, anonymous, checkpoint, day, kill, start, wait }
-import ./account { joined }
+import ./account
 import ./main { usual_settings }
-import ./running { deadline_of }
-import ./samples { backed_by, launched, rank }
+import ./running
+import ./samples { backed_by, deadline_of, joined, launched, rank }
 
 // ## The relay
 

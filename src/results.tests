@@ -1,12 +1,13 @@
 // What people see of a campaign once it has been counted.
 import test_tabs { BrowserTab, css, open_tab }
 import server/scenarios { becomes_true, checkpoint, wait }
-import ./account { joined, signed_in }
-import ./announcements { only_mail_to }
 import ./main { play }
 import ./orders
-import ./samples { backed_by, launched, rank, sheet_rows, wait_for_the_count }
-import ./takedowns { notices }
+import ./samples {
+  backed_by, joined, launched, notices, only_mail_to, rank, sheet_rows, signed_in,
+  wait_for_the_count,
+}
+import ./takedowns
 
 with scenarios, test_tabs
 

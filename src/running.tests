@@ -1,17 +1,10 @@
 import test_tabs { css }
-import server/scenarios { TestClient, anonymous, becomes_true, wait }
-import ./account { joined, signed_in }
+import server/scenarios { becomes_true, wait }
 import ./campaigns
 import ./main { play }
-import ./people { invited }
-import ./samples { backed_by, launched, order_of, rank }
+import ./samples { backed_by, deadline_of, invited, joined, launched, order_of, rank, signed_in }
 
 with scenarios
-
-pub fn deadline_of(id: Str, asker: TestClient = anonymous()) -> Seen<Deadline> {
-  :open(closes_at) = asker.send(Server.campaigns.get(id)).listing.phase else panic("not open")
-  Seen.of(Deadline { id, closes_at })
-}
 
 test "only its creator can postpone or close a campaign, and only they or staff can call it off" {
   play(() => {

@@ -11,14 +11,13 @@ import server/private_rows { Private }
 import server/rules
 import server/saved_state { Operator }
 import server/scenarios
-import ./account { joined, signed_in }
 import ./crowd { first_campaign }
 import ./main { usual_settings }
 import ./orders
 import ./people
 import ./recipients
 import ./routes
-import ./samples { launched, sheet_rows, stove, wait_for_the_count }
+import ./samples { joined, launched, sheet_rows, signed_in, stove, wait_for_the_count }
 import ./state { Ballot, database }
 
 with scenarios

@@ -1,18 +1,15 @@
 // What people see of a campaign whose count had an allowance to spend.
-import calls { Edit, Seen }
-import tasks
+import calls { Edit }
 import test_tabs { BrowserTab, css, open_tab }
 import server/scenarios { TestClient, checkpoint, kill, start, wait }
 import ../share/rescue { Allowance, crowds }
-import ./account { joined }
 import ./allowances
-import ./announcements { only_mail_to }
 import ./main { play }
 import ./orders
-import ./running { deadline_of }
+import ./running
 import ./samples {
-  allow, allowance_of, backed_by, eight_and_five, lantern, launched, order_of, recipients_of,
-  sheet_rows, wait_for_the_count,
+  allow, backed_by, deadline_of, eight_and_five, joined, lantern, launched, lines_in, only_mail_to,
+  order_of, recipients_of, sheet_rows, wait_for_the_count,
 }
 
 with scenarios
@@ -90,7 +87,7 @@ test "a backer moves up to a rescued version, and spares fill the place that the
     (ann, allowance) = (joined("ann"), each(2, 3))
     (id, _) = counted(ann, allowance, crowds([(1, [0, 1]), (7, [0]), (4, [1])]))
     order = ann.send(Server.orders.get(id))
-    lines = order.lines.map(it => "{it.version.name} {it.backers}+{it.spares}={it.quantity}")
+    lines = lines_in(order)
     theirs = recipients_of(ann, id).first_where(it => it.name == "backer0")?.version
     if allowance == 2 {
       expect lines == ["Moss 5+0=5"] and theirs == "Moss" and order.left_out == 7

@@ -1,24 +1,19 @@
-import test_tabs { BrowserTab, css, open_tab }
-import server/scenarios { TestClient, anonymous, becomes_true, checkpoint, kill, start, wait }
+import test_tabs { css, open_tab }
+import server/scenarios { anonymous, becomes_true, checkpoint, kill, start, wait }
 import ../share/offer { Offer }
-import ./account { joined, signed_in }
-import ./announcements { only_mail_to }
 import ./campaigns
 import ./drafts
 import ./main { play }
-import ./people { invited }
 import ./rankings
-import ./running { deadline_of }
-import ./samples { backed_by, launched, rank, shelved, stove }
+import ./running
+import ./samples {
+  backed_by, deadline_of, invited, joined, launched, notices, only_mail_to, put_it_back, rank,
+  shelved, signed_in, stove,
+}
 
 with scenarios
 
 const told_to_outsiders = "Staff took this campaign down."
-
-// `reason` is the one that they were shown.
-pub fn put_it_back(staff: TestClient, id: Str, reason: Reason) {
-  staff.send(Server.takedowns.put_back(id, Seen.of(Takedown { reason })))
-}
 
 test "staff can take down spam that was closed at once" {
   play(() => {
@@ -133,8 +128,6 @@ test "a campaign that's taken down as it closes is either called off or counted,
 }
 
 // ## Through the page
-
-pub fn notices(tab: BrowserTab) -> List<Text> { tab.texts(css(".takedown .reason")) }
 
 test "staff take down spam from its page, and outsiders are told only that" with test_tabs {
   play(() => {
