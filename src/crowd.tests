@@ -1,48 +1,16 @@
 // A campaign with more backers than could ever join in a scene.
 import calls { Seen }
-import tasks
-import server/backend
-import server/http
-import server/private_rows { Private }
-import server/rules
-import server/saved_state
 import server/scenarios { anonymous, wait }
 import ../share/offer { Offer, Version, max_versions }
 import ../share/ranking { Ranking }
 import ./campaigns
-import ./main { usual_settings }
-import ./people
-import ./routes
+import ./main { Backer, play_with_crowd }
 import ./running
 import ./samples { allow, deadline_of, joined, launched, order_of, put_it_back, shelved, signed_in }
-import ./state { Ballot, database }
 import ./takedowns
 
 // A step may not leave more than this many jobs waiting for one owner.
 const crowd_size = 100_000
-
-// Stands in for main, and has the crowd back the first campaign that's launched.
-fn serve_with_crowd() -> u8 {
-  with saved_state.Store = database.open(state.store_options) {
-    people.add_first_admin()
-    http.serve(
-      "127.0.0.1",
-      8090,
-      routes.config(),
-      routes.identify,
-      backend.error_response,
-      store: database.upkeep(),
-      router => {
-        routes.add(edit router)
-        database.background(edit router, operator => back_it(operator))
-      },
-    )
-  } catch _ {
-    return 1
-  }
-
-  0
-}
 
 const hopeless_count = max_versions - 10
 
@@ -53,31 +21,21 @@ fn ranking_of(number: Size, version_count: Size) -> Ranking {
   List<Size>.filled_by(hopeless_count, version => version) + [hopeless_count + number % 10]
 }
 
-// Waits for a campaign to be launched, and returns its id.
-pub fn first_campaign() -> Text {
-  while database.state().campaigns.all_by(it => it.open_until).count() == 0 { _ = tasks.sleep(1s) }
-  copy database.state().campaigns.all().keys()[0]
-}
-
-fn back_it(operator: saved_state.Operator) {
-  id = first_campaign()
-  version_count = database.state().campaigns.get(id)?.offer.versions.size else never
-  for number in 0..crowd_size {
-    (backer_id, ranking) = ("backer{number}", ranking_of(number, version_count))
-    database.change(rules.no_caller(), (db, tx) => {
-      tx.act_for(operator, backer_id)
-      db.rankings.insert((id, backer_id), Private(backer_id, Ballot { ranking, email: "" }))
-    })
-  }
-}
-
-fn play_with_crowd(scene: fn()) {
-  scenarios.run(serve_with_crowd, settings: usual_settings(), scene)
+fn play_with_100_000(scene: fn()) {
+  play_with_crowd(
+    crowd_size,
+    (number, version_count) => Backer {
+      name: "backer{number}",
+      email: "backer{number}@example.com",
+      ranking: ranking_of(number, version_count),
+    },
+    scene,
+  )
 }
 
 test "a campaign with 100,000 backers is counted at its closing time" with scenarios {
   set_time_limit(10m)
-  play_with_crowd(() => {
+  play_with_100_000(() => {
     id = launched(joined("ann"))
     wait(1h)
     expect anonymous().send(Server.campaigns.get(id)).listing.backer_count == crowd_size
@@ -95,7 +53,7 @@ test "a campaign with 100,000 backers is counted at its closing time" with scena
 
 test "a campaign with 100,000 backers can be closed early with ten rescues" with scenarios {
   set_time_limit(10m)
-  play_with_crowd(() => {
+  play_with_100_000(() => {
     versions = List<Version>.filled_by(max_versions, id => {
       minimum = if id < hopeless_count { 1_000_000 } else { crowd_size / 10 + 1 }
       Version { id, name: "No. {id}", color: "#c2410c", price: 1.00, minimum }

@@ -3,22 +3,12 @@
 // fails here as it would with 500,000.
 import test_tabs { css }
 import extra/data_table { Query }
-import server/backend
-import server/built_page
-import server/http
-import server/members
-import server/private_rows { Private }
-import server/rules
-import server/saved_state { Operator }
 import server/scenarios
-import ./crowd { first_campaign }
-import ./main { usual_settings }
+import ./main { Backer, play_with_crowd }
 import ./orders
-import ./people
 import ./recipients
 import ./routes
 import ./samples { joined, launched, sheet_rows, signed_in, stove, wait_for_the_count }
-import ./state { Ballot, database }
 
 with scenarios
 
@@ -44,47 +34,17 @@ fn email_of(number: Size) -> Text {
 
 expect email_of(0).size == 254
 
-fn add_backers(operator: Operator, letter: Letter) {
-  (id, password) = (first_campaign(), members.hash_password("a-password", database))
-  for number in 0..backer_count {
-    email = email_of(number)
-    database.change(rules.no_caller(), (db, tx) => {
-      backer_id = copy members.add_account(edit tx, email, password, database).id
-      tx.act_for(operator, backer_id)
-      db.names.insert(backer_id, name_of(number, letter))
-      ballot = Ballot { ranking: [number % 3], email }
-      db.rankings.insert((id, backer_id), Private(backer_id, ballot))
-    })
-  }
-}
-
-// Stands in for main.
-fn serve_at_scale(letter: Letter) -> u8 {
-  with saved_state.Store = database.open(state.store_options) {
-    page = built_page.load()
-    people.add_first_admin()
-    http.serve(
-      "127.0.0.1",
-      scenarios.port,
-      http.Config { ..routes.config(), memory: routes.config().memory / scale },
-      routes.identify,
-      backend.error_response,
-      store: database.upkeep(),
-      router => {
-        routes.add(edit router)
-        router.public_page("GET /*", page)
-        database.background(edit router, operator => add_backers(operator, letter))
-      },
-    )
-  } catch _ {
-    return 1
-  }
-
-  0
-}
-
 fn play_at_scale(letter: Letter, scene: fn()) {
-  scenarios.run(() => serve_at_scale(letter), settings: usual_settings(), scene)
+  play_with_crowd(
+    backer_count,
+    (number, _) => Backer {
+      name: name_of(number, letter),
+      email: email_of(number),
+      ranking: [number % 3],
+    },
+    memory: routes.config().memory / scale,
+    scene,
+  )
 }
 
 test "a creator gets their order and every backer once, however long the names are" {
