@@ -1,9 +1,10 @@
-import server/scenarios { checkpoint, kill, last_as_reply, start, wait }
+import server/scenarios { Checkpoint, TestClient, checkpoint, kill, last_as_reply, start, wait }
 import ../share/offer { Offer }
 import ./main { play }
 import ./running
 import ./samples {
-  backed_by, deadline_of, joined, launched, only_mail_to, stove, wait_for_the_count,
+  backed_by, deadline_of, joined, lantern_with_minimums, launched, only_mail_to, rank, signed_in,
+  stove, wait_for_the_count,
 }
 
 with scenarios
@@ -35,6 +36,47 @@ test "backers are told why a campaign was called off, whatever its title has in 
     wait(1m)
     expect only_mail_to("backer0", since).contains("The factory shut.")
     expect since.outgoing_calls("MAIL mal@example.com").is_empty()
+  })
+}
+
+// Returns the id of Ann's campaign, which Bo alone can't get made.
+fn backed_only_by_bo(ann: TestClient) -> Text {
+  id = launched(ann, offer: lantern_with_minimums(3, 3))
+  rank(joined("bo"), id, [0, 1])
+  id
+}
+
+fn subject_for(name: Str, since: Checkpoint) -> Text {
+  last_as_reply(since.outgoing_calls("MAIL {name}@example.com")).header("subject")
+}
+
+test "if nothing is made, the mail says so and each spreadsheet has only its heading" {
+  play(() => {
+    ann = joined("ann")
+    (id, since) = (backed_only_by_bo(ann), checkpoint())
+    ann.send(Server.running.close_now(deadline_of(id)))
+    wait(1m)
+    for name in ["ann", "bo"] { expect subject_for(name, since) == "Lantern has closed" }
+    expect only_mail_to("ann", since)
+      .starts_with("No version reached its minimum, so there's nothing to order.")
+    expect only_mail_to("bo", since).starts_with("None of your choices is being made.")
+    expect ann.get("/downloads/{id}/order.csv").body
+      == "\u{feff}Product,Version,Details,Minimum,Quantity\r\n"
+    expect ann.get("/downloads/{id}/backers.csv").body == "\u{feff}Name,Email,Version\r\n"
+  })
+}
+
+test "when staff call a campaign off, its creator and its backer each get one mail with the reason" {
+  play(() => {
+    (id, since) = (backed_only_by_bo(joined("ann")), checkpoint())
+    signed_in("admin").send(Server.running.call_off(id, "Spam"))
+    wait_for_the_count()
+    wait(1m)
+    for name in ["ann", "bo"] {
+      expect subject_for(name, since) == "Lantern has been called off"
+      expect only_mail_to(name, since)
+        .starts_with("No version will be made. The reason given was:\n\nSpam\n")
+    }
   })
 }
 

@@ -12,8 +12,8 @@ import ./people
 import ./rankings
 import ./running
 import ./samples {
-  allow, deadline_of, id_of, invited, joined, lantern, launched, lines_in, only_mail_to, order_of,
-  rank, recipients_of, signed_in, stove, wait_for_the_count,
+  allow, deadline_of, id_of, invited, joined, lantern_with_minimums, launched, lines_in,
+  only_mail_to, order_of, rank, recipients_of, signed_in, stove, wait_for_the_count,
 }
 import ./takedowns
 
@@ -23,12 +23,7 @@ const ember: Size = 0
 const moss: Size = 1
 
 // Ember needs 3 backers and costs $80, and Moss needs 2 and costs $100.
-fn small_run() -> Offer {
-  var offer = lantern()
-  offer.versions[ember].minimum = 3
-  offer.versions[moss].minimum = 2
-  offer
-}
+fn small_run() -> Offer { lantern_with_minimums(3, 2) }
 
 // Has the admin disable them, and returns their id.
 fn disabled(name: Str) -> Text {

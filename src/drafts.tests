@@ -1,3 +1,4 @@
+import json
 import test_tabs { BrowserTab, css }
 import server/saved_state
 import server/scenarios { anonymous, kill, start, wait }
@@ -18,6 +19,29 @@ test "a draft is created once, even if it's sent again after the server is kille
     expect same_call.send(Server.drafts.create(stove())) == id
     expect ann.send(Server.campaigns.created()).size == 1
     expect anonymous().send(Server.drafts.create(stove())) fails e and e.kind is :signed_out
+  })
+}
+
+// The offer is written as JSON, since its type wouldn't hold the wrong number.
+test "an offer has 2 to 24 versions" {
+  play(() => {
+    (ann, count) = (joined("ann"), each(1, 2, 24, 25))
+    versions = List.filled_by(count, id => {
+      json.fill(
+        `{"id": ?, "name": ?, "color": "#c2410c", "price": 1, "minimum": 1}`,
+        id,
+        "No. {id}",
+      )
+    })
+
+    offer = "\{\"title\": \"Stove\", \"versions\": [{versions.join(", ")}]}"
+    reply = ann.post("/_calls/drafts/create", "\{\"offer\": {offer}}")
+    saved = ann.send(Server.campaigns.created())
+    if 2 <= count <= 24 {
+      expect saved.size == 1 and saved[0].phase is :draft and saved[0].offer.versions.size == count
+    } else {
+      expect reply.contains("Offer 2 to 24 versions.") and saved.is_empty()
+    }
   })
 }
 

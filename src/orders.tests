@@ -1,11 +1,14 @@
+import csv
 import test_tabs { BrowserTab, css }
 import extra/data_table { Query }
 import server/scenarios { anonymous, wait }
 import ../share/offer { Offer }
 import ./main { play }
 import ./recipients
+import ./running
 import ./samples {
-  backed_by, joined, launched, rank, recipients_of, signed_in, stove, wait_for_the_count,
+  backed_by, deadline_of, joined, joined_as, lantern_with_minimums, launched, rank, recipients_of,
+  sheet_rows, signed_in, stove, wait_for_the_count, zoes_and_parks,
 }
 
 with scenarios
@@ -59,6 +62,42 @@ test "the spreadsheets have the same order and the same backers" {
   })
 }
 
+// The spreadsheet is read in batches, and at least one of them is all Ember's.
+test "a long run of backers who get nothing doesn't cut the list or the spreadsheet short" {
+  set_time_limit(5m)
+  play(() => {
+    ann = joined("ann")
+    id = launched(ann, offer: lantern_with_minimums(1_000, 2))
+    rank(joined("bo"), id, [1])
+    _ = backed_by(id, List.filled<List<Size>>(450, [0]))
+    rank(joined("cy"), id, [1])
+    ann.send(Server.running.close_now(deadline_of(id)))
+    expect recipients_of(ann, id).map(it => "{it.name} {it.version}") == ["bo Moss", "cy Moss"]
+    expect sheet_rows(ann, id, "backers.csv")
+      == ["bo,bo@example.com,Moss", "cy,cy@example.com,Moss"]
+    expect ann.send(Server.orders.get(id)).left_out == 450
+  })
+}
+
+test "no name can run as a formula in a spreadsheet, and the screen has each as it was typed"
+    with test_tabs {
+  play(() => {
+    var offer = Offer { ..lantern_with_minimums(1, 1), title: "@Stove" }
+    offer.versions[1].name = "+Moss"
+    ann = joined("ann")
+    id = launched(ann, offer: offer)
+    rank(joined_as("=1+1", "sum"), id, [0])
+    rank(joined_as(`Lee, "Bo"`, "lee"), id, [1])
+    ann.send(Server.running.close_now(deadline_of(id)))
+    expect csv.rows(ann.get("/downloads/{id}/backers.csv").body, ',')[1..]
+      == [["'=1+1", "sum@example.com", "Ember"], [`Lee, "Bo"`, "lee@example.com", "'+Moss"]]
+    expect csv.rows(ann.get("/downloads/{id}/order.csv").body, ',')[1..]
+      == [["'@Stove", "Ember", "", "1", "1"], ["'@Stove", "'+Moss", "", "1", "1"]]
+    expect ann.open_tab("/campaigns/{id}/order").texts(css(".recipients tbody td"))
+      == ["=1+1", "sum@example.com", "Ember", `Lee, "Bo"`, "lee@example.com", "+Moss"]
+  })
+}
+
 fn names_shown(tab: BrowserTab) -> List<Text> { tab.texts(css(".recipients tbody td:first-child")) }
 
 test "the screen lists backers a page at a time, and searches, filters and sorts them all"
@@ -89,6 +128,27 @@ test "the screen lists backers a page at a time, and searches, filters and sorts
     expect names_shown(tab) == ["backer9", "backer19", "backer29"]
     tab.click(css(".recipients th button", text: "Name"))
     expect names_shown(tab) == ["backer29", "backer19", "backer9"]
+  })
+}
+
+table Search   | words: Str | filter: Str     | found: List<Text> {
+  no_accent    | "zoe"      | ""              | ["Zoe Lund", "Zoë Park"]
+  with_version | "moss zoe" | ""              | ["Zoë Park"]
+  turned_round | "park zoe" | ""              | ["Zoë Park"]
+  filtered     | "zoe"      | "version:Ember" | ["Zoe Lund"]
+  filtered_out | "park"     | "version:Ember" | []
+}
+
+test "a search of backers needs all of its words, in any order, and keeps to the filter" {
+  play(() => {
+    ann = joined("ann")
+    id = launched(ann, offer: lantern_with_minimums(1, 1))
+    for number, backer in zoes_and_parks() { rank(backer, id, [[1, 0, 1][number]]) }
+    ann.send(Server.running.close_now(deadline_of(id)))
+    for search in Search.all {
+      query = Query { search: search.words, filter: search.filter }
+      expect recipients_of(ann, id, query: query).map(it => copy it.name) == search.found
+    }
   })
 }
 

@@ -12,7 +12,7 @@ import ./reset
 import ./running
 import ./samples {
   backed_by, deadline_of, id_of, invited, joined, launched, mailed_code, only_mail_to, order_of,
-  rank, shelved, signed_in, stove, wait_for_the_count,
+  rank, shelved, signed_in, stove, wait_for_the_count, zoes_and_parks,
 }
 
 test "an admin invites someone as staff, demotes them, and disables them"
@@ -171,6 +171,15 @@ test "a search finds any part of a name or an address, whatever its case" with s
     }
 
     expect admin.send(Server.people.list("Neil sasha")).people == []
+  })
+}
+
+test "a search ignores accents, and keeps its words in order" with scenarios {
+  play(() => {
+    (admin, _) = (signed_in("admin"), zoes_and_parks())
+    (search, names): (Text, List<Text>) =
+      each(("zoe", ["Zoe Lund", "Zoë Park"]), ("ZOË P", ["Zoë Park"]), ("park zoe", []))
+    expect admin.send(Server.people.list(search)).people.map(it => copy it.name) == names
   })
 }
 

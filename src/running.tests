@@ -1,5 +1,5 @@
 import test_tabs { css }
-import server/scenarios { becomes_true, wait }
+import server/scenarios { becomes_true, day, wait }
 import ./campaigns
 import ./main { play }
 import ./samples { backed_by, deadline_of, invited, joined, launched, order_of, rank, signed_in }
@@ -50,6 +50,21 @@ test "a screen from before a postponement can't close the campaign" {
     seen = deadline_of(id)
     ann.send(Server.running.postpone(seen, Clock.now() + 9h))
     expect ann.send(Server.running.close_now(seen)) fails e and e.code == "changed_elsewhere"
+  })
+}
+
+test "a closing time is at most a year away, at launch and when it's postponed" {
+  play(() => {
+    (ann, too_far) = (joined("ann"), "Choose a time within a year.")
+    _ = launched(ann, open_for: 365 * day)
+    expect launched(ann, open_for: 367 * day) fails e and e.message == too_far
+
+    id = launched(ann, open_for: 300 * day)
+    expect ann.send(Server.running.postpone(deadline_of(id), Clock.now() + 367 * day)) fails e
+      and e.message == too_far
+    in_a_year = Clock.now() + 365 * day
+    ann.send(Server.running.postpone(deadline_of(id), in_a_year))
+    expect deadline_of(id).value.closes_at.ms() == in_a_year.ms()
   })
 }
 

@@ -9,7 +9,7 @@ import server/scenarios {
   Checkpoint, Reply, TestClient, anonymous, as_user, becomes_true, checkpoint, last_as_reply, wait,
 }
 import ../share/count { Tally }
-import ../share/offer { Offer, Version }
+import ../share/offer { Minimum, Offer, Version }
 import ../share/ranking { Ranking }
 import ../share/rescue { Allowance }
 import ./account
@@ -51,19 +51,29 @@ pub fn lantern() -> Offer {
   }
 }
 
+pub fn lantern_with_minimums(ember: Minimum, moss: Minimum) -> Offer {
+  var offer = lantern()
+  offer.versions[0].minimum = ember
+  offer.versions[1].minimum = moss
+  offer
+}
+
 pub const eight_and_five: List<List<Size>> =
   List.filled<List<Size>>(8, [0]) + List.filled<List<Size>>(5, [1])
 
 // ## Accounts
 
-pub fn joined(name: Str) -> TestClient {
+pub fn joined(name: Str) -> TestClient { joined_as(name, name) }
+
+// `mailbox` is the part of their address before the @.
+pub fn joined_as(name: Str, mailbox: Str) -> TestClient {
   since = checkpoint()
-  _ = post_join(name, none)
-  as_user(name).with_login(post_join(name, mailed_code(name, since)))
+  _ = post_join(name, mailbox, none)
+  as_user(mailbox).with_login(post_join(name, mailbox, mailed_code(mailbox, since)))
 }
 
-pub fn post_join(name: Str, code: Text?) -> Reply {
-  anonymous().post_call(Server.account.join(name, "{name}@example.com", "a-password", code))
+pub fn post_join(name: Str, mailbox: Str, code: Text?) -> Reply {
+  anonymous().post_call(Server.account.join(name, "{mailbox}@example.com", "a-password", code))
 }
 
 // The settings in `play` add an admin, who is `signed_in("admin")`.
@@ -87,6 +97,11 @@ pub fn sign_in_by_form(tab: BrowserTab, name: Str, password: Str) {
   tab.type("Email", "{name}@example.com")
   tab.type("Password", password)
   tab.click("Sign in")
+}
+
+// Zoë Park, Zoe Lund and Al Park join, in that order. Their addresses begin z1, z2 and z3.
+pub fn zoes_and_parks() -> [TestClient; 3] {
+  [joined_as("Zoë Park", "z1"), joined_as("Zoe Lund", "z2"), joined_as("Al Park", "z3")]
 }
 
 // Returns the code in their link.
