@@ -1,7 +1,7 @@
 // Each folder in earlier_data/ is the data folder that an earlier release left.
 import calls { Seen }
 import test_tabs { css }
-import server/scenarios { TestClient, anonymous, checkpoint }
+import server/scenarios { Checkpoint, TestClient, anonymous, checkpoint, last_as_reply, wait }
 import ./main { play }
 import ./orders
 import ./people
@@ -76,5 +76,21 @@ test "an earlier release's look-alike names are counted, but a copy has to be me
     tab.click("Save draft")
     tab.click("Launch")
     expect shelved(:open).size == 1
+  })
+}
+
+// Ann had closed three campaigns here, and Bo gets Moss in each. A campaign's title says how far
+// its mail had got, so each of the three queues has some.
+const with_waiting_mail = embed "earlier_data/with_waiting_mail/"
+
+test "an earlier release's waiting mail still goes, from each queue" with scenarios {
+  play_on(with_waiting_mail, () => {
+    since = Checkpoint {}  // The mail may go before the scene's first line.
+    wait(1m)
+    for name in ["ann", "bo"] {
+      sent = since.outgoing_calls("MAIL {name}@example.com")
+      expect sent.map(mail => last_as_reply([mail]).header("subject")).sorted()
+        == ["Queued has closed", "Refused has closed", "Unqueued has closed"]
+    }
   })
 }

@@ -1,0 +1,2 @@
+
+1886503521 15037 12 3 9854

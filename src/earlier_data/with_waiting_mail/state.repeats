@@ -1,0 +1,1 @@
+#L¬á?$ßt+	“8¯ fOö)~†”ªŽfñweo80
