@@ -2,7 +2,8 @@
 import tasks
 import server/scenarios { TestClient, anonymous, kill, start }
 import ./main { play }
-import ./people { Person }
+import ./directory { Person }
+import ./people
 import ./reset
 import ./roles { Role }
 import ./samples { accept, id_of, invite, invited, joined, signed_in }

@@ -20,6 +20,7 @@ import ./announcements
 import ./campaign_privacy
 import ./closing
 import ./downloads
+import ./invitations
 import ./orders
 import ./people
 import ./privacy
@@ -54,10 +55,10 @@ claim never uses members.disable except [people.set_disabled]
 
 // Any other way to demote one would leave its invitations too. Someone who is being invited has
 // sent none.
-claim never uses members.set_role except [people.set_role, people.Invitation.save]
+claim never uses members.set_role except [people.set_role, invitations.Invitation.save]
 
 // An invitation that was sent any other way would belong to nobody.
-claim never uses password_reset.invite except [people.Invitation.save]
+claim never uses password_reset.invite except [invitations.Invitation.save]
 
 fn main() {
   system.private_file_modes()  // so that this machine's other users can't read what it saves

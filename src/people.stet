@@ -5,21 +5,19 @@
 // Nothing here sets a password or an address, since whoever can do that can sign in as anyone, and
 // read what's private to them. People choose their own passwords, by a link that's mailed to them.
 import calls { Seen }
-import text_search
-import unicode
 import server/backend { After, Now, Request, Staff, Tx }
 import server/jobs
-import server/members { Member }
-import server/password_reset
+import server/members
 import ./access
 import ./account { UserName }
-import ./account_mail
+import ./directory { Group, PeoplePage }
 import ./facts
+import ./invitations { Invitation }
 import ./roles
 import ./roles { Role }
 import ./running
 import ./schedule
-import ./state { CallOff, Campaign, database, Invited, RankingKey, Reason, State }
+import ./state { CallOff, Campaign, database, RankingKey, Reason, State }
 
 // If the role went to whoever joined first, a stranger could take over a new server. If no admin
 // can sign in, a new ADMIN_EMAIL adds another, who can then disable the old ones.
@@ -33,25 +31,6 @@ pub fn add_first_admin() {
   )
 }
 
-pub data Person {
-  key id: Text,
-  name: Text,
-  email: Text,
-  role: Role,
-  is_invited: Bool,
-  is_disabled: Bool,
-  may_change: Bool,
-}
-
-// `team` is the staff, the admins and the people who've been invited.
-pub type Group = everyone | team
-
-// `next` is what to pass as `after` for the following page, if there is one.
-pub data PeoplePage { people: List<Person>, next: Text? }
-
-const page_size = 50
-
-// The newest come first. `search` is any part of a name or an address.
 export query list(
   staff: Staff,
   request: Request,
@@ -59,75 +38,15 @@ export query list(
   group: Group = :everyone,
   after: Text = "",
 ) -> PeoplePage {
-  (accounts, wanted) = (database.members(), text_search.fold(unicode.trim(search)))
-  database.read(request, db => {
-    // Every account has a name, and later ids sort after earlier ones.
-    page = db.names.all().reversed().page(after, page_size, (id, name) => {
-      member = try accounts.get(id)
-      if not (is_in(group, member) and (has(name, wanted) or has(member.name, wanted))) {
-        return none
-      }
-
-      Person {
-        id,
-        name,
-        email: member.name,
-        role: roles.with_rank(member.role),
-        is_invited: member.invited,
-        is_disabled: member.disabled,
-        may_change: access.may_change_account(staff.id, staff.role, member),
-      }
-    })
-
-    PeoplePage { people: page.items, next: page.next }
-  })
+  directory.list(staff, request, search, group, after)
 }
 
-fn is_in(group: Group, member: Member) -> Bool {
-  group is :everyone or member.invited or member.role >= Role.staff.rank()
-}
-
-fn has(text: Str, folded: Str) -> Bool { text_search.fold(text).contains(folded) }
-
-// Adds a member, and mails them a link. Until they've used it, inviting them again sends a new one.
-// Checking the mail settings needs a port, which a transaction can't use. So this returns `After`,
-// and Invitation's `save` is the transaction.
 export mutation invite(_: Staff, name: UserName, email: Text, role: Role) -> After<Invitation, ()> {
-  account_mail.check_can_send()
-  After(Invitation { name, email, role })
+  invitations.send(name, email, role)
 }
 
-data Invitation { name: UserName, email: Text, role: Role }
-
-Invitation is backend.Change {
-  fn save(self, staff: Staff, edit db: State, edit tx: Tx) {
-    if @role is not :member { roles.check_at_least(staff.role, :admin) }
-    member = password_reset.invite(edit tx, @email, members.as_staff(staff), database)
-    members.set_role(edit tx, member.id, @role.rank(), members.as_staff(staff), database)
-    db.names.put(member.id, @name)
-    db.invited.put(member.id, Invited { sender_id: tx.user_id })
-  }
-}
-
-// Removes someone who hasn't accepted, which ends their link and frees their address.
 export mutation withdraw(staff: Staff, edit db: State, edit tx: Tx, id: Text) {
-  delete_invitation(staff, edit db, edit tx, id)
-}
-
-fn delete_invitation(staff: Staff, edit db: State, edit tx: Tx, id: Str) {
-  members.withdraw_invitation(edit tx, id, members.as_staff(staff), database)
-  db.names.remove(id)
-  db.invited.remove(id)
-}
-
-// Otherwise someone who has been removed could come back under an address that they had invited.
-// Only an admin can disable or demote those who may invite, and an admin may delete any invitation.
-fn delete_invitations_from(staff: Staff, edit db: State, edit tx: Tx, sender_id: Str) {
-  claim identical(db, State { ..old db, names: db.names, invited: db.invited })
-
-  for id in db.invited.all_with_key(it => it.sender, sender_id).keys() {
-    if tx.members.get(id)?.invited == true { delete_invitation(staff, edit db, edit tx, id) }
-  }
+  invitations.withdraw(staff, edit db, edit tx, id)
 }
 
 // If that lowers their role, their unused invitations are deleted in the same change.
@@ -139,7 +58,7 @@ export mutation set_role(staff: Staff, edit db: State, edit tx: Tx, id: Text, ro
   roles.check_at_least(staff.role, :admin)
   is_lower = tx.members.get(id) is some(member) and role.rank() < member.role
   members.set_role(edit tx, id, role.rank(), members.as_staff(staff), database)
-  if is_lower { delete_invitations_from(staff, edit db, edit tx, id) }
+  if is_lower { invitations.withdraw_all_from(staff, edit db, edit tx, id) }
 }
 
 // How many campaigns would be called off if this account were disabled now.
@@ -178,7 +97,7 @@ export mutation set_disabled(
   if is_disabled {
     members.disable(edit tx, id, members.as_staff(staff), database)
     call_off_campaigns_of(edit db, edit tx, id)
-    delete_invitations_from(staff, edit db, edit tx, id)
+    invitations.withdraw_all_from(staff, edit db, edit tx, id)
   } else {
     members.enable(edit tx, id, members.as_staff(staff), database)
   }

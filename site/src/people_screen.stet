@@ -3,7 +3,8 @@ import calls { Seen }
 import widgets/dialog
 import widgets/toasts
 import ../../src/account
-import ../../src/people { Group, Person }
+import ../../src/directory { Group, Person }
+import ../../src/people
 import ../../src/roles { Role }
 import ./layout { Field, NarrowLayout }
 
