@@ -9,8 +9,9 @@ import ../share/offer { Offer }
 import ../share/rescue { Allowance }
 import ./facts
 import ./roles { Role }
-import ./schedule
-import ./state { Campaign, Decision, RankingKey, State }
+import ./state { Campaign, Decision, State }
+
+// ## Campaigns
 
 // What someone is to a campaign.
 pub type Part = visitor | member | creator
@@ -104,8 +105,11 @@ pub fn campaign_to_back(db: State, user_id: Str, rank: Int, id: Str) -> Campaign
   campaign
 }
 
-// It's empty if the user isn't backing this campaign. This takes a User and not an id, since only
-// signing in can make one, so no caller can pass someone else.
+// ## Private rows
+// The first two take a User and not an id. Only signing in can make one, so no caller can pass
+// someone else.
+
+// It's empty if the user isn't backing this campaign.
 pub fn own_ranking(db: State, user: User, id: Str) -> List<Size> {
   claim result
     == if db.rankings.row((id, user.id)) is some(saved) and saved.owner == user.id {
@@ -118,49 +122,7 @@ pub fn own_ranking(db: State, user: User, id: Str) -> List<Size> {
   stored.read(private_rows.read_as(user.id))?.ranking else []
 }
 
-// Whether one of the staff may disable or enable this account.
-pub fn may_change_account(staff_id: Str, rank: Int, account: Member) -> Bool {
-  account.role < rank
-    or (account.role == rank and rank >= Role.admin.rank() and account.id != staff_id)
-}
-
-// The account's rankings that would go if one of the staff discarded them now. Those that are
-// locked stay, or an order could disagree with its campaign's rankings.
-pub fn rankings_to_discard(
-  db: State,
-  staff_id: Str,
-  rank: Int,
-  id: Str,
-  account: Member?,
-  now: Moment,
-) -> List<RankingKey> {
-  claim succeeds == facts.may_discard(staff_id, rank, account)
-  claim if succeeds {
-    every key: RankingKey {
-      result.has(key)
-        == (key.1 == id and db.rankings.row(key) is not none and facts.is_open_in(db, key.0, now))
-    }
-  }
-
-  // So none is counted twice.
-  claim if succeeds {
-    every j in 0..result.size {
-      every i in 0..j { result[i].0 < result[j].0 }
-    }
-  }
-
-  backer = account else fail calls.not_found()
-  if not may_change_account(staff_id, rank, backer) {
-    fail calls.forbidden("Only someone who may enable this account can discard its rankings.")
-  }
-
-  if not backer.disabled { fail calls.forbidden("This account isn't disabled.") }
-  db.rankings.all_with_key(it => it.backer, id).keys().filter(key => {
-    db.campaigns.get(key.0) is some(campaign) and schedule.is_open(campaign, now)
-  })
-}
-
-// It's 0 unless this is the user's own campaign. As above, no caller can pass someone else.
+// It's 0 unless this is the user's own campaign.
 pub fn own_allowance(db: State, user: User, id: Str) -> Allowance {
   claim result
     == if db.allowances.row(id)?.owner == user.id { facts.allowance_in(db, id) } else { 0 }
@@ -187,4 +149,12 @@ pub fn award_of(db: State, id: Str, backer_id: Str) -> Award? {
   ballot = try stored.read(private_rows.read_as(backer_id))
   version = try count.best_choice(ballot.ranking, decision.order.standing)
   Award { version, email: ballot.email }
+}
+
+// ## Accounts
+
+// Whether one of the staff may disable or enable this account.
+pub fn may_change_account(staff_id: Str, rank: Int, account: Member) -> Bool {
+  account.role < rank
+    or (account.role == rank and rank >= Role.admin.rank() and account.id != staff_id)
 }

@@ -6,10 +6,10 @@ import server/backend { Now, Staff, Tx, User }
 import server/members { Member }
 import server/private_rows { Private }
 import ../share/rescue { Allowance }
-import ./access
 import ./allowances
 import ./announcements
 import ./campaigns { Shelf }
+import ./discards
 import ./drafts
 import ./orders
 import ./people
@@ -118,11 +118,12 @@ pub fn discarding_hides_allowances(
   claim result
 
   proof { unfold people.discard_rankings }
+
   changed = with_secret(db, secret, none) else return proof_only(true)
   same_count = agree(
     db,
     changed,
-    it => access.rankings_to_discard(it, staff.id, staff.role, id, account, tx.now),
+    it => discards.rankings_to_discard(it, staff.id, staff.role, id, account, tx.now),
   )
   same_reply = changes_agree(
     db,

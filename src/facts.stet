@@ -1,9 +1,7 @@
 // What rules and claims can say about the saved rows. A route that looked inside a ranking or an
 // allowance through these would break the claim in main.stet.
-import server/members { Member }
 import server/private_rows { Private }
 import ../share/rescue { Allowance }
-import ./roles { Role }
 import ./state { Ballot, Campaign, RankingKey, State }
 
 // One campaign's rows of the rankings table, in the order of their keys.
@@ -32,13 +30,6 @@ pub spec fn takes_rankings(campaign: Campaign, now: Moment) -> Bool {
 
 pub spec fn is_open_in(db: State, id: Str, now: Moment) -> Bool {
   db.campaigns.row(id) is some(campaign) and takes_rankings(campaign, now)
-}
-
-// Staff may enable those below them, and an admin may also enable another admin.
-pub spec fn may_discard(staff_id: Str, rank: Int, account: Member?) -> Bool {
-  backer = account else return false
-  is_other_admin = backer.role == rank and rank >= Role.admin.rank() and backer.id != staff_id
-  backer.disabled and (backer.role < rank or is_other_admin)
 }
 
 // The versions that are being made, which are none until the campaign has been counted.

@@ -40,7 +40,7 @@ pub fn play_with_crowd(
 fn serve_with_crowd(size: Size, backer_at: concurrent fn(Size, Size) -> Backer, memory: Int) -> u8 {
   with saved_state.Store = database.open(state.store_options) {
     page = built_page.load()
-    people.add_first_admin()
+    roles.add_first_admin()
     http.serve(
       "127.0.0.1",
       scenarios.port,

@@ -14,6 +14,7 @@ import ./allowances
 import ./announcements
 import ./campaigns { Shelf }
 import ./closing
+import ./discards
 import ./drafts
 import ./facts
 import ./orders
@@ -213,8 +214,9 @@ pub fn discard_count_hides_rankings(
   claim result
 
   changed = with_ballot(db, key, other)
-  first = reply(() => access.rankings_to_discard(db, staff.id, staff.role, id, account, now))
-  second = reply(() => access.rankings_to_discard(changed, staff.id, staff.role, id, account, now))
+  first = reply(() => discards.rankings_to_discard(db, staff.id, staff.role, id, account, now))
+  second =
+    reply(() => discards.rankings_to_discard(changed, staff.id, staff.role, id, account, now))
   if first is :given(keys) and second is :given(new_keys) {
     proof same_members_sorted(keys, new_keys, (a, b) => a.0 < b.0)
   }
@@ -235,10 +237,11 @@ pub fn discarding_hides_rankings(
 
   changed = with_ballot(db, key, other)
   proof { unfold people.discard_rankings }
+
   account = tx.members.get(id)
-  first = reply(() => access.rankings_to_discard(db, tx.user_id, tx.role, id, account, tx.now))
+  first = reply(() => discards.rankings_to_discard(db, tx.user_id, tx.role, id, account, tx.now))
   second =
-    reply(() => access.rankings_to_discard(changed, tx.user_id, tx.role, id, account, tx.now))
+    reply(() => discards.rankings_to_discard(changed, tx.user_id, tx.role, id, account, tx.now))
   if first is :given(keys) and second is :given(new_keys) {
     proof same_members_sorted(keys, new_keys, (a, b) => a.0 < b.0)
   }
