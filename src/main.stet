@@ -15,9 +15,7 @@ import server/password_reset
 import server/private_rows
 import server/saved_state
 import ./access
-import ./allowance_privacy
 import ./announcements
-import ./campaign_privacy
 import ./closing
 import ./downloads
 import ./invitations

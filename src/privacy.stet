@@ -1,211 +1,179 @@
-// Proves that replies don't depend on what their caller may not see. Each proof makes a call on the
-// saved rows, changes the secret, and makes the same call again. Nothing runs this code.
+// Proves that replies don't depend on what their caller may not see: a ranking, an allowance,
+// someone else's draft, or a campaign that's taken down. secrets.stet has the method.
+//
+// Each export has one proof, which is named for its file and itself, and covers every kind of
+// secret. A proof begins with its exception, if it has one. For a new export, copy the nearest.
+// test/privacy_has_each_export.py fails if one is missing, and lists those about accounts, which
+// have none.
 import calls { Edit, Seen }
 import extra/data_table { Query }
 import server/backend { Now, Staff, Tx, User }
 import server/members { Member }
-import server/private_rows { Private }
 import ../share/count { Tally }
 import ../share/offer { Offer }
 import ../share/ranking { Ranking }
 import ../share/rescue { Allowance }
-import ./access
 import ./allowances
 import ./announcements
 import ./campaigns { Shelf }
 import ./closing
 import ./discards
-import ./drafts
-import ./facts
+import ./drafts { DraftSeen }
 import ./orders
 import ./people
+import ./privacy_lemmas {
+  compare_awards, compare_discards, compare_pages, compare_recipients, compare_walks,
+}
 import ./rankings
 import ./recipients
-import ./state { Ballot, Campaign, RankingKey, Reason, State, Takedown }
+import ./running { Deadline }
+import ./secrets { Secret, with_ballot }
+import ./state { Campaign, Reason, State, Takedown }
 import ./takedowns
 
-// A refusal can give a secret away too.
-type Reply<T, E> = given(T) | refused(E)
+// ## allowances.stet
 
-fn reply<T, E>(call: fn() -> T fails E) -> Reply<T, E> {
-  :given(call() catch refusal { return :refused(refusal) })
-}
-
-// That someone backs a campaign is counted in public, so this only replaces a ballot that's there.
-fn with_ballot(db: State, key: RankingKey, ballot: Ballot) -> State {
-  var changed = copy db
-  if db.rankings.get(key) is some(stored) {
-    changed.rankings.put(key, Private(stored.owner, ballot))
-  }
-
-  changed
-}
-
-// Whether a call gives the very same reply or refusal on both states.
-pub fn agree<T, E>(db: State, changed: State, call: fn(State) -> T fails E) -> ProofOnly<Bool> {
-  (first, second) = (reply(() => call(db)), reply(() => call(changed)))
-  proof_only(identical(first, second))
-}
-
-// The same for a mutation, which is made on copies.
-pub fn changes_agree<T, E>(
+pub fn allowances_set(
   db: State,
-  changed: State,
+  secret: Secret,
+  user: User,
   tx: Tx,
-  change: fn(edit State, edit Tx) -> T fails E,
-) -> ProofOnly<Bool> {
-  agree(db, changed, it => {
-    var trial_db = copy it, trial_tx = copy tx
+  id: Text,
+  change: Edit<Allowance>,
+) -> ProofOnly<Bool> fails nothing {
+  claim result
 
-    // allow(lost-edit): only the reply matters here.
-    change(edit trial_db, edit trial_tx)
+  if secret.is_allowance_of(db, tx.user_id) { return proof_only(true) }
+  secret.is_kept_by_change(db, tx, id, (rows, trial) => {
+    allowances.set(user, edit rows, edit trial, id, change)
   })
 }
 
-// With the proofs below, these cover each query about campaigns, and each change to a ranking. Add
-// a case for a new one.
-pub type PublicCall = own_ranking(id: Text) | campaign(id: Text) | shelf(Shelf, after: Text)
+// ## campaigns.stet
+// A list names no campaign. Its own claims keep the hidden ones out of it.
 
-pub type MemberCall =
-  | created
-  | draft(id: Text)
-  | order(id: Text)
-  | set_allowance(id: Text, Edit<Allowance>)
-  | save(id: Text, Seen<List<Size>>, Ranking)
-  | withdraw(id: Text, Seen<List<Size>>)
+pub fn campaigns_get(db: State, secret: Secret, user: User?, now: Now, id: Text) -> ProofOnly<Bool>
+    fails nothing {
+  claim result
 
-pub type StaffCall =
-  | open_campaign_count(creator_id: Text)
-  | take_down(id: Text, Reason)
-  | put_back(id: Text, Seen<Takedown>)
+  if secret.is_allowance_of(db, user?.id) { return proof_only(true) }
+  secret.is_kept(db, user, id, it => campaigns.get(user, it, now, id))
+}
 
-pub fn public_calls_hide_rankings(
+pub fn campaigns_created(db: State, secret: Secret, user: User, now: Now) -> ProofOnly<Bool>
+    fails nothing {
+  claim result
+
+  secret.is_kept(db, user, none, it => campaigns.created(user, it, now))
+}
+
+pub fn campaigns_browse(
   db: State,
-  key: RankingKey,
-  other: Ballot,
+  secret: Secret,
   user: User?,
   now: Now,
-  call: PublicCall,
+  shelf: Shelf,
+  after: Text,
 ) -> ProofOnly<Bool> fails nothing {
   claim result
 
-  if user?.id == key.1 { return proof_only(true) }
-  changed = with_ballot(db, key, other)
-  match call {
-    :own_ranking(id) => agree(db, changed, it => rankings.mine(user, it, id))
-    :campaign(id) => agree(db, changed, it => campaigns.get(user, it, now, id))
-    :shelf(shelf, after) => agree(db, changed, it => campaigns.browse(user, it, now, shelf, after))
-  }
+  secret.is_kept(db, user, none, it => campaigns.browse(user, it, now, shelf, after))
 }
 
-pub fn member_calls_hide_rankings(
+// ## drafts.stet
+// These leave out a new draft's id, which the store makes up.
+
+pub fn drafts_get(db: State, secret: Secret, user: User, id: Text) -> ProofOnly<Bool>
+    fails nothing {
+  claim result
+
+  secret.is_kept(db, user, id, it => drafts.get(user, it, id))
+}
+
+pub fn drafts_create(db: State, secret: Secret, tx: Tx, offer: Offer) -> ProofOnly<Bool>
+    fails nothing {
+  claim result
+
+  secret.is_kept_by_change(db, tx, none, (rows, trial) => {
+    _ = drafts.create(edit rows, edit trial, offer)
+  })
+}
+
+pub fn drafts_run_again(db: State, secret: Secret, tx: Tx, id: Text) -> ProofOnly<Bool>
+    fails nothing {
+  claim result
+
+  secret.is_kept_by_change(db, tx, id, (rows, trial) => {
+    _ = drafts.run_again(edit rows, edit trial, id)
+  })
+}
+
+pub fn drafts_update(
   db: State,
-  key: RankingKey,
-  other: Ballot,
-  user: User,
+  secret: Secret,
   tx: Tx,
-  call: MemberCall,
+  id: Text,
+  change: Edit<Offer>,
 ) -> ProofOnly<Bool> fails nothing {
   claim result
 
-  if user.id == key.1 { return proof_only(true) }
-  changed = with_ballot(db, key, other)
-  match call {
-    :created => agree(db, changed, it => campaigns.created(user, it, tx.now))
-    :draft(id) => agree(db, changed, it => drafts.get(user, it, id))
-    :order(id) => agree(db, changed, it => orders.get(user, it, id))
-    :set_allowance(id, change) => changes_agree(
-      db,
-      changed,
-      tx,
-      (rows, trial) => allowances.set(user, edit rows, edit trial, id, change),
-    )
-    :save(id, seen, ranking) => changes_agree(
-      db,
-      changed,
-      tx,
-      (rows, trial) => rankings.save(user, edit rows, edit trial, id, seen, ranking),
-    )
-    :withdraw(id, seen) => changes_agree(
-      db,
-      changed,
-      tx,
-      (rows, trial) => rankings.withdraw(user, edit rows, edit trial, id, seen),
-    )
-  }
+  secret.is_kept_by_change(db, tx, id, (rows, trial) => {
+    drafts.update(edit rows, edit trial, id, change)
+  })
 }
 
-pub fn staff_calls_hide_rankings(
+pub fn drafts_launch(
   db: State,
-  key: RankingKey,
-  other: Ballot,
+  secret: Secret,
+  tx: Tx,
+  seen: Seen<DraftSeen>,
+  at: Moment,
+) -> ProofOnly<Bool> fails nothing {
+  claim result
+
+  secret.is_kept_by_change(db, tx, seen.value.id, (rows, trial) => {
+    drafts.launch(edit rows, edit trial, seen, at)
+  })
+}
+
+pub fn drafts_delete(db: State, secret: Secret, tx: Tx, seen: Seen<DraftSeen>) -> ProofOnly<Bool>
+    fails nothing {
+  claim result
+
+  secret.is_kept_by_change(db, tx, seen.value.id, (rows, trial) => {
+    drafts.delete(edit rows, edit trial, seen)
+  })
+}
+
+// ## orders.stet
+
+pub fn orders_get(db: State, secret: Secret, user: User, id: Text) -> ProofOnly<Bool>
+    fails nothing {
+  claim result
+
+  if secret.is_ranking_of(user.id) { return proof_only(true) }
+  secret.is_kept(db, user, id, it => orders.get(user, it, id))
+}
+
+// ## people.stet
+
+pub fn people_open_campaign_count(
+  db: State,
+  secret: Secret,
   staff: Staff,
-  tx: Tx,
-  call: StaffCall,
-) -> ProofOnly<Bool> fails nothing {
-  claim result
-
-  changed = with_ballot(db, key, other)
-  match call {
-    :open_campaign_count(id) =>
-      agree(db, changed, it => people.open_campaign_count(staff, it, tx.now, id))
-    :take_down(id, reason) => changes_agree(
-      db,
-      changed,
-      tx,
-      (rows, trial) => takedowns.take_down(staff, edit rows, edit trial, id, reason),
-    )
-    :put_back(id, seen) => changes_agree(
-      db,
-      changed,
-      tx,
-      (rows, trial) => takedowns.put_back(staff, edit rows, edit trial, id, seen),
-    )
-  }
-}
-
-pub fn backed_list_hides_rankings(
-  db: State,
-  key: RankingKey,
-  other: Ballot,
-  user: User,
   now: Now,
+  id: Text,
 ) -> ProofOnly<Bool> fails nothing {
   claim result
 
-  if user.id == key.1 { return proof_only(true) }
-  changed = with_ballot(db, key, other)
-
-  // Both walks find the same keys.
-  first = db.rankings.all_with_key(it => it.backer, user.id).reversed().keys()
-  second = changed.rankings.all_with_key(it => it.backer, user.id).reversed().keys()
-  prove every found: RankingKey {
-    first.has(found) == (found.1 == user.id and db.rankings.row(found) is not none)
-  }
-
-  prove every found: RankingKey {
-    second.has(found) == (found.1 == user.id and db.rankings.row(found) is not none)
-  }
-
-  prove every j in 0..first.size {
-    every i in 0..j { first[i].0 > first[j].0 }
-  }
-
-  prove every j in 0..second.size {
-    every i in 0..j { second[i].0 > second[j].0 }
-  }
-
-  proof same_members_sorted(first, second, (a, b) => a.0 > b.0)
-
-  agree(db, changed, it => rankings.backed(user, it, now))
+  secret.is_kept(db, none, none, it => people.open_campaign_count(staff, it, now, id))
 }
 
-// `people.discard_count` looks the account up by a port, which a proof can't call twice. So this
-// has the rest of it, for any account.
-pub fn discard_count_hides_rankings(
+// The export looks the account up by a port, which a proof can't call twice. So this has the rest
+// of it, for any account.
+pub fn people_discard_count(
   db: State,
-  key: RankingKey,
-  other: Ballot,
+  secret: Secret,
   staff: Staff,
   now: Now,
   id: Text,
@@ -213,21 +181,18 @@ pub fn discard_count_hides_rankings(
 ) -> ProofOnly<Bool> fails nothing {
   claim result
 
-  changed = with_ballot(db, key, other)
-  first = reply(() => discards.rankings_to_discard(db, staff.id, staff.role, id, account, now))
-  second =
-    reply(() => discards.rankings_to_discard(changed, staff.id, staff.role, id, account, now))
-  if first is :given(keys) and second is :given(new_keys) {
-    proof same_members_sorted(keys, new_keys, (a, b) => a.0 < b.0)
+  if secret is :ranking(key, other) {
+    compare_discards(db, key, other, staff.id, staff.role, id, account, now)
   }
 
-  proof_only(identical(first, second))
+  secret.is_kept(db, none, none, it => {
+    discards.rankings_to_discard(it, staff.id, staff.role, id, account, now)
+  })
 }
 
-pub fn discarding_hides_rankings(
+pub fn people_discard_rankings(
   db: State,
-  key: RankingKey,
-  other: Ballot,
+  secret: Secret,
   staff: Staff,
   tx: Tx,
   id: Text,
@@ -235,103 +200,199 @@ pub fn discarding_hides_rankings(
 ) -> ProofOnly<Bool> fails nothing {
   claim result
 
-  changed = with_ballot(db, key, other)
   proof { unfold people.discard_rankings }
-
-  account = tx.members.get(id)
-  first = reply(() => discards.rankings_to_discard(db, tx.user_id, tx.role, id, account, tx.now))
-  second =
-    reply(() => discards.rankings_to_discard(changed, tx.user_id, tx.role, id, account, tx.now))
-  if first is :given(keys) and second is :given(new_keys) {
-    proof same_members_sorted(keys, new_keys, (a, b) => a.0 < b.0)
+  if secret is :ranking(key, other) {
+    compare_discards(db, key, other, tx.user_id, tx.role, id, tx.members.get(id), tx.now)
   }
 
-  prove identical(first, second)
-  changes_agree(
-    db,
-    changed,
-    tx,
-    (rows, trial) => people.discard_rankings(staff, edit rows, edit trial, id, stated),
-  )
+  secret.is_kept_by_change(db, tx, none, (rows, trial) => {
+    people.discard_rankings(staff, edit rows, edit trial, id, stated)
+  })
 }
 
-pub fn mail_hides_rankings(
+// ## rankings.stet
+
+pub fn rankings_mine(db: State, secret: Secret, user: User?, id: Text) -> ProofOnly<Bool>
+    fails nothing {
+  claim result
+
+  if secret.is_ranking_of(user?.id) { return proof_only(true) }
+  secret.is_kept(db, user, id, it => rankings.mine(user, it, id))
+}
+
+pub fn rankings_backed(db: State, secret: Secret, user: User, now: Now) -> ProofOnly<Bool>
+    fails nothing {
+  claim result
+
+  if secret.is_ranking_of(user.id) { return proof_only(true) }
+  if secret is :ranking(key, other) { compare_walks(db, with_ballot(db, key, other), user.id) }
+  secret.is_kept(db, user, none, it => rankings.backed(user, it, now))
+}
+
+pub fn rankings_save(
   db: State,
-  key: RankingKey,
-  other: Ballot,
+  secret: Secret,
+  user: User,
+  tx: Tx,
   id: Text,
-  addressee_id: Text,
+  seen: Seen<List<Size>>,
+  ranking: Ranking,
 ) -> ProofOnly<Bool> fails nothing {
   claim result
 
-  if addressee_id == key.1 { return proof_only(true) }
-  first = announcements.letter_for(db, id, addressee_id)
-  second = announcements.letter_for(with_ballot(db, key, other), id, addressee_id)
-  proof_only(identical(first, second))
+  if secret.is_ranking_of(user.id) { return proof_only(true) }
+  secret.is_kept_by_change(db, tx, id, (rows, trial) => {
+    rankings.save(user, edit rows, edit trial, id, seen, ranking)
+  })
 }
 
-// The backers' spreadsheet is made of these.
-pub fn recipients_hide_rankings(
+pub fn rankings_withdraw(
   db: State,
-  key: RankingKey,
-  other: Ballot,
-  user_id: Text,
+  secret: Secret,
+  user: User,
+  tx: Tx,
   id: Text,
-  backer_ids: List<Text>,
+  seen: Seen<List<Size>>,
 ) -> ProofOnly<Bool> fails nothing {
   claim result
 
-  changed = with_ballot(db, key, other)
-  compare_awards(db, key, other, id)
-  compare_recipients(db, changed, user_id, id, backer_ids)
-  is_same = agree(db, changed, it => recipients.among(it, user_id, id, backer_ids))
-  proof_only(is_same or may_learn_of(db, key, other, user_id))
+  if secret.is_ranking_of(user.id) { return proof_only(true) }
+  secret.is_kept_by_change(db, tx, id, (rows, trial) => {
+    rankings.withdraw(user, edit rows, edit trial, id, seen)
+  })
 }
 
-pub fn pages_hide_rankings(
+// ## recipients.stet
+
+pub fn recipients_page(
   db: State,
-  key: RankingKey,
-  other: Ballot,
+  secret: Secret,
   user: User,
   id: Text,
   query: Query,
 ) -> ProofOnly<Bool> fails nothing {
   claim result
 
-  changed = with_ballot(db, key, other)
-  proof { unfold recipients.page }
-  compare_awards(db, key, other, id)
-  if db.campaigns.get(id) is some(campaign) {
-    compare_backers(db, key, other, id)
-    backer_ids = recipients.backers_of(db, id)
-    compare_matches(db, changed, id, campaign.offer, backer_ids, query)
-    found = recipients.matches(db, id, campaign.offer, backer_ids, query)
-    shown = query.page_of(recipients.ids_in_order(found, query.order("name")))
-    compare_recipients(db, changed, user.id, id, shown.rows)
+  if secret is :ranking(key, other) { compare_pages(db, key, other, user, id, query) }
+  is_kept = secret.is_kept(db, user, id, it => recipients.page(user, it, id, query))
+  proof_only(is_kept or secret.shows_in_list_of(db, user.id))
+}
+
+// ## running.stet
+
+pub fn running_postpone(
+  db: State,
+  secret: Secret,
+  tx: Tx,
+  seen: Seen<Deadline>,
+  at: Moment,
+) -> ProofOnly<Bool> fails nothing {
+  claim result
+
+  secret.is_kept_by_change(db, tx, seen.value.id, (rows, trial) => {
+    running.postpone(edit rows, edit trial, seen, at)
+  })
+}
+
+pub fn running_close_now(
+  db: State,
+  secret: Secret,
+  user: User,
+  tx: Tx,
+  seen: Seen<Deadline>,
+  stated: Seen<Allowance>,
+) -> ProofOnly<Bool> fails nothing {
+  claim result
+
+  if secret.is_allowance_of(db, tx.user_id) { return proof_only(true) }
+  secret.is_kept_by_change(db, tx, seen.value.id, (rows, trial) => {
+    running.close_now(user, edit rows, edit trial, seen, stated)
+  })
+}
+
+pub fn running_call_off(
+  db: State,
+  secret: Secret,
+  tx: Tx,
+  id: Text,
+  reason: Reason,
+) -> ProofOnly<Bool> fails nothing {
+  claim result
+
+  secret.is_kept_by_change(db, tx, id, (rows, trial) => {
+    running.call_off(edit rows, edit trial, id, reason)
+  })
+}
+
+// ## takedowns.stet
+
+pub fn takedowns_take_down(
+  db: State,
+  secret: Secret,
+  staff: Staff,
+  tx: Tx,
+  id: Text,
+  reason: Reason,
+) -> ProofOnly<Bool> fails nothing {
+  claim result
+
+  secret.is_kept_by_change(db, tx, id, (rows, trial) => {
+    takedowns.take_down(staff, edit rows, edit trial, id, reason)
+  })
+}
+
+pub fn takedowns_put_back(
+  db: State,
+  secret: Secret,
+  staff: Staff,
+  tx: Tx,
+  id: Text,
+  seen: Seen<Takedown>,
+) -> ProofOnly<Bool> fails nothing {
+  claim result
+
+  secret.is_kept_by_change(db, tx, id, (rows, trial) => {
+    takedowns.put_back(staff, edit rows, edit trial, id, seen)
+  })
+}
+
+// ## What isn't an export
+
+pub fn mail_hides_secrets(
+  db: State,
+  secret: Secret,
+  id: Text,
+  addressee_id: Text,
+) -> ProofOnly<Bool> fails nothing {
+  claim result
+
+  if secret.is_ranking_of(addressee_id) { return proof_only(true) }
+  secret.is_kept(db, none, none, it => announcements.letter_for(it, id, addressee_id))
+}
+
+// The backers' spreadsheet is made of these batches.
+pub fn batches_hide_secrets(
+  db: State,
+  secret: Secret,
+  user_id: Text,
+  id: Text,
+  backer_ids: List<Text>,
+) -> ProofOnly<Bool> fails nothing {
+  claim result
+
+  if secret is :ranking(key, other) {
+    compare_awards(db, key, other, id)
+    compare_recipients(db, with_ballot(db, key, other), user_id, id, backer_ids)
   }
 
-  is_same = agree(db, changed, it => recipients.page(user, it, id, query))
-  proof_only(is_same or may_learn_of(db, key, other, user.id))
+  is_kept = secret.is_kept(db, none, none, it => recipients.among(it, user_id, id, backer_ids))
+  proof_only(is_kept or secret.shows_in_list_of(db, user_id))
 }
 
-spec fn may_learn_of(db: State, key: RankingKey, other: Ballot, user_id: Str) -> Bool {
-  db.campaigns.row(key.0)?.creator_id == user_id and changes_award(db, key, other)
-}
-
-// All that a creator may learn from a ballot is the version that it gets, if any, and then its
-// backer's address. Before the count it gets none.
-spec fn changes_award(db: State, key: RankingKey, other: Ballot) -> Bool {
-  stored = db.rankings.row(key) else return false
-  made = facts.made_in(db, key.0)
-  theirs = count.first_standing(facts.ranking_in(stored), made)
-  theirs != count.first_standing(other.ranking, made)
-    or (theirs is not none and facts.email_in(stored) != other.email)
-}
-
-// The proofs above replace a ballot once the count has been saved, so they'd miss what the count
+// The proofs above change a secret once the count has been saved, so they'd miss what the count
 // had copied out of it. This counts a campaign on two different sets of ballots and allowances. If
 // both come to the same order, they leave the same rows for everyone to read.
-pub fn count_hides_rankings(
+pub fn count_hides_secrets(
   db: State,
   other: State,
   tx: Tx,
@@ -365,94 +426,4 @@ fn with_secrets_of(take db: State, other: State) -> State {
 spec fn order_in(db: State, id: Str) -> Tally? {
   :decided(decision) = (try db.campaigns.row(id)).stage else return none
   decision.order
-}
-
-// ## Lemmas
-// These are ordinary code, so that their proofs can take it that the walks return.
-
-spec fn keeps_awards(db: State, changed: State, id: Str) -> Bool {
-  identical(changed.campaigns, db.campaigns)
-    and identical(changed.names, db.names)
-    and (every backer_id: Text {
-      if access.award_of(db, id, backer_id) returns was
-          and access.award_of(changed, id, backer_id) returns now {
-        identical(was, now)
-      }
-    })
-}
-
-fn compare_awards(db: State, key: RankingKey, other: Ballot, id: Text) {
-  claim if key.0 != id or not changes_award(db, key, other) {
-    keeps_awards(db, with_ballot(db, key, other), id)
-  }
-
-  changed = with_ballot(db, key, other)
-  prove every found: RankingKey {
-    found == key or identical(changed.rankings.row(found), db.rankings.row(found))
-  }
-
-  prove if db.rankings.row(key) is some(was) {
-    changed.rankings.row(key) is some(now)
-      and now.owner == was.owner
-      and facts.ranking_in(now) == other.ranking
-      and facts.email_in(now) == other.email
-  }
-}
-
-fn compare_recipients(db: State, changed: State, user_id: Text, id: Text, backer_ids: List<Text>) {
-  claim if keeps_awards(db, changed, id)
-      and recipients.among(db, user_id, id, backer_ids) returns was
-      and recipients.among(changed, user_id, id, backer_ids) returns now {
-    identical(was, now)
-  }
-
-  proof { unfold recipients.among }
-  first = recipients.among(db, user_id, id, backer_ids) catch _ { return }
-  second = recipients.among(changed, user_id, id, backer_ids) catch _ { return }
-  prove if keeps_awards(db, changed, id) { identical(first, second) }
-}
-
-fn compare_matches(
-  db: State,
-  changed: State,
-  id: Text,
-  offer: Offer,
-  backer_ids: List<Text>,
-  query: Query,
-) {
-  claim if keeps_awards(db, changed, id) {
-    identical(
-      recipients.matches(db, id, offer, backer_ids, query),
-      recipients.matches(changed, id, offer, backer_ids, query),
-    )
-  }
-
-  proof { unfold recipients.matches }
-  first = recipients.matches(db, id, offer, backer_ids, query)
-  second = recipients.matches(changed, id, offer, backer_ids, query)
-  prove if keeps_awards(db, changed, id) { identical(first, second) }
-}
-
-fn compare_backers(db: State, key: RankingKey, other: Ballot, id: Text) {
-  claim identical(
-    recipients.backers_of(db, id),
-    recipients.backers_of(with_ballot(db, key, other), id),
-  )
-
-  changed = with_ballot(db, key, other)
-  (keys, new_keys) = (db.rankings.all().under(id).keys(), changed.rankings.all().under(id).keys())
-  prove every found: RankingKey { keys.has(found) == new_keys.has(found) }
-  prove every j in 0..keys.size {
-    every i in 0..j { keys[i].1 < keys[j].1 }
-  }
-
-  prove every j in 0..new_keys.size {
-    every i in 0..j { new_keys[i].1 < new_keys[j].1 }
-  }
-
-  proof same_members_sorted(keys, new_keys, (a, b) => a.1 < b.1)
-  proof facts.walk_finds_each_ballot(db, id)
-  proof facts.walk_finds_each_ballot(changed, id)
-  (backer_ids, new_ids) = (recipients.backers_of(db, id), recipients.backers_of(changed, id))
-  prove identical(backer_ids, new_ids)
 }

@@ -48,7 +48,7 @@ pub fn among(db: State, user_id: Str, id: Str, backer_ids: [Text]) -> List<Recip
   backer_ids.filter_map(backer_id => recipient(db, id, offer, backer_id))
 }
 
-// This and the next two are only public for privacy.stet's proof. The claims in main.stet keep
+// This and the next two are only public for privacy_lemmas.stet. The claims in main.stet keep
 // other routes from this one.
 pub fn matches(db: State, id: Str, offer: Offer, backer_ids: [Text], query: Query) -> List<Match> {
   // With no search and no filter, it has each backer who gets a version once, and nobody else.
