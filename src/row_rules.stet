@@ -1,5 +1,6 @@
-// What each rule in `State.rules` asks of one row. A row is none before it's added, and after it's
-// removed. A mutation's code mustn't call these, so that a slip in it can't be shared by its rule.
+// What each rule in table_rules.stet asks of one row. A row is none before it's added, and after
+// it's removed. A mutation's code mustn't call these, so that a slip in it can't be shared by its
+// rule.
 import server/members { Member }
 import ../share/count { Tally }
 import ../share/offer { Offer }
@@ -64,9 +65,8 @@ pub fn lists_only_its_versions(saved: Campaign?, ranking: [Size]) -> Bool {
 }
 
 // Whatever a version is short by is ordered as spares, so the allowance has to cover all of that.
-pub fn meets_minimums(saved: Campaign?, allowance: Int) -> Bool {
-  some(Campaign { offer, stage: :decided(decision), .. }) = saved else return true
-  (order, versions) = (decision.order, offer.versions)
+pub fn meets_minimums(offer: Offer, order: Tally, allowance: Int) -> Bool {
+  versions = offer.versions
   order.backers.size == versions.size
     and order.standing.all(made => made < versions.size and order.backers[made] > 0)
     and order.standing.sum(made => max(0, versions[made].minimum - order.backers[made]))

@@ -10,7 +10,7 @@ import ../share/ranking { Ranking }
 import ../share/rescue { Allowance }
 import ./facts
 import ./roles { Role }
-import ./row_rules
+import ./table_rules
 import ./validity
 
 // A form shows the message that follows each `where`.
@@ -128,145 +128,18 @@ pub State is saved_state.Stored {
   // This runs after every change, whichever mutation, job or sign-up made it. If a rule is broken,
   // nothing is saved.
   fn rules(before: State, after: State, edit tx: saved_state.Tx) {
-    // A new table won't compile until it's listed here. Give it a rule, or write `name: _`.
-    State { names, campaigns, rankings, allowances, invited } = after
+    // A new table won't compile until it's listed here. Give it its rules in table_rules.stet.
+    State { names: _, campaigns: _, rankings: _, allowances: _, invited: _ } = after
 
-    only_own_name = names.all_changes(before.names, (member_id, _, _) => member_id == tx.user_id)
-    tx.guard_rule(
-      "only staff can set someone else's name",
-      only_own_name or tx.role >= Role.staff.rank(),
-    )
+    table_rules.for_names(before, after, edit tx)
+    table_rules.for_campaigns(before, after, edit tx)
+    table_rules.for_orders(before, after, edit tx)
+    table_rules.for_rankings(before, after, edit tx)
+    table_rules.for_allowances(before, after, edit tx)
+    table_rules.for_invitations(before, after, edit tx)
 
-    by_sender = invited.all_changes(before.invited, (_, _, saved) => {
-      tx.role >= Role.staff.rank() and (saved is none or saved?.sender_id == tx.user_id)
-    })
-
-    kept_senders = tx.keeps_rule("an invitation belongs to the staff who sent it", by_sender)
-    proved require kept_senders
-
-    by_right = campaigns.all_changes(before.campaigns, (_, was, is_now) => {
-      row_rules.is_creators_change(was, is_now, tx.user_id)
-        or row_rules.is_due_count(was, is_now, tx.now)
-        or (tx.role >= Role.staff.rank() and row_rules.is_staffs_change(was, is_now))
-    })
-
-    kept_rights = tx.keeps_rule(
-      "only its creator can change a campaign, though staff can call it off or take it down",
-      by_right,
-    )
-    proved require kept_rights
-
-    by_staff = campaigns.all_changes(before.campaigns, (_, was, is_now) => {
-      campaign = is_now else return true
-      if campaign.takedown == was?.takedown { return true }
-      tx.role >= Role.staff.rank()
-        and (campaign.takedown is none or row_rules.has_stopped(campaign.stage, tx.now))
-    })
-
-    kept_takedowns =
-      tx.keeps_rule("only staff can take a campaign down, which stops it, or put it back", by_staff)
-    proved require kept_takedowns
-
-    within_limit = campaigns.all_new_values(
-      before.campaigns,
-      campaign => campaign.creator_id,
-      creator_id => campaigns.count_by(it => it.creator, creator_id) <= max_campaigns_each,
-    )
-
-    kept_limit = tx.keeps_rule("nobody adds more than their share of campaigns", within_limit)
-    proved require kept_limit
-
-    same_offers = campaigns.all_changes(before.campaigns, (_, was, is_now) => {
-      row_rules.keeps_its_offer(was, is_now)
-    })
-
-    kept_offers = tx.keeps_rule("what's offered never changes after launch", same_offers)
-    proved require kept_offers
-
-    in_order = campaigns.all_changes(before.campaigns, (_, was, is_now) => {
-      row_rules.is_next_stage(was?.stage, is_now?.stage, tx.now)
-    })
-
-    kept_stages = tx.keeps_rule("a campaign goes through its stages in order", in_order)
-    proved require kept_stages
-
-    only_own = rankings.all_changes(before.rankings, (key, _, saved) => {
-      if key.1 == tx.user_id { return saved is none or saved?.owner == tx.user_id }
-      saved is none and row_rules.may_discard(tx.role, tx.members.get(key.1))
-    })
-
-    kept_owners = tx.keeps_rule(
-      "only its backer can change a ranking, though staff can discard a disabled account's",
-      only_own,
-    )
-    proved require kept_owners
-
-    in_time = rankings.all_changes(before.rankings, (key, _, saved) => {
-      campaign = campaigns.get(key.0)
-      row_rules.takes_rankings(campaign, tx.now)
-        and (saved is none or campaign?.creator_id != key.1)
-    })
-
-    kept_locks = tx.keeps_rule("rankings lock at closing, and a creator has none", in_time)
-    proved require kept_locks
-
-    on_offer = rankings.all_changes(before.rankings, (key, _, saved) => {
-      stored = saved else return true
-      ballot = stored.read(private_rows.read_as(stored.owner)) else return false
-      row_rules.lists_only_its_versions(campaigns.get(key.0), ballot.ranking)
-    })
-
-    kept_choices = tx.keeps_rule("a ranking only lists its campaign's versions", on_offer)
-    proved require kept_choices
-
-    by_creator = allowances.all_changes(before.allowances, (id, _, saved) => {
-      before.campaigns.get(id)?.creator_id == tx.user_id
-        and (saved is none or saved?.owner == tx.user_id)
-    })
-
-    kept_payers = tx.keeps_rule("only its creator can change an allowance", by_creator)
-    proved require kept_payers
-
-    unlocked = allowances.all_changes(before.allowances, (id, _, _) => {
-      before.campaigns.get(id) is some(was) and not row_rules.has_stopped(was.stage, tx.now)
-    })
-
-    kept_allowances = tx.keeps_rule("an allowance locks at closing, and on a call-off", unlocked)
-    proved require kept_allowances
-
-    // These three test an order as it's saved. A takedown leaves it alone, and mustn't have to read
-    // every ranking again.
-    big_enough = campaigns.all_changes(before.campaigns, (id, was, campaign) => {
-      was?.stage == campaign?.stage
-        or row_rules.meets_minimums(campaign, facts.allowance_of(after, id))
-    })
-
-    kept_minimums = tx.keeps_rule(
-      "every version ordered has a backer, and the allowance covers what it's short by",
-      big_enough,
-    )
-    proved require kept_minimums
-
-    adds_up = campaigns.all_changes(before.campaigns, (id, was, campaign) => {
-      if was?.stage == campaign?.stage { return true }
-      some(Campaign { offer, stage: :decided(decision), .. }) = campaign else return true
-      saved = facts.rankings_of(after, id)
-      row_rules.has_a_unit_for_each(decision.order, offer.versions.size, saved)
-    })
-
-    kept_units = tx.keeps_rule("the order has one unit for each backer who gets a version", adds_up)
-    proved require kept_units
-
-    most_wanted = campaigns.all_changes(before.campaigns, (id, was, campaign) => {
-      if was?.stage == campaign?.stage { return true }
-      some(Campaign { offer, stage: :decided(decision), .. }) = campaign else return true
-      row_rules.makes_first_choices(offer, decision.order, facts.rankings_of(after, id))
-    })
-
-    kept_wishes = tx.keeps_rule("the first choice of enough backers is made", most_wanted)
-    proved require kept_wishes
-
-    // This one is only proved, since testing it would mean counting everything twice.
+    // This rule of an order is only proved, since testing it would mean counting everything twice.
+    // It has to be here: a function only passes on its callees' `proved require` if it has one too.
     if not tx.skips_proof {
       proved require every id: Text { facts.saves_the_count(before, after, id) }
     }

@@ -93,11 +93,9 @@ pub fn all_rows_pass(db: State) -> Bool {
 fn passes_every_test(campaign: Campaign, rankings: [List<Size>], allowance: Int) -> Bool {
   claim result == is_sound(campaign, rankings, allowance)
 
-  if not (row_rules.names_differ(campaign.offer)
-      and row_rules.meets_minimums(campaign, allowance)) {
-    return false
-  }
-
+  offer = campaign.offer
+  if not row_rules.names_differ(offer) { return false }
   :decided(decision) = campaign.stage else return true
-  row_rules.has_a_unit_for_each(decision.order, campaign.offer.versions.size, rankings)
+  row_rules.meets_minimums(offer, decision.order, allowance)
+    and row_rules.has_a_unit_for_each(decision.order, offer.versions.size, rankings)
 }
