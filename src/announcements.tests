@@ -1,5 +1,6 @@
 import server/scenarios { Checkpoint, TestClient, checkpoint, kill, last_as_reply, start, wait }
 import ../share/offer { Offer }
+import ./backers { batch_size }
 import ./main { play }
 import ./running
 import ./samples {
@@ -99,11 +100,11 @@ test "each backer gets one mail, however many batches that takes" {
   play(() => {
     ann = joined("ann")
     id = launched(ann)
-    backers = backed_by(id, List.filled<List<Size>>(2 * batch_size + 1, [1]))
+    crowd = backed_by(id, List.filled<List<Size>>(2 * batch_size + 1, [1]))
     since = checkpoint()
     ann.send(Server.running.close_now(deadline_of(id)))
     wait(5m)
-    for number in 0..backers.size {
+    for number in 0..crowd.size {
       expect only_mail_to("backer{number}", since).starts_with("You're getting Moss.")
     }
   })

@@ -6,6 +6,7 @@ import server/backend { Request }
 import server/http { SignedIn }
 import server/sheets
 import server/verbs { Verbs }
+import ./backers
 import ./orders
 import ./recipients { Recipient }
 import ./state { database }
@@ -37,10 +38,7 @@ fn order_sheet(caller: SignedIn<Text>, request: Request, id: Str) -> http.Respon
   sheets.download("factory-order.csv", sheet)
 }
 
-const batch_size = 200
-
-// This can be hundreds of megabytes, so it's sent as it's read. A campaign's rankings can't change
-// once it has been counted, so no backer is missed or repeated between batches.
+// This can be hundreds of megabytes, so it's sent as it's read.
 fn backers_sheet(caller: SignedIn<Text>, edit out: http.Stream, request: Request, id: Str) {
   var sheet = csv.Writer.for_people(',', [:words, :words, :words])
   sheet.write_row(["Name", "Email", "Version"])
@@ -64,8 +62,7 @@ fn read_batch(
   after: Str,
 ) -> (List<Recipient>, Text?) {
   database.read(request, db => {
-    keys = db.rankings.all().under(id).after((id, after)).limit(batch_size).keys()
-    backer_ids = keys.map(key => copy key.1)
+    backer_ids = backers.batch_after(db, id, after)
     batch = recipients.among(db, caller.id, id, backer_ids) catch refusal { fail as_error(refusal) }
     (batch, backer_ids.last())
   })

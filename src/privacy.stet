@@ -14,11 +14,11 @@ import ../share/offer { Offer }
 import ../share/ranking { Ranking }
 import ../share/rescue { Allowance }
 import ./allowances
-import ./announcements
 import ./campaigns { Shelf }
 import ./closing
 import ./discards
 import ./drafts { DraftSeen }
+import ./letters
 import ./orders
 import ./people
 import ./privacy_lemmas {
@@ -367,7 +367,7 @@ pub fn mail_hides_secrets(
   claim result
 
   if secret.is_ranking_of(addressee_id) { return proof_only(true) }
-  secret.is_kept(db, none, none, it => announcements.letter_for(it, id, addressee_id))
+  secret.is_kept(db, none, none, it => letters.letter_for(it, id, addressee_id))
 }
 
 // The backers' spreadsheet is made of these batches.

@@ -5,6 +5,7 @@ import server/backend { User }
 import server/members { Member }
 import ../share/offer { Offer }
 import ./access
+import ./backers
 import ./discards { rankings_to_discard }
 import ./facts
 import ./recipients
@@ -29,13 +30,12 @@ pub fn compare_walks(db: State, changed: State, id: Text) {
       )
   }
 
-  (backers, new_backers) =
-    (db.rankings.all().under(id).keys(), changed.rankings.all().under(id).keys())
+  (keys, new_keys) = (db.rankings.all().under(id).keys(), changed.rankings.all().under(id).keys())
   backed = db.rankings.all_with_key(it => it.backer, id).reversed().keys()
   new_backed = changed.rankings.all_with_key(it => it.backer, id).reversed().keys()
   proof {
     if has_same_keys(db, changed) {
-      same_members_sorted(backers, new_backers, (a, b) => a.1 < b.1)
+      same_members_sorted(keys, new_keys, (a, b) => a.1 < b.1)
       same_members_sorted(backed, new_backed, (a, b) => a.0 > b.0)
     }
   }
@@ -93,8 +93,8 @@ pub fn compare_pages(
     compare_walks(db, changed, id)
     proof facts.walk_finds_each_ballot(db, id)
     proof facts.walk_finds_each_ballot(changed, id)
-    backer_ids = recipients.backers_of(db, id)
-    new_ids = recipients.backers_of(changed, id)
+    backer_ids = backers.ids_of(db, id)
+    new_ids = backers.ids_of(changed, id)
     prove identical(backer_ids, new_ids)
     compare_matches(db, changed, id, campaign.offer, backer_ids, query)
     found = recipients.matches(db, id, campaign.offer, backer_ids, query)

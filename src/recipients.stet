@@ -8,6 +8,7 @@ import server/backend { User }
 import ../share/offer { Offer }
 import ./access
 import ./account
+import ./backers
 import ./facts
 import ./right_order
 import ./state { State }
@@ -32,7 +33,7 @@ export query page(user: User, db: State, id: Text, query: Query) -> ServerPage<R
   }
 
   (offer, _) = access.own_counted_campaign(db, user.id, id)
-  matching = matches(db, id, offer, backers_of(db, id), query)
+  matching = matches(db, id, offer, backers.ids_of(db, id), query)
   found = query.page_of(ids_in_order(matching, query.order("name")))
   ServerPage { rows: among(db, user.id, id, found.rows), total: found.total, query: found.query }
 }
@@ -48,7 +49,7 @@ pub fn among(db: State, user_id: Str, id: Str, backer_ids: [Text]) -> List<Recip
   backer_ids.filter_map(backer_id => recipient(db, id, offer, backer_id))
 }
 
-// This and the next two are only public for privacy_lemmas.stet. The claims in main.stet keep
+// This and the next are only public for privacy_lemmas.stet. The claims in main.stet keep
 // other routes from this one.
 pub fn matches(db: State, id: Str, offer: Offer, backer_ids: [Text], query: Query) -> List<Match> {
   // With no search and no filter, it has each backer who gets a version once, and nobody else.
@@ -61,13 +62,6 @@ pub fn matches(db: State, id: Str, offer: Offer, backer_ids: [Text], query: Quer
   backer_ids.filter_map(backer_id => {
     match_of(try recipient(db, id, offer, backer_id), words, versions, field)
   })
-}
-
-pub fn backers_of(db: State, id: Str) -> List<Text> {
-  claim result == facts.backer_ids_in(db, id)
-
-  proof facts.walk_finds_each_ballot(db, id)
-  db.rankings.all().under(id).keys().map(key => copy key.1)
 }
 
 pub fn ids_in_order(take found: List<Match>, order: Sort) -> List<Text> {

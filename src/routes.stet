@@ -41,9 +41,9 @@ pub fn add(edit router: backend.Router) {
   running.add_routes(edit router)
   takedowns.add_routes(edit router)
   backend.add_sign_out(edit router, database)
-  router.background(() => announcements.queue_all())
-  router.background(() => announcements.send_all())
-  router.background(() => announcements.retry_all())
+  router.background(() => announcements.queue_batches())
+  router.background(() => announcements.send_first_tries())
+  router.background(() => announcements.send_later_tries())
   router.background(() => closing.count_when_due())
   router.background(() => account_mail.send_codes(database))
   router.background(() => account_mail.send_links(database))
