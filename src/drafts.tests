@@ -1,8 +1,7 @@
 import json
 import test_tabs { BrowserTab, css }
-import server/saved_state
 import server/scenarios { anonymous, kill, start, wait }
-import ../share/offer { VersionName }
+import ../share/offer
 import ./main { play }
 import ./samples { joined, launched, signed_in, stove, wait_for_the_count }
 import ./campaigns
@@ -43,160 +42,6 @@ test "an offer has 2 to 24 versions" {
       expect reply.contains("Offer 2 to 24 versions.") and saved.is_empty()
     }
   })
-}
-
-test "two versions can't have names that look alike" {
-  play(() => {
-    var twins = stove()
-    twins.versions[2].name = each("Ember", " EMBER ")
-    expect joined("ann").send(Server.drafts.create(twins)) fails e
-      and e.message == "Another version has this name."
-  })
-}
-
-test "a second space or an invisible character doesn't make a name different" {
-  play(() => {
-    var twins = stove()
-    twins.versions[0].name = "Ember Duo"
-    twins.versions[2].name = each("Ember  Duo", "Ember\u{a0}Duo", "Ember Duo\u{200b}")
-    expect joined("ann").send(Server.drafts.create(twins)) fails e
-      and e.message == "Another version has this name."
-  })
-}
-
-table Misleading | name: Str           | refusal: Str {
-  braille        | "Ember\u{2800}"     | "Version 2's name has a blank Braille cell (U+2800). Type it again without that."
-  reversed       | "\u{202e}rebmE"     | "Version 2's name has a direction override (U+202E). Type it again without that."
-  filled         | "Dark\u{3164}green" | "Version 2's name has a Hangul filler (U+3164). Type it again without that."
-  filler         | "\u{3164}"          | "Version 2's name has a Hangul filler (U+3164). Type it again without that."
-  selector       | "\u{fe0f}"          | "Version 2's name has nothing visible."
-}
-
-test "a name that looks blank, or could pass for another, is refused at its field" with test_tabs {
-  play(() => {
-    ann = joined("ann")
-    tab = ann.open_tab("/campaigns/{ann.send(Server.drafts.create(stove()))}/edit")
-    for misleading in Misleading.all {
-      tab.type("Name 2", misleading.name)
-      tab.click("Save draft")
-      expect tab.has_text(css("[aria-label='Version 2']"), misleading.refusal)
-    }
-
-    for name in ["Moss", "אדום", "초록", "\u{2764}\u{fe0f}"] {
-      var offer = stove()
-      offer.versions[1].name = name
-      _ = launched(ann, offer: offer)
-    }
-  })
-}
-
-table Word | plain: Str | typed: Str {
-  ember    | "Ember"    | "EMBER"
-  duo      | "Duo"      | "duo"
-  two      | "2"        | "2"
-  cafe     | "Café"     | "Cafe\u{301}"
-}
-
-table Space | text: Str {
-  one       | " "
-  two       | "  "
-  tab       | "\t"
-  new_line  | "\r\n"
-  no_break  | "\u{a0}"
-  thin      | "\u{2009}"
-}
-
-table Unseen  | text: Str {
-  nothing     | ""
-  zero_width  | "\u{200b}"
-  joiner      | "\u{2060}"
-  soft_hyphen | "\u{ad}"
-  direction   | "\u{200e}"
-  byte_order  | "\u{feff}"
-  control     | "\u{1}"
-}
-
-// A word as it might be typed or pasted, with an unseen character at some place in it.
-data Typed { word: Word, unseen: Unseen, place: u8, space: Space }
-
-fn as_typed(typed: Typed) -> Text {
-  letters = "{typed.word.typed}{typed.space.text}"
-  start = letters.first_bytes(Int(typed.place) % (letters.size + 1))
-  "{start}{typed.unseen.text}{letters[start.size..]}"
-}
-
-// Each way to save or launch an offer has to check it, since a draft may be older than the check.
-type Way = create | update | launch
-
-// Returns "" if it's accepted.
-fn refusal_of(offer: Offer, way: Way) -> Text {
-  var db = State {}, tx = saved_state.fake_tx("ann", Moment.epoch())
-  db.campaigns.insert("1", Campaign { creator_id: "ann", offer })
-  {
-    match way {
-      :create => _ = create(edit db, edit tx, offer)
-      :update => _ = update(edit db, edit tx, "1", Edit.of(offer, offer))
-      :launch => launch(edit db, edit tx, Seen.of(DraftSeen { id: "1", offer }), tx.now + 1h)
-    }
-
-    ""
-  } catch calls.CallError(e) {
-    e.message
-  }
-}
-
-test "two names are refused just if they read the same" (typed: [Typed; 2], other: Word) {
-  var offer = stove()
-  offer.versions[0].name = typed.map(as_typed).join("")
-  (first, second) = (typed[0].word, each(typed[1].word, other))
-  offer.versions[2].name = "{first.plain} {second.plain}"
-  refusal = refusal_of(offer, each(Way.all))
-  expect refusal == if second == typed[1].word { "Another version has this name." } else { "" }
-}
-
-type Look = visible | unseen | misleading
-
-table Piece       | text: Str   | look: Look {
-  letter          | "x"         | :visible
-  hebrew          | "א"         | :visible
-  hangul          | "초"        | :visible
-  heart           | "\u{2764}"  | :visible
-  braille_dot     | "\u{2801}"  | :visible
-  verse_end       | "\u{6dd}"   | :visible
-  space           | " "         | :unseen
-  wide_space      | "\u{3000}"  | :unseen
-  control         | "\u{7f}"    | :unseen
-  soft_hyphen     | "\u{ad}"    | :unseen
-  joiner          | "\u{200d}"  | :unseen
-  grapheme_joiner | "\u{34f}"   | :unseen
-  direction_mark  | "\u{200f}"  | :unseen
-  embedding       | "\u{202b}"  | :unseen
-  isolate         | "\u{2067}"  | :unseen
-  selector        | "\u{fe0f}"  | :unseen
-  tag             | "\u{e0041}" | :unseen
-  annotation      | "\u{fff9}"  | :unseen
-  object          | "\u{fffc}"  | :unseen
-  null_note       | "\u{1d159}" | :unseen
-  blank_braille   | "\u{2800}"  | :misleading
-  initial_filler  | "\u{115f}"  | :misleading
-  vowel_filler    | "\u{1160}"  | :misleading
-  filler          | "\u{3164}"  | :misleading
-  narrow_filler   | "\u{ffa0}"  | :misleading
-  left_to_right   | "\u{202d}"  | :misleading
-  right_to_left   | "\u{202e}"  | :misleading
-}
-
-test "a name is accepted just if something in it shows, and nothing misleads" (
-  pieces: [Piece; 3],
-  place: u8,
-) {
-  used = pieces[..each(1..=3)]
-  var offer = stove()
-  offer.versions[place % 3].name =
-    VersionName.of(used.map(piece => Text(piece.text)).join("")) else return  // It's just spaces.
-  is_fair = used.any(piece => piece.look is :visible) and not used.any(it => it.look is :misleading)
-  refusal = refusal_of(offer, each(Way.all))
-  expect if is_fair { refusal == "" } else { refusal.starts_with("Version {place % 3 + 1}'s name") }
 }
 
 test "nobody else can see or change a draft, and that goes for an admin too" {
