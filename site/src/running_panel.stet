@@ -9,6 +9,7 @@ import ../../share/rescue { Allowance }
 import ../../src/campaigns { Listing }
 import ../../src/running { Deadline }
 import ./layout { Field }
+import ./reason_button { ReasonButton }
 import ./words
 
 pub view RunningPanel(listing: Listing, closes_at: Moment, allowance: Allowance) {
@@ -70,20 +71,14 @@ view CopyLinkButton(id: Text) {
 }
 
 pub view CallOffButton(id: Text) {
-  var is_asking = false
-
-  <button class="link" on.click={@is_asking = true}>"Call off this campaign"</button>
-  if @is_asking {
-    <dialog.Dialog aria-label="Call it off?" on.close={@is_asking = false}>
-      <form on.submit={await Server.running.call_off(id, form)}>
-        <h2>"Call it off?"</h2>
-        <p class="muted">"Nothing will be counted or made, and this can't be undone."</p>
-        <div><label>"Tell backers why" <textarea name="reason" required></textarea></label></div>
-        <footer>
-          <button class="danger">"Call it off"</button>
-          <button type="button" on.click={@is_asking = false}>"Keep it open"</button>
-        </footer>
-      </form>
-    </dialog.Dialog>
-  }
+  <ReasonButton
+    label="Call off this campaign"
+    question="Call it off?"
+    prompt="Tell backers why"
+    accept="Call it off"
+    cancel="Keep it open"
+    on.accept={await Server.running.call_off(id, value)}
+  >
+    "Nothing will be counted or made, and this can't be undone."
+  </ReasonButton>
 }

@@ -1,8 +1,8 @@
 // The notice on a campaign that staff have taken down, and their buttons.
 import calls
-import widgets/dialog
 import ../../src/state { Takedown }
 import ../../src/takedowns
+import ./reason_button { ReasonButton }
 
 pub view TakedownNotice(takedown: Takedown) {
   <div class="alert warning takedown">
@@ -15,29 +15,17 @@ pub view TakedownNotice(takedown: Takedown) {
 }
 
 pub view TakeDownButton(id: Text, is_open: Bool) {
-  var is_asking = false
-
-  <button class="link" on.click={@is_asking = true}>"Take down this campaign"</button>
-  if @is_asking {
-    <dialog.Dialog aria-label="Take it down?" on.close={@is_asking = false}>
-      <form on.submit={await Server.takedowns.take_down(id, form)}>
-        <h2>"Take it down?"</h2>
-        <p class="muted">
-          "Only staff, its creator and its backers will see it. You can put it back from this address."
-          if is_open { " It will also be called off, and that can't be undone." }
-        </p>
-        <div>
-          <label>
-            "Tell its creator and backers why" <textarea name="reason" required></textarea>
-          </label>
-        </div>
-        <footer>
-          <button class="danger">"Take it down"</button>
-          <button type="button" on.click={@is_asking = false}>"Leave it up"</button>
-        </footer>
-      </form>
-    </dialog.Dialog>
-  }
+  <ReasonButton
+    label="Take down this campaign"
+    question="Take it down?"
+    prompt="Tell its creator and backers why"
+    accept="Take it down"
+    cancel="Leave it up"
+    on.accept={await Server.takedowns.take_down(id, value)}
+  >
+    "Only staff, its creator and its backers will see it. You can put it back from this address."
+    if is_open { " It will also be called off, and that can't be undone." }
+  </ReasonButton>
 }
 
 pub view PutBackButton(id: Text, takedown: Takedown) {
