@@ -21,9 +21,8 @@ export query me(user: User?, db: State) -> Me? by anyone {
 export query is_admin(user: User) -> Bool { user.role >= Role.admin.rank() }
 
 // The page calls this twice: the first call mails a code, and the second brings it. Without that, a
-// stranger could take someone's address, and be given their records by staff who go by it. The
-// function that's passed last runs in the transaction that adds the user. It can refuse them or
-// save rows.
+// stranger could back a campaign under someone else's address. Their name is saved in the change
+// that adds their account.
 export mutation join(
   edit session: Session,
   name: UserName,

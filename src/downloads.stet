@@ -22,7 +22,8 @@ fn order_sheet(caller: SignedIn<Text>, request: Request, id: Str) -> http.Respon
     orders.order_for(db, caller.id, id) catch refusal { fail as_error(refusal) }
   })
 
-  var sheet = csv.Writer.for_people(',', [:words, :words, :words])
+  // A spreadsheet mustn't change the creator's words, but it should take the last two as numbers.
+  var sheet = csv.Writer.for_people(',', [:words, :words, :words, :general, :general])
   sheet.write_row(["Product", "Version", "Details", "Minimum", "Quantity"])
   for line in order.lines {
     version = line.version

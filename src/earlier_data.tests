@@ -2,18 +2,13 @@
 import calls { Seen }
 import test_tabs { css }
 import server/scenarios { Checkpoint, TestClient, anonymous, checkpoint, last_as_reply, wait }
-import ./main { play }
+import ./main { play_on }
 import ./orders
 import ./people
 import ./reset
 import ./running
 import ./samples {
   allow, allowance_of, deadline_of, id_of, lines_in, mailed_code, shelved, signed_in,
-}
-
-fn play_on(folder: [(Str, [u8])], scene: fn()) {
-  paths = folder.map(file => Text("data/{file.0}"))
-  play(files: List<(Str, [u8])>.filled_by(folder.size, i => (paths[i], folder[i].1)), scene)
 }
 
 // A scene can't check a password that a real server saved.

@@ -18,8 +18,13 @@ pub fn usual_settings() -> List<Text> {
   ]
 }
 
-// Starts the real main, and runs a scene.
-pub fn play(files: [(Str, [u8])] = [], scene: fn()) {
+// Starts the real main, and runs a scene. `stet eval` only finds this if it has no other parameter.
+pub fn play(scene: fn()) { scenarios.run(main, settings: usual_settings(), scene) }
+
+// As `play`, on a data folder that has these files.
+pub fn play_on(folder: [(Str, [u8])], scene: fn()) {
+  paths = folder.map(file => Text("data/{file.0}"))
+  files = List<(Str, [u8])>.filled_by(folder.size, i => (paths[i], folder[i].1))
   scenarios.run(main, settings: usual_settings(), files: files, scene)
 }
 

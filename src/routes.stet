@@ -18,8 +18,7 @@ import ./running
 import ./state { database }
 import ./takedowns
 
-// What one user can save is limited in state.stet. To limit their calls too, add
-// `calls_per_tenant`.
+// What one user can save is limited in state.stet.
 pub fn config() -> http.Config {
   http.Config {
     logged_params: ["id"],  // The log shows each mutation's id, so it mustn't be a secret.
