@@ -1,117 +1,73 @@
 # Editions
 
-A factory will only make each version of a product in a minimum run. A creator lists the versions and their minimums, and backers privately rank those that they'd accept. At closing, the app drops the version that's furthest short, moves its backers down their lists, and repeats. If the creator has allowed some spare units, it then spends those to rescue versions that fell short. The creator gets a factory order, and each backer sees their version or learns that none was made.
+Editions is a web app that decides which versions of a product get made, when a factory will only make each one in a minimum run. A creator lists the versions and their minimums, and backers privately rank those that they'd accept.
 
-    stet run --watch    # serves it at http://127.0.0.1:8081, and prints the mail that it would send
-    stet test           # runs the tests. With --scripts, it also tries the built server
-    stet prove          # proves the claims
+At closing, the app drops the version that's furthest short, moves its backers down their lists, and repeats. The creator may also set an *allowance*, which is the most spare units that they'll buy to rescue versions that fell short. The creator then gets a factory order, and each backer sees their version or learns that none was made. [NOTES.md](NOTES.md) has the exact rules.
 
-It needs Node 22.15 or later. To try it, join with the code that's printed, start a campaign, and back it from a second account. "How it works" has an example that needs no account. [NOTES.md](NOTES.md) has the rules, and any open questions.
+## Run one campaign
+You need Stet, and Node 22.15 or later. Start the server from this folder, and open http://127.0.0.1:8081.
 
-A campaign is meant for up to 500,000 backers, though nothing stops more from backing it. At that size, closing one with 24 versions and long rankings took about 2 seconds, or 3.6 with ten rescues. The order then opens at once. A page of its backers takes about a second, or up to 4 with the longest names and addresses, and their spreadsheet is one file that takes 1 to 3. Past that size, closing early can fail, though the count is still made at the closing time, and so can the screen's list of backers. Discarding the rankings of an account that backed 50,000 of the largest offers took 0.6 seconds. With 500,000 accounts, the People screen opens at once. A search of them takes 0.4 seconds, or up to 1.5 with the longest names, and so does an action while one is shown.
+    stet run --watch
+
+1. Press **Sign in or join** and **Create an account**, and join as Ann, with ann@example.com. The server prints its mail in the terminal, so your code is there.
+2. Press **Start a campaign**, call the product Lantern, and give it these versions. **Add a version** makes the third row. Then press **Save draft** and **Launch**.
+
+   | Name | Price | Minimum |
+   |-|-|-|
+   | Ember | 80 | 2 |
+   | Moss | 100 | 2 |
+   | Slate | 120 | 3 |
+
+3. For each of these backers, sign out from the menu at the top right, and join as them. Open Lantern, press **Add** beside their versions in this order, and press **Save ranking**.
+
+   | Backer | Ranking |
+   |-|-|
+   | Bo | Ember |
+   | Cy | Slate, then Ember |
+   | Di | Moss |
+
+4. Sign in as Ann again, and open Lantern. Press **Close now**, **Close and count** and **Open the factory order**.
+
+The order is for **2 of Ember, which go to Bo and Cy, and Di gets nothing.** Slate was two short, so it was dropped first. That moved Cy to Ember, which then met its minimum. Moss was still one short, so it was dropped too. If Ann had set an allowance of 1, she'd also have ordered 2 of Moss: one for Di, and one spare.
 
 ## What's proved
-"Where the proofs stop", below, applies to all of this.
+`stet prove` proves these rules, and some smaller ones, for every input, within the bounds under "Where the proofs stop".
 
-The count, before any rescue, for any minimums and rankings (share/count.stet):
-- Every version that's left has at least its minimum of backers, and each backer who gets a version is counted once.
-- Nobody gets a version that they didn't list. Nobody gets a lower choice, or nothing, when a higher one is being made.
-- Each round drops the version that's furthest short of its minimum, and no other version is left out.
-- Of two that are equally short, the one with fewer backers goes, and then the one that's listed later.
-- A version that's the first choice of enough backers is always made.
-- No version is in the order twice.
-- The count always ends, and never panics.
+**The count is fair.** It drops versions and rescues them by the rules in NOTES.md, including their ties, and it always ends. Each backer gets the highest of their choices that's made, and never a version that they didn't list. Every version ordered meets its minimum, and one that's the first choice of enough backers is always made. The spares fit the allowance, and leave nobody worse off. The order that's saved is this count of all the campaign's rankings.
 
-The rescues that follow, for any offer, rankings and allowance (share/rescue.stet). An allowance is the most spare units that a creator will buy.
-- With an allowance of 0 there are no rescues.
-- A rescue has to fit the allowance, give a version to at least one backer who had none, and add no more spares than such backers.
-- Of those that qualify, the one that adds the most backers is carried out. In a tie it's the one that needs fewer spares, and then the one that's listed earlier. That repeats until none qualifies.
-- Nobody is worse off than with an allowance of 0, and each backer gets their highest choice that's made.
-- Every version made has a backer, and none is in the order twice. One that's the first choice of enough backers is still made.
-- The spares never exceed the allowance, or the number of backers who'd have got nothing and now get a version.
-- The rescues always end, and never panic.
+**Only the right person can change something.** Only its backer can save or edit a ranking, which is saved just as it was sent. Only its creator can change a campaign or its allowance, except that it's counted at its closing time, and staff can call it off, take it down or put it back. An offer never changes after launch, and rankings and allowances lock at closing.
 
-Every change to the saved data (`State.rules` and `State.invariants` in src/state.stet):
-- The order that's saved at closing is what the count and its rescues give for that campaign's minimums, all of its rankings and its allowance. Afterward it goes on matching the rankings and fitting the allowance.
-- Only its creator can change an allowance, and not once the campaign has closed or been called off.
-- Only its backer can make or edit a ranking, and it lists only that campaign's versions. A creator can't back their own campaign.
-- Only its backer can remove a ranking, except that staff who may enable a disabled account can discard that account's.
-- No ranking is added, edited or removed once its campaign has closed or been called off.
-- What's offered never changes after launch, and no two of its versions have exactly the same name.
-- Once a campaign is counted or called off, nothing in it changes but whether it's taken down.
-- Only its creator can change a campaign, except that it's counted at its closing time, and staff can call it off, take it down or put it back.
-- Only staff can take a campaign down or put it back, and one that's taken down takes no rankings.
-- Nobody who has 500 campaigns can add another.
-- Only staff can record who sent an invitation, and only as themselves.
+**What staff do goes no further than it should.** Disabling an account calls off all of its open campaigns, and changes no other. Discarding removes a disabled account's rankings of open campaigns, and no others. A takedown changes no ranking or order. Disabling or demoting someone deletes nobody else's invitation.
 
-Saving a ranking (src/rankings.stet):
-- One that's accepted is saved just as it was sent, with its backer's own email address. That changes no campaign and nobody's name.
-- One that's withdrawn is removed.
+**The creator's order is right, and only they are given it.** Each line's quantity is its backers plus its spares. Everyone on a page of the list of backers is shown with the right version and their own address, and the whole list has each backer who gets a version once. A backer's mail names the right version, or says that there's none.
 
-What staff do (src/people.stet and src/takedowns.stet):
-- Disabling an account calls off all of its open campaigns at once. It changes no other campaign and no ranking, and enabling an account changes none at all.
-- Disabling or demoting an account deletes no invitation but those recorded as theirs. That it deletes all of their unused ones is only tested.
-- A discard is accepted just when the account is disabled, the caller may enable it, and they've agreed to the right number of rankings.
-- It removes all of that account's rankings of open campaigns. It changes no other ranking, and no campaign, allowance or name, and it mails nobody.
-- Staff can take down any launched campaign that isn't down already. One that's open is also called off, with the same reason, and any other keeps its result or its coming count.
-- Putting a campaign back only lifts the takedown, and mails nobody. Neither that nor a takedown changes a ranking or another campaign.
-
-The order that a creator opens, and its list of backers (src/orders.stet, src/recipients.stet and src/right_order.stet):
-- Both are given to the campaign's creator once the count is saved, and refused to anyone else. That the two spreadsheets are refused too is only tested.
-- Each version that's made has one line, with at least one backer. Its quantity meets the minimum, and is its spares plus the backers whose highest choice of those made is that version.
-- A line with spares is at exactly its minimum, and the lines' spares together fit the allowance.
-- Everyone on a page of the list is a backer with a choice that's made, and is shown with the highest such choice and their own email address.
-- With no search or filter, the list that's cut into pages has each of those backers once, however it's sorted. Cutting it, searching, filtering and the sort's order are only tested.
-
-The mail when a campaign ends (src/announcements.stet, src/closing.stet and src/running.stet):
-- The mail that's written for a backer after the count begins with the highest of their choices that's being made, or says that none is.
-- The change that ends a campaign queues at most two jobs for its mail, however many backers it has.
-- That each backer's mail is then queued and sent, to their own address, is only tested. So is trying it again for seven days, with generated answers from the relay and restarts.
-
-What's kept private (src/privacy.stet, src/campaign_privacy.stet and src/allowance_privacy.stet). Here "doesn't depend on" covers refusals too:
-- What you're sent doesn't depend on what someone else's ranking lists. The one exception is that after the count, a creator learns each backer's version and, if they get one, their address. That's proved of:
-  - every query about campaigns, the words of your result mail, and the number of rankings that would be discarded;
-  - the reply when you save or withdraw a ranking, set an allowance, take a campaign down, put one back or discard rankings.
-- What you're sent doesn't depend on someone else's allowance. That's proved of:
-  - every query that gives a campaign, a ranking, an order or its backers, and the words of your result mail;
-  - the reply when you set an allowance, close early or discard rankings.
-- Setting an allowance changes no campaign and nobody's name.
-- A count saves the order, and nothing else about the rankings or the allowance.
-- A call that names someone else's draft gets the same answer as if it weren't there.
-- Unless you're staff, its creator or one of its backers, the answer to a call that names a taken-down campaign doesn't depend on its words, versions, backers, creator, result or reason.
-- The public lists have no draft, and nothing that's taken down. Your own lists have only campaigns that you've created or are backing (src/campaigns.stet and src/rankings.stet).
-
-The compiler also checks which functions can look inside a saved ranking or allowance, and which can ask for a given user's result or order. It checks which can disable an account, change a role or invite someone too. src/main.stet has the lists. A query can only get a whole ranking or an allowance for whoever is signed in.
+**Secrets are kept.** No reply about a campaign, and no result mail, depends on someone else's ranking or allowance. The exceptions are the order itself, and that a creator learns the version and address of each backer who gets one. A call that names someone else's draft is answered as if it weren't there. An outsider who names a campaign that's taken down learns only that it is. Neither is in the public lists.
 
 ### Where the proofs stop
-- **What people see is only tested.** The proofs cover what's saved, the creator's order and the words of a backer's mail. They don't show that a campaign's page or "What you're backing" is sent the right result, ranking or number of backers. Nor do they cover any screen, or the spreadsheets and who may download them.
-- **A call that's "accepted" or "given" above can still be refused** if it runs out of memory, or if it's a change and its caller has made 2,000 that day. That goes for staff too.
-- **They hide what a ranking lists, but not who backs a campaign.** Its number of backers is public, so staff who discard an account's rankings can see which numbers drop.
-- **They don't cover what can be worked out from the order itself.** NOTES.md has an example.
-- **The privacy proofs cover only the calls that those three files list,** so a new export has to be added there. For the number that would be discarded, they cover the function that finds the rankings, and the query that calls it is only tested. They don't cover what a change puts in a queued job, or what one other than saving or counting might copy out of a ranking or an allowance.
-- **They take the word of Stet's store and sign-in,** and say nothing of how long a call takes. Only those of the count and its rescues rule out a panic.
+- They don't cover any screen or spreadsheet, or who may download one. Nor do they show that a campaign's page or "What you're backing" is sent the right result, ranking or number of backers.
+- They hide what a ranking lists, but not who backs a campaign, or what can be worked out from the order.
+- The proofs about secrets cover the calls in src/privacy.stet, which leaves out those about accounts. For the number of rankings to discard, they cover the function that finds them, and not the query that calls it. They don't cover what a change puts in a queued job, or what one other than saving or counting might copy out of a secret.
+- Any call can still be refused for lack of memory, or by the limit on a day's changes. The proofs say nothing of how long a call takes, and only those of the count rule out a panic.
+- They take the word of Stet's store and sign-in. They also rest on two checks that are made as the server runs. Each request is checked against the limits of an offer, a ranking and an allowance. A new release checks every saved order against its rankings and allowance, and doesn't start if one disagrees.
 
-## What's only checked or tested
-- **Checked at each change:** only staff can set someone else's name.
-- **Checked as a new release starts:** the orders that an earlier release saved match their rankings, and meet their minimums with no more spares than were allowed. The proofs about a creator's order rest on that.
-- **Checked as a request is read:** a ranking lists at least one version and none twice, and an offer and an allowance keep to their limits.
-- **Tested in two worlds,** by playing a scene with two different secrets and comparing what everyone else is sent: that nothing which a change saves gives away a ranking or an allowance, and that no route gives away a draft, or anything of a campaign that's taken down. The scenes have a campaign that's open, one whose ranking is discarded, one that's called off, and ones that are counted, including one where a version has a single backer.
-- **Tested against a plain model,** with generated steps, allowances, crashes, disabled accounts, discards and takedowns: that fair requests are accepted, who sees the campaign, and that it ends in the order that a count by hand gives. Each backer's mail, "What you're backing" and both spreadsheets have to agree with that count.
-- **Tested against a second model,** with generated invitations, roles, disabled accounts and crashes: which accounts there are, and which links work. Examples add a crash in the middle, calls at the same moment, and an earlier release's invitation.
-- **Tested by examples:** that the count runs on time, even with 100,000 backers, that ten rescues work at that size, that data from before allowances opens with its orders unchanged, that a copy's allowance is 0, that closing early is refused if the allowance isn't the one stated, that a campaign that's taken down as it closes is still counted, that a crash or a launch at the same moment leaves a disabled account nothing open, the number that staff are told before they disable someone or discard their rankings and who may learn it, that a crash discards all or none, that a discard as a campaign closes is either left out of the count or refused, that each backer is mailed once, the limit on a day's changes, that a version's name is refused if it looks blank, has a filler or a direction override, or differs from another only in case, spacing or invisible characters, an order's sales and its backers' names, the screens, that a printed order fits the paper, the spreadsheets, and where each mail goes and the rest of what it says, such as the creator's units and spares.
-- **Tested at size:** that the order, its list and both spreadsheets work with the longest names and addresses, that the backers' one has each of them once, and that no screen is sent something for each account. The gate tries a hundredth of the backers in a hundredth of the memory. slow/large_server.py tries 500,000 on the built server, times each of the People screen's calls, and takes about five minutes.
+## What's only tested
+`stet test` runs the tests, and `stet test --scripts` also tries the built server. These rules have tests and no proof:
+- The screens and the spreadsheets show each person the right thing, and the list of backers is searched, sorted and cut into pages correctly. The example above is one of these tests.
+- The count runs on time, and each mail reaches its own address or is tried again.
+- All of a disabled or demoted sender's unused invitations are deleted.
+- A version's name is refused if it looks blank or reads like another's.
+- Only staff can set someone else's name. That's also checked at each change.
+- Crashes and calls at the same moment break no rule, and earlier releases' data still opens.
 
-Other look-alike names can still pass, such as one with a letter from another alphabet, and only versions' names are checked. Nothing stops one person from backing with several email addresses, though staff who notice before closing can disable those accounts and discard their rankings. Whoever runs the server can read its files.
+Some tests compare the server with a plain model over generated steps. Others play a scene with two different secrets, and compare what everyone else is sent. slow/large_server.py tries 500,000 backers, in about five minutes, while `stet test` tries a hundredth of them in a hundredth of the memory.
 
-## Finding your way
-- share/ has the count and its rescues, and the types that both sides use.
-- src/ is the server. Start at state.stet for the data and its rules, and access.stet for who may do what. facts.stet and validity.stet say what claims know of the saved rows. The .tests files are the tests.
-- test/ has the scripts that try the built server. slow/ has one that the gate doesn't run, and the program that fills its data.
-- site/src/ is the page, with a file for each screen or panel.
-
-The page uses Stet's data_table, sortable, tabs, dialog, menus, toasts and relative_time. The rows of versions are lists and not a data_table, since they keep the creator's order and hold a backer's buttons. The People screen is the starter's list, with a search, pages, and a question before it disables a creator or discards rankings. It doesn't use data_table or its pagination, whose pages go by number: each person who joined would then move every row under the staff's pointer. Its pages go from an account instead. There are no product photos, so uploads isn't used: this toolchain lacks the packages that remove a photo's location.
-
-Anyone can join. Admins give roles, and can demote or disable each other. Staff can invite members, disable them, discard a disabled account's rankings, call off a campaign, and take one down or put it back.
+## Limits
+- Each backer stands for one unit. Prices are shown, but the app takes no payments.
+- A campaign has 2 to 24 versions, and is meant for up to 500,000 backers. At that size, closing it, searching its backers or searching People takes up to about 4 seconds. More can back it, but then closing early and the screen's list of backers can fail. It's still counted at its closing time.
+- An account may have 500 campaigns, including drafts and ended ones, and only drafts can be deleted. It may make 2,000 changes in a day, even if it's one of the staff. Someone with many accounts can still fill the server.
+- Anyone can join, and each email address counts as one backer, even ann+1@example.com. So one person can back many times. Staff can disable such an account and discard its rankings, which takes two changes, but only before closing.
+- Only versions' names are checked for looking blank, and not titles or people's names.
+- Whoever runs the server can read its files.
 
 ## Putting it online
 Stet's pages are experimental, and `stet doc KNOWN.pages` lists their known bugs.
@@ -123,4 +79,7 @@ For a hosting service, run `stet release --verify --target x86_64-linux-gnu` and
 - ADMIN_EMAIL and ADMIN_PASSWORD add an admin. Use an address that's yours, since its mail can reset the password. If no admin can sign in, a new address adds another.
 - SMTP is the mail relay's HOST:PORT, and SMTP_LOGIN is user:password@HOST if it needs a login. MAIL_FROM is the sender's address, and SITE_URL is where a mail's links lead. The built server starts without these, but nobody can join until it can send mail. To try it on your own machine, set SMTP=log.
 
-If the relay refuses mail about a count or a call-off, or puts it off, it's tried again at once, and then at waits that double from 15 seconds to 6 hours. **After seven days it's given up,** and the log says "mail_retries has given up". Up to eight mails are sent at a time, and eight more tried again. A relay that's down or refuses the login gets the same treatment, so a large campaign's mail can make many failed logins.
+If the relay refuses mail about a count or a call-off, whatever it answers, that's tried again at once, and then at waits that double from 15 seconds to 6 hours. **After seven days it's given up,** and the log says "mail_retries has given up". So a wrong login for the relay can make many failed logins. A code to join or a link to choose a password is given up at the first answer that reads as final, and whoever wanted it can ask again.
+
+## Changing it
+[AGENTS.md](AGENTS.md) says where things are. The page uses Stet's data_table, sortable, tabs, dialog, menus, toasts and relative_time. The rows of versions aren't a data_table, since they keep the creator's order and hold a backer's buttons. Nor is the People screen, since with numbered pages each person who joined would move every row under the staff's pointer. There are no product photos, so uploads isn't used: this toolchain lacks the packages that remove a photo's location.
