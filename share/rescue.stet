@@ -88,6 +88,7 @@ pub fn spend(
 
   var rescues = List<Rescue>(), order = copy counted
   while allowance > 0 and best_rescue(allowance, minimums, rankings, order) is some(rescue) {
+    // The prover can do without these, but they say what each rescue keeps true.
     invariant follows_from(counted, order, allowance, minimums, rankings)
     invariant order == order_after(rescues.size, rescues, counted)
     invariant rescues.size <= served(rankings, order.standing)

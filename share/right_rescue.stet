@@ -158,6 +158,8 @@ proof fn totals_add_up(made: [Size], version_count: Size, rankings: [List<Size>]
   earlier = rankings[..rankings.size - 1]
   totals_add_up(made, version_count, earlier)
   versions = range_list(0, version_count)
+
+  // The last backer adds one to the version that they get, and nothing to any other.
   prove every version in versions {
     backers_of(version, rankings, made)
       == backers_of(version, earlier, made) + Int(first_standing(last, made) == version)
