@@ -1,7 +1,6 @@
 import json
 import test_tabs { BrowserTab, css }
 import server/scenarios { anonymous, kill, start, wait }
-import ../share/offer
 import ./main { play }
 import ./samples { joined, launched, signed_in, stove, wait_for_the_count }
 import ./campaigns

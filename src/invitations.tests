@@ -1,8 +1,8 @@
 // What becomes of an invitation when its sender is disabled or demoted.
 import tasks
 import server/scenarios { TestClient, anonymous, kill, start }
-import ./main { play }
 import ./directory { Person }
+import ./main { play }
 import ./people
 import ./reset
 import ./roles { Role }

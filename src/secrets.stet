@@ -2,8 +2,8 @@
 // makes the same call again. Nothing runs this code.
 import server/backend { Tx, User }
 import server/private_rows { Private }
-import ../share/rescue { Allowance }
 import ../share/count
+import ../share/rescue { Allowance }
 import ./facts
 import ./roles { Role }
 import ./state { Ballot, RankingKey, State }
